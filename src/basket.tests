@@ -1,0 +1,45 @@
+import tasks
+
+fn complaint(list: [u8]) -> Text {
+  _ = parse(list) catch e { return e.message() }
+  "none"
+}
+
+test "a list has patches, comments and blank lines" {
+  list = "\u{feff}# Shirts\r\n\r\npatch no#1 4x6 red upright # Dad's\r\n\tpatch dots  4096x1 blue"
+  expect parse(list).patches == [
+    Patch { name: "no#1", width: 4, height: 6, color: "red", is_upright: true },
+    Patch { name: "dots", width: 4096, height: 1, color: "blue" },
+  ]
+}
+
+test "a word in an apart line means every patch with that name or color, in any case" {
+  list = "apart ROSÉ b\npatch rosé 1x1 white\npatch b 1x1 Rosé\npatch c 1x1 rosé\napart c c"
+  expect parse(list).apart
+    == [Apart { these: [0, 1, 2], those: [1] }, Apart { these: [2], those: [2] }]
+}
+
+test "a size is two whole numbers in range" {
+  size = each("0x1", "1x4097", "-1x2", "+1x2", "2.5x2", "3", "3x", "x3", "1x2x3")
+  expect parse("patch a {size} red") fails :on_line(1, :bad_size(_))
+  expect parse("patch a 99999999999999999999x1 red") fails :on_line(1, :bad_size(_))
+}
+
+test "a mistake is reported with its line" {
+  expect complaint("# nothing\n") == "the list has no patches"
+  expect complaint("\nplaid 4x6 red") == "line 2: a line has to begin with patch or apart"
+  expect complaint("patch a 1x1 red\npatch A 2x2 red") == "line 2: there's already a patch called A"
+  expect complaint("apart a b\npatch a 1x1 red") == "line 1: no patch has the name or color b"
+  expect parse("patch a 1x1 light blue") fails :on_line(1, :bad_patch)
+  expect parse("patch a 1x1") fails :on_line(1, :bad_patch)
+  expect parse("patch a 1x1 red\napart a") fails :on_line(2, :bad_apart)
+  expect parse("patch a\u{1b}[2J 1x1 red") fails :on_line(1, :control_character)
+  expect parse([0xff]) fails :on_line(1, :not_utf8)
+}
+
+test "a damaged list is read or refused, and never hangs" (position: u16, new_byte: u8?) {
+  var list = copy "patch a 2x3 red upright # old\npatch b 10x1 blue\napart a blue\n".bytes
+  index = Int(position) % list.size
+  if new_byte is some(byte) { list[index] = byte } else { list.truncate(index) }
+  _ = tasks.isolated(limits: tasks.Limits { cpu: :total(1s) }, () => complaint(list))
+}
