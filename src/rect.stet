@@ -1,0 +1,74 @@
+// Rectangles on the quilt's grid. Its top left square is (0, 0), and y grows downward.
+import ./basket { max_side }
+
+pub type Offset = Int where 0 <= it <= max_side
+
+// It covers the columns left..right of the rows top..bottom.
+pub data Rect { left: Offset, top: Offset, right: Offset, bottom: Offset }
+
+pub fn Rect.at(left: Int, top: Int, width: Int, height: Int) -> Rect {
+  Rect { left, top, right: left + width, bottom: top + height }
+}
+
+pub fn Rect.width(self) -> Int { @right - @left }
+pub fn Rect.height(self) -> Int { @bottom - @top }
+pub fn Rect.area(self) -> Int { @width() * @height() }
+pub fn Rect.is_empty(self) -> Bool { @right <= @left or @bottom <= @top }
+
+pub spec fn Rect.covers(self, x: Int, y: Int) -> Bool {
+  @left <= x < @right and @top <= y < @bottom
+}
+
+// Where a rectangle lies, seen from the one that it's sewn to.
+pub type Direction = beside | below
+
+// Returns the rectangle that one straight seam makes of the two, or none if it doesn't run the
+// whole length of a side of each.
+pub fn Rect.sewn_to(self, other: Rect, direction: Direction) -> Rect? {
+  claim if result is some(whole) {
+    every x: Int, y: Int {
+      Int(whole.covers(x, y)) == Int(@covers(x, y)) + Int(other.covers(x, y))
+    }
+  }
+
+  meets = match direction {
+    :beside => @right == other.left and @top == other.top and @bottom == other.bottom
+    :below => @bottom == other.top and @left == other.left and @right == other.right
+  }
+
+  if not meets or @is_empty() or other.is_empty() { return none }
+  Rect { ..self, right: other.right, bottom: other.bottom }
+}
+
+// Says whether the two overlap or share some of an edge. Meeting at a corner doesn't count.
+pub fn Rect.touches(self, other: Rect) -> Bool {
+  // If it says no, then a step from a square of one never lands on a square of the other.
+  claim if not result {
+    every x: Int, y: Int {
+      not @covers(x, y)
+        or not (other.covers(x - 1, y)
+          or other.covers(x + 1, y)
+          or other.covers(x, y - 1)
+          or other.covers(x, y + 1))
+    }
+  }
+
+  shared_columns = min(@right, other.right) - max(@left, other.left)
+  shared_rows = min(@bottom, other.bottom) - max(@top, other.top)
+  shared_columns >= 0 and shared_rows >= 0 and shared_columns + shared_rows > 0
+}
+
+test "rectangles touch along an edge, but not at a corner or across a gap" {
+  middle = Rect.at(2, 2, 2, 2)
+  expect middle.touches(Rect.at(4, 3, 1, 5)) and middle.touches(Rect.at(0, 0, 3, 2))
+  expect not middle.touches(Rect.at(4, 4, 1, 1)) and not middle.touches(Rect.at(5, 2, 1, 2))
+}
+
+test "a seam needs two whole sides that meet" {
+  square = Rect.at(0, 0, 2, 2)
+  expect square.sewn_to(Rect.at(2, 0, 1, 2), :beside) == Rect.at(0, 0, 3, 2)
+  expect square.sewn_to(Rect.at(0, 2, 2, 1), :below) == Rect.at(0, 0, 2, 3)
+  expect square.sewn_to(Rect.at(2, 0, 1, 1), :beside) is none
+  expect square.sewn_to(Rect.at(0, 3, 2, 1), :below) is none
+  expect square.sewn_to(Rect.at(2, 0, 1, 2), :below) is none
+}
