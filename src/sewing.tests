@@ -1,0 +1,58 @@
+import random
+import ./basket { Basket, Patch }
+
+test "one patch that fills the quilt needs no sewing" {
+  quilt = Rect.at(0, 0, 3, 2)
+  expect plan(quilt, [quilt]) == Pattern { quilt, pieces: [quilt], steps: [] }
+}
+
+test "rows are sewn first, and then joined" {
+  spots = [Rect.at(0, 0, 1, 1), Rect.at(1, 0, 1, 1), Rect.at(0, 1, 1, 1), Rect.at(1, 1, 1, 1)]
+  steps = plan(Rect.at(0, 0, 2, 2), spots).steps
+  expect steps.map(step => (step.first, step.second, step.direction))
+    == [(0, 1, :beside), (2, 3, :beside), (4, 5, :below)]
+}
+
+test "a margin is one piece of filler" {
+  spots = [Rect.at(0, 0, 2, 1), Rect.at(0, 1, 2, 1)]
+  expect plan(Rect.at(0, 0, 3, 2), spots).pieces[2..] == [Rect.at(2, 0, 1, 2)]
+}
+
+test "a pinwheel can't be sewn" {
+  spots = [Rect.at(0, 0, 2, 1), Rect.at(2, 0, 1, 2), Rect.at(1, 2, 2, 1), Rect.at(0, 1, 1, 2)]
+  expect plan(Rect.at(0, 0, 3, 3), spots) fails NoSeam {}
+}
+
+// Cuts a region up at random, and keeps most of the pieces.
+fn scatter(region: Rect, edit rng: random.Rng, edit spots: List<Rect>) {
+  if region.area() == 1 or rng.below(region.area()) < 2 {
+    if rng.below(4) > 0 { spots.push(region) }
+  } else if rng.below(region.width() + region.height() - 2) < region.width() - 1 {
+    x = region.left + 1 + rng.below(region.width() - 1)
+    scatter(Rect { ..region, right: x }, edit rng, edit spots)
+    scatter(Rect { ..region, left: x }, edit rng, edit spots)
+  } else {
+    y = region.top + 1 + rng.below(region.height() - 1)
+    scatter(Rect { ..region, bottom: y }, edit rng, edit spots)
+    scatter(Rect { ..region, top: y }, edit rng, edit spots)
+  }
+}
+
+test "whatever straight cuts made can be sewn back together" (seed: u32) {
+  var rng = random.new(seed), spots = List<Rect>()
+  quilt = Rect.at(0, 0, 1 + rng.below(12), 1 + rng.below(12))
+  scatter(quilt, edit rng, edit spots)
+  rng.shuffle(edit spots)
+
+  pattern = plan(quilt, spots)
+  expect pattern.pieces[..spots.size] == spots
+  pattern.check(Basket {
+    patches: spots.map(spot => Patch {
+      name: "",
+      width: spot.width(),
+      height: spot.height(),
+      color: "",
+      is_upright: true,
+    }),
+  })
+}
