@@ -1,0 +1,90 @@
+// Slow, plain answers to "can these patches be sewn into a quilt of this size?". They're written
+// from SPEC.md, and share no code with the search.
+import random
+import ./basket { Basket, Patch }
+
+type Spot { x: Int, y: Int, width: Int, height: Int }
+
+fn sizes(patch: Patch) -> List<(Int, Int)> {
+  if patch.is_upright or patch.width == patch.height { return [(patch.width, patch.height)] }
+  [(patch.width, patch.height), (patch.height, patch.width)]
+}
+
+// Tries every patch on every square.
+pub fn fits_somehow(basket: Basket, width: Int, height: Int) -> Bool {
+  var spots = List<Spot>()
+  basket.area() <= width * height and place_rest(basket, width, height, edit spots)
+}
+
+fn place_rest(basket: Basket, width: Int, height: Int, edit spots: List<Spot>) -> Bool {
+  patch = basket.patches.get(spots.size) else return can_be_divided(spots)
+  for (w, h) in sizes(patch) {
+    for x in 0..=width - w {
+      for y in 0..=height - h {
+        spot = Spot { x, y, width: w, height: h }
+        if spots.any(other => overlap(spot, other)) { continue }
+        spots.push(spot)
+        if place_rest(basket, width, height, edit spots) { return true }
+        _ = spots.pop()
+      }
+    }
+  }
+
+  false
+}
+
+fn overlap(a: Spot, b: Spot) -> Bool {
+  a.x < b.x + b.width and b.x < a.x + a.width and a.y < b.y + b.height and b.y < a.y + a.height
+}
+
+fn can_be_divided(spots: [Spot]) -> Bool {
+  spots.size <= 1 or spots.any(seam => {
+    divides(spots, spot => spot.x + spot.width <= seam.x, spot => spot.x >= seam.x)
+      or divides(spots, spot => spot.y + spot.height <= seam.y, spot => spot.y >= seam.y)
+  })
+}
+
+fn divides(spots: [Spot], is_before: fn(Spot) -> Bool, is_after: fn(Spot) -> Bool) -> Bool {
+  spots.any(is_before)
+    and spots.all(spot => is_before(spot) or is_after(spot))
+    and can_be_divided(spots.filter(is_before))
+    and can_be_divided(spots.filter(is_after))
+}
+
+// Returns the smallest rectangles that hold all of the patches, by joining every two sets of them
+// in both directions. It manages more patches than `fits_somehow`, but keeps none apart.
+pub fn smallest_quilts(patches: [Patch]) -> List<(Int, Int)> {
+  var by_set = List.filled(1 << patches.size, List<(Int, Int)>())
+  for set in 1..by_set.size {
+    var found = if set.is_power_of_two() { sizes(patches[set.trailing_zeros()]) } else { [] }
+    for half in 1..=set / 2 {
+      if half & set != half { continue }
+      for (w1, h1) in by_set[half] {
+        for (w2, h2) in by_set[set - half] {
+          found.extend([(w1 + w2, max(h1, h2)), (max(w1, w2), h1 + h2)])
+        }
+      }
+    }
+
+    for size in found.sorted() {
+      if by_set[set].all(kept => size.1 < kept.1) { by_set[set].push(size) }
+    }
+  }
+
+  by_set[by_set.size - 1]
+}
+
+pub fn random_basket(edit rng: random.Rng, max_count: Int, max_side: Int) -> Basket {
+  var patches = List<Patch>()
+  for number in 0..=max(rng.below(max_count), rng.below(max_count)) {
+    patches.push(Patch {
+      name: "p{number}",
+      width: 1 + rng.below(max_side),
+      height: 1 + rng.below(max_side),
+      color: "red",
+      is_upright: rng.below(3) == 0,
+    })
+  }
+
+  Basket { patches }
+}

@@ -1,0 +1,54 @@
+import random
+import ./basket { Basket }
+import ./model
+import ./sewing
+
+fn search_of(wanted: Basket) -> Search { Search.new(Stock.new(wanted), wanted.patches.size) }
+
+// Searches to the end, and checks any layout that it finds.
+fn Search.fits(edit self, wanted: Basket, width: Side, height: Side) -> Bool {
+  match @fill(width, height, Int.max_value()) {
+    :found(spots) => {
+      sewing.plan(Rect.at(0, 0, width, height), spots).check(wanted)
+      true
+    }
+    :impossible => false
+    :gave_up => panic("it had no limit")
+  }
+}
+
+test "patches that only fit as a pinwheel don't fit" {
+  wanted = basket.parse("patch a 3x2 red\npatch b 3x2 red\npatch c 3x2 red\npatch d 3x2 red")
+  var search = search_of(wanted)
+  expect not search.fits(wanted, 5, 5) and search.fits(wanted, 6, 4)
+}
+
+test "a search that runs out of moves says so, and can be run again" {
+  wanted = basket.parse("patch a 1x2 red\npatch b 1x1 red")
+  var search = search_of(wanted)
+  expect search.fill(1, 3, 1) is :gave_up
+  expect search.fits(wanted, 1, 3)
+}
+
+test "it finds a layout just when trying every square does" (seed: u32) {
+  var rng = random.new(seed)
+  wanted = model.random_basket(edit rng, 4, 3)
+  var search = search_of(wanted)
+  for width in 1..=5 {
+    for height in 1..=5 {
+      expect search.fits(wanted, width, height) == model.fits_somehow(wanted, width, height)
+    }
+  }
+}
+
+test "it fits the smallest quilts that joining sets finds, and no smaller" (seed: u32) {
+  var rng = random.new(seed)
+  max_side = [4, 9, 50][rng.below(3)]
+  wanted = model.random_basket(edit rng, 6, max_side)
+  var search = search_of(wanted)
+  for (width, height) in model.smallest_quilts(wanted.patches) {
+    expect search.fits(wanted, width, height)
+    expect width == 1 or not search.fits(wanted, width - 1, height)
+    expect height == 1 or not search.fits(wanted, width, height - 1)
+  }
+}

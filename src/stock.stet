@@ -1,0 +1,96 @@
+// The patches that haven't been placed yet. Those that could trade places in any layout are counted
+// as one kind, so the search never tries them in each other's places.
+import ./basket { Basket, Side }
+
+type Kind {
+  width: Side,
+  height: Side,
+  can_turn: Bool,
+  patches: List<Size> = [],
+  unplaced: Size = 0,
+}
+
+// One way to lay a patch of some kind.
+pub data Shape { kind: Size, width: Side, height: Side }
+
+pub type Stock { kinds: List<Kind>, pub readonly shapes: List<Shape>, pub readonly area: Int }
+
+pub fn Stock.new(basket: Basket) -> Stock {
+  var by_traits = Map<(Int, Int, Bool), Kind>()
+  for position, patch in basket.patches {
+    can_turn = not patch.is_upright and patch.width != patch.height
+    is_turned = can_turn and patch.height > patch.width
+    (width, height) = if is_turned {
+      (patch.height, patch.width)
+    } else {
+      (patch.width, patch.height)
+    }
+
+    edit kind = by_traits.get_or_insert((width, height, can_turn), Kind { width, height, can_turn })
+    kind.patches.push(position)
+    kind.unplaced += 1
+  }
+
+  kinds = by_traits.values()
+  var shapes = List<Shape>()
+  for number, kind in kinds {
+    shapes.push(Shape { kind: number, width: kind.width, height: kind.height })
+    if kind.can_turn {
+      shapes.push(Shape { kind: number, width: kind.height, height: kind.width })
+    }
+  }
+
+  // Large patches go first, since small ones are easier to fit in at the end.
+  shapes.sort_by_int(shape => -shape.width * shape.height)
+  Stock { kinds, shapes, area: basket.area() }
+}
+
+pub inline fn Stock.has(self, shape: Shape) -> Bool { @kinds[shape.kind].unplaced > 0 }
+
+// Returns the position in the basket of the patch that was taken.
+pub fn Stock.take_out(edit self, shape: Shape) -> Size {
+  edit kind = @kinds[shape.kind]
+  kind.unplaced -= 1
+  @area -= shape.width * shape.height
+  kind.patches[kind.unplaced]
+}
+
+pub fn Stock.put_back(edit self, shape: Shape) {
+  @kinds[shape.kind].unplaced += 1
+  @area += shape.width * shape.height
+}
+
+// The lengths that patches can add up to when they're laid end to end. Bit n stands for length n.
+pub type Lengths { bits: u64 }
+
+// Returns how much of a gap has to be filler. A gap that's too long for the bits is taken to need
+// none, which can only cost time.
+pub inline fn Lengths.shortfall(self, gap: Int) -> Int {
+  if gap >= 64 { 0 } else { (@bits <<% (63 - gap)).leading_zeros() }
+}
+
+// Returns the lengths that the unplaced patches can make along a row, and down a column.
+pub fn Stock.lengths(self) -> (Lengths, Lengths) {
+  var across: u64 = 1, down: u64 = 1
+  for kind in @kinds {
+    for _ in 0..min(kind.unplaced, 64) {
+      (next_across, next_down) = if kind.can_turn {
+        (
+          longer(across, kind.width) | longer(across, kind.height),
+          longer(down, kind.width) | longer(down, kind.height),
+        )
+      } else {
+        (longer(across, kind.width), longer(down, kind.height))
+      }
+
+      across |= next_across
+      down |= next_down
+    }
+  }
+
+  (Lengths { bits: across }, Lengths { bits: down })
+}
+
+inline fn longer(lengths: u64, by: Side) -> u64 {
+  if by < 64 { lengths <<% by } else { 0 }
+}
