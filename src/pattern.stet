@@ -17,18 +17,19 @@ pub fn Pattern.part(self, number: Size) -> Rect {
 pub type Flaw = wrong_patch | bad_seam | unfinished | neighbors
 
 pub fn Pattern.check(self, basket: Basket) {
-  claim if succeeds { @has_every_patch(basket) }
-  claim if succeeds { @covers_quilt_once() }
-  claim if succeeds { @can_be_sewn() }
-  claim if succeeds { @keeps_apart(basket) }
+  claim if succeeds { @keeps_every_rule(basket) }
 
   @check_patches(basket)
   @check_sewing()
   @check_neighbors(basket)
 }
 
+pub spec fn Pattern.keeps_every_rule(self, basket: Basket) -> Bool {
+  @has_every_patch(basket) and @covers_quilt_once() and @can_be_sewn() and @keeps_apart(basket)
+}
+
 // Each patch has a piece of its own, of its size, and an upright one isn't turned.
-pub spec fn Pattern.has_every_patch(self, basket: Basket) -> Bool {
+spec fn Pattern.has_every_patch(self, basket: Basket) -> Bool {
   basket.patches.size <= @pieces.size and every i, patch in basket.patches {
     (@pieces[i].width() == patch.width and @pieces[i].height() == patch.height)
       or (not patch.is_upright
@@ -38,7 +39,7 @@ pub spec fn Pattern.has_every_patch(self, basket: Basket) -> Bool {
 }
 
 // Each square of the quilt is under exactly one piece, and no piece sticks out.
-pub spec fn Pattern.covers_quilt_once(self) -> Bool {
+spec fn Pattern.covers_quilt_once(self) -> Bool {
   every x: Int, y: Int {
     @pieces.count(piece => piece.covers(x, y)) == Int(@quilt.covers(x, y))
   }
@@ -46,7 +47,7 @@ pub spec fn Pattern.covers_quilt_once(self) -> Bool {
 
 // Each step is a full seam between parts that are finished, and that no earlier step has used. The
 // last part is the quilt.
-pub spec fn Pattern.can_be_sewn(self) -> Bool {
+spec fn Pattern.can_be_sewn(self) -> Bool {
   @pieces.size > 0
     and @part(@pieces.size + @steps.size - 1) == @quilt
     and (every k in 0..@steps.size { @is_full_seam(k) })
@@ -71,7 +72,7 @@ spec fn Pattern.is_full_seam(self, k: Int) -> Bool {
     }
 }
 
-pub spec fn Pattern.keeps_apart(self, basket: Basket) -> Bool {
+spec fn Pattern.keeps_apart(self, basket: Basket) -> Bool {
   every rule in basket.apart {
     every a in rule.these {
       every b in rule.those {

@@ -45,13 +45,23 @@ pub type Outcome =
   | impossible
   | gave_up
 
-pub type Search { stock: Stock, board: Board, frames: List<Frame> = [], patch_count: Size }
+// `work` is in units that take about the same time, whatever the patches and the quilt.
+pub data Report { outcome: Outcome, work: Int }
+
+pub type Search {
+  stock: Stock,
+  board: Board,
+  frames: List<Frame> = [],
+  patch_count: Size,
+  moves: Int = 0,
+}
 
 pub fn Search.new(take stock: Stock, patch_count: Size) -> Search {
   Search { stock, board: Board.new(1, 1), patch_count }
 }
 
-pub fn Search.fill(edit self, width: Side, height: Side, max_moves: Int) -> Outcome {
+// For each unit of patience, it makes enough moves to lay all of the patches a few times over.
+pub fn Search.fill(edit self, width: Side, height: Side, patience: Int) -> Report {
   @board = Board.new(width, height)
 
   // The quilt's left edge is a block with no width, so that every other block has a neighbor.
@@ -69,20 +79,18 @@ pub fn Search.fill(edit self, width: Side, height: Side, max_moves: Int) -> Outc
     spare: width * height - @stock.area,
   })
 
-  outcome = @explore(max_moves)
+  @moves = 0
+  outcome = @explore(patience * (100 + 4 * @patch_count))
   while not @frames.is_empty() { @undo() }
-  outcome
+  Report { outcome, work: @moves * (32 + @stock.shapes.size + height * width.ceil_div(64)) }
 }
 
 fn Search.explore(edit self, max_moves: Int) -> Outcome {
-  if @frames[0].spare < 0 { return :impossible }
-
-  var moves = 0
   while not @frames.is_empty() {
     if @stock.area == 0 { return :found(@spots()) }
-    if moves == max_moves { return :gave_up }
+    if @moves == max_moves { return :gave_up }
     if @next_move() is some(move) {
-      moves += 1
+      @moves += 1
       @make(move)
       if @stock.area > 0 and @is_hopeless() { @undo() }
     } else {

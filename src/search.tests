@@ -7,7 +7,7 @@ fn search_of(wanted: Basket) -> Search { Search.new(Stock.new(wanted), wanted.pa
 
 // Searches to the end, and checks any layout that it finds.
 fn Search.fits(edit self, wanted: Basket, width: Side, height: Side) -> Bool {
-  match @fill(width, height, Int.max_value()) {
+  match @fill(width, height, 1 << 40).outcome {
     :found(spots) => {
       sewing.plan(Rect.at(0, 0, width, height), spots).check(wanted)
       true
@@ -24,10 +24,10 @@ test "patches that only fit as a pinwheel don't fit" {
 }
 
 test "a search that runs out of moves says so, and can be run again" {
-  wanted = basket.parse("patch a 1x2 red\npatch b 1x1 red")
+  wanted = basket.parse(List.filled_by(12, i => "patch p{i} {i + 1}x{i + 1} red\n").join(""))
   var search = search_of(wanted)
-  expect search.fill(1, 3, 1) is :gave_up
-  expect search.fits(wanted, 1, 3)
+  expect search.fill(25, 27, 1).outcome is :gave_up
+  expect search.fits(wanted, 12, 78)
 }
 
 test "it finds a layout just when trying every square does" (seed: u32) {

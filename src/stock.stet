@@ -45,6 +45,24 @@ pub fn Stock.new(basket: Basket) -> Stock {
   Stock { kinds, shapes, area: basket.area() }
 }
 
+// Returns a height that a quilt of this width is sure to need, or none if a patch is too wide for
+// it.
+pub fn Stock.least_height(self, width: Side) -> Int? {
+  var least = @area.ceil_div(width)
+  for kind in @kinds {
+    // A kind that can turn is kept with its longer side as its width.
+    if kind.width <= width {
+      least = max(least, kind.height)
+    } else if kind.can_turn and kind.height <= width {
+      least = max(least, kind.width)
+    } else {
+      return none
+    }
+  }
+
+  least
+}
+
 pub inline fn Stock.has(self, shape: Shape) -> Bool { @kinds[shape.kind].unplaced > 0 }
 
 // Returns the position in the basket of the patch that was taken.

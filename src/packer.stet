@@ -1,0 +1,128 @@
+// Chooses the quilt's size. It runs many short searches, each in a size that would beat the best
+// layout so far, until every such size is ruled out or its effort is spent.
+import random
+import ./basket { Basket, Side, max_side }
+import ./pattern { Pattern }
+import ./rect { Rect }
+import ./search { Search }
+import ./sewing
+import ./stock { Stock }
+
+// The lengths that one side of the quilt may have.
+pub data Bounds { low: Side = 1, high: Side = max_side } where low <= high
+
+pub data Goal { width: Bounds = Bounds {}, height: Bounds = Bounds {}, work: Int }
+
+// `is_best` is true if every layout with less filler has been ruled out.
+pub data Packing { pattern: Pattern, is_best: Bool }
+
+pub type NoLayout = impossible | gave_up
+
+// However long the list is, it gets enough searches to find a fair layout.
+const min_attempts = 24
+
+pub fn pack(basket: Basket, goal: Goal) -> Packing {
+  claim if succeeds { result.pattern.keeps_every_rule(basket) }
+
+  var packer = Packer.new(basket, goal)
+  packer.run()
+
+  is_finished = packer.widths.is_empty()
+  best = packer.best else fail if is_finished { NoLayout.impossible } else { NoLayout.gave_up }
+  pattern = sewing.plan(best.quilt, best.spots) catch _ { panic("the layout can't be sewn") }
+  pattern.check(basket) catch flaw { panic("the layout breaks a rule: {flaw.name}") }
+  Packing { pattern, is_best: is_finished }
+}
+
+type Layout { quilt: Rect, spots: List<Rect> }
+
+// A width that might still give a better layout, at a height from `lowest` to `tallest`.
+type OpenWidth { width: Side, lowest: Int, tallest: Int, attempts: Int = 0 }
+
+type Packer {
+  goal: Goal,
+  search: Search,
+  widths: List<OpenWidth>,  // The squarest come first.
+  best: Layout? = none,
+  attempts: Int = 0,
+  work_done: Int = 0,
+  rng: random.Rng = random.new(1),  // The seed is fixed, so a list always gets the same quilt.
+}
+
+fn Packer.new(basket: Basket, goal: Goal) -> Packer {
+  stock = Stock.new(basket)
+  var widths = List<OpenWidth>()
+  for width in goal.width.low..=goal.width.high {
+    needed = stock.least_height(width) else continue
+    lowest = max(needed, goal.height.low)
+    if lowest <= goal.height.high {
+      widths.push(OpenWidth { width, lowest, tallest: goal.height.high })
+    }
+  }
+
+  widths.sort_by_int(open => (open.width - open.lowest).abs())
+  Packer { goal, search: Search.new(stock, basket.patches.size), widths }
+}
+
+fn Packer.run(edit self) {
+  while not @widths.is_empty() and (@work_done < @goal.work or @attempts < min_attempts) {
+    @attempt(@choose_width())
+    @attempts += 1
+    @widths.retain(open => open.lowest <= open.tallest)
+  }
+}
+
+// Any width may be chosen, but the squarer ones are chosen far more often.
+fn Packer.choose_width(edit self) -> Size {
+  if @best is none and @attempts < min_attempts { return 0 }
+  @rng.below(1 + @rng.below(@widths.size))
+}
+
+fn Packer.attempt(edit self, chosen: Size) {
+  edit open = @widths[chosen]
+  open.attempts += 1
+
+  // Until there's a layout to beat, each attempt gets more room than the last.
+  height = if @best is none {
+    min(open.lowest + open.lowest * @attempts * @attempts / 16, open.tallest)
+  } else {
+    open.tallest
+  }
+
+  report = @search.fill(open.width, height, patience(open.attempts))
+  @work_done += report.work
+  match report.outcome {
+    :found(spots) => @keep(spots)
+    :impossible => open.lowest = height + 1
+    :gave_up => {}
+  }
+}
+
+// Luby's sequence, 1 1 2 1 1 2 4 1 1 2 …, which mixes many short searches with a few long ones.
+fn patience(attempt: Int) -> Int {
+  var n = attempt
+  while not (n + 1).is_power_of_two() { n -= (1 << (n.bit_width() - 1)) - 1 }
+  (n + 1) / 2
+}
+
+// Trims the quilt to the patches, and from then on only looks for a better one.
+fn Packer.keep(edit self, take spots: List<Rect>) {
+  var quilt = Rect.at(0, 0, @goal.width.low, @goal.height.low)
+  for spot in spots {
+    quilt.right = max(quilt.right, spot.right)
+    quilt.bottom = max(quilt.bottom, spot.bottom)
+  }
+
+  for edit open in @widths {
+    open.tallest = min(open.tallest, tallest_to_beat(quilt, open.width))
+  }
+
+  @best = Layout { quilt, spots }
+}
+
+// A better quilt is smaller, or else it's the same size and squarer.
+fn tallest_to_beat(quilt: Rect, width: Side) -> Int {
+  height = quilt.area() / width
+  is_squarer = (width - height).abs() < (quilt.width() - quilt.height()).abs()
+  if width * height < quilt.area() or is_squarer { height } else { height - 1 }
+}

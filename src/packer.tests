@@ -1,0 +1,52 @@
+import ./basket
+import ./model
+
+const thorough = Goal { work: Int.max_value() }
+
+fn squares(count: Int, side: Int) -> Basket {
+  basket.parse(List.filled_by(count, i => "patch p{i} {side}x{side} red\n").join(""))
+}
+
+fn size_of(packing: Packing) -> (Int, Int) {
+  (packing.pattern.quilt.width(), packing.pattern.quilt.height())
+}
+
+expect List.filled_by(10, i => patience(i + 1)) == [1, 1, 2, 1, 1, 2, 4, 1, 1, 2]
+
+test "the least filler wins, and then the squarest quilt" {
+  expect size_of(pack(squares(36, 2), thorough)) == (12, 12)
+  expect size_of(pack(squares(7, 2), thorough)) is (2, 14) | (14, 2)
+}
+
+test "the quilt stays within its bounds, and is padded to reach them" {
+  three_wide = Goal { ..thorough, width: Bounds { low: 6, high: 6 } }
+  expect size_of(pack(squares(7, 2), three_wide)) == (6, 6)
+  expect size_of(pack(squares(1, 2), Goal { ..three_wide, height: Bounds { low: 9 } })) == (6, 9)
+}
+
+test "patches that can't fit are told from those that it gave up on" {
+  tight = Goal { work: 0, width: Bounds { high: 5 }, height: Bounds { high: 5 } }
+  expect pack(squares(5, 2), tight) fails :impossible
+  expect pack(squares(2, max_side), thorough) fails :impossible
+
+  many = basket.parse(List.filled_by(21, i => "patch p{i} {i + 60}x{i + 60} red\n").join(""))
+  expect pack(many, Goal {
+    work: 0,
+    width: Bounds { high: 324 },
+    height: Bounds { high: 324 },
+  }) fails :gave_up
+}
+
+test "a layout that's called the best is as small as any that joining sets finds" (seed: u32) {
+  var rng = random.new(seed)
+  wanted = model.random_basket(edit rng, 6, 8)
+  least = Bounds { low: 1 + rng.below(3) * rng.below(8) }
+  expected = model.smallest_quilts(wanted.patches)
+    .map(((width, height)) => (max(width, least.low), height))
+    .map(((width, height)) => (width * height, (width - height).abs()))
+    .min()
+
+  packing = pack(wanted, Goal { ..thorough, width: least })
+  (width, height) = size_of(packing)
+  expect packing.is_best and (width * height, (width - height).abs()) == expected
+}
