@@ -3,7 +3,7 @@
 import ./basket { Side }
 import ./rect { Rect }
 
-pub type Board { width: Side, height: Side, words_per_row: Side, words: List<u64> }
+pub type Board { width: Side, pub readonly height: Side, words_per_row: Side, words: List<u64> }
 
 pub fn Board.new(width: Side, height: Side) -> Board {
   words_per_row = width.ceil_div(64)

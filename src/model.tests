@@ -1,7 +1,7 @@
 // Slow, plain answers to "can these patches be sewn into a quilt of this size?". They're written
 // from SPEC.md, and share no code with the search.
 import random
-import ./basket { Basket, Patch }
+import ./basket { Apart, Basket, Patch }
 
 type Spot { x: Int, y: Int, width: Int, height: Int }
 
@@ -23,6 +23,7 @@ fn place_rest(basket: Basket, width: Int, height: Int, edit spots: List<Spot>) -
       for y in 0..=height - h {
         spot = Spot { x, y, width: w, height: h }
         if spots.any(other => overlap(spot, other)) { continue }
+        if has_bad_neighbor(basket, spot, spots) { continue }
         spots.push(spot)
         if place_rest(basket, width, height, edit spots) { return true }
         _ = spots.pop()
@@ -35,6 +36,24 @@ fn place_rest(basket: Basket, width: Int, height: Int, edit spots: List<Spot>) -
 
 fn overlap(a: Spot, b: Spot) -> Bool {
   a.x < b.x + b.width and b.x < a.x + a.width and a.y < b.y + b.height and b.y < a.y + a.height
+}
+
+// `spot` is for the patch that comes after those in `spots`.
+fn has_bad_neighbor(basket: Basket, spot: Spot, spots: [Spot]) -> Bool {
+  for i, other in spots {
+    is_kept_apart = basket.apart.any(rule => {
+      (rule.these.has(i) and rule.those.has(spots.size))
+        or (rule.those.has(i) and rule.these.has(spots.size))
+    })
+
+    for (dx, dy) in [(1, 0), (-1, 0), (0, 1), (0, -1)] {
+      if is_kept_apart and overlap(Spot { ..spot, x: spot.x + dx, y: spot.y + dy }, other) {
+        return true
+      }
+    }
+  }
+
+  false
 }
 
 fn can_be_divided(spots: [Spot]) -> Bool {
@@ -87,4 +106,13 @@ pub fn random_basket(edit rng: random.Rng, max_count: Int, max_side: Int) -> Bas
   }
 
   Basket { patches }
+}
+
+pub fn add_random_rules(edit rng: random.Rng, edit basket: Basket) {
+  everyone = List.filled_by(basket.patches.size, i => Size(i))
+  for _ in 0..rng.below(4) {
+    these = rng.sample(everyone, 1 + rng.below(everyone.size))
+    those = rng.sample(everyone, 1 + rng.below(everyone.size))
+    basket.apart.push(Apart { these, those })
+  }
 }

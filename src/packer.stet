@@ -6,7 +6,6 @@ import ./pattern { Pattern }
 import ./rect { Rect }
 import ./search { Search }
 import ./sewing
-import ./stock { Stock }
 
 // The lengths that one side of the quilt may have.
 pub data Bounds { low: Side = 1, high: Side = max_side } where low <= high
@@ -50,10 +49,10 @@ type Packer {
 }
 
 fn Packer.new(basket: Basket, goal: Goal) -> Packer {
-  stock = Stock.new(basket)
+  search = Search.new(basket)
   var widths = List<OpenWidth>()
   for width in goal.width.low..=goal.width.high {
-    needed = stock.least_height(width) else continue
+    needed = search.stock.least_height(width) else continue
     lowest = max(needed, goal.height.low)
     if lowest <= goal.height.high {
       widths.push(OpenWidth { width, lowest, tallest: goal.height.high })
@@ -61,7 +60,7 @@ fn Packer.new(basket: Basket, goal: Goal) -> Packer {
   }
 
   widths.sort_by_int(open => (open.width - open.lowest).abs())
-  Packer { goal, search: Search.new(stock, basket.patches.size), widths }
+  Packer { goal, search, widths }
 }
 
 fn Packer.run(edit self) {

@@ -1,44 +1,38 @@
 // A depth-first search for a layout in a quilt of one size.
 //
-// The quilt is covered from its top left corner by a stack of blocks, each a finished rectangle. A
-// new block starts beside or below the one on top, and may grow until it's as tall or as wide as
-// that neighbor, when the two are joined. A block that overhung its neighbor would cross the seam
-// that has to run past them both, so that's pruned, along with all that could follow from it.
+// The quilt is covered from its top left corner by a stack of blocks, each started against the one
+// before it. Every arrangement that straight seams couldn't divide has a block that overhangs its
+// neighbor, and is pruned at the patch that would make it do so.
 //
 // This misses no layout that can be sewn. The strips between parallel seams can be put in any
 // order, so there's always a version in which the longest comes first, and the others are padded to
-// match.
+// match. Keeping patches apart can forbid that order, so then filler is tried everywhere else too.
+import ./basket { Basket, Side }
+import ./block { Block }
 import ./board { Board }
-import ./rect { Direction, Offset, Rect }
-import ./basket { Side }
+import ./neighbors { Neighbors }
+import ./rect { Direction, Rect }
 import ./stock { Shape, Stock }
 
-type Block {
-  rect: Rect,
-  // How far it can grow without crossing a seam or the quilt's edge.
-  right_limit: Offset,
-  bottom_limit: Offset,
-  // The frame of the block that it will be joined to, and where it lies from there.
-  neighbor: Size,
-  direction: Direction,
-}
-
-type Move =
-  | lay(Shape, Direction)  // Starts a block with a patch.
-  | pad(Direction)         // Adds filler to one side of the top block.
+// A move starts a block in `spot`, against the top one. It's filler if it has no shape.
+type Move { direction: Direction, spot: Rect, shape: Shape? = none }
 
 // The search after a move. It keeps its own stack of these, since a list can be very long.
 type Frame {
+  move: Move,
   block: Block,
-  covered: Rect,          // The squares that the move covered.
-  patch: (Shape, Size)?,  // What covered them, unless it was filler.
   spare: Int,             // How many more squares may be filler.
-  stage: Stage = :flush,  // With `next_shape`, the next move to try from here.
-  next_shape: Size = 0,
+  stage: Stage = :flush,  // With `tried`, the next move to try from here.
+  tried: Size = 0,
 }
 
-// The moves from a frame are tried in this order. A patch is flush if it finishes a seam at once.
-type Stage = flush | loose | padding | done
+// The moves from a frame are tried in this order.
+type Stage =
+  | flush    // A patch that finishes a seam at once.
+  | loose    // Any other patch.
+  | padding  // Filler that makes the top block as long as its neighbor.
+  | sashing  // A strip of filler along one side of the top block.
+  | spacer   // One square of filler, which later moves can grow.
 
 pub type Outcome =
   | found(List<Rect>)  // Where each of the basket's patches lies.
@@ -49,37 +43,33 @@ pub type Outcome =
 pub data Report { outcome: Outcome, work: Int }
 
 pub type Search {
-  stock: Stock,
-  board: Board,
-  frames: List<Frame> = [],
+  pub readonly stock: Stock,
   patch_count: Size,
+  rule_count: Size,
+  board: Board = Board.new(1, 1),
+  neighbors: Neighbors = Neighbors.new(0, 1, 1),
+  frames: List<Frame> = [],
   moves: Int = 0,
 }
 
-pub fn Search.new(take stock: Stock, patch_count: Size) -> Search {
-  Search { stock, board: Board.new(1, 1), patch_count }
+pub fn Search.new(basket: Basket) -> Search {
+  Search {
+    stock: Stock.new(basket),
+    patch_count: basket.patches.size,
+    rule_count: basket.apart.size,
+  }
 }
 
 // For each unit of patience, it makes enough moves to lay all of the patches a few times over.
 pub fn Search.fill(edit self, width: Side, height: Side, patience: Int) -> Report {
   @board = Board.new(width, height)
-
-  // The quilt's left edge is a block with no width, so that every other block has a neighbor.
-  edge = Rect.at(0, 0, 0, height)
-  @frames.push(Frame {
-    block: Block {
-      rect: edge,
-      right_limit: width,
-      bottom_limit: height,
-      neighbor: 0,
-      direction: :below,
-    },
-    covered: edge,
-    patch: none,
-    spare: width * height - @stock.area,
-  })
-
+  @neighbors = Neighbors.new(@rule_count, width, height)
   @moves = 0
+
+  block = Block.first(width, height)
+  move = Move { direction: :below, spot: block.rect }
+  @frames.push(Frame { move, block, spare: width * height - @stock.area })
+
   outcome = @explore(patience * (100 + 4 * @patch_count))
   while not @frames.is_empty() { @undo() }
   Report { outcome, work: @moves * (32 + @stock.shapes.size + height * width.ceil_div(64)) }
@@ -103,108 +93,103 @@ fn Search.explore(edit self, max_moves: Int) -> Outcome {
 
 fn Search.next_move(edit self) -> Move? {
   edit frame = @frames[@frames.size - 1]
-  block = frame.block
-  while frame.stage is :flush | :loose {
-    // Each shape is offered twice, once in each direction.
-    while frame.next_shape < 2 * @stock.shapes.size {
-      shape = @stock.shapes[frame.next_shape / 2]
-      direction: Direction = if frame.next_shape % 2 == 0 { :beside } else { :below }
-      frame.next_shape += 1
-      if not @stock.has(shape) or not block.has_room(shape, direction) { continue }
-      if block.is_flush(shape, direction) == (frame.stage is :flush) {
-        return :lay(shape, direction)
-      }
+  loop {
+    move = if frame.stage is :flush | :loose {
+      frame.next_patch(@stock, @neighbors)
+    } else {
+      frame.next_filler()
     }
 
-    frame.stage = if frame.stage is :flush { :loose } else { :padding }
-    frame.next_shape = 0
-  }
-
-  if frame.stage is :done or block.is_first() { return none }
-  frame.stage = :done
-  :pad(if block.direction is :beside { :below } else { :beside })
-}
-
-// The first block has grown from the quilt's left edge, and has no neighbor.
-fn Block.is_first(self) -> Bool { @direction is :below and @rect.top == 0 }
-
-// The squares in which a new block could grow.
-inline fn Block.room(self, direction: Direction) -> Rect {
-  match direction {
-    :beside => Rect { ..@rect, left: @rect.right, right: @right_limit }
-    :below => Rect { ..@rect, top: @rect.bottom, bottom: @bottom_limit }
+    if move is not none { return move }
+    frame.tried = 0
+    frame.stage = match frame.stage {
+      :flush => :loose
+      :loose => :padding
+      :padding if @rule_count > 0 => :sashing
+      :sashing => :spacer
+      :padding | :spacer => return none
+    }
   }
 }
 
-inline fn Block.has_room(self, shape: Shape, direction: Direction) -> Bool {
-  room = @room(direction)
-  shape.width <= room.width() and shape.height <= room.height()
+// Whatever is laid is tried in both directions, one after the other.
+inline fn Frame.next_direction(edit self) -> Direction {
+  @tried += 1
+  if @tried % 2 == 1 { :beside } else { :below }
 }
 
-inline fn Block.is_flush(self, shape: Shape, direction: Direction) -> Bool {
-  match direction {
-    :beside => shape.height == @rect.height()
-    :below => shape.width == @rect.width()
+fn Frame.next_patch(edit self, stock: Stock, neighbors: Neighbors) -> Move? {
+  while @tried < 2 * stock.shapes.size {
+    shape = stock.shapes[@tried / 2]
+    direction = @next_direction()
+    room = @block.room(direction)
+    if not stock.has(shape) or shape.width > room.width() or shape.height > room.height() {
+      continue
+    }
+
+    is_flush = match direction {
+      :beside => shape.height == room.height()
+      :below => shape.width == room.width()
+    }
+
+    if is_flush != (@stage is :flush) { continue }
+    spot = Rect.at(room.left, room.top, shape.width, shape.height)
+    if neighbors.allow(stock.camps(shape), spot) { return Move { direction, spot, shape } }
   }
+
+  none
 }
 
-// Says whether its side is as long as its neighbor's.
-fn Block.is_ready(self) -> Bool {
-  match @direction {
-    :beside => @rect.bottom == @bottom_limit
-    :below => @rect.right == @right_limit and not @is_first()
+fn Frame.next_filler(edit self) -> Move? {
+  while @tried < 2 {
+    direction = @next_direction()
+    room = @block.room(direction)
+    if room.is_empty() { continue }
+
+    spot = match (@stage, direction) {
+      (:padding, _) if direction == @block.direction or @block.is_first() => continue
+      (:padding, _) => room
+      (:sashing, :beside) => Rect { ..room, right: room.left + 1 }
+      (:sashing, :below) => Rect { ..room, bottom: room.top + 1 }
+      else => Rect.at(room.left, room.top, 1, 1)
+    }
+
+    if spot.area() <= @spare { return Move { direction, spot } }
   }
+
+  none
 }
 
 fn Search.make(edit self, move: Move) {
   top = @frames.size - 1
-  var block = @frames[top].block, spare = @frames[top].spare, patch: (Shape, Size)? = none
-  covered = match move {
-    :lay(shape, direction) => {
-      room = block.room(direction)
-      rect = Rect.at(room.left, room.top, shape.width, shape.height)
-      block = Block {
-        rect,
-        right_limit: room.right,
-        bottom_limit: room.bottom,
-        neighbor: top,
-        direction,
-      }
+  var block = @frames[top].block.start(top, move.direction, move.spot), spare = @frames[top].spare
+  while block.is_ready() { block = @frames[block.neighbor].block.joined(block) }
 
-      patch = (shape, @stock.take_out(shape))
-      rect
-    }
-    :pad(direction) => {
-      room = block.room(direction)
-      block.rect = Rect { ..block.rect, right: room.right, bottom: room.bottom }
-      spare -= room.area()
-      room
-    }
+  @board.flip(move.spot)
+  if move.shape is some(shape) {
+    @stock.take_out(shape)
+    @neighbors.flip(@stock.camps(shape), move.spot)
+  } else {
+    spare -= move.spot.area()
   }
 
-  while block.is_ready() {
-    neighbor = @frames[block.neighbor].block
-    block = Block {
-      ..neighbor,
-      rect: Rect { ..block.rect, left: neighbor.rect.left, top: neighbor.rect.top },
-    }
-  }
-
-  @board.flip(covered)
-  @frames.push(Frame { block, covered, patch, spare })
+  @frames.push(Frame { move, block, spare })
 }
 
 fn Search.undo(edit self) {
-  frame = @frames.pop() else panic("there's no move to undo")
-  @board.flip(frame.covered)
-  if frame.patch is some((shape, _)) { @stock.put_back(shape) }
+  Frame { move, .. } = @frames.pop() else panic("there's no move to undo")
+  @board.flip(move.spot)
+  if move.shape is some(shape) {
+    @stock.put_back(shape)
+    @neighbors.flip(@stock.camps(shape), move.spot)
+  }
 }
 
 // Says whether the rest of the quilt is sure to need more filler than can be spared. What's covered
 // is always a staircase, so the bitboard's rows give the gap in each column too.
 fn Search.is_hopeless(self) -> Bool {
   (across, down) = @stock.lengths()
-  height = @frames[0].block.bottom_limit
+  height = @board.height
   var in_rows = 0, in_columns = 0, free_above = 0
   for y in 0..height {
     free = @board.free_in_row(y)
@@ -217,10 +202,7 @@ fn Search.is_hopeless(self) -> Bool {
 }
 
 fn Search.spots(self) -> List<Rect> {
-  var spots = List.filled(@patch_count, Rect.at(0, 0, 0, 0))
-  for frame in @frames {
-    if frame.patch is some((_, position)) { spots[position] = frame.covered }
-  }
-
-  spots
+  @stock.assign(
+    @frames.filter_map(frame => frame.move.shape.map(shape => (shape, frame.move.spot)))
+  )
 }

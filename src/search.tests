@@ -1,9 +1,7 @@
 import random
-import ./basket { Basket }
+import ./basket
 import ./model
 import ./sewing
-
-fn search_of(wanted: Basket) -> Search { Search.new(Stock.new(wanted), wanted.patches.size) }
 
 // Searches to the end, and checks any layout that it finds.
 fn Search.fits(edit self, wanted: Basket, width: Side, height: Side) -> Bool {
@@ -19,21 +17,28 @@ fn Search.fits(edit self, wanted: Basket, width: Side, height: Side) -> Bool {
 
 test "patches that only fit as a pinwheel don't fit" {
   wanted = basket.parse("patch a 3x2 red\npatch b 3x2 red\npatch c 3x2 red\npatch d 3x2 red")
-  var search = search_of(wanted)
+  var search = Search.new(wanted)
   expect not search.fits(wanted, 5, 5) and search.fits(wanted, 6, 4)
+}
+
+test "patches that are kept apart need filler between them, or meet at a corner" {
+  wanted = basket.parse("patch a 2x2 red\npatch b 2x2 red\napart red red")
+  var search = Search.new(wanted)
+  expect not search.fits(wanted, 4, 3) and search.fits(wanted, 5, 2) and search.fits(wanted, 4, 4)
 }
 
 test "a search that runs out of moves says so, and can be run again" {
   wanted = basket.parse(List.filled_by(12, i => "patch p{i} {i + 1}x{i + 1} red\n").join(""))
-  var search = search_of(wanted)
+  var search = Search.new(wanted)
   expect search.fill(25, 27, 1).outcome is :gave_up
   expect search.fits(wanted, 12, 78)
 }
 
 test "it finds a layout just when trying every square does" (seed: u32) {
   var rng = random.new(seed)
-  wanted = model.random_basket(edit rng, 4, 3)
-  var search = search_of(wanted)
+  var wanted = model.random_basket(edit rng, 4, 3)
+  model.add_random_rules(edit rng, edit wanted)
+  var search = Search.new(wanted)
   for width in 1..=5 {
     for height in 1..=5 {
       expect search.fits(wanted, width, height) == model.fits_somehow(wanted, width, height)
@@ -45,7 +50,7 @@ test "it fits the smallest quilts that joining sets finds, and no smaller" (seed
   var rng = random.new(seed)
   max_side = [4, 9, 50][rng.below(3)]
   wanted = model.random_basket(edit rng, 6, max_side)
-  var search = search_of(wanted)
+  var search = Search.new(wanted)
   for (width, height) in model.smallest_quilts(wanted.patches) {
     expect search.fits(wanted, width, height)
     expect width == 1 or not search.fits(wanted, width - 1, height)

@@ -1,11 +1,14 @@
 // The patches that haven't been placed yet. Those that could trade places in any layout are counted
 // as one kind, so the search never tries them in each other's places.
 import ./basket { Basket, Side }
+import ./neighbors
+import ./rect { Rect }
 
 type Kind {
   width: Side,
   height: Side,
   can_turn: Bool,
+  camps: List<Size>,
   patches: List<Size> = [],
   unplaced: Size = 0,
 }
@@ -16,7 +19,8 @@ pub data Shape { kind: Size, width: Side, height: Side }
 pub type Stock { kinds: List<Kind>, pub readonly shapes: List<Shape>, pub readonly area: Int }
 
 pub fn Stock.new(basket: Basket) -> Stock {
-  var by_traits = Map<(Int, Int, Bool), Kind>()
+  camps_by_patch = neighbors.camps_by_patch(basket)
+  var by_traits = Map<(Int, Int, Bool, List<Size>), Kind>()
   for position, patch in basket.patches {
     can_turn = not patch.is_upright and patch.width != patch.height
     is_turned = can_turn and patch.height > patch.width
@@ -26,7 +30,9 @@ pub fn Stock.new(basket: Basket) -> Stock {
       (patch.width, patch.height)
     }
 
-    edit kind = by_traits.get_or_insert((width, height, can_turn), Kind { width, height, can_turn })
+    camps = camps_by_patch[position]
+    traits = (width, height, can_turn, camps)
+    edit kind = by_traits.get_or_insert(traits, Kind { width, height, can_turn, camps })
     kind.patches.push(position)
     kind.unplaced += 1
   }
@@ -65,17 +71,27 @@ pub fn Stock.least_height(self, width: Side) -> Int? {
 
 pub inline fn Stock.has(self, shape: Shape) -> Bool { @kinds[shape.kind].unplaced > 0 }
 
-// Returns the position in the basket of the patch that was taken.
-pub fn Stock.take_out(edit self, shape: Shape) -> Size {
-  edit kind = @kinds[shape.kind]
-  kind.unplaced -= 1
+pub inline fn Stock.camps(self, shape: Shape) -> [Size] { @kinds[shape.kind].camps }
+
+pub fn Stock.take_out(edit self, shape: Shape) {
+  @kinds[shape.kind].unplaced -= 1
   @area -= shape.width * shape.height
-  kind.patches[kind.unplaced]
 }
 
 pub fn Stock.put_back(edit self, shape: Shape) {
   @kinds[shape.kind].unplaced += 1
   @area += shape.width * shape.height
+}
+
+// Given where shapes were laid for all of the patches, returns each patch's spot.
+pub fn Stock.assign(self, laid: [(Shape, Rect)]) -> List<Rect> {
+  var spots = List.filled(laid.size, Rect.at(0, 0, 0, 0)), assigned = List.filled(@kinds.size, 0)
+  for (shape, spot) in laid {
+    spots[@kinds[shape.kind].patches[assigned[shape.kind]]] = spot
+    assigned[shape.kind] += 1
+  }
+
+  spots
 }
 
 // The lengths that patches can add up to when they're laid end to end. Bit n stands for length n.

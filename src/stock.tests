@@ -6,12 +6,17 @@ test "patches that can trade places are one kind" {
   expect stock.shapes.size == 3
 }
 
+test "patches under different apart rules are different kinds" {
+  stock = Stock.new(basket.parse("patch a 2x3 red\npatch b 2x3 blue\npatch c 2x3 red\napart red b"))
+  expect stock.kinds.map(kind => kind.patches) == [[0, 2], [1]]
+}
+
 test "a gap's shortfall is what the unplaced patches can't make up" {
   var stock = Stock.new(basket.parse("patch a 3x70 red upright\npatch b 5x4 red"))
   (across, down) = stock.lengths()
   expect [0, 2, 3, 6, 7, 8, 63, 64].map(gap => across.shortfall(gap)) == [0, 2, 0, 1, 0, 0, 55, 0]
   expect [3, 4, 9].map(gap => down.shortfall(gap)) == [3, 0, 4]
 
-  expect stock.take_out(stock.shapes[0]) == 0
+  stock.take_out(stock.shapes[0])
   expect stock.lengths().0.shortfall(3) == 3 and stock.area == 20
 }
