@@ -1,19 +1,31 @@
-// quilt [FILE]
+// quilt [FILE] [--width N] [--height N] [--effort N]
 //
-// Reads a list of patches, and says how much they cover.
+// Reads a list of patches, and prints a layout for them and the order in which to sew it.
 import cli
 import io
 import system
 import ./basket
+import ./instructions
+import ./packer { Bounds, Effort, Goal }
 
 // Packs patches into a quilt that can be sewn with straight seams.
+// Each line of the list is one of these:
+//   patch NAME WIDTHxHEIGHT COLOR
+//   patch NAME WIDTHxHEIGHT COLOR upright
+//   apart NAME-OR-COLOR NAME-OR-COLOR
 data Options {
   file: cli.FileOrDash?,  // the list of patches, which is otherwise read from standard input
+  width: Bounds?,         // the quilt's width in squares, such as 40 or 30-40
+  height: Bounds?,        // the quilt's height in squares, such as 40 or 30-40
+  effort: Effort = 2,     // how hard to search, where 1 takes about a second
 }
 
-Options is cli.Cli { file as "FILE" }
+Options is cli.Cli {
+  file as "FILE", width as "--width SQUARES", height as "--height SQUARES"
+}
 
 table Failure | exit_code: u8 {
+  no_layout   | 1
   bad_input   | 2
   lost_output | 3
 }
@@ -29,7 +41,21 @@ fn main() -> u8 {
   }
 
   wanted = basket.parse(list) catch e { return report(:bad_input, e.message()) }
-  output = "The patches cover {wanted.area()} squares.\n"
+  goal = Goal {
+    width: options.width else Bounds {},
+    height: options.height else Bounds {},
+    effort: options.effort,
+  }
+
+  packing = packer.pack(wanted, goal) catch e {
+    size = "a quilt that's {goal.width} wide and {goal.height} tall"
+    return report(:no_layout, match e {
+      :impossible => "these patches can't be sewn into {size}"
+      :gave_up => "no layout was found for {size}, but a higher --effort may find one"
+    })
+  }
+
+  output = instructions.write(wanted, packing)
   io.with_stdout(add => add(output)) catch e {
     return report(:lost_output, "the output is incomplete: {e.text()}")
   }

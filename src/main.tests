@@ -1,19 +1,60 @@
 // These tests run the real main on a simulated machine.
 import server/scenarios { CommandResult, run_command, start_command }
 
-const shirts = "patch plaid 4x3 red upright\npatch denim 3x2 blue\npatch linen 6x1 white\n"
+const shirts = "patch plaid 4x3 red upright\npatch denim 3x2 blue\npatch linen 5x1 white\n"
 
 fn with_tool(scene: fn()) {
   scenarios.run(main, autostart: false, files: [("shirts", shirts)], scene)
 }
 
+const shirts_pattern = """
+  The quilt is 6 wide and 4 tall, and needs 1 square of filler.
+  No layout needs less.
+
+  Piece  Name    Color  Size  Column  Row
+  A      plaid   red    4x3        1    1  upright
+  B      denim   blue   2x3        5    1  turned
+  C      linen   white  5x1        1    4
+  f1     filler  plain  1x1        6    4
+
+  Sewing order
+  1. Sew B (denim) to the right of A (plaid) with a seam of 3, to make block 1 (6x3).
+  2. Sew f1 to the right of C (linen) with a seam of 1, to make block 2 (6x1).
+  3. Sew block 2 below block 1 with a seam of 6, to make the quilt (6x4).
+
+  """
+
 test "the list comes from a file or from standard input" with scenarios {
   with_tool(() => {
     from_file = run_command("shirts")
-    expect from_file == CommandResult { stdout: "The patches cover 24 squares.\n" }
+    expect from_file == CommandResult { stdout: shirts_pattern }
     expect run_command("", input: shirts) == from_file
     expect run_command("-", input: shirts) == from_file
   })
+}
+
+test "one patch needs no sewing" with scenarios {
+  with_tool(() => {
+    printed = run_command("", input: "patch a 2x3 red upright").stdout
+    expect printed.starts_with("The quilt is 2 wide and 3 tall, and needs no filler.\n")
+    expect printed.ends_with("\nThere's nothing to sew.\n")
+  })
+}
+
+test "the quilt's size can be set, and one that's too small exits with 1" with scenarios {
+  with_tool(() => {
+    expect run_command("shirts --width 7 --height 9-20").stdout
+      .starts_with("The quilt is 7 wide and 9 tall")
+    expect run_command("shirts --width 1-3") == CommandResult {
+      exit_code: 1,
+      stderr: "quilt: these patches can't be sewn into a quilt that's 1-3 wide and 1-4096 tall\n",
+    }
+  })
+}
+
+test "a bad option exits with 2" with scenarios {
+  option = each("--width 0", "--width 9-3", "--height 4097", "--height 3-", "--effort -1")
+  with_tool(() => { expect run_command("shirts {option}").exit_code == 2 })
 }
 
 test "input that can't be used exits with 2" with scenarios {

@@ -1,7 +1,7 @@
 // Chooses the quilt's size. It runs many short searches, each in a size that would beat the best
 // layout so far, until every such size is ruled out or its effort is spent.
 import random
-import ./basket { Basket, Side, max_side }
+import ./basket { Basket, Side, max_side, parse_side }
 import ./pattern { Pattern }
 import ./rect { Rect }
 import ./search { Search }
@@ -10,7 +10,29 @@ import ./sewing
 // The lengths that one side of the quilt may have.
 pub data Bounds { low: Side = 1, high: Side = max_side } where low <= high
 
-pub data Goal { width: Bounds = Bounds {}, height: Bounds = Bounds {}, work: Int }
+pub Bounds is Shown {
+  fn text(self) -> Text {
+    if @low == @high { "{@low}" } else { "{@low}-{@high}" }
+  }
+}
+
+pub Bounds is FromText {
+  misfit = "must be a number from 1 to 4096, or a range of them such as 30-40"
+
+  fn read(text: Str) -> Bounds? {
+    (first, second) = text.cut('-')
+    low = try parse_side(first)
+    high = try parse_side(second else first)
+    if low <= high { Bounds { low, high } } else { none }
+  }
+}
+
+// Effort is counted in work and not in time, so that the answer is the same on every machine.
+pub type Effort = Int where it >= 0
+
+const work_per_effort = 1_000_000_000
+
+pub data Goal { width: Bounds = Bounds {}, height: Bounds = Bounds {}, effort: Effort }
 
 // `is_best` is true if every layout with less filler has been ruled out.
 pub data Packing { pattern: Pattern, is_best: Bool }
@@ -64,7 +86,8 @@ fn Packer.new(basket: Basket, goal: Goal) -> Packer {
 }
 
 fn Packer.run(edit self) {
-  while not @widths.is_empty() and (@work_done < @goal.work or @attempts < min_attempts) {
+  while not @widths.is_empty()
+      and (@work_done / work_per_effort < @goal.effort or @attempts < min_attempts) {
     @attempt(@choose_width())
     @attempts += 1
     @widths.retain(open => open.lowest <= open.tallest)

@@ -1,7 +1,7 @@
 import ./basket
 import ./model
 
-const thorough = Goal { work: Int.max_value() }
+const thorough = Goal { effort: Int.max_value() }
 
 fn squares(count: Int, side: Int) -> Basket {
   basket.parse(List.filled_by(count, i => "patch p{i} {side}x{side} red\n").join(""))
@@ -25,13 +25,13 @@ test "the quilt stays within its bounds, and is padded to reach them" {
 }
 
 test "patches that can't fit are told from those that it gave up on" {
-  tight = Goal { work: 0, width: Bounds { high: 5 }, height: Bounds { high: 5 } }
+  tight = Goal { effort: 0, width: Bounds { high: 5 }, height: Bounds { high: 5 } }
   expect pack(squares(5, 2), tight) fails :impossible
   expect pack(squares(2, max_side), thorough) fails :impossible
 
   many = basket.parse(List.filled_by(21, i => "patch p{i} {i + 60}x{i + 60} red\n").join(""))
   expect pack(many, Goal {
-    work: 0,
+    effort: 0,
     width: Bounds { high: 324 },
     height: Bounds { high: 324 },
   }) fails :gave_up

@@ -20,7 +20,7 @@ expect_text() {
 
 echo 'patch plaid 4x3 red' > in
 expect_exit 0 "$PROGRAM" in
-expect_text out '12 squares'
+expect_text out 'needs no filler'
 
 expect_exit 2 "$PROGRAM" missing
 expect_text err 'no such file or folder'
