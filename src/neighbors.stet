@@ -2,6 +2,7 @@
 // 2 * rule and 2 * rule + 1, and each camp has a bitboard of its patches' squares.
 import ./basket { Basket, Side }
 import ./board { Board }
+import ./dead_ends { mix }
 import ./rect { Rect }
 
 // Returns the camps that each patch is in.
@@ -13,6 +14,13 @@ pub fn camps_by_patch(basket: Basket) -> List<List<Size>> {
   }
 
   camps
+}
+
+// It's 0 for a patch that's in no camp.
+pub inline fn fingerprint(camps: [Size]) -> u64 {
+  var mixed: u64 = 0
+  for camp in camps { mixed = mix(mixed, u64(camp)) }
+  mixed
 }
 
 pub type Neighbors { boards: List<Board> }

@@ -10,6 +10,7 @@
 import ./basket { Basket, Side }
 import ./block { Block }
 import ./board { Board }
+import ./dead_ends { DeadEnds }
 import ./neighbors { Neighbors }
 import ./rect { Direction, Rect }
 import ./stock { Shape, Stock }
@@ -48,6 +49,7 @@ pub type Search {
   rule_count: Size,
   board: Board = Board.new(1, 1),
   neighbors: Neighbors = Neighbors.new(0, 1, 1),
+  dead_ends: DeadEnds = DeadEnds.new(),  // It's kept from one search to the next.
   frames: List<Frame> = [],
   moves: Int = 0,
 }
@@ -82,13 +84,19 @@ fn Search.explore(edit self, max_moves: Int) -> Outcome {
     if @next_move() is some(move) {
       @moves += 1
       @make(move)
-      if @stock.area > 0 and @is_hopeless() { @undo() }
+      if @stock.area > 0 and (@dead_ends.has(@remainder()) or @is_hopeless()) { @undo() }
     } else {
+      @dead_ends.add(@remainder())
       @undo()
     }
   }
 
   :impossible
+}
+
+// Returns a fingerprint of what's left to do: the room to fill, and the patches to fill it with.
+inline fn Search.remainder(self) -> u64 {
+  @frames[@frames.size - 1].block.fingerprint() ^ @stock.fingerprint
 }
 
 fn Search.next_move(edit self) -> Move? {
@@ -118,7 +126,7 @@ inline fn Frame.next_direction(edit self) -> Direction {
   if @tried % 2 == 1 { :beside } else { :below }
 }
 
-fn Frame.next_patch(edit self, stock: Stock, neighbors: Neighbors) -> Move? {
+fn Frame.next_patch(edit self, stock: Stock, laid: Neighbors) -> Move? {
   while @tried < 2 * stock.shapes.size {
     shape = stock.shapes[@tried / 2]
     direction = @next_direction()
@@ -134,7 +142,7 @@ fn Frame.next_patch(edit self, stock: Stock, neighbors: Neighbors) -> Move? {
 
     if is_flush != (@stage is :flush) { continue }
     spot = Rect.at(room.left, room.top, shape.width, shape.height)
-    if neighbors.allow(stock.camps(shape), spot) { return Move { direction, spot, shape } }
+    if laid.allow(stock.camps(shape), spot) { return Move { direction, spot, shape } }
   }
 
   none
@@ -162,17 +170,18 @@ fn Frame.next_filler(edit self) -> Move? {
 
 fn Search.make(edit self, move: Move) {
   top = @frames.size - 1
-  var block = @frames[top].block.start(top, move.direction, move.spot), spare = @frames[top].spare
-  while block.is_ready() { block = @frames[block.neighbor].block.joined(block) }
-
+  var spare = @frames[top].spare, camps: u64 = 0
   @board.flip(move.spot)
   if move.shape is some(shape) {
     @stock.take_out(shape)
     @neighbors.flip(@stock.camps(shape), move.spot)
+    camps = neighbors.fingerprint(@stock.camps(shape))
   } else {
     spare -= move.spot.area()
   }
 
+  var block = @frames[top].block.start(top, move.direction, move.spot, camps)
+  while block.is_ready() { block = @frames[block.neighbor].block.joined(block) }
   @frames.push(Frame { move, block, spare })
 }
 

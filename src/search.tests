@@ -34,6 +34,29 @@ test "a search that runs out of moves says so, and can be run again" {
   expect search.fits(wanted, 12, 78)
 }
 
+test "a size that was ruled out is ruled out again from memory" {
+  wanted = basket.parse(List.filled_by(8, i => "patch p{i} {i + 1}x{i + 1} red\n").join(""))
+  var search = Search.new(wanted)
+  first = search.fill(14, 15, 1 << 40)
+  second = search.fill(14, 15, 1 << 40)
+  expect first.outcome is :impossible and second.outcome is :impossible
+  expect second.work * 50 < first.work
+}
+
+// Blocks of one size are then often built from the same patches, with different ones at their
+// edges.
+test "remembering dead ends loses no layout of many small patches that are kept apart" (seed: u32) {
+  var rng = random.new(seed)
+  var wanted = model.random_basket(edit rng, 6, 2)
+  model.add_random_rules(edit rng, edit wanted)
+  var search = Search.new(wanted)
+  for width in 1..=7 {
+    for height in 1..=14 / width {
+      expect search.fits(wanted, width, height) == model.fits_somehow(wanted, width, height)
+    }
+  }
+}
+
 test "it finds a layout just when trying every square does" (seed: u32) {
   var rng = random.new(seed)
   var wanted = model.random_basket(edit rng, 4, 3)

@@ -1,6 +1,7 @@
 // The patches that haven't been placed yet. Those that could trade places in any layout are counted
 // as one kind, so the search never tries them in each other's places.
 import ./basket { Basket, Side }
+import ./dead_ends { mix }
 import ./neighbors
 import ./rect { Rect }
 
@@ -16,7 +17,13 @@ type Kind {
 // One way to lay a patch of some kind.
 pub data Shape { kind: Size, width: Side, height: Side }
 
-pub type Stock { kinds: List<Kind>, pub readonly shapes: List<Shape>, pub readonly area: Int }
+pub type Stock {
+  kinds: List<Kind>,
+  pub readonly shapes: List<Shape>,
+  pub readonly area: Int,
+  // It adds up a fingerprint of the kind of each patch that has been taken out.
+  pub readonly fingerprint: u64 = 0,
+}
 
 pub fn Stock.new(basket: Basket) -> Stock {
   camps_by_patch = neighbors.camps_by_patch(basket)
@@ -76,11 +83,13 @@ pub inline fn Stock.camps(self, shape: Shape) -> [Size] { @kinds[shape.kind].cam
 pub fn Stock.take_out(edit self, shape: Shape) {
   @kinds[shape.kind].unplaced -= 1
   @area -= shape.width * shape.height
+  @fingerprint = @fingerprint +% mix(0, u64(shape.kind))
 }
 
 pub fn Stock.put_back(edit self, shape: Shape) {
   @kinds[shape.kind].unplaced += 1
   @area += shape.width * shape.height
+  @fingerprint = @fingerprint -% mix(0, u64(shape.kind))
 }
 
 // Given where shapes were laid for all of the patches, returns each patch's spot.
