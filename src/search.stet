@@ -7,6 +7,7 @@
 // This misses no layout that can be sewn. The strips between parallel seams can be put in any
 // order, so there's always a version in which the longest comes first, and the others are padded to
 // match. Keeping patches apart can forbid that order, so then filler is tried everywhere else too.
+import random
 import ./basket { Basket, Side }
 import ./block { Block }
 import ./board { Board }
@@ -52,6 +53,7 @@ pub type Search {
   dead_ends: DeadEnds = DeadEnds.new(),  // It's kept from one search to the next.
   frames: List<Frame> = [],
   moves: Int = 0,
+  rng: random.Rng = random.new(2),
 }
 
 pub fn Search.new(basket: Basket) -> Search {
@@ -67,6 +69,7 @@ pub fn Search.fill(edit self, width: Side, height: Side, patience: Int) -> Repor
   @board = Board.new(width, height)
   @neighbors = Neighbors.new(@rule_count, width, height)
   @moves = 0
+  @stock.shuffle(edit @rng)
 
   block = Block.first(width, height)
   move = Move { direction: :below, spot: block.rect }

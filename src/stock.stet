@@ -1,5 +1,6 @@
 // The patches that haven't been placed yet. Those that could trade places in any layout are counted
 // as one kind, so the search never tries them in each other's places.
+import random
 import ./basket { Basket, Side }
 import ./dead_ends { mix }
 import ./neighbors
@@ -53,9 +54,16 @@ pub fn Stock.new(basket: Basket) -> Stock {
     }
   }
 
-  // Large patches go first, since small ones are easier to fit in at the end.
-  shapes.sort_by_int(shape => -shape.width * shape.height)
   Stock { kinds, shapes, area: basket.area() }
+}
+
+// Puts the shapes in a new order, so that each search takes a different path. Large ones tend to go
+// first, since small ones are easier to fit in at the end.
+pub fn Stock.shuffle(edit self, edit rng: random.Rng) {
+  spread = 16 << rng.below(6)
+  var ranked = @shapes.map(shape => (shape.width * shape.height * (32 + rng.below(spread)), shape))
+  ranked.sort_by_int(((rank, _)) => -rank)
+  @shapes = ranked.map(((_, shape)) => shape)
 }
 
 // Returns a height that a quilt of this width is sure to need, or none if a patch is too wide for

@@ -17,6 +17,16 @@ test "a gap's shortfall is what the unplaced patches can't make up" {
   expect [0, 2, 3, 6, 7, 8, 63, 64].map(gap => across.shortfall(gap)) == [0, 2, 0, 1, 0, 0, 55, 0]
   expect [3, 4, 9].map(gap => down.shortfall(gap)) == [3, 0, 4]
 
-  stock.take_out(stock.shapes[0])
+  stock.take_out(Shape { kind: 0, width: 3, height: 70 })
   expect stock.lengths().0.shortfall(3) == 3 and stock.area == 20
+}
+
+test "shuffling changes the order of the shapes, and loses none" {
+  list = List.filled_by(20, i => "patch p{i} {i + 20}x9 red\n").join("")
+  var stock = Stock.new(basket.parse(list)), rng = random.new(1)
+  stock.shuffle(edit rng)
+  before = stock.shapes
+  stock.shuffle(edit rng)
+  expect stock.shapes != before and stock.shapes.size == 40
+  expect before.all(shape => stock.shapes.has(shape))
 }
