@@ -97,18 +97,21 @@ fn Packer.run(edit self) {
 // Any width may be chosen, but the squarer ones are chosen far more often.
 fn Packer.choose_width(edit self) -> Size {
   if @best is none and @attempts < min_attempts { return 0 }
-  @rng.below(1 + @rng.below(@widths.size))
+  favor_small(edit @rng, @widths.size)
 }
+
+fn favor_small(edit rng: random.Rng, count: Int) -> Size { rng.below(1 + rng.below(count)) }
 
 fn Packer.attempt(edit self, chosen: Size) {
   edit open = @widths[chosen]
   open.attempts += 1
 
-  // Until there's a layout to beat, each attempt gets more room than the last.
+  // Until there's a layout to beat, each attempt gets more room than the last. After that, some aim
+  // well below the best, since a tight quilt prunes sooner.
   height = if @best is none {
     min(open.lowest + open.lowest * @attempts * @attempts / 16, open.tallest)
   } else {
-    open.tallest
+    open.tallest - favor_small(edit @rng, open.tallest - open.lowest + 1)
   }
 
   report = @search.fill(open.width, height, patience(open.attempts))

@@ -12,29 +12,13 @@ import ./basket { Basket, Side }
 import ./block { Block }
 import ./board { Board }
 import ./dead_ends { DeadEnds }
+import ./moves { Choices, Move }
 import ./neighbors { Neighbors }
-import ./rect { Direction, Rect }
-import ./stock { Shape, Stock }
-
-// A move starts a block in `spot`, against the top one. It's filler if it has no shape.
-type Move { direction: Direction, spot: Rect, shape: Shape? = none }
+import ./rect { Rect }
+import ./stock { Lengths, Stock }
 
 // The search after a move. It keeps its own stack of these, since a list can be very long.
-type Frame {
-  move: Move,
-  block: Block,
-  spare: Int,             // How many more squares may be filler.
-  stage: Stage = :flush,  // With `tried`, the next move to try from here.
-  tried: Size = 0,
-}
-
-// The moves from a frame are tried in this order.
-type Stage =
-  | flush    // A patch that finishes a seam at once.
-  | loose    // Any other patch.
-  | padding  // Filler that makes the top block as long as its neighbor.
-  | sashing  // A strip of filler along one side of the top block.
-  | spacer   // One square of filler, which later moves can grow.
+type Frame { move: Move, block: Block, remainder: u64, choices: Choices }
 
 pub type Outcome =
   | found(List<Rect>)  // Where each of the basket's patches lies.
@@ -52,7 +36,7 @@ pub type Search {
   neighbors: Neighbors = Neighbors.new(0, 1, 1),
   dead_ends: DeadEnds = DeadEnds.new(),  // It's kept from one search to the next.
   frames: List<Frame> = [],
-  moves: Int = 0,
+  move_count: Int = 0,
   rng: random.Rng = random.new(2),
 }
 
@@ -68,112 +52,39 @@ pub fn Search.new(basket: Basket) -> Search {
 pub fn Search.fill(edit self, width: Side, height: Side, patience: Int) -> Report {
   @board = Board.new(width, height)
   @neighbors = Neighbors.new(@rule_count, width, height)
-  @moves = 0
+  @move_count = 0
   @stock.shuffle(edit @rng)
 
   block = Block.first(width, height)
-  move = Move { direction: :below, spot: block.rect }
-  @frames.push(Frame { move, block, spare: width * height - @stock.area })
+  @enter(Move { direction: :below, spot: block.rect }, block, width * height - @stock.area)
+  outcome = @explore(patience * (50 + 2 * @patch_count))
+  while @frames.pop() is some(frame) { @undo(frame.move) }
 
-  outcome = @explore(patience * (100 + 4 * @patch_count))
-  while not @frames.is_empty() { @undo() }
-  Report { outcome, work: @moves * (32 + @stock.shapes.size + height * width.ceil_div(64)) }
+  work_per_move = 32 + @stock.shapes.size + height * width.ceil_div(64)
+  Report { outcome, work: (@move_count + 1) * work_per_move }
 }
 
 fn Search.explore(edit self, max_moves: Int) -> Outcome {
   while not @frames.is_empty() {
     if @stock.area == 0 { return :found(@spots()) }
-    if @moves == max_moves { return :gave_up }
-    if @next_move() is some(move) {
-      @moves += 1
+    if @move_count == max_moves { return :gave_up }
+
+    edit top = @frames[@frames.size - 1]
+    if top.choices.next(top.block, @stock, @neighbors) is some(move) {
       @make(move)
-      if @stock.area > 0 and (@dead_ends.has(@remainder()) or @is_hopeless()) { @undo() }
-    } else {
-      @dead_ends.add(@remainder())
-      @undo()
+    } else if @frames.pop() is some(spent) {
+      @dead_ends.add(spent.remainder)
+      @undo(spent.move)
     }
   }
 
   :impossible
 }
 
-// Returns a fingerprint of what's left to do: the room to fill, and the patches to fill it with.
-inline fn Search.remainder(self) -> u64 {
-  @frames[@frames.size - 1].block.fingerprint() ^ @stock.fingerprint
-}
-
-fn Search.next_move(edit self) -> Move? {
-  edit frame = @frames[@frames.size - 1]
-  loop {
-    move = if frame.stage is :flush | :loose {
-      frame.next_patch(@stock, @neighbors)
-    } else {
-      frame.next_filler()
-    }
-
-    if move is not none { return move }
-    frame.tried = 0
-    frame.stage = match frame.stage {
-      :flush => :loose
-      :loose => :padding
-      :padding if @rule_count > 0 => :sashing
-      :sashing => :spacer
-      :padding | :spacer => return none
-    }
-  }
-}
-
-// Whatever is laid is tried in both directions, one after the other.
-inline fn Frame.next_direction(edit self) -> Direction {
-  @tried += 1
-  if @tried % 2 == 1 { :beside } else { :below }
-}
-
-fn Frame.next_patch(edit self, stock: Stock, laid: Neighbors) -> Move? {
-  while @tried < 2 * stock.shapes.size {
-    shape = stock.shapes[@tried / 2]
-    direction = @next_direction()
-    room = @block.room(direction)
-    if not stock.has(shape) or shape.width > room.width() or shape.height > room.height() {
-      continue
-    }
-
-    is_flush = match direction {
-      :beside => shape.height == room.height()
-      :below => shape.width == room.width()
-    }
-
-    if is_flush != (@stage is :flush) { continue }
-    spot = Rect.at(room.left, room.top, shape.width, shape.height)
-    if laid.allow(stock.camps(shape), spot) { return Move { direction, spot, shape } }
-  }
-
-  none
-}
-
-fn Frame.next_filler(edit self) -> Move? {
-  while @tried < 2 {
-    direction = @next_direction()
-    room = @block.room(direction)
-    if room.is_empty() { continue }
-
-    spot = match (@stage, direction) {
-      (:padding, _) if direction == @block.direction or @block.is_first() => continue
-      (:padding, _) => room
-      (:sashing, :beside) => Rect { ..room, right: room.left + 1 }
-      (:sashing, :below) => Rect { ..room, bottom: room.top + 1 }
-      else => Rect.at(room.left, room.top, 1, 1)
-    }
-
-    if spot.area() <= @spare { return Move { direction, spot } }
-  }
-
-  none
-}
-
 fn Search.make(edit self, move: Move) {
   top = @frames.size - 1
-  var spare = @frames[top].spare, camps: u64 = 0
+  var spare = @frames[top].choices.spare, camps: u64 = 0
+  @move_count += 1
   @board.flip(move.spot)
   if move.shape is some(shape) {
     @stock.take_out(shape)
@@ -185,11 +96,21 @@ fn Search.make(edit self, move: Move) {
 
   var block = @frames[top].block.start(top, move.direction, move.spot, camps)
   while block.is_ready() { block = @frames[block.neighbor].block.joined(block) }
-  @frames.push(Frame { move, block, spare })
+  @enter(move, block, spare)
 }
 
-fn Search.undo(edit self) {
-  Frame { move, .. } = @frames.pop() else panic("there's no move to undo")
+// Goes on from a move that has been made, or undoes it if the remainder is sure to fail. The
+// remainder is the room that's left and the patches to fill it with.
+fn Search.enter(edit self, move: Move, block: Block, spare: Int) {
+  remainder = block.fingerprint() ^ @stock.fingerprint
+  if @dead_ends.has(remainder) { return @undo(move) }
+
+  (across, down) = @stock.lengths()
+  if least_filler(@board, across, down) > spare { return @undo(move) }
+  @frames.push(Frame { move, block, remainder, choices: Choices.new(spare, across, down) })
+}
+
+fn Search.undo(edit self, move: Move) {
   @board.flip(move.spot)
   if move.shape is some(shape) {
     @stock.put_back(shape)
@@ -197,20 +118,18 @@ fn Search.undo(edit self) {
   }
 }
 
-// Says whether the rest of the quilt is sure to need more filler than can be spared. What's covered
-// is always a staircase, so the bitboard's rows give the gap in each column too.
-fn Search.is_hopeless(self) -> Bool {
-  (across, down) = @stock.lengths()
-  height = @board.height
+// Returns how much of the rest of the quilt is sure to be filler. What's covered is always a
+// staircase, so the bitboard's rows give the gap in each column too.
+fn least_filler(board: Board, across: Lengths, down: Lengths) -> Int {
   var in_rows = 0, in_columns = 0, free_above = 0
-  for y in 0..height {
-    free = @board.free_in_row(y)
+  for y in 0..board.height {
+    free = board.free_in_row(y)
     in_rows += across.shortfall(free)
-    in_columns += (free - free_above) * down.shortfall(height - y)
+    in_columns += (free - free_above) * down.shortfall(board.height - y)
     free_above = free
   }
 
-  max(in_rows, in_columns) > @frames[@frames.size - 1].spare
+  max(in_rows, in_columns)
 }
 
 fn Search.spots(self) -> List<Rect> {
