@@ -1,8 +1,9 @@
 // What can be laid against a block, and in which order to try it.
 import ./block { Block }
 import ./neighbors { Neighbors }
+import ./rack { Shape }
 import ./rect { Direction, Rect }
-import ./stock { Lengths, Shape, Stock }
+import ./stock { Lengths, Stock }
 
 // A move starts a block in `spot`, against the top one. It's filler if it has no shape.
 pub data Move { direction: Direction, spot: Rect, shape: Shape? = none }
@@ -60,29 +61,33 @@ pub fn Choices.next(edit self, block: Block, stock: Stock, neighbors: Neighbors)
   }
 }
 
-// Whatever is laid is tried in both directions, one after the other.
-inline fn Choices.next_direction(edit self) -> Direction {
-  @tried += 1
-  if @tried % 2 == 1 { :beside } else { :below }
-}
+// Whatever is laid is tried in both directions, so `tried` goes up by two for each shape.
+const directions = [Direction.beside, Direction.below]
 
 fn Choices.next_patch(edit self, block: Block, stock: Stock, neighbors: Neighbors) -> Move? {
-  while @tried < 2 * stock.shapes.size {
-    shape = stock.shapes[@tried / 2]
-    direction = @next_direction()
-    if not stock.has(shape) { continue }
+  rooms = [block.room(:beside), block.room(:below)]
+  var found: Move? = none
+  stock.rack.scan(@tried / 2, rooms[0], rooms[1], position => {
+    shape = stock.rack.shapes[position]
+    for side, room in rooms {
+      rank = @rank_of(shape, room) else continue
+      if rank < @rank { @next_rank = max(@next_rank, rank) }
+      if rank != @rank or 2 * position + side < @tried { continue }
 
-    room = block.room(direction)
-    rank = @rank_of(shape, room) else continue
-    if rank < @rank { @next_rank = max(@next_rank, rank) }
-    if rank != @rank { continue }
+      spot = Rect.at(room.left, room.top, shape.width, shape.height)
+      if neighbors.allow(stock.camps(shape), spot) {
+        @tried = 2 * position + side + 1
+        found = Move { direction: directions[side], spot, shape }
+        return true
+      }
 
-    spot = Rect.at(room.left, room.top, shape.width, shape.height)
-    if neighbors.allow(stock.camps(shape), spot) { return Move { direction, spot, shape } }
-    @was_refused[Int(direction)] = true
-  }
+      @was_refused[side] = true
+    }
 
-  none
+    false
+  })
+
+  found
 }
 
 // A patch ranks higher for each way that it spans the room, and then for leaving gaps that other
@@ -99,11 +104,13 @@ inline fn Choices.rank_of(self, shape: Shape, room: Rect) -> Int? {
 
 fn Choices.next_filler(edit self, block: Block) -> Move? {
   while @tried < 2 {
-    direction = @next_direction()
+    side = @tried
+    @tried += 1
+    direction = directions[side]
     room = block.room(direction)
     if room.is_empty() { continue }
 
-    was_refused = @was_refused[Int(direction)]
+    was_refused = @was_refused[side]
     spot = match @stage {
       :needed_sashing if was_refused => sashing(room, direction)
       :padding if direction != block.direction and not block.is_first() => room

@@ -60,7 +60,7 @@ pub fn Search.fill(edit self, width: Side, height: Side, patience: Int) -> Repor
   outcome = @explore(patience * (50 + 2 * @patch_count))
   while @frames.pop() is some(frame) { @undo(frame.move) }
 
-  work_per_move = 32 + @stock.shapes.size + height * width.ceil_div(64)
+  work_per_move = 32 + @stock.rack.shapes.size + height * width.ceil_div(64)
   Report { outcome, work: (@move_count + 1) * work_per_move }
 }
 

@@ -4,6 +4,7 @@ import random
 import ./basket { Basket, Side }
 import ./dead_ends { mix }
 import ./neighbors
+import ./rack { Rack, Shape }
 import ./rect { Rect }
 
 type Kind {
@@ -15,12 +16,9 @@ type Kind {
   unplaced: Size = 0,
 }
 
-// One way to lay a patch of some kind.
-pub data Shape { kind: Size, width: Side, height: Side }
-
 pub type Stock {
   kinds: List<Kind>,
-  pub readonly shapes: List<Shape>,
+  pub readonly rack: Rack,
   pub readonly area: Int,
   // It adds up a fingerprint of the kind of each patch that has been taken out.
   pub readonly fingerprint: u64 = 0,
@@ -54,16 +52,19 @@ pub fn Stock.new(basket: Basket) -> Stock {
     }
   }
 
-  Stock { kinds, shapes, area: basket.area() }
+  Stock { rack: Rack.new(shapes, kinds.size), kinds, area: basket.area() }
 }
 
 // Puts the shapes in a new order, so that each search takes a different path. Large ones tend to go
 // first, since small ones are easier to fit in at the end.
 pub fn Stock.shuffle(edit self, edit rng: random.Rng) {
+  require @fingerprint == 0  // No patch is out.
+
   spread = 16 << rng.below(6)
-  var ranked = @shapes.map(shape => (shape.width * shape.height * (32 + rng.below(spread)), shape))
+  var ranked =
+    @rack.shapes.map(shape => (shape.width * shape.height * (32 + rng.below(spread)), shape))
   ranked.sort_by_int(((rank, _)) => -rank)
-  @shapes = ranked.map(((_, shape)) => shape)
+  @rack = Rack.new(ranked.map(((_, shape)) => shape), @kinds.size)
 }
 
 // Returns a height that a quilt of this width is sure to need, or none if a patch is too wide for
@@ -84,18 +85,18 @@ pub fn Stock.least_height(self, width: Side) -> Int? {
   least
 }
 
-pub inline fn Stock.has(self, shape: Shape) -> Bool { @kinds[shape.kind].unplaced > 0 }
-
 pub inline fn Stock.camps(self, shape: Shape) -> [Size] { @kinds[shape.kind].camps }
 
 pub fn Stock.take_out(edit self, shape: Shape) {
   @kinds[shape.kind].unplaced -= 1
+  if @kinds[shape.kind].unplaced == 0 { @rack.hide(shape.kind) }
   @area -= shape.width * shape.height
   @fingerprint = @fingerprint +% mix(0, u64(shape.kind))
 }
 
 pub fn Stock.put_back(edit self, shape: Shape) {
   @kinds[shape.kind].unplaced += 1
+  @rack.show(shape.kind)
   @area += shape.width * shape.height
   @fingerprint = @fingerprint -% mix(0, u64(shape.kind))
 }

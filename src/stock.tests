@@ -3,7 +3,7 @@ import ./basket
 test "patches that can trade places are one kind" {
   stock = Stock.new(basket.parse("patch a 2x3 red\npatch b 3x2 blue\npatch c 2x3 red upright"))
   expect stock.kinds.map(kind => kind.patches) == [[0, 1], [2]]
-  expect stock.shapes.size == 3
+  expect stock.rack.shapes.size == 3
 }
 
 test "patches under different apart rules are different kinds" {
@@ -25,8 +25,8 @@ test "shuffling changes the order of the shapes, and loses none" {
   list = List.filled_by(20, i => "patch p{i} {i + 20}x9 red\n").join("")
   var stock = Stock.new(basket.parse(list)), rng = random.new(1)
   stock.shuffle(edit rng)
-  before = stock.shapes
+  before = stock.rack.shapes
   stock.shuffle(edit rng)
-  expect stock.shapes != before and stock.shapes.size == 40
-  expect before.all(shape => stock.shapes.has(shape))
+  expect stock.rack.shapes != before and stock.rack.shapes.size == 40
+  expect before.all(shape => stock.rack.shapes.has(shape))
 }
