@@ -1,6 +1,7 @@
 // Writes a pattern out for the person who will sew it.
 import unicode
 import ./basket { Basket }
+import ./drawing
 import ./packer { Packing }
 import ./pattern { Pattern }
 import ./rect { Rect }
@@ -10,6 +11,7 @@ pub fn write(basket: Basket, packing: Packing) -> Text {
   labels = List.filled_by(pattern.pieces.size, n => label(n, basket.patches.size))
   [
     summary(basket, packing),
+    drawing.draw(basket, pattern, labels),
     piece_table(basket, pattern, labels),
     sewing_order(basket, pattern, labels),
   ].join("\n")

@@ -11,6 +11,16 @@ const shirts_pattern = """
   The quilt is 6 wide and 4 tall, and needs 1 square of filler.
   No layout needs less.
 
+  ┌───────────────┬───────┐
+  │               │       │
+  │       A       │   B   │
+  │     plaid     │ denim │
+  │      red      │ blue  │
+  │               │       │
+  ├───────────────┴───┬───┤
+  │         C         │f1░│
+  └───────────────────┴───┘
+
   Piece  Name    Color  Size  Column  Row
   A      plaid   red    4x3        1    1  upright
   B      denim   blue   2x3        5    1  turned

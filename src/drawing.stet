@@ -1,0 +1,144 @@
+// Draws a pattern in text. It's to scale, except that small pieces are stretched to hold their
+// labels.
+import unicode
+import ./basket { Basket }
+import ./pattern { Pattern }
+
+// A square is drawn up to 4 characters wide, or fewer if that keeps the quilt to about a screen. A
+// character is about twice as tall as it's wide.
+const max_scale = 4.0
+const screen_columns = 76.0
+const screen_lines = 60.0
+
+// The bits say which ways a seam leaves a cell, and together they're a position in `seam_symbols`.
+const up: u8 = 1
+const down: u8 = 2
+const left: u8 = 4
+const right: u8 = 8
+const seam_symbols: List<Char> = " ╵╷│╴┘┐┤╶└┌├─┴┬┼".char_list()
+const filler_symbol: Char = '░'
+
+type Cell = seams(u8) | symbol(Char)
+type Canvas { lines: List<List<Cell>> }
+
+// The cells that a piece's outline runs through.
+type Outline { left: Size, top: Size, right: Size, bottom: Size }
+
+pub fn draw(basket: Basket, pattern: Pattern, labels: [Text]) -> Text {
+  (width, height) = (pattern.quilt.width(), pattern.quilt.height())
+  scale = min(max_scale, min(screen_columns / F64(width), 2.0 * screen_lines / F64(height)))
+  var across = List<Span>(), downward = List<Span>()
+  for n, piece in pattern.pieces {
+    across.push(Span { from: piece.left, to: piece.right, needs: labels[n].size })
+    downward.push(Span { from: piece.top, to: piece.bottom, needs: 1 })
+  }
+
+  columns = positions(width, scale, across)
+  lines = positions(height, scale / 2.0, downward)
+  var canvas = Canvas {
+    lines: List.filled(lines[height] + 1, List.filled(columns[width] + 1, Cell.seams(0))),
+  }
+
+  for n, piece in pattern.pieces {
+    outline = Outline {
+      left: columns[piece.left],
+      top: lines[piece.top],
+      right: columns[piece.right],
+      bottom: lines[piece.bottom],
+    }
+
+    canvas.trace_seams(outline)
+    if basket.patches.get(n) is some(patch) {
+      canvas.caption(outline, [labels[n], patch.name, patch.color])
+    } else {
+      canvas.shade(outline)
+      canvas.caption(outline, [labels[n]])
+    }
+  }
+
+  canvas.text()
+}
+
+// A piece along one axis, and how many cells it needs between its seams.
+type Span { from: Size, to: Size, needs: Size }
+
+// Returns the cell that each grid line from 0 to `length` is drawn in. Different seams never share
+// one.
+fn positions(length: Size, scale: F64, spans: [Span]) -> List<Int> {
+  var ending_at = List.filled(length + 1, List<Span>())
+  for span in spans { ending_at[span.to].push(span) }
+
+  var cells = List.filled(length + 1, 0), last_seam = 0
+  for at in 1..=length {
+    cells[at] = (F64(at) * scale).round().to_int() else panic("the scale is finite")
+    if ending_at[at].is_empty() { continue }
+    cells[at] = max(cells[at], last_seam + 1)
+    for span in ending_at[at] {
+      cells[at] = max(cells[at], cells[span.from] + span.needs + 1)
+    }
+
+    last_seam = cells[at]
+  }
+
+  cells
+}
+
+fn Canvas.trace_seams(edit self, outline: Outline) {
+  for y in [outline.top, outline.bottom] {
+    for x in outline.left..outline.right {
+      @add_seam(x, y, right)
+      @add_seam(x + 1, y, left)
+    }
+  }
+
+  for x in [outline.left, outline.right] {
+    for y in outline.top..outline.bottom {
+      @add_seam(x, y, down)
+      @add_seam(x, y + 1, up)
+    }
+  }
+}
+
+fn Canvas.add_seam(edit self, x: Size, y: Size, way: u8) {
+  :seams(ways) = @lines[y][x] else panic("a seam runs through a piece")
+  @lines[y][x] = :seams(ways | way)
+}
+
+fn Canvas.shade(edit self, outline: Outline) {
+  for y in outline.top + 1..outline.bottom {
+    @lines[y][outline.left + 1..outline.right].fill(:symbol(filler_symbol))
+  }
+}
+
+// Centers as many of the words as fit, one to a line. A word whose characters aren't each one cell
+// wide would push the seams out of line, so it's left to the table of pieces.
+fn Canvas.caption(edit self, outline: Outline, words: [Text]) {
+  (width, height) = (outline.right - outline.left - 1, outline.bottom - outline.top - 1)
+  fitting = words
+    .map(word => word.char_list())
+    .filter(word => word.size <= width and word.all(c => unicode.char_width(c) == 1))
+
+  shown = fitting.first_items(height)
+  for i, word in shown {
+    edit line = @lines[outline.top + 1 + (height - shown.size) / 2 + i]
+    for j, c in word {
+      line[outline.left + 1 + (width - word.size) / 2 + j] = :symbol(c)
+    }
+  }
+}
+
+fn Canvas.text(self) -> Text {
+  var text = ""
+  for line in @lines {
+    for cell in line {
+      text.push_char(match cell {
+        :seams(ways) => seam_symbols[ways]
+        :symbol(c) => c
+      })
+    }
+
+    text.push('\n')
+  }
+
+  text
+}
