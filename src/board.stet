@@ -3,7 +3,12 @@
 import ./basket { Side }
 import ./rect { Rect }
 
-pub type Board { width: Side, pub readonly height: Side, words_per_row: Side, words: List<u64> }
+pub type Board {
+  pub readonly width: Side,
+  pub readonly height: Side,
+  words_per_row: Side,
+  words: List<u64>,
+}
 
 pub fn Board.new(width: Side, height: Side) -> Board {
   words_per_row = width.ceil_div(64)

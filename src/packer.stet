@@ -90,7 +90,6 @@ fn Packer.run(edit self) {
       and (@work_done / work_per_effort < @goal.effort or @attempts < min_attempts) {
     @attempt(@choose_width())
     @attempts += 1
-    @widths.retain(open => open.lowest <= open.tallest)
   }
 }
 
@@ -119,8 +118,10 @@ fn Packer.attempt(edit self, chosen: Size) {
   match report.outcome {
     :found(spots) => @keep(spots)
     :impossible => open.lowest = height + 1
-    :gave_up => {}
+    :gave_up => return
   }
+
+  @widths.retain(each_open => each_open.lowest <= each_open.tallest)
 }
 
 // Luby's sequence, 1 1 2 1 1 2 4 1 1 2 …, which mixes many short searches with a few long ones.

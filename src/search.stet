@@ -60,8 +60,15 @@ pub fn Search.fill(edit self, width: Side, height: Side, patience: Int) -> Repor
   outcome = @explore(patience * (50 + 2 * @patch_count))
   while @frames.pop() is some(frame) { @undo(frame.move) }
 
-  work_per_move = 32 + @stock.rack.shapes.size + height * width.ceil_div(64)
-  Report { outcome, work: (@move_count + 1) * work_per_move }
+  Report { outcome, work: @work() }
+}
+
+// The weights were fitted to timings, and make a unit about a nanosecond.
+fn Search.work(self) -> Int {
+  board_words = @board.height * @board.width.ceil_div(64)
+  shapes = @stock.rack.shapes.size
+  setup = 1000 + 50 * shapes + 2 * @rule_count * (50 + board_words)
+  setup + @move_count * (200 + 2 * shapes + 10 * @rule_count + board_words)
 }
 
 fn Search.explore(edit self, max_moves: Int) -> Outcome {
