@@ -2,15 +2,15 @@
 import unicode
 import ./basket { Basket }
 import ./drawing
-import ./packer { Packing }
+import ./packer { Bounds, Goal, Packing }
 import ./pattern { Pattern }
 import ./rect { Rect }
 
-pub fn write(basket: Basket, packing: Packing) -> Text {
+pub fn write(basket: Basket, goal: Goal, packing: Packing) -> Text {
   pattern = packing.pattern
   labels = List.filled_by(pattern.pieces.size, n => label(n, basket.patches.size))
   [
-    summary(basket, packing),
+    summary(basket, packing) + shape_advice(basket, goal, pattern.quilt),
     drawing.draw(basket, pattern, labels),
     piece_table(basket, pattern, labels),
     sewing_order(basket, pattern, labels),
@@ -39,6 +39,18 @@ fn summary(basket: Basket, packing: Packing) -> Text {
   }
 
   "{size}, and needs {filler.with_noun("square", "squares")} of filler.\n{verdict}\n"
+}
+
+// The least filler often comes in a long strip, which may not be what was wanted.
+fn shape_advice(basket: Basket, goal: Goal, quilt: Rect) -> Text {
+  was_left_open = goal.width == Bounds {} and goal.height == Bounds {}
+  shorter = min(quilt.width(), quilt.height())
+  is_strip = max(quilt.width(), quilt.height()) > 2 * shorter
+
+  // This is the shorter side of a quilt that's half as long again as it's wide.
+  side = (basket.area() * 2 / 3).isqrt()
+  if not was_left_open or not is_strip or side <= shorter { return "" }
+  "For a squarer quilt, try --width {side}- --height {side}-\n"
 }
 
 fn piece_table(basket: Basket, pattern: Pattern, labels: [Text]) -> Text {

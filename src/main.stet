@@ -15,9 +15,9 @@ import ./packer { Bounds, Effort, Goal }
 //   apart NAME-OR-COLOR NAME-OR-COLOR
 data Options {
   file: cli.FileOrDash?,  // the list of patches, which is otherwise read from standard input
-  width: Bounds?,         // the quilt's width in squares, such as 40 or 30-40
-  height: Bounds?,        // the quilt's height in squares, such as 40 or 30-40
-  effort: Effort = 2,     // how hard to search, where 1 takes about a second
+  width: Bounds?,  // the quilt's width in squares, such as 40, 30-40, or 30- for at least 30
+  height: Bounds?,  // the quilt's height in squares, such as 40, 30-40, or 30- for at least 30
+  effort: Effort = 2,  // how hard to search, where 1 takes about a second
 }
 
 Options is cli.Cli {
@@ -55,7 +55,7 @@ fn main() -> u8 {
     })
   }
 
-  output = instructions.write(wanted, packing)
+  output = instructions.write(wanted, goal, packing)
   io.with_stdout(add => add(output)) catch e {
     return report(:lost_output, "the output is incomplete: {e.text()}")
   }

@@ -62,8 +62,24 @@ test "the quilt's size can be set, and one that's too small exits with 1" with s
   })
 }
 
+test "a long strip comes with advice, which gives a squarer quilt" with scenarios {
+  list = List.filled_by(7, i => "patch p{i} 3x2 red upright\n").join("")
+  with_tool(() => {
+    expect run_command("", input: list).stdout.lines()[..2] == [
+      "The quilt is 3 wide and 14 tall, and needs no filler.",
+      "For a squarer quilt, try --width 5- --height 5-",
+    ]
+
+    expect run_command("--width 5- --height 5-", input: list).stdout.lines()[..3] == [
+      "The quilt is 6 wide and 8 tall, and needs 6 squares of filler.",
+      "No layout needs less.",
+      "",
+    ]
+  })
+}
+
 test "a bad option exits with 2" with scenarios {
-  option = each("--width 0", "--width 9-3", "--height 4097", "--height 3-", "--effort -1")
+  option = each("--width 0", "--width 9-3", "--height 4097", "--height 3-x", "--effort -1")
   with_tool(() => { expect run_command("shirts {option}").exit_code == 2 })
 }
 

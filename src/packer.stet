@@ -17,12 +17,12 @@ pub Bounds is Shown {
 }
 
 pub Bounds is FromText {
-  misfit = "must be a number from 1 to 4096, or a range of them such as 30-40"
+  misfit = "must be a number from 1 to 4096, or a range of them such as 30-40 or 30-"
 
   fn read(text: Str) -> Bounds? {
     (first, second) = text.cut('-')
     low = try parse_side(first)
-    high = try parse_side(second else first)
+    high = if second is some("") { max_side } else { try parse_side(second else first) }
     if low <= high { Bounds { low, high } } else { none }
   }
 }
