@@ -17,6 +17,10 @@ type Stage =
   | other_sashing
   | spacer  // One square of filler, which later moves can grow.
 
+// Trying filler everywhere makes a search much slower. It only adds layouts if patches have to be
+// kept apart, and seldom better ones.
+pub type Filler = where_needed | everywhere
+
 const best_rank = 5
 
 // The moves that are left to try. It holds a position and not a list, since there's one of these
@@ -36,7 +40,13 @@ pub fn Choices.new(spare: Int, across: Lengths, down: Lengths) -> Choices {
   Choices { spare, across, down }
 }
 
-pub fn Choices.next(edit self, block: Block, stock: Stock, neighbors: Neighbors) -> Move? {
+pub fn Choices.next(
+  edit self,
+  block: Block,
+  stock: Stock,
+  neighbors: Neighbors,
+  filler: Filler,
+) -> Move? {
   loop {
     move = if @stage is :patches {
       @next_patch(block, stock, neighbors)
@@ -54,7 +64,7 @@ pub fn Choices.next(edit self, block: Block, stock: Stock, neighbors: Neighbors)
       }
       :patches => :needed_sashing
       :needed_sashing => :padding
-      :padding if neighbors.has_rules() => :other_sashing
+      :padding if filler is :everywhere => :other_sashing
       :other_sashing => :spacer
       :padding | :spacer => return none
     }

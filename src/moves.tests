@@ -6,7 +6,10 @@ fn moves_for(list: Str, spare: Int) -> List<Move> {
   (across, down) = stock.lengths()
   block = Block.first(7, 8).start(0, :beside, Rect.at(0, 0, 4, 3), 0)
   var choices = Choices.new(spare, across, down), moves = List<Move>()
-  while choices.next(block, stock, Neighbors.new(0, 7, 8)) is some(move) { moves.push(move) }
+  while choices.next(block, stock, Neighbors.new(0, 7, 8), :where_needed) is some(move) {
+    moves.push(move)
+  }
+
   moves
 }
 

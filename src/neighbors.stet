@@ -29,8 +29,6 @@ pub fn Neighbors.new(rule_count: Size, width: Side, height: Side) -> Neighbors {
   Neighbors { boards: List.filled_by(2 * rule_count, _ => Board.new(width, height)) }
 }
 
-pub fn Neighbors.has_rules(self) -> Bool { not @boards.is_empty() }
-
 // Says whether a patch that's in these camps may lie here.
 pub inline fn Neighbors.allow(self, camps: [Size], spot: Rect) -> Bool {
   not camps.any(camp => @boards[camp ^ 1].touches(spot))

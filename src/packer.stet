@@ -63,34 +63,51 @@ type OpenWidth { width: Side, lowest: Int, tallest: Int, attempts: Int = 0 }
 type Packer {
   goal: Goal,
   search: Search,
-  widths: List<OpenWidth>,  // The squarest come first.
+  widths: List<OpenWidth> = [],  // The squarest come first.
   best: Layout? = none,
   attempts: Int = 0,
   work_done: Int = 0,
   rng: random.Rng = random.new(1),  // The seed is fixed, so a list always gets the same quilt.
 }
 
-fn Packer.new(basket: Basket, goal: Goal) -> Packer {
-  search = Search.new(basket)
-  var widths = List<OpenWidth>()
-  for width in goal.width.low..=goal.width.high {
-    needed = search.stock.least_height(width) else continue
-    lowest = max(needed, goal.height.low)
-    if lowest <= goal.height.high {
-      widths.push(OpenWidth { width, lowest, tallest: goal.height.high })
-    }
-  }
-
-  widths.sort_by_int(open => (open.width - open.lowest).abs())
-  Packer { goal, search, widths }
-}
+fn Packer.new(basket: Basket, goal: Goal) -> Packer { Packer { goal, search: Search.new(basket) } }
 
 fn Packer.run(edit self) {
+  @try_every_width()
+  if @widths.is_empty() and not @search.is_complete() {
+    @search.widen()
+    @try_every_width()
+  }
+}
+
+fn Packer.try_every_width(edit self) {
+  for width in @goal.width.low..=@goal.width.high {
+    needed = @search.stock.least_height(width) else continue
+    @widths.push(OpenWidth {
+      width,
+      lowest: max(needed, @goal.height.low),
+      tallest: @goal.height.high,
+    })
+  }
+
+  @widths.sort_by_int(open => (open.width - open.lowest).abs())
+  @close_widths()
   while not @widths.is_empty()
       and (@work_done / work_per_effort < @goal.effort or @attempts < min_attempts) {
     @attempt(@choose_width())
     @attempts += 1
   }
+}
+
+// Drops the widths that can no longer give a better quilt than the best.
+fn Packer.close_widths(edit self) {
+  if @best is some(best) {
+    for edit open in @widths {
+      open.tallest = min(open.tallest, tallest_to_beat(best.quilt, open.width))
+    }
+  }
+
+  @widths.retain(open => open.lowest <= open.tallest)
 }
 
 // Any width may be chosen, but the squarer ones are chosen far more often.
@@ -121,7 +138,7 @@ fn Packer.attempt(edit self, chosen: Size) {
     :gave_up => return
   }
 
-  @widths.retain(each_open => each_open.lowest <= each_open.tallest)
+  @close_widths()
 }
 
 // Luby's sequence, 1 1 2 1 1 2 4 1 1 2 …, which mixes many short searches with a few long ones.
@@ -131,16 +148,12 @@ fn patience(attempt: Int) -> Int {
   (n + 1) / 2
 }
 
-// Trims the quilt to the patches, and from then on only looks for a better one.
+// Trims the quilt to the patches.
 fn Packer.keep(edit self, take spots: List<Rect>) {
   var quilt = Rect.at(0, 0, @goal.width.low, @goal.height.low)
   for spot in spots {
     quilt.right = max(quilt.right, spot.right)
     quilt.bottom = max(quilt.bottom, spot.bottom)
-  }
-
-  for edit open in @widths {
-    open.tallest = min(open.tallest, tallest_to_beat(quilt, open.width))
   }
 
   @best = Layout { quilt, spots }

@@ -50,3 +50,23 @@ test "a layout that's called the best is as small as any that joining sets finds
   (width, height) = size_of(packing)
   expect packing.is_best and (width * height, (width - height).abs()) == expected
 }
+
+test "with patches to keep apart, trying every square finds no smaller quilt" (seed: u32) {
+  var rng = random.new(seed)
+  var wanted = model.random_basket(edit rng, 4, 3)
+  model.add_random_rules(edit rng, edit wanted)
+  var areas = List<Int>()
+  for width in 1..=5 {
+    for height in 1..=5 {
+      if model.fits_somehow(wanted, width, height) { areas.push(width * height) }
+    }
+  }
+
+  goal = Goal { ..thorough, width: Bounds { high: 5 }, height: Bounds { high: 5 } }
+  if areas.min() is some(least) {
+    packing = pack(wanted, goal)
+    expect packing.is_best and packing.pattern.quilt.area() == least
+  } else {
+    expect pack(wanted, goal) fails :impossible
+  }
+}

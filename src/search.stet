@@ -6,13 +6,13 @@
 //
 // This misses no layout that can be sewn. The strips between parallel seams can be put in any
 // order, so there's always a version in which the longest comes first, and the others are padded to
-// match. Keeping patches apart can forbid that order, so then filler is tried everywhere else too.
+// match. Keeping patches apart can forbid that order, so then it takes `widen` to miss none.
 import random
 import ./basket { Basket, Side }
 import ./block { Block }
 import ./board { Board }
 import ./dead_ends { DeadEnds }
-import ./moves { Choices, Move }
+import ./moves { Choices, Filler, Move }
 import ./neighbors { Neighbors }
 import ./rect { Rect }
 import ./stock { Lengths, Stock }
@@ -32,6 +32,7 @@ pub type Search {
   pub readonly stock: Stock,
   patch_count: Size,
   rule_count: Size,
+  filler: Filler = :where_needed,
   board: Board = Board.new(1, 1),
   neighbors: Neighbors = Neighbors.new(0, 1, 1),
   dead_ends: DeadEnds = DeadEnds.new(),  // It's kept from one search to the next.
@@ -46,6 +47,17 @@ pub fn Search.new(basket: Basket) -> Search {
     patch_count: basket.patches.size,
     rule_count: basket.apart.size,
   }
+}
+
+// Says whether `impossible` rules out every layout, and not just those with filler in likely
+// places.
+pub fn Search.is_complete(self) -> Bool { @rule_count == 0 or @filler is :everywhere }
+
+pub fn Search.widen(edit self) {
+  claim @is_complete()
+
+  @filler = :everywhere
+  @dead_ends = DeadEnds.new()  // They may not be dead ends any more.
 }
 
 // For each unit of patience, it makes enough moves to lay all of the patches a few times over.
@@ -77,7 +89,7 @@ fn Search.explore(edit self, max_moves: Int) -> Outcome {
     if @move_count == max_moves { return :gave_up }
 
     edit top = @frames[@frames.size - 1]
-    if top.choices.next(top.block, @stock, @neighbors) is some(move) {
+    if top.choices.next(top.block, @stock, @neighbors, @filler) is some(move) {
       @make(move)
     } else if @frames.pop() is some(spent) {
       @dead_ends.add(spent.remainder)

@@ -5,6 +5,7 @@ import ./sewing
 
 // Searches to the end, and checks any layout that it finds.
 fn Search.fits(edit self, wanted: Basket, width: Side, height: Side) -> Bool {
+  if not @is_complete() { @widen() }
   match @fill(width, height, 1 << 40).outcome {
     :found(spots) => {
       sewing.plan(Rect.at(0, 0, width, height), spots).check(wanted)
