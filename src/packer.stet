@@ -94,7 +94,13 @@ fn Packer.try_every_width(edit self) {
   @close_widths()
   while not @widths.is_empty()
       and (@work_done / work_per_effort < @goal.effort or @attempts < min_attempts) {
-    @attempt(@choose_width())
+    (chosen, height) = if @best is none and @attempts < min_attempts {
+      @roomy_size()
+    } else {
+      @random_size()
+    }
+
+    @attempt(chosen, height)
     @attempts += 1
   }
 }
@@ -110,26 +116,31 @@ fn Packer.close_widths(edit self) {
   @widths.retain(open => open.lowest <= open.tallest)
 }
 
-// Any width may be chosen, but the squarer ones are chosen far more often.
-fn Packer.choose_width(edit self) -> Size {
-  if @best is none and @attempts < min_attempts { return 0 }
-  favor_small(edit @rng, @widths.size)
+// Until there's a layout to beat, each attempt gets more room than the last, in the squarest quilt
+// that has that much. A size is a position in `widths`, and a height.
+fn Packer.roomy_size(self) -> (Size, Side) {
+  for position, open in @widths {
+    height = open.lowest + open.lowest * @attempts * @attempts / 16
+    if height <= open.tallest { return (position, height) }
+  }
+
+  largest = @widths.find_max_by(open => open.width * open.tallest) else panic("no width is open")
+  (largest, @widths[largest].tallest)
+}
+
+// Any size may be chosen, but most are squarish and only a little smaller than the best. Some are
+// much smaller, since a tight quilt prunes sooner.
+fn Packer.random_size(edit self) -> (Size, Side) {
+  position = favor_small(edit @rng, @widths.size)
+  open = @widths[position]
+  (position, open.tallest - favor_small(edit @rng, open.tallest - open.lowest + 1))
 }
 
 fn favor_small(edit rng: random.Rng, count: Int) -> Size { rng.below(1 + rng.below(count)) }
 
-fn Packer.attempt(edit self, chosen: Size) {
+fn Packer.attempt(edit self, chosen: Size, height: Side) {
   edit open = @widths[chosen]
   open.attempts += 1
-
-  // Until there's a layout to beat, each attempt gets more room than the last. After that, some aim
-  // well below the best, since a tight quilt prunes sooner.
-  height = if @best is none {
-    min(open.lowest + open.lowest * @attempts * @attempts / 16, open.tallest)
-  } else {
-    open.tallest - favor_small(edit @rng, open.tallest - open.lowest + 1)
-  }
-
   report = @search.fill(open.width, height, patience(open.attempts))
   @work_done += report.work
   match report.outcome {

@@ -70,3 +70,11 @@ test "with patches to keep apart, trying every square finds no smaller quilt" (s
     expect pack(wanted, goal) fails :impossible
   }
 }
+
+test "with no effort to spare, it still finds a layout when one side is fixed" {
+  list = List.filled_by(40, i => "patch p{i} {20 + i * 7 % 31}x{20 + i * 11 % 37} red\n").join("")
+  fixed = Bounds { low: 100, high: 100 }
+  goal = each(Goal { effort: 0, width: fixed }, Goal { effort: 0, height: fixed })
+  wanted = basket.parse(list)
+  expect pack(wanted, goal).pattern.quilt.area() < wanted.area() * 5 / 4
+}
