@@ -22,6 +22,15 @@ echo 'patch plaid 4x3 red' > in
 expect_exit 0 "$PROGRAM" in
 expect_text out 'needs no filler'
 
+expect_exit 1 "$PROGRAM" in --width 2
+expect_text err "can't be sewn"
+
+if [ -w /dev/full ]; then
+  code=0
+  "$PROGRAM" in > /dev/full 2> err || code=$?
+  [ "$code" = 3 ] || { echo "expected exit code 3 for a full disk, but got $code"; exit 1; }
+fi
+
 expect_exit 2 "$PROGRAM" missing
 expect_text err 'no such file or folder'
 
