@@ -78,3 +78,9 @@ test "with no effort to spare, it still finds a layout when one side is fixed" {
   wanted = basket.parse(list)
   expect pack(wanted, goal).pattern.quilt.area() < wanted.area() * 5 / 4
 }
+
+test "a layout that needs filler in an unlikely place is still found" {
+  wanted = basket.parse("patch a 2x2 red\npatch b 2x2 red\napart a b")
+  goal = Goal { effort: 1, width: Bounds { high: 4 }, height: Bounds { high: 4 } }
+  expect size_of(pack(wanted, goal)) == (4, 4)  // They meet only at a corner.
+}
