@@ -2,7 +2,7 @@
 import unicode
 import ./basket { Basket }
 import ./drawing
-import ./packer { Bounds, Goal, Packing }
+import ./packer { Goal, Packing }
 import ./pattern { Pattern }
 import ./rect { Rect }
 
@@ -10,7 +10,7 @@ pub fn write(basket: Basket, goal: Goal, packing: Packing) -> Text {
   pattern = packing.pattern
   labels = List.filled_by(pattern.pieces.size, n => label(n, basket.patches.size))
   [
-    summary(basket, packing) + shape_advice(basket, goal, pattern.quilt),
+    summary(basket, goal, packing) + shape_advice(basket, goal, pattern.quilt),
     drawing.draw(basket, pattern, labels),
     piece_table(basket, pattern, labels),
     sewing_order(basket, pattern, labels),
@@ -26,13 +26,15 @@ fn label(piece: Size, patch_count: Size) -> Text {
 
 fn size_text(rect: Rect) -> Text { "{rect.width()}x{rect.height()}" }
 
-fn summary(basket: Basket, packing: Packing) -> Text {
+fn summary(basket: Basket, goal: Goal, packing: Packing) -> Text {
   quilt = packing.pattern.quilt
   filler = quilt.area() - basket.area()
   size = "The quilt is {quilt.width()} wide and {quilt.height()} tall"
   if filler == 0 { return "{size}, and needs no filler.\n" }
 
-  verdict = if packing.is_best {
+  verdict = if packing.is_best and goal.has_bounds() {
+    "No layout of a size that you allowed needs less."
+  } else if packing.is_best {
     "No layout needs less."
   } else {
     "That's the least that was found, and a higher --effort may find less."
@@ -43,13 +45,12 @@ fn summary(basket: Basket, packing: Packing) -> Text {
 
 // The least filler often comes in a long strip, which may not be what was wanted.
 fn shape_advice(basket: Basket, goal: Goal, quilt: Rect) -> Text {
-  was_left_open = goal.width == Bounds {} and goal.height == Bounds {}
   shorter = min(quilt.width(), quilt.height())
   is_strip = max(quilt.width(), quilt.height()) > 2 * shorter
 
   // This is the shorter side of a quilt that's half as long again as it's wide.
   side = (basket.area() * 2 / 3).isqrt()
-  if not was_left_open or not is_strip or side <= shorter { return "" }
+  if goal.has_bounds() or not is_strip or side <= shorter { return "" }
   "For a squarer quilt, try --width {side}- --height {side}-\n"
 }
 

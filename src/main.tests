@@ -72,7 +72,7 @@ test "a long strip comes with advice, which gives a squarer quilt" with scenario
 
     expect run_command("--width 5- --height 5-", input: list).stdout.lines()[..3] == [
       "The quilt is 6 wide and 8 tall, and needs 6 squares of filler.",
-      "No layout needs less.",
+      "No layout of a size that you allowed needs less.",
       "",
     ]
   })

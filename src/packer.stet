@@ -34,6 +34,8 @@ const work_per_effort = 1_000_000_000
 
 pub data Goal { width: Bounds = Bounds {}, height: Bounds = Bounds {}, effort: Effort }
 
+pub fn Goal.has_bounds(self) -> Bool { @width != Bounds {} or @height != Bounds {} }
+
 // `is_best` is true if every layout with less filler has been ruled out.
 pub data Packing { pattern: Pattern, is_best: Bool }
 
