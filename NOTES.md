@@ -14,3 +14,19 @@
 4. Each sewing step joins two rectangles that I've already finished, along sides of equal length.
 5. Patches that I asked to keep apart never share an edge.
 6. I'm only told that no layout needs less filler, or that none exists, when that's true.
+
+## Other rules
+- Names and colors are matched without regard to case, and no two patches may share a name.
+- A word in an `apart` line that's both a name and a color means all of those patches. One that's
+  neither is a mistake, so that a misspelling can't drop a rule. The line may come before its patches.
+- Color affects the layout only through `apart` lines.
+- A list with no patches, or with a control character in a word, is refused.
+- The same list and options always give the same output, on any machine.
+- Even at `--effort 0` it makes up to 24 short searches, so that a long list still gets a layout.
+- "No layout needs less" is about quilts of up to 4,096 squares a side.
+- A quilt that's smaller than `--width` or `--height` asks for is padded with filler.
+- If no size was given and the quilt is more than twice as long as it's wide, the output suggests
+  bounds for a squarer one.
+- Columns and rows are counted from 1 at the top left, and a size is given as the piece lies.
+- The drawing stretches a piece that's too small for its label, and leaves out a name or a color that
+  doesn't fit. The table of pieces is always exact.
