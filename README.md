@@ -68,8 +68,8 @@ Names and colors are single words, and a word that begins with `#` starts a comm
 - `--width` and `--height` take `40`, `30-40`, or `30-` for at least 30. Without them, the quilt is
   whatever size needs the least filler, which may be a long strip. A side is at most 4,096 squares.
 - `--effort N` searches for about N seconds, and is 2 by default. The search stops sooner if it has
-  ruled out every better layout, as it usually does for up to ten patches. A very long list takes
-  longer: 10,000 patches took 5 seconds, and 300,000 took 50.
+  ruled out every better layout, as it usually does for up to ten patches with no `apart` lines. A
+  very long list takes longer: 10,000 patches took 5 seconds, and 300,000 took 50.
 
 It exits with 1 if it has no layout, 2 for a mistake in the list or the options, and 3 if the output
 couldn't be written.
