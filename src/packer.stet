@@ -47,7 +47,8 @@ const min_attempts = 24
 pub fn pack(basket: Basket, goal: Goal) -> Packing {
   claim if succeeds { result.pattern.keeps_every_rule(basket) }
 
-  var packer = Packer.new(basket, goal)
+  max_work = goal.effort.checked_mul(work_per_effort) else Int.max_value()
+  var packer = Packer.new(basket, goal, max_work)
   packer.run()
 
   is_finished = packer.widths.is_empty()
@@ -64,6 +65,7 @@ type OpenWidth { width: Side, lowest: Int, tallest: Int, attempts: Int = 0 }
 
 type Packer {
   goal: Goal,
+  max_work: Int,
   search: Search,
   widths: List<OpenWidth> = [],  // The squarest come first.
   best: Layout? = none,
@@ -72,7 +74,9 @@ type Packer {
   rng: random.Rng = random.new(1),  // The seed is fixed, so a list always gets the same quilt.
 }
 
-fn Packer.new(basket: Basket, goal: Goal) -> Packer { Packer { goal, search: Search.new(basket) } }
+fn Packer.new(basket: Basket, goal: Goal, max_work: Int) -> Packer {
+  Packer { goal, max_work, search: Search.new(basket) }
+}
 
 fn Packer.run(edit self) {
   @try_every_width()
@@ -94,8 +98,7 @@ fn Packer.try_every_width(edit self) {
 
   @widths.sort_by_int(open => (open.width - open.lowest).abs())
   @close_widths()
-  while not @widths.is_empty()
-      and (@work_done / work_per_effort < @goal.effort or @attempts < min_attempts) {
+  while not @widths.is_empty() and (@work_done < @max_work or @attempts < min_attempts) {
     (chosen, height) = if @best is none and @attempts < min_attempts {
       @roomy_size()
     } else {

@@ -1,6 +1,8 @@
 import ./basket
 import ./model
+import ./plain
 
+const attic: [u8] = embed "../attic.txt"
 const thorough = Goal { effort: Int.max_value() }
 
 fn squares(count: Int, side: Int) -> Basket {
@@ -83,4 +85,36 @@ test "a layout that needs filler in an unlikely place is still found" {
   wanted = basket.parse("patch a 2x2 red\npatch b 2x2 red\napart a b")
   goal = Goal { effort: 1, width: Bounds { high: 4 }, height: Bounds { high: 4 } }
   expect size_of(pack(wanted, goal)) == (4, 4)  // They meet only at a corner.
+}
+
+fn expect_plain_run(wanted: Basket, goal: Goal, max_work: Int) {
+  var packer = Packer.new(wanted, goal, max_work)
+  packer.run()
+  least = Rect.at(0, 0, goal.width.low, goal.height.low)
+  most = Rect.at(0, 0, goal.width.high, goal.height.high)
+  expect plain.pack(wanted, least, most, max_work) == plain.Run {
+    spots: packer.best?.spots,
+    is_finished: packer.widths.is_empty(),
+    attempts: packer.attempts,
+    work: packer.work_done,
+  }
+}
+
+test "it makes the same attempts as the plain packer" (seed: u32) {
+  var rng = random.new(seed)
+  side = [3, 9, 70][rng.below(3)]
+  var wanted = model.random_basket(edit rng, 12, side)
+  model.add_random_rules(edit rng, edit wanted)
+  [width, height] = List.filled_by(2, _ => {
+    low = 1 + rng.below(2) * rng.below(3 * side)
+    Bounds { low, high: low + rng.below(8 * side) }
+  }) else panic("there are two")
+
+  expect_plain_run(wanted, Goal { effort: 0, width, height }, 2_000_000)
+}
+
+test "it packs the sample list as the plain packer does" {
+  wanted = basket.parse(attic)
+  least = Bounds { low: each(1, 9) }
+  expect_plain_run(wanted, Goal { effort: 0, width: least, height: least }, 5_000_000)
 }

@@ -1,6 +1,7 @@
 import random
 import ./basket
 import ./model
+import ./plain
 import ./sewing
 
 // Searches to the end, and checks any layout that it finds.
@@ -79,5 +80,30 @@ test "it fits the smallest quilts that joining sets finds, and no smaller" (seed
     expect search.fits(wanted, width, height)
     expect width == 1 or not search.fits(wanted, width - 1, height)
     expect height == 1 or not search.fits(wanted, width, height - 1)
+  }
+}
+
+test "it makes the same moves as the plain search" (seed: u32) {
+  var rng = random.new(seed)
+  (count, side) = [(5, 3), (12, 8), (80, 12), (12, 70), (25, 150)][rng.below(5)]
+  var wanted = model.random_basket(edit rng, count, side)
+  model.add_random_rules(edit rng, edit wanted)
+  var search = Search.new(wanted), slow = plain.Search.new(wanted)
+  width = 1 + wanted.area().isqrt() + rng.below(side)
+  for attempt in 0..6 {
+    if attempt == 4 {
+      search.widen()
+      slow.widen()
+    }
+
+    height = wanted.area().ceil_div(width) + rng.below(2) * rng.below(side)
+    report = search.fill(width, height, 2)
+    expect slow.fill(width, height, 2) == match report.outcome {
+      :found(spots) => plain.Outcome.found(spots)
+      :impossible => :impossible
+      :gave_up => :gave_up
+    }
+
+    expect report.work == slow.work()
   }
 }
