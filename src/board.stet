@@ -39,13 +39,6 @@ fn Board.overlaps(self, rect: Rect) -> Bool {
   false
 }
 
-// Returns how many squares of a row aren't in the set.
-pub inline fn Board.free_in_row(self, y: Int) -> Int {
-  var free: Int = @width
-  for word in @words[y * @words_per_row..(y + 1) * @words_per_row] { free -= word.count_ones() }
-  free
-}
-
 // Returns the bits of one word that lie in from..to, which may reach past either end of it.
 inline fn columns(from: Int, to: Int) -> u64 {
   require from < 64, to > 0

@@ -21,9 +21,6 @@ test "a board agrees with a plain set of squares" (seed: u32) {
 
     probe = random_rect(edit rng, width, 5)
     expect board.touches(probe) == squares.any(((x, y)) => probe.touches(Rect.at(x, y, 1, 1)))
-    for row in 0..5 {
-      expect board.free_in_row(row) == width - squares.count(((_, y)) => y == row)
-    }
   }
 }
 

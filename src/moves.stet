@@ -3,7 +3,8 @@ import ./block { Block }
 import ./neighbors { Neighbors }
 import ./rack { Shape }
 import ./rect { Direction, Rect }
-import ./stock { Lengths, Stock }
+import ./rows { Lengths }
+import ./stock { Stock }
 
 // A move starts a block in `spot`, against the top one. It's filler if it has no shape.
 pub data Move { direction: Direction, spot: Rect, shape: Shape? = none }
@@ -43,15 +44,16 @@ pub fn Choices.new(spare: Int, across: Lengths, down: Lengths) -> Choices {
 pub fn Choices.next(
   edit self,
   block: Block,
+  rooms: [Rect; 2],
   stock: Stock,
   neighbors: Neighbors,
   filler: Filler,
 ) -> Move? {
   loop {
     move = if @stage is :patches {
-      @next_patch(block, stock, neighbors)
+      @next_patch(rooms, stock, neighbors)
     } else {
-      @next_filler(block)
+      @next_filler(block, rooms)
     }
 
     if move is not none { return move }
@@ -74,8 +76,7 @@ pub fn Choices.next(
 // Whatever is laid is tried in both directions, so `tried` goes up by two for each shape.
 const directions = [Direction.beside, Direction.below]
 
-fn Choices.next_patch(edit self, block: Block, stock: Stock, neighbors: Neighbors) -> Move? {
-  rooms = [block.room(:beside), block.room(:below)]
+fn Choices.next_patch(edit self, rooms: [Rect; 2], stock: Stock, neighbors: Neighbors) -> Move? {
   var found: Move? = none
   stock.rack.scan(@tried / 2, rooms[0], rooms[1], position => {
     shape = stock.rack.shapes[position]
@@ -112,18 +113,18 @@ inline fn Choices.rank_of(self, shape: Shape, room: Rect) -> Int? {
   2 * Int(gap_beside == 0) + 2 * Int(gap_below == 0) + Int(filler == 0)
 }
 
-fn Choices.next_filler(edit self, block: Block) -> Move? {
+fn Choices.next_filler(edit self, block: Block, rooms: [Rect; 2]) -> Move? {
   while @tried < 2 {
     side = @tried
     @tried += 1
     direction = directions[side]
-    room = block.room(direction)
+    room = rooms[side]
     if room.is_empty() { continue }
 
     was_refused = @was_refused[side]
     spot = match @stage {
       :needed_sashing if was_refused => sashing(room, direction)
-      :padding if direction != block.direction and not block.is_first() => room
+      :padding if direction != block.direction() and not block.is_first() => room
       :other_sashing if not was_refused => sashing(room, direction)
       :spacer => Rect.at(room.left, room.top, 1, 1)
       else => continue

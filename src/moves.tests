@@ -1,12 +1,18 @@
 import ./basket
+import ./block { Rooms }
 
 // Lists the moves against a 4x3 block in the corner of a 7x8 quilt.
 fn moves_for(list: Str, spare: Int) -> List<Move> {
   stock = Stock.new(basket.parse(list))
   (across, down) = stock.lengths()
-  block = Block.first(7, 8).start(0, :beside, Rect.at(0, 0, 4, 3), 0)
+  var rooms = Rooms.new()
+  first = rooms.clear(7, 8)
+  rooms.open(1, first, 0)
+  block = rooms.start(1, :beside, Rect.at(0, 0, 4, 3), 0)
+  rooms.open(2, block, 0)
+  own = [rooms.at(2, :beside), rooms.at(2, :below)]
   var choices = Choices.new(spare, across, down), moves = List<Move>()
-  while choices.next(block, stock, Neighbors.new(0, 7, 8), :where_needed) is some(move) {
+  while choices.next(block, own, stock, Neighbors.new(0, 7, 8), :where_needed) is some(move) {
     moves.push(move)
   }
 

@@ -9,13 +9,12 @@
 // match. Keeping patches apart can forbid that order, so then it takes `widen` to miss none.
 import random
 import ./basket { Basket, Side }
-import ./block { Block }
-import ./board { Board }
+import ./block { Block, Rooms }
 import ./dead_ends { DeadEnds }
 import ./moves { Choices, Filler, Move }
 import ./neighbors { Neighbors }
 import ./rect { Rect }
-import ./stock { Lengths, Stock }
+import ./stock { Stock }
 
 // The search after a move. It keeps its own stack of these, since a list can be very long.
 type Frame { move: Move, block: Block, remainder: u64, choices: Choices }
@@ -33,7 +32,7 @@ pub type Search {
   patch_count: Size,
   rule_count: Size,
   filler: Filler = :where_needed,
-  board: Board = Board.new(1, 1),
+  rooms: Rooms = Rooms.new(),
   neighbors: Neighbors = Neighbors.new(0, 1, 1),
   dead_ends: DeadEnds = DeadEnds.new(),  // It's kept from one search to the next.
   frames: List<Frame> = [],
@@ -62,22 +61,25 @@ pub fn Search.widen(edit self) {
 
 // For each unit of patience, it makes enough moves to lay all of the patches a few times over.
 pub fn Search.fill(edit self, width: Side, height: Side, patience: Int) -> Report {
-  @board = Board.new(width, height)
   @neighbors = Neighbors.new(@rule_count, width, height)
   @move_count = 0
   @stock.shuffle(edit @rng)
 
-  block = Block.first(width, height)
-  @enter(Move { direction: :below, spot: block.rect }, block, width * height - @stock.area)
+  block = @rooms.clear(width, height)
+  @enter(
+    Move { direction: :below, spot: Rect.at(0, 0, 0, height) },
+    block,
+    width * height - @stock.area,
+  )
   outcome = @explore(patience * (50 + 2 * @patch_count))
   while @frames.pop() is some(frame) { @undo(frame.move) }
 
-  Report { outcome, work: @work() }
+  Report { outcome, work: @work(width, height) }
 }
 
 // The weights were fitted to timings, and make a unit about a nanosecond.
-fn Search.work(self) -> Int {
-  board_words = @board.height * @board.width.ceil_div(64)
+fn Search.work(self, width: Side, height: Side) -> Int {
+  board_words = height * width.ceil_div(64)
   shapes = @stock.rack.shapes.size
   setup = 1000 + 50 * shapes + 2 * @rule_count * (50 + board_words)
   setup + @move_count * (200 + 2 * shapes + 10 * @rule_count + board_words)
@@ -88,8 +90,9 @@ fn Search.explore(edit self, max_moves: Int) -> Outcome {
     if @stock.area == 0 { return :found(@spots()) }
     if @move_count == max_moves { return :gave_up }
 
+    rooms = [@rooms.at(@frames.size, :beside), @rooms.at(@frames.size, :below)]
     edit top = @frames[@frames.size - 1]
-    if top.choices.next(top.block, @stock, @neighbors, @filler) is some(move) {
+    if top.choices.next(top.block, rooms, @stock, @neighbors, @filler) is some(move) {
       @make(move)
     } else if @frames.pop() is some(spent) {
       @dead_ends.add(spent.remainder)
@@ -104,7 +107,6 @@ fn Search.make(edit self, move: Move) {
   top = @frames.size - 1
   var spare = @frames[top].choices.spare, camps: u64 = 0
   @move_count += 1
-  @board.flip(move.spot)
   if move.shape is some(shape) {
     @stock.take_out(shape)
     @neighbors.flip(@stock.camps(shape), move.spot)
@@ -113,42 +115,27 @@ fn Search.make(edit self, move: Move) {
     spare -= move.spot.area()
   }
 
-  var block = @frames[top].block.start(top, move.direction, move.spot, camps)
-  while block.is_ready() { block = @frames[block.neighbor].block.joined(block) }
-  @enter(move, block, spare)
+  @enter(move, @rooms.start(@frames.size, move.direction, move.spot, camps), spare)
 }
 
 // Goes on from a move that has been made, or undoes it if the remainder is sure to fail. The
 // remainder is the room that's left and the patches to fill it with.
 fn Search.enter(edit self, move: Move, block: Block, spare: Int) {
-  remainder = block.fingerprint() ^ @stock.fingerprint
+  fingerprint = @rooms.fingerprint(block)
+  remainder = fingerprint ^ @stock.fingerprint
   if @dead_ends.has(remainder) { return @undo(move) }
 
   (across, down) = @stock.lengths()
-  if least_filler(@board, across, down) > spare { return @undo(move) }
+  if @rooms.least_filler(block, across, down) > spare { return @undo(move) }
   @frames.push(Frame { move, block, remainder, choices: Choices.new(spare, across, down) })
+  @rooms.open(@frames.size, block, fingerprint)
 }
 
 fn Search.undo(edit self, move: Move) {
-  @board.flip(move.spot)
   if move.shape is some(shape) {
     @stock.put_back(shape)
     @neighbors.flip(@stock.camps(shape), move.spot)
   }
-}
-
-// Returns how much of the rest of the quilt is sure to be filler. What's covered is always a
-// staircase, so the bitboard's rows give the gap in each column too.
-fn least_filler(board: Board, across: Lengths, down: Lengths) -> Int {
-  var in_rows = 0, in_columns = 0, free_above = 0
-  for y in 0..board.height {
-    free = board.free_in_row(y)
-    in_rows += across.shortfall(free)
-    in_columns += (free - free_above) * down.shortfall(board.height - y)
-    free_above = free
-  }
-
-  max(in_rows, in_columns)
 }
 
 fn Search.spots(self) -> List<Rect> {

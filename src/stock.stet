@@ -6,6 +6,7 @@ import ./dead_ends { mix }
 import ./neighbors
 import ./rack { Rack, Shape }
 import ./rect { Rect }
+import ./rows { Lengths }
 
 type Kind {
   width: Side,
@@ -110,15 +111,6 @@ pub fn Stock.assign(self, laid: [(Shape, Rect)]) -> List<Rect> {
   }
 
   spots
-}
-
-// The lengths that patches can add up to when they're laid end to end. Bit n stands for length n.
-pub type Lengths { bits: u64 }
-
-// Returns how much of a gap has to be filler. A gap that's too long for the bits is taken to need
-// none, which can only cost time.
-pub inline fn Lengths.shortfall(self, gap: Int) -> Int {
-  if gap >= 64 { 0 } else { (@bits <<% (63 - gap)).leading_zeros() }
 }
 
 // Returns the lengths that the unplaced patches can make along a row, and down a column.

@@ -1,0 +1,29 @@
+// A bitmask for each row of the quilt, which says how much of the row has to be filler. The rows
+// of a room are all alike, so they share one mask. A column is a row that runs downward.
+
+// The lengths that patches can add up to when they're laid end to end. Bit n stands for length n.
+pub data Lengths { bits: u64 }
+
+// Returns how much of a gap has to be filler. A gap that's too long for the bits is taken to need
+// none, which can only cost time.
+pub inline fn Lengths.shortfall(self, gap: Int) -> Int {
+  if gap >= 64 { 0 } else { (@bits <<% (63 - gap)).leading_zeros() }
+}
+
+// Bit n is set if the row's nth square from the end is free, and bit 0 always is. A row with too
+// many for the bits is treated as full, so that it too needs no filler.
+pub type Row { free: u64 }
+
+pub inline fn Row.new(free_squares: Size) -> Row {
+  Row { free: if free_squares < 64 { u64.max_value() >> (63 - free_squares) } else { 1 } }
+}
+
+// Returns how many of its free squares the longest length that fits would leave.
+pub inline fn Row.shortfall(self, lengths: Lengths) -> Int {
+  (@free & lengths.bits).leading_zeros() - @free.leading_zeros()
+}
+
+test "a row's mask gives the shortfall of its gap" (bits: u64, gap: u8) {
+  lengths = Lengths { bits: bits | 1 }
+  expect Row.new(gap).shortfall(lengths) == lengths.shortfall(gap)
+}
