@@ -3,7 +3,7 @@ import ./block { Rooms }
 
 // Lists the moves against a 4x3 block in the corner of a 7x8 quilt.
 fn moves_for(list: Str, spare: Int) -> List<Move> {
-  stock = Stock.new(basket.parse(list))
+  var stock = Stock.new(basket.parse(list))
   (across, down) = stock.lengths()
   var rooms = Rooms.new()
   first = rooms.clear(7, 8)

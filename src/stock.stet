@@ -7,6 +7,7 @@ import ./neighbors
 import ./rack { Rack, Shape }
 import ./rect { Rect }
 import ./rows { Lengths }
+import ./sums { Pile, Sums }
 
 type Kind {
   width: Side,
@@ -17,12 +18,19 @@ type Kind {
   unplaced: Size = 0,
 }
 
+// The same patches are often left over again, so their lengths are kept in a small table.
+type Known { fingerprint: u64, lengths: (Lengths, Lengths) }
+
+const known_bits = 10
+
 pub type Stock {
   kinds: List<Kind>,
   pub readonly rack: Rack,
   pub readonly area: Int,
   // It adds up a fingerprint of the kind of each patch that has been taken out.
   pub readonly fingerprint: u64 = 0,
+  sums: Sums,
+  known: [Known; 1 << known_bits],
 }
 
 pub fn Stock.new(basket: Basket) -> Stock {
@@ -53,7 +61,12 @@ pub fn Stock.new(basket: Basket) -> Stock {
     }
   }
 
-  Stock { rack: Rack.new(shapes, kinds.size), kinds, area: basket.area() }
+  sums = Sums.new(kinds.map(kind => {
+    Pile { width: kind.width, height: kind.height, can_turn: kind.can_turn, count: kind.unplaced }
+  }))
+
+  known = [Known { fingerprint: 0, lengths: sums.lengths() }; 1 << known_bits]
+  Stock { rack: Rack.new(shapes, kinds.size), kinds, area: basket.area(), sums, known }
 }
 
 // Puts the shapes in a new order, so that each search takes a different path. Large ones tend to go
@@ -90,12 +103,14 @@ pub inline fn Stock.camps(self, shape: Shape) -> [Size] { @kinds[shape.kind].cam
 
 pub fn Stock.take_out(edit self, shape: Shape) {
   @kinds[shape.kind].unplaced -= 1
+  @sums.flip(shape.kind, @kinds[shape.kind].unplaced)
   if @kinds[shape.kind].unplaced == 0 { @rack.hide(shape.kind) }
   @area -= shape.width * shape.height
   @fingerprint = @fingerprint +% mix(0, u64(shape.kind))
 }
 
 pub fn Stock.put_back(edit self, shape: Shape) {
+  @sums.flip(shape.kind, @kinds[shape.kind].unplaced)
   @kinds[shape.kind].unplaced += 1
   @rack.show(shape.kind)
   @area += shape.width * shape.height
@@ -114,27 +129,11 @@ pub fn Stock.assign(self, laid: [(Shape, Rect)]) -> List<Rect> {
 }
 
 // Returns the lengths that the unplaced patches can make along a row, and down a column.
-pub fn Stock.lengths(self) -> (Lengths, Lengths) {
-  var across: u64 = 1, down: u64 = 1
-  for kind in @kinds {
-    for _ in 0..min(kind.unplaced, 64) {
-      (next_across, next_down) = if kind.can_turn {
-        (
-          longer(across, kind.width) | longer(across, kind.height),
-          longer(down, kind.width) | longer(down, kind.height),
-        )
-      } else {
-        (longer(across, kind.width), longer(down, kind.height))
-      }
-
-      across |= next_across
-      down |= next_down
-    }
+pub inline fn Stock.lengths(edit self) -> (Lengths, Lengths) {
+  edit known = @known[Int(@fingerprint >> (64 - known_bits))]
+  if known.fingerprint != @fingerprint {
+    known = Known { fingerprint: @fingerprint, lengths: @sums.lengths() }
   }
 
-  (Lengths { bits: across }, Lengths { bits: down })
-}
-
-inline fn longer(lengths: u64, by: Side) -> u64 {
-  if by < 64 { lengths <<% by } else { 0 }
+  known.lengths
 }
