@@ -1,48 +1,64 @@
-// A set of a quilt's squares, as a bitmask for each row. Column x is bit x % 64 of the row's word
-// x / 64, so a quilt of up to 64 columns has one word to a row.
-import ./basket { Side }
-import ./rect { Rect }
+// A set of squares, as a bitmask for each row. The rows lie end to end, so that column x of row y
+// is bit y * width + x, and up to 64 squares of a row are always in two neighboring words.
 
-pub type Board {
-  pub readonly width: Side,
-  pub readonly height: Side,
-  words_per_row: Side,
-  words: List<u64>,
+import hint
+
+pub type Board { width: u32, words: List<u64> }
+
+pub fn Board.new() -> Board { Board { width: 0, words: [] } }
+
+// Gives an empty board a new size.
+pub fn Board.resize(edit self, width: u32, height: Size) {
+  @width = width
+  needed = Int(width) * height / 64 + 2
+  if needed > @words.size { @words = List.filled(needed, u64(0)) }
 }
 
-pub fn Board.new(width: Side, height: Side) -> Board {
-  words_per_row = width.ceil_div(64)
-  Board { width, height, words_per_row, words: List.filled(words_per_row * height, u64(0)) }
+// Adds some squares of a row, from column x on.
+pub inline fn Board.add(edit self, y: Size, x: Size, length: Size) {
+  each_window(y * @width + x, length, (word, low, high) => {
+    @words[word] |= low
+    @words[word + 1] |= high
+  })
 }
 
-// Adds a rectangle that's free, or removes one that was added.
-pub fn Board.flip(edit self, rect: Rect) {
-  for word in rect.left / 64..rect.right.ceil_div(64) {
-    mask = columns(rect.left - 64 * word, rect.right - 64 * word)
-    for y in rect.top..rect.bottom { @words[y * @words_per_row + word] ^= mask }
+pub inline fn Board.remove(edit self, y: Size, x: Size, length: Size) {
+  each_window(y * @width + x, length, (word, low, high) => {
+    @words[word] &= ~low
+    @words[word + 1] &= ~high
+  })
+}
+
+// Returns a word that's 0 only if none of the squares is in the set.
+pub inline fn Board.overlap(self, y: Size, x: Size, length: Size) -> u64 {
+  var found: u64 = 0
+  each_window(y * @width + x, length, (word, low, high) => {
+    found |= (@words[word] & low) | (@words[word + 1] & high)
+  })
+
+  found
+}
+
+// Calls `visit` for each 64 bits of a run, with a word's position and masks for it and the next.
+inline fn each_window(start: Size, length: Size, visit: fn(Int, u64, u64)) {
+  var word = start >> 6, left = length
+  while left > 64 {
+    hint.cold_path()
+    (low, high) = window(start & 63, 64)
+    visit(word, low, high)
+    (word, left) = (word + 1, left - 64)
   }
+
+  (low, high) = window(start & 63, left)
+  visit(word, low, high)
 }
 
-// Says whether any of the set's squares is in the rectangle or shares an edge with it.
-pub fn Board.touches(self, rect: Rect) -> Bool {
-  @overlaps(Rect { ..rect, left: max(rect.left - 1, 0), right: min(rect.right + 1, @width) })
-    or @overlaps(Rect { ..rect, top: max(rect.top - 1, 0), bottom: min(rect.bottom + 1, @height) })
-}
+// Returns two words, in which `count` bits are set from bit `from` of the first.
+inline fn window(from: Int, count: Int) -> (u64, u64) {
+  require 0 <= from < 64, 1 <= count <= 64
+  claim every i in 0..64 { ((result.0 >> i) & 1 == 1) == (from <= i < from + count) } by bits
+  claim every i in 0..64 { ((result.1 >> i) & 1 == 1) == (64 + i < from + count) } by bits
 
-fn Board.overlaps(self, rect: Rect) -> Bool {
-  for word in rect.left / 64..rect.right.ceil_div(64) {
-    var merged: u64 = 0
-    for y in rect.top..rect.bottom { merged |= @words[y * @words_per_row + word] }
-    if merged & columns(rect.left - 64 * word, rect.right - 64 * word) != 0 { return true }
-  }
-
-  false
-}
-
-// Returns the bits of one word that lie in from..to, which may reach past either end of it.
-inline fn columns(from: Int, to: Int) -> u64 {
-  require from < 64, to > 0
-  claim every i in 0..64 { ((result >> i) & 1 == 1) == (from <= i < to) } by bits
-
-  (u64.max_value() <<% max(from, 0)) & (u64.max_value() >> (64 - min(to, 64)))
+  ones = u64.max_value() >> (64 - count)
+  (ones <<% from, (ones >> 1) >> (63 - from))
 }

@@ -1,32 +1,21 @@
 import random
 
-fn random_rect(edit rng: random.Rng, width: Int, height: Int) -> Rect {
-  left = rng.below(width)
-  top = rng.below(height)
-  Rect.at(left, top, 1 + rng.below(width - left), 1 + rng.below(height - top))
-}
-
 test "a board agrees with a plain set of squares" (seed: u32) {
   var rng = random.new(seed)
-  width = [3, 63, 64, 65, 130][rng.below(5)]
-  var board = Board.new(width, 5), squares = Set<(Int, Int)>()
-  for _ in 0..3 {
-    flipped = random_rect(edit rng, width, 5)
-    board.flip(flipped)
-    for y in flipped.top..flipped.bottom {
-      for x in flipped.left..flipped.right {
-        if not squares.add((x, y)) { _ = squares.swap_remove((x, y)) }
-      }
+  width = [3, 63, 64, 65, 130, 300][rng.below(6)]
+  var board = Board.new(), squares = Set<(Int, Int)>()
+  board.resize(u32(width), 3)
+  for _ in 0..30 {
+    (y, x) = (rng.below(3), rng.below(width))
+    length = 1 + rng.below(1 + rng.below(width - x))
+    run = List.filled_by(length, i => (y, x + i))
+    expect (board.overlap(y, x, length) != 0) == run.any(square => squares.has(square))
+    if rng.below(2) == 0 {
+      board.add(y, x, length)
+      squares.extend(run)
+    } else {
+      board.remove(y, x, length)
+      squares.retain(square => not run.has(square))
     }
-
-    probe = random_rect(edit rng, width, 5)
-    expect board.touches(probe) == squares.any(((x, y)) => probe.touches(Rect.at(x, y, 1, 1)))
   }
-}
-
-test "an edge is noticed across two words, and a corner isn't" {
-  var board = Board.new(128, 3)
-  board.flip(Rect.at(60, 1, 4, 1))
-  expect board.touches(Rect.at(64, 1, 64, 1))
-  expect not board.touches(Rect.at(64, 0, 64, 1)) and not board.touches(Rect.at(65, 1, 1, 1))
 }

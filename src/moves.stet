@@ -86,7 +86,7 @@ fn Choices.next_patch(edit self, rooms: [Rect; 2], stock: Stock, neighbors: Neig
       if rank != @rank or 2 * position + side < @tried { continue }
 
       spot = Rect.at(room.left, room.top, shape.width, shape.height)
-      if neighbors.allow(stock.camps(shape), spot) {
+      if neighbors.allow(stock.rules(shape), spot) {
         @tried = 2 * position + side + 1
         found = Move { direction: directions[side], spot, shape }
         return true

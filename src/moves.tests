@@ -3,7 +3,9 @@ import ./block { Rooms }
 
 // Lists the moves against a 4x3 block in the corner of a 7x8 quilt.
 fn moves_for(list: Str, spare: Int) -> List<Move> {
-  var stock = Stock.new(basket.parse(list))
+  wanted = basket.parse(list)
+  var neighbors = Neighbors.new(wanted)
+  var stock = Stock.new(wanted, edit neighbors)
   (across, down) = stock.lengths()
   var rooms = Rooms.new()
   first = rooms.clear(7, 8)
@@ -12,9 +14,7 @@ fn moves_for(list: Str, spare: Int) -> List<Move> {
   rooms.open(2, block, 0)
   own = [rooms.at(2, :beside), rooms.at(2, :below)]
   var choices = Choices.new(spare, across, down), moves = List<Move>()
-  while choices.next(block, own, stock, Neighbors.new(0, 7, 8), :where_needed) is some(move) {
-    moves.push(move)
-  }
+  while choices.next(block, own, stock, neighbors, :where_needed) is some(move) { moves.push(move) }
 
   moves
 }

@@ -29,11 +29,11 @@ pub data Report { outcome: Outcome, work: Int }
 
 pub type Search {
   pub readonly stock: Stock,
+  neighbors: Neighbors,
   patch_count: Size,
   rule_count: Size,
   filler: Filler = :where_needed,
   rooms: Rooms = Rooms.new(),
-  neighbors: Neighbors = Neighbors.new(0, 1, 1),
   dead_ends: DeadEnds = DeadEnds.new(),  // It's kept from one search to the next.
   frames: List<Frame> = [],
   move_count: Int = 0,
@@ -41,11 +41,9 @@ pub type Search {
 }
 
 pub fn Search.new(basket: Basket) -> Search {
-  Search {
-    stock: Stock.new(basket),
-    patch_count: basket.patches.size,
-    rule_count: basket.apart.size,
-  }
+  var neighbors = Neighbors.new(basket)
+  stock = Stock.new(basket, edit neighbors)
+  Search { stock, neighbors, patch_count: basket.patches.size, rule_count: basket.apart.size }
 }
 
 // Says whether `impossible` rules out every layout, and not just those with filler in likely
@@ -61,7 +59,7 @@ pub fn Search.widen(edit self) {
 
 // For each unit of patience, it makes enough moves to lay all of the patches a few times over.
 pub fn Search.fill(edit self, width: Side, height: Side, patience: Int) -> Report {
-  @neighbors = Neighbors.new(@rule_count, width, height)
+  @neighbors.resize(width, height)
   @move_count = 0
   @stock.shuffle(edit @rng)
 
@@ -109,8 +107,8 @@ fn Search.make(edit self, move: Move) {
   @move_count += 1
   if move.shape is some(shape) {
     @stock.take_out(shape)
-    @neighbors.flip(@stock.camps(shape), move.spot)
-    camps = neighbors.fingerprint(@stock.camps(shape))
+    @neighbors.add(@stock.rules(shape), move.spot)
+    camps = @stock.rules(shape).fingerprint
   } else {
     spare -= move.spot.area()
   }
@@ -134,7 +132,7 @@ fn Search.enter(edit self, move: Move, block: Block, spare: Int) {
 fn Search.undo(edit self, move: Move) {
   if move.shape is some(shape) {
     @stock.put_back(shape)
-    @neighbors.flip(@stock.camps(shape), move.spot)
+    @neighbors.remove(@stock.rules(shape), move.spot)
   }
 }
 

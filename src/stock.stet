@@ -3,7 +3,7 @@
 import random
 import ./basket { Basket, Side }
 import ./dead_ends { mix }
-import ./neighbors
+import ./neighbors { Neighbors, Rules, camps_by_patch }
 import ./rack { Rack, Shape }
 import ./rect { Rect }
 import ./rows { Lengths }
@@ -13,7 +13,7 @@ type Kind {
   width: Side,
   height: Side,
   can_turn: Bool,
-  camps: List<Size>,
+  rules: Rules,
   patches: List<Size> = [],
   unplaced: Size = 0,
 }
@@ -33,8 +33,8 @@ pub type Stock {
   known: [Known; 1 << known_bits],
 }
 
-pub fn Stock.new(basket: Basket) -> Stock {
-  camps_by_patch = neighbors.camps_by_patch(basket)
+pub fn Stock.new(basket: Basket, edit neighbors: Neighbors) -> Stock {
+  all_camps = camps_by_patch(basket)
   var by_traits = Map<(Int, Int, Bool, List<Size>), Kind>()
   for position, patch in basket.patches {
     can_turn = not patch.is_upright and patch.width != patch.height
@@ -45,9 +45,12 @@ pub fn Stock.new(basket: Basket) -> Stock {
       (patch.width, patch.height)
     }
 
-    camps = camps_by_patch[position]
+    camps = all_camps[position]
     traits = (width, height, can_turn, camps)
-    edit kind = by_traits.get_or_insert(traits, Kind { width, height, can_turn, camps })
+    edit kind = by_traits.get_or_insert_by(traits, () => {
+      Kind { width, height, can_turn, rules: neighbors.enroll(camps) }
+    })
+
     kind.patches.push(position)
     kind.unplaced += 1
   }
@@ -99,7 +102,7 @@ pub fn Stock.least_height(self, width: Side) -> Int? {
   least
 }
 
-pub inline fn Stock.camps(self, shape: Shape) -> [Size] { @kinds[shape.kind].camps }
+pub inline fn Stock.rules(self, shape: Shape) -> Rules { @kinds[shape.kind].rules }
 
 pub fn Stock.take_out(edit self, shape: Shape) {
   @kinds[shape.kind].unplaced -= 1

@@ -1,18 +1,24 @@
 import ./basket
 
+fn stock_of(list: Str) -> Stock {
+  wanted = basket.parse(list)
+  var neighbors = Neighbors.new(wanted)
+  Stock.new(wanted, edit neighbors)
+}
+
 test "patches that can trade places are one kind" {
-  stock = Stock.new(basket.parse("patch a 2x3 red\npatch b 3x2 blue\npatch c 2x3 red upright"))
+  stock = stock_of("patch a 2x3 red\npatch b 3x2 blue\npatch c 2x3 red upright")
   expect stock.kinds.map(kind => kind.patches) == [[0, 1], [2]]
   expect stock.rack.shapes.size == 3
 }
 
 test "patches under different apart rules are different kinds" {
-  stock = Stock.new(basket.parse("patch a 2x3 red\npatch b 2x3 blue\npatch c 2x3 red\napart red b"))
+  stock = stock_of("patch a 2x3 red\npatch b 2x3 blue\npatch c 2x3 red\napart red b")
   expect stock.kinds.map(kind => kind.patches) == [[0, 2], [1]]
 }
 
 test "a gap's shortfall is what the unplaced patches can't make up" {
-  var stock = Stock.new(basket.parse("patch a 3x70 red upright\npatch b 5x4 red"))
+  var stock = stock_of("patch a 3x70 red upright\npatch b 5x4 red")
   (across, down) = stock.lengths()
   expect [0, 2, 3, 6, 7, 8, 63, 64].map(gap => across.shortfall(gap)) == [0, 2, 0, 1, 0, 0, 55, 0]
   expect [3, 4, 9].map(gap => down.shortfall(gap)) == [3, 0, 4]
@@ -23,7 +29,7 @@ test "a gap's shortfall is what the unplaced patches can't make up" {
 
 test "shuffling changes the order of the shapes, and loses none" {
   list = List.filled_by(20, i => "patch p{i} {i + 20}x9 red\n").join("")
-  var stock = Stock.new(basket.parse(list)), rng = random.new(1)
+  var stock = stock_of(list), rng = random.new(1)
   stock.shuffle(edit rng)
   before = stock.rack.shapes
   stock.shuffle(edit rng)
