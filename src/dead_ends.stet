@@ -15,6 +15,8 @@ pub inline fn DeadEnds.has(self, fingerprint: u64) -> Bool {
   @slots[slot(fingerprint)] == entry(fingerprint)
 }
 
+pub inline fn DeadEnds.prefetch(self, fingerprint: u64) { @slots.prefetch(slot(fingerprint)) }
+
 inline fn slot(fingerprint: u64) -> Int { Int(fingerprint >> (64 - slot_bits)) }
 
 // The slot already tells the top bit, so setting it loses nothing, and 0 can mean an empty slot.

@@ -1,144 +1,202 @@
 // What can be laid against a block, and in which order to try it.
-import ./block { Block }
-import ./neighbors { Neighbors }
-import ./rack { Shape }
-import ./rect { Direction, Rect }
+import ./block { Block, Rooms }
+import ./rack { Rack, Shape }
+import ./rect { Direction, Offset, Rect }
 import ./rows { Lengths }
-import ./stock { Stock }
-
-// A move starts a block in `spot`, against the top one. It's filler if it has no shape.
-pub data Move { direction: Direction, spot: Rect, shape: Shape? = none }
-
-// The moves are tried in this order. Those with sashing or a spacer are only needed to keep patches
-// apart.
-type Stage =
-  | patches
-  | needed_sashing  // A strip of filler along a side of the block where a patch wasn't allowed.
-  | padding         // Filler that makes the block as long as its neighbor.
-  | other_sashing
-  | spacer  // One square of filler, which later moves can grow.
 
 // Trying filler everywhere makes a search much slower. It only adds layouts if patches have to be
 // kept apart, and seldom better ones.
 pub type Filler = where_needed | everywhere
 
-const best_rank = 5
+// A move starts a block in one of the top block's rooms, whose direction is its lowest bit. The
+// first eight are filler, and the rest are the rack's picks.
+pub type Move = u32
 
-// The moves that are left to try. It holds a position and not a list, since there's one of these
-// for every patch that has been laid.
-pub type Choices {
-  pub readonly spare: Int,  // How many more squares may be filler.
-  across: Lengths,
-  down: Lengths,
-  stage: Stage = :patches,
-  tried: Size = 0,
-  rank: Int = best_rank,                    // Each pass over the shapes offers those of one rank.
-  next_rank: Int = -1,                      // The best of the lower ranks that this pass has seen.
-  was_refused: [Bool; 2] = [false, false],  // By direction.
+// The filler, in the order that it's tried. Sashing and spacers only serve to keep patches apart.
+const needed_sashing = 0  // A strip along a side of the block where a patch wasn't allowed.
+const padding = 2         // It makes the block as long as its neighbor.
+const other_sashing = 4
+const spacer = 6  // One square, which later moves can grow.
+const first_pick = 8
+
+pub inline fn direction_of(move: Move) -> Direction {
+  if move & 1 == 0 { :beside } else { :below }
 }
 
-pub fn Choices.new(spare: Int, across: Lengths, down: Lengths) -> Choices {
-  Choices { spare, across, down }
-}
+pub inline fn is_patch(move: Move) -> Bool { move >= first_pick }
 
-pub fn Choices.next(
-  edit self,
-  block: Block,
-  rooms: [Rect; 2],
-  stock: Stock,
-  neighbors: Neighbors,
-  filler: Filler,
-) -> Move? {
-  loop {
-    move = if @stage is :patches {
-      @next_patch(rooms, stock, neighbors)
-    } else {
-      @next_filler(block, rooms)
-    }
+pub inline fn shape_of(move: Move, rack: Rack) -> Shape { rack.shapes[(move - first_pick) >> 1] }
 
-    if move is not none { return move }
-
-    @tried = 0
-    @stage = match @stage {
-      :patches if @next_rank >= 0 => {
-        @rank = replace(edit @next_rank, -1)
-        :patches
-      }
-      :patches => :needed_sashing
-      :needed_sashing => :padding
-      :padding if filler is :everywhere => :other_sashing
-      :other_sashing => :spacer
-      :padding | :spacer => return none
-    }
+pub inline fn filler_spot(move: Move, room: Rect) -> Rect {
+  match move & ~1 {
+    moves.padding => room
+    moves.spacer => Rect { ..room, right: room.left + 1, bottom: room.top + 1 }
+    _ if move & 1 == 0 => Rect { ..room, right: room.left + 1 }
+    else => Rect { ..room, bottom: room.top + 1 }
   }
 }
 
-// Whatever is laid is tried in both directions, so `tried` goes up by two for each shape.
-const directions = [Direction.beside, Direction.below]
+// Patches are tried by rank, and then in the rack's order. There are five ranks:
+//   0     It spans its room both ways.
+//   1, 2  It spans its room one way.
+//   3, 4  It doesn't.
+// It gets the first of a pair if it leaves gaps that other patches could fill exactly.
+const rank_count = 5
 
-fn Choices.next_patch(edit self, rooms: [Rect; 2], stock: Stock, neighbors: Neighbors) -> Move? {
-  var found: Move? = none
-  stock.rack.scan(@tried / 2, rooms[0], rooms[1], position => {
-    shape = stock.rack.shapes[position]
-    for side, room in rooms {
-      rank = @rank_of(shape, room) else continue
-      if rank < @rank { @next_rank = max(@next_rank, rank) }
-      if rank != @rank or 2 * position + side < @tried { continue }
+// If no more picks than this fit, they're all ranked at once, and queued. If more do, it's likely
+// that the first is all that will be needed, so the rack is scanned for one at a time.
+const max_queued = 11
 
-      spot = Rect.at(room.left, room.top, shape.width, shape.height)
-      if neighbors.allow(stock.rules(shape), spot) {
-        @tried = 2 * position + side + 1
-        found = Move { direction: directions[side], spot, shape }
-        return true
+// The queue's bit 0 says that a scan is under way. Then come the bits for each rank, which stand
+// for positions in `picks`, and last is the filler.
+const first_filler_bit = 1 + rank_count * max_queued
+
+// The moves that are left to try.
+pub type Choices {
+  pub readonly spare: Int = 0,  // How many more squares may be filler.
+  across: Lengths = Lengths { bits: 1 },
+  down: Lengths = Lengths { bits: 1 },
+  queue: u64 = 0,
+  picks: [u32; max_queued] = [0; max_queued],
+  scan_rank: u16 = 0,
+  scan_from: u32 = 0,
+}
+
+pub fn Choices.new() -> Choices { Choices {} }
+
+pub inline fn Choices.is_empty(self) -> Bool { @queue == 0 }
+
+// The sizes of a block's rooms, by direction.
+pub data Sizes { widths: [Offset; 2], heights: [Offset; 2] }
+
+pub inline fn Sizes.of(beside: Rect, below: Rect) -> Sizes {
+  Sizes { widths: [beside.width(), below.width()], heights: [beside.height(), below.height()] }
+}
+
+// Replaces the moves with those against a new block.
+pub inline fn Choices.gather(
+  edit self,
+  block: Block,
+  sizes: Sizes,
+  rack: Rack,
+  filler: Filler,
+  spare: Int,
+  lengths: (Lengths, Lengths),
+) {
+  (@spare, @across, @down) = (spare, lengths.0, lengths.1)
+  var queue = filler_moves(block, sizes, filler, spare) <<% first_filler_bit
+
+  // The words that have any picks are listed first, so that one loop can visit all of those.
+  gauge = rack.gauge(sizes.widths, sizes.heights)
+  var masks = [u64(0); 16], starts = [u32(0); 16], listed = 0, count = 0
+  for word in 0..rack.word_count() {
+    mask = rack.fitting(gauge, word)
+    (masks[listed], starts[listed]) = (mask, u32(64 * word))
+    listed += Int(mask != 0)
+    count += mask.count_ones()
+    if count > max_queued {
+      (@queue, @scan_rank, @scan_from) = (queue | 1, 0, 0)
+      return
+    }
+  }
+
+  var at = 0
+  for i in 0..count {
+    mask = masks[at]
+    pick = starts[at] + u32(mask.trailing_zeros())
+    masks[at] = mask & (mask -% 1)
+    at += Int(mask & (mask -% 1) == 0)
+
+    @picks[i] = pick
+    (rank, is_affordable) = @rank(rack, pick, sizes)
+    queue |= u64(is_affordable) <<% (1 + rank * max_queued + i)
+  }
+
+  @queue = queue
+}
+
+// Returns the rank of a pick that fits, and whether there's enough filler to spare for it.
+inline fn Choices.rank(self, rack: Rack, pick: u32, sizes: Sizes) -> (Int, Bool) {
+  shape = rack.shapes[pick >> 1]
+  gap_beside = sizes.widths[pick & 1] - shape.width
+  gap_below = sizes.heights[pick & 1] - shape.height
+  filler = @across.shortfall(gap_beside) * shape.height + @down.shortfall(gap_below) * shape.width
+  open_sides = Int(gap_beside != 0) + Int(gap_below != 0)
+  (2 * open_sides - Int(open_sides != 0) + Int(filler != 0), filler <= @spare)
+}
+
+// Returns a bit for each move with filler that's worth trying, if no patch is refused.
+inline fn filler_moves(block: Block, sizes: Sizes, filler: Filler, spare: Int) -> u64 {
+  side = 1 - Int(block.direction())
+  area = sizes.widths[side] * sizes.heights[side]
+  var bits = u64((area > 0) & (area <= spare) & (not block.is_first())) <<% (padding + side)
+  if filler is :everywhere {
+    for direction in 0..2 {
+      if sizes.widths[direction] == 0 or sizes.heights[direction] == 0 { continue }
+      sashing = if direction == 0 { sizes.heights[0] } else { sizes.widths[1] }
+      bits |= u64(sashing <= spare) <<% (other_sashing + direction)
+      bits |= u64(spare >= 1) <<% (spacer + direction)
+    }
+  }
+
+  bits
+}
+
+// Returns the next move against the block at this level.
+pub inline fn Choices.next(edit self, rack: Rack, rooms: Rooms, level: Size) -> Move? {
+  if @queue & 1 != 0 {
+    sizes = Sizes.of(rooms.at(level, :beside), rooms.at(level, :below))
+    if @scan(rack, sizes) is some(pick) { return first_pick + pick }
+    @queue ^= 1
+  }
+
+  if @queue == 0 { return none }
+  bit = @queue.trailing_zeros()
+  @queue &= @queue - 1
+  if bit >= first_filler_bit { return u32(bit - first_filler_bit) }
+  first_pick + @picks[(bit - 1) % max_queued]
+}
+
+fn Choices.scan(edit self, rack: Rack, sizes: Sizes) -> u32? {
+  gauge = rack.gauge(sizes.widths, sizes.heights)
+  smaller = rack.gauge(one_less(sizes.widths), one_less(sizes.heights))
+  while @scan_rank < rank_count {
+    var wanted = u64.max_value() <<% (@scan_from % 64)
+    for word in Int(@scan_from / 64)..rack.word_count() {
+      (narrower, shorter) = (rack.narrow_enough(smaller, word), rack.short_enough(smaller, word))
+      var found = wanted & rack.fitting(gauge, word) & match @scan_rank {
+        0 => ~(narrower | shorter)
+        1 | 2 => narrower ^ shorter
+        else => narrower & shorter
       }
 
-      @was_refused[side] = true
+      while found != 0 {
+        pick = u32(64 * word + found.trailing_zeros())
+        if @rank(rack, pick, sizes) == (Int(@scan_rank), true) {
+          @scan_from = pick + 1
+          return pick
+        }
+
+        found &= found - 1
+      }
+
+      wanted = u64.max_value()
     }
 
-    false
-  })
-
-  found
-}
-
-// A patch ranks higher for each way that it spans the room, and then for leaving gaps that other
-// patches could fill exactly. It has no rank if it doesn't fit, or would need too much filler.
-inline fn Choices.rank_of(self, shape: Shape, room: Rect) -> Int? {
-  gap_beside = room.width() - shape.width
-  gap_below = room.height() - shape.height
-  if gap_beside < 0 or gap_below < 0 { return none }
-
-  filler = @across.shortfall(gap_beside) * shape.height + @down.shortfall(gap_below) * shape.width
-  if filler > @spare { return none }
-  2 * Int(gap_beside == 0) + 2 * Int(gap_below == 0) + Int(filler == 0)
-}
-
-fn Choices.next_filler(edit self, block: Block, rooms: [Rect; 2]) -> Move? {
-  while @tried < 2 {
-    side = @tried
-    @tried += 1
-    direction = directions[side]
-    room = rooms[side]
-    if room.is_empty() { continue }
-
-    was_refused = @was_refused[side]
-    spot = match @stage {
-      :needed_sashing if was_refused => sashing(room, direction)
-      :padding if direction != block.direction() and not block.is_first() => room
-      :other_sashing if not was_refused => sashing(room, direction)
-      :spacer => Rect.at(room.left, room.top, 1, 1)
-      else => continue
-    }
-
-    if spot.area() <= @spare { return Move { direction, spot } }
+    (@scan_rank, @scan_from) = (@scan_rank + 1, 0)
   }
 
   none
 }
 
-fn sashing(room: Rect, direction: Direction) -> Rect {
-  match direction {
-    :beside => Rect { ..room, right: room.left + 1 }
-    :below => Rect { ..room, bottom: room.top + 1 }
-  }
+inline fn one_less(lengths: [Offset; 2]) -> [Offset; 2] {
+  [max(lengths[0] - 1, 0), max(lengths[1] - 1, 0)]
+}
+
+// Notes that a patch wasn't allowed in a room, which makes sashing there more promising.
+pub inline fn Choices.refuse(edit self, move: Move, room: Rect) {
+  side = Int(move & 1)
+  sashing = if side == 0 { room.height() } else { room.width() }
+  @queue |= u64(sashing <= @spare) <<% (first_filler_bit + needed_sashing + side)
+  @queue &= ~(u64(1) <<% (first_filler_bit + other_sashing + side))
 }

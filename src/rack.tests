@@ -1,29 +1,30 @@
 import random
 
-test "a scan visits the same shapes as a plain filter" (seed: u32) {
+test "the masks hold the same picks as a plain filter" (seed: u32) {
   var rng = random.new(seed)
-  shapes = List.filled_by(1 + rng.below(200), i => {
-    Shape { kind: i / 2, width: 1 + rng.below(9), height: 1 + rng.below(9) }
+  var shapes = List.filled_by(1 + rng.below(200), i => {
+    Shape { kind: u32(i / 2), width: u16(1 + rng.below(9)), height: u16(1 + rng.below(9)) }
   })
 
   kind_count = shapes.size.ceil_div(2)
   var rack = Rack.new(shapes, kind_count), is_hidden = List.filled(kind_count, false)
+  rng.shuffle(edit shapes)
+  rack.arrange(shapes)
   for _ in 0..kind_count {
-    kind = rng.below(kind_count)
+    kind = u32(rng.below(kind_count))
     is_hidden[kind] = not is_hidden[kind]
-    if is_hidden[kind] { rack.hide(kind) } else { rack.show(kind) }
+    rack.show(kind)
+    rack.hide_if(kind, is_hidden[kind])
   }
 
-  rooms = List.filled_by(2, _ => Rect.at(3, 4, rng.below(12), rng.below(12)))
-  start = rng.below(shapes.size + 1)
-  var visited = List<Int>()
-  rack.scan(start, rooms[0], rooms[1], i => {
-    visited.push(i)
-    false
-  })
-
-  expect visited == List.filled_by(shapes.size, i => Int(i)).filter(i => {
-    fits = rooms.any(room => shapes[i].width <= room.width() and shapes[i].height <= room.height())
-    i >= start and fits and not is_hidden[shapes[i].kind]
-  })
+  widths: [Offset; 2] = [rng.below(12), rng.below(12)]
+  heights: [Offset; 2] = [rng.below(12), rng.below(12)]
+  gauge = rack.gauge(widths, heights)
+  for pick in 0..64 * rack.word_count() {
+    fits = shapes.get(pick / 2) is some(shape)
+      and shape.width <= widths[pick % 2]
+      and shape.height <= heights[pick % 2]
+      and not is_hidden[shape.kind]
+    expect (rack.fitting(gauge, pick / 64) >> (pick % 64)) & 1 == u64(fits)
+  }
 }

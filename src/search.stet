@@ -11,13 +11,14 @@ import random
 import ./basket { Basket, Side }
 import ./block { Block, Rooms }
 import ./dead_ends { DeadEnds }
-import ./moves { Choices, Filler, Move }
+import ./moves { Choices, Filler, Move, Sizes }
 import ./neighbors { Neighbors }
+import ./rack { Shape }
 import ./rect { Rect }
 import ./stock { Stock }
 
 // The search after a move. It keeps its own stack of these, since a list can be very long.
-type Frame { move: Move, block: Block, remainder: u64, choices: Choices }
+type Frame { shape: Shape?, spot: Rect, remainder: u64, choices: Choices }
 
 pub type Outcome =
   | found(List<Rect>)  // Where each of the basket's patches lies.
@@ -64,13 +65,9 @@ pub fn Search.fill(edit self, width: Side, height: Side, patience: Int) -> Repor
   @stock.shuffle(edit @rng)
 
   block = @rooms.clear(width, height)
-  @enter(
-    Move { direction: :below, spot: Rect.at(0, 0, 0, height) },
-    block,
-    width * height - @stock.area,
-  )
+  @enter(none, Rect.at(0, 0, 0, height), block, width * height - @stock.area)
   outcome = @explore(patience * (50 + 2 * @patch_count))
-  while @frames.pop() is some(frame) { @undo(frame.move) }
+  while @frames.pop() is some(frame) { @undo(frame.shape, frame.spot) }
 
   Report { outcome, work: @work(width, height) }
 }
@@ -88,56 +85,66 @@ fn Search.explore(edit self, max_moves: Int) -> Outcome {
     if @stock.area == 0 { return :found(@spots()) }
     if @move_count == max_moves { return :gave_up }
 
-    rooms = [@rooms.at(@frames.size, :beside), @rooms.at(@frames.size, :below)]
-    edit top = @frames[@frames.size - 1]
-    if top.choices.next(top.block, rooms, @stock, @neighbors, @filler) is some(move) {
+    level = @frames.size
+    if @frames[level - 1].choices.next(@stock.rack, @rooms, level) is some(move) {
       @make(move)
     } else if @frames.pop() is some(spent) {
       @dead_ends.add(spent.remainder)
-      @undo(spent.move)
+      @undo(spent.shape, spent.spot)
     }
   }
 
   :impossible
 }
 
-fn Search.make(edit self, move: Move) {
-  top = @frames.size - 1
-  var spare = @frames[top].choices.spare, camps: u64 = 0
-  @move_count += 1
-  if move.shape is some(shape) {
-    @stock.take_out(shape)
-    @neighbors.add(@stock.rules(shape), move.spot)
-    camps = @stock.rules(shape).fingerprint
+inline fn Search.make(edit self, move: Move) {
+  level = @frames.size
+  direction = moves.direction_of(move)
+  room = @rooms.at(level, direction)
+  var spare = @frames[level - 1].choices.spare, camps: u64 = 0, shape: Shape? = none, spot = room
+  if moves.is_patch(move) {
+    laid = moves.shape_of(move, @stock.rack)
+    rules = @stock.rules(laid)
+    spot = Rect.at(room.left, room.top, laid.width, laid.height)
+    if not @neighbors.allow(rules, spot) { return @frames[level - 1].choices.refuse(move, room) }
+
+    @stock.take_out(laid)
+    @neighbors.add(rules, spot)
+    (shape, camps) = (laid, rules.fingerprint)
   } else {
-    spare -= move.spot.area()
+    spot = moves.filler_spot(move, room)
+    spare -= spot.area()
   }
 
-  @enter(move, @rooms.start(@frames.size, move.direction, move.spot, camps), spare)
+  @move_count += 1
+  @enter(shape, spot, @rooms.start(level, direction, spot, camps), spare)
 }
 
 // Goes on from a move that has been made, or undoes it if the remainder is sure to fail. The
 // remainder is the room that's left and the patches to fill it with.
-fn Search.enter(edit self, move: Move, block: Block, spare: Int) {
+inline fn Search.enter(edit self, shape: Shape?, spot: Rect, block: Block, spare: Int) {
   fingerprint = @rooms.fingerprint(block)
   remainder = fingerprint ^ @stock.fingerprint
-  if @dead_ends.has(remainder) { return @undo(move) }
+  @dead_ends.prefetch(remainder)
+  lengths = @stock.lengths()
+  if @rooms.least_filler(block, lengths.0, lengths.1) > spare or @dead_ends.has(remainder) {
+    return @undo(shape, spot)
+  }
 
-  (across, down) = @stock.lengths()
-  if @rooms.least_filler(block, across, down) > spare { return @undo(move) }
-  @frames.push(Frame { move, block, remainder, choices: Choices.new(spare, across, down) })
-  @rooms.open(@frames.size, block, fingerprint)
+  @frames.push(Frame { shape, spot, remainder, choices: Choices.new() })
+  level = @frames.size
+  @rooms.open(level, block, fingerprint)
+  sizes = Sizes.of(@rooms.at(level, :beside), @rooms.at(level, :below))
+  @frames[level - 1].choices.gather(block, sizes, @stock.rack, @filler, spare, lengths)
 }
 
-fn Search.undo(edit self, move: Move) {
-  if move.shape is some(shape) {
-    @stock.put_back(shape)
-    @neighbors.remove(@stock.rules(shape), move.spot)
+inline fn Search.undo(edit self, shape: Shape?, spot: Rect) {
+  if shape is some(laid) {
+    @stock.put_back(laid)
+    @neighbors.remove(@stock.rules(laid), spot)
   }
 }
 
 fn Search.spots(self) -> List<Rect> {
-  @stock.assign(
-    @frames.filter_map(frame => frame.move.shape.map(shape => (shape, frame.move.spot)))
-  )
+  @stock.assign(@frames.filter_map(frame => frame.shape.map(shape => (shape, frame.spot))))
 }

@@ -58,9 +58,10 @@ pub fn Stock.new(basket: Basket, edit neighbors: Neighbors) -> Stock {
   kinds = by_traits.values()
   var shapes = List<Shape>()
   for number, kind in kinds {
-    shapes.push(Shape { kind: number, width: kind.width, height: kind.height })
+    (width, height) = (u16(kind.width), u16(kind.height))
+    shapes.push(Shape { kind: u32(number), width, height })
     if kind.can_turn {
-      shapes.push(Shape { kind: number, width: kind.height, height: kind.width })
+      shapes.push(Shape { kind: u32(number), width: height, height: width })
     }
   }
 
@@ -79,9 +80,9 @@ pub fn Stock.shuffle(edit self, edit rng: random.Rng) {
 
   spread = 16 << rng.below(6)
   var ranked =
-    @rack.shapes.map(shape => (shape.width * shape.height * (32 + rng.below(spread)), shape))
+    @rack.shapes.map(shape => (Int(shape.width) * shape.height * (32 + rng.below(spread)), shape))
   ranked.sort_by_int(((rank, _)) => -rank)
-  @rack = Rack.new(ranked.map(((_, shape)) => shape), @kinds.size)
+  @rack.arrange(ranked.map(((_, shape)) => shape))
 }
 
 // Returns a height that a quilt of this width is sure to need, or none if a patch is too wide for
@@ -104,19 +105,19 @@ pub fn Stock.least_height(self, width: Side) -> Int? {
 
 pub inline fn Stock.rules(self, shape: Shape) -> Rules { @kinds[shape.kind].rules }
 
-pub fn Stock.take_out(edit self, shape: Shape) {
+pub inline fn Stock.take_out(edit self, shape: Shape) {
   @kinds[shape.kind].unplaced -= 1
   @sums.flip(shape.kind, @kinds[shape.kind].unplaced)
-  if @kinds[shape.kind].unplaced == 0 { @rack.hide(shape.kind) }
-  @area -= shape.width * shape.height
+  @rack.hide_if(shape.kind, @kinds[shape.kind].unplaced == 0)
+  @area -= Int(shape.width) * shape.height
   @fingerprint = @fingerprint +% mix(0, u64(shape.kind))
 }
 
-pub fn Stock.put_back(edit self, shape: Shape) {
+pub inline fn Stock.put_back(edit self, shape: Shape) {
   @sums.flip(shape.kind, @kinds[shape.kind].unplaced)
   @kinds[shape.kind].unplaced += 1
   @rack.show(shape.kind)
-  @area += shape.width * shape.height
+  @area += Int(shape.width) * shape.height
   @fingerprint = @fingerprint -% mix(0, u64(shape.kind))
 }
 
