@@ -1,6 +1,7 @@
 // What can be laid against a block, and in which order to try it.
+import hint
 import ./block { Block, Rooms }
-import ./rack { Rack, Shape }
+import ./rack { Rack, Ranks, Shape, Space, rank_count }
 import ./rect { Direction, Offset, Rect }
 import ./rows { Lengths }
 
@@ -36,106 +37,100 @@ pub inline fn filler_spot(move: Move, room: Rect) -> Rect {
   }
 }
 
-// Patches are tried by rank, and then in the rack's order. There are five ranks:
-//   0     It spans its room both ways.
-//   1, 2  It spans its room one way.
-//   3, 4  It doesn't.
-// It gets the first of a pair if it leaves gaps that other patches could fill exactly.
-const rank_count = 5
+// Patches are tried by rank, and then in the rack's order. A rack of up to this many shelves is
+// ranked all at once. A larger one is ranked this many at a time, in a pass for each rank.
+const shelves_at_once = 8
 
-// If no more picks than this fit, they're all ranked at once, and queued. If more do, it's likely
-// that the first is all that will be needed, so the rack is scanned for one at a time.
-const max_queued = 11
+// The low bits of a queue say which ranks of which shelves have picks, as `Rack.rank` returns them.
+// The next says that there are more shelves to rank, and the rest are the filler.
+const more_bit = 8 * rank_count
+const first_filler_bit = more_bit + 1
 
-// The queue's bit 0 says that a scan is under way. Then come the bits for each rank, which stand
-// for positions in `picks`, and last is the filler.
-const first_filler_bit = 1 + rank_count * max_queued
-
-// The moves that are left to try.
-pub type Choices {
-  pub readonly spare: Int = 0,  // How many more squares may be filler.
+// The moves that are left to try against one block.
+type Queue {
+  bits: u64 = 0,
+  first_shelf: Size = 0,
+  // These are only for a large rack.
+  rank: Size = 0,
   across: Lengths = Lengths { bits: 1 },
   down: Lengths = Lengths { bits: 1 },
-  queue: u64 = 0,
-  picks: [u32; max_queued] = [0; max_queued],
-  scan_rank: u16 = 0,
-  scan_from: u32 = 0,
 }
 
-pub fn Choices.new() -> Choices { Choices {} }
-
-pub inline fn Choices.is_empty(self) -> Bool { @queue == 0 }
-
-// The sizes of a block's rooms, by direction.
-pub data Sizes { widths: [Offset; 2], heights: [Offset; 2] }
-
-pub inline fn Sizes.of(beside: Rect, below: Rect) -> Sizes {
-  Sizes { widths: [beside.width(), below.width()], heights: [beside.height(), below.height()] }
+// The moves that are left to try at each level of the search.
+pub type Choices {
+  queues: List<Queue> = [],
+  ranks: List<Ranks> = [],
+  ranks_per_level: ShelfCount,
+  is_large: Bool,
 }
 
-// Replaces the moves with those against a new block.
+type ShelfCount = Int where 0 <= it <= shelves_at_once
+
+pub fn Choices.new(rack: Rack) -> Choices {
+  Choices {
+    ranks_per_level: min(rack.shelf_count(), shelves_at_once),
+    is_large: rack.shelf_count() > shelves_at_once,
+  }
+}
+
+pub fn Choices.reserve(edit self, levels: Size) {
+  @queues.grow_to(levels, Queue {})
+  @ranks.grow_to(levels * @ranks_per_level, [0; rank_count])
+}
+
+// Replaces a level's moves with those against a new block.
 pub inline fn Choices.gather(
   edit self,
+  level: Size,
   block: Block,
-  sizes: Sizes,
+  space: Space,
   rack: Rack,
   filler: Filler,
-  spare: Int,
-  lengths: (Lengths, Lengths),
 ) {
-  (@spare, @across, @down) = (spare, lengths.0, lengths.1)
-  var queue = filler_moves(block, sizes, filler, spare) <<% first_filler_bit
-
-  // The words that have any picks are listed first, so that one loop can visit all of those.
-  gauge = rack.gauge(sizes.widths, sizes.heights)
-  var masks = [u64(0); 16], starts = [u32(0); 16], listed = 0, count = 0
-  for word in 0..rack.word_count() {
-    mask = rack.fitting(gauge, word)
-    (masks[listed], starts[listed]) = (mask, u32(64 * word))
-    listed += Int(mask != 0)
-    count += mask.count_ones()
-    if count > max_queued {
-      (@queue, @scan_rank, @scan_from) = (queue | 1, 0, 0)
-      return
-    }
+  bits = filler_moves(block, space, filler) <<% first_filler_bit
+  if @is_large {
+    @queues[level] = Queue { bits, across: space.across, down: space.down }
+    return @rank_more(level, space, rack)
   }
 
-  var at = 0
-  for i in 0..count {
-    mask = masks[at]
-    pick = starts[at] + u32(mask.trailing_zeros())
-    masks[at] = mask & (mask -% 1)
-    at += Int(mask & (mask -% 1) == 0)
-
-    @picks[i] = pick
-    (rank, is_affordable) = @rank(rack, pick, sizes)
-    queue |= u64(is_affordable) <<% (1 + rank * max_queued + i)
-  }
-
-  @queue = queue
+  start = level * @ranks_per_level
+  @queues[level].bits = bits | rack.rank(space, 0, edit @ranks[start..start + @ranks_per_level])
 }
 
-// Returns the rank of a pick that fits, and whether there's enough filler to spare for it.
-inline fn Choices.rank(self, rack: Rack, pick: u32, sizes: Sizes) -> (Int, Bool) {
-  shape = rack.shapes[pick >> 1]
-  gap_beside = sizes.widths[pick & 1] - shape.width
-  gap_below = sizes.heights[pick & 1] - shape.height
-  filler = @across.shortfall(gap_beside) * shape.height + @down.shortfall(gap_below) * shape.width
-  open_sides = Int(gap_beside != 0) + Int(gap_below != 0)
-  (2 * open_sides - Int(open_sides != 0) + Int(filler != 0), filler <= @spare)
+// Queues a large rack's picks of one rank, from the next shelves that have any.
+simd fn Choices.rank_more(edit self, level: Size, space: Space, rack: Rack) {
+  hint.no_inline()
+  edit queue = @queues[level]
+  start = level * @ranks_per_level
+  while queue.rank < rank_count {
+    count = min(rack.shelf_count() - queue.first_shelf, shelves_at_once)
+    found = rack.rank(space, queue.first_shelf, edit @ranks[start..start + count])
+    wanted = found & (0xff <<% (8 * queue.rank))
+    if wanted != 0 {
+      queue.bits |= wanted | (1 << more_bit)
+      return
+    }
+
+    queue.pass_shelves(rack)
+  }
+}
+
+fn Queue.pass_shelves(edit self, rack: Rack) {
+  @first_shelf += shelves_at_once
+  if @first_shelf >= rack.shelf_count() { (@rank, @first_shelf) = (@rank + 1, 0) }
 }
 
 // Returns a bit for each move with filler that's worth trying, if no patch is refused.
-inline fn filler_moves(block: Block, sizes: Sizes, filler: Filler, spare: Int) -> u64 {
+inline fn filler_moves(block: Block, space: Space, filler: Filler) -> u64 {
   side = 1 - Int(block.direction())
-  area = sizes.widths[side] * sizes.heights[side]
-  var bits = u64((area > 0) & (area <= spare) & (not block.is_first())) <<% (padding + side)
+  area = space.widths[side] * space.heights[side]
+  var bits = u64((area > 0) & (area <= space.spare) & (not block.is_first())) <<% (padding + side)
   if filler is :everywhere {
     for direction in 0..2 {
-      if sizes.widths[direction] == 0 or sizes.heights[direction] == 0 { continue }
-      sashing = if direction == 0 { sizes.heights[0] } else { sizes.widths[1] }
-      bits |= u64(sashing <= spare) <<% (other_sashing + direction)
-      bits |= u64(spare >= 1) <<% (spacer + direction)
+      if space.widths[direction] == 0 or space.heights[direction] == 0 { continue }
+      sashing = if direction == 0 { space.heights[0] } else { space.widths[1] }
+      bits |= u64(sashing <= space.spare) <<% (other_sashing + direction)
+      bits |= u64(space.spare >= 1) <<% (spacer + direction)
     }
   }
 
@@ -143,60 +138,48 @@ inline fn filler_moves(block: Block, sizes: Sizes, filler: Filler, spare: Int) -
 }
 
 // Returns the next move against the block at this level.
-pub inline fn Choices.next(edit self, rack: Rack, rooms: Rooms, level: Size) -> Move? {
-  if @queue & 1 != 0 {
-    sizes = Sizes.of(rooms.at(level, :beside), rooms.at(level, :below))
-    if @scan(rack, sizes) is some(pick) { return first_pick + pick }
-    @queue ^= 1
-  }
-
-  if @queue == 0 { return none }
-  bit = @queue.trailing_zeros()
-  @queue &= @queue - 1
-  if bit >= first_filler_bit { return u32(bit - first_filler_bit) }
-  first_pick + @picks[(bit - 1) % max_queued]
-}
-
-fn Choices.scan(edit self, rack: Rack, sizes: Sizes) -> u32? {
-  gauge = rack.gauge(sizes.widths, sizes.heights)
-  smaller = rack.gauge(one_less(sizes.widths), one_less(sizes.heights))
-  while @scan_rank < rank_count {
-    var wanted = u64.max_value() <<% (@scan_from % 64)
-    for word in Int(@scan_from / 64)..rack.word_count() {
-      (narrower, shorter) = (rack.narrow_enough(smaller, word), rack.short_enough(smaller, word))
-      var found = wanted & rack.fitting(gauge, word) & match @scan_rank {
-        0 => ~(narrower | shorter)
-        1 | 2 => narrower ^ shorter
-        else => narrower & shorter
-      }
-
-      while found != 0 {
-        pick = u32(64 * word + found.trailing_zeros())
-        if @rank(rack, pick, sizes) == (Int(@scan_rank), true) {
-          @scan_from = pick + 1
-          return pick
-        }
-
-        found &= found - 1
-      }
-
-      wanted = u64.max_value()
+pub inline fn Choices.next(edit self, level: Size, spare: Size, rack: Rack, rooms: Rooms) -> Move? {
+  loop {
+    edit queue = @queues[level]
+    if queue.bits == 0 { return none }
+    bit = queue.bits.trailing_zeros()
+    if bit < more_bit {
+      edit picks = @ranks[level * @ranks_per_level + bit % 8][bit / 8]
+      move = u32(first_pick + 64 * (queue.first_shelf + bit % 8) + picks.trailing_zeros())
+      picks &= picks -% 1
+      queue.bits ^= u64(picks == 0) <<% bit
+      return move
     }
 
-    (@scan_rank, @scan_from) = (@scan_rank + 1, 0)
-  }
+    queue.bits &= queue.bits - 1
+    if bit != more_bit { return u32(bit - first_filler_bit) }
 
-  none
+    queue.pass_shelves(rack)
+    (beside, below) = (rooms.at(level, :beside), rooms.at(level, :below))
+    @rank_more(level, space_of(beside, below, (queue.across, queue.down), spare), rack)
+  }
 }
 
-inline fn one_less(lengths: [Offset; 2]) -> [Offset; 2] {
-  [max(lengths[0] - 1, 0), max(lengths[1] - 1, 0)]
+pub inline fn space_of(
+  beside: Rect,
+  below: Rect,
+  lengths: (Lengths, Lengths),
+  spare: Size,
+) -> Space {
+  Space {
+    widths: [beside.width(), below.width()],
+    heights: [beside.height(), below.height()],
+    across: lengths.0,
+    down: lengths.1,
+    spare,
+  }
 }
 
 // Notes that a patch wasn't allowed in a room, which makes sashing there more promising.
-pub inline fn Choices.refuse(edit self, move: Move, room: Rect) {
+pub inline fn Choices.refuse(edit self, level: Size, move: Move, room: Rect, spare: Size) {
   side = Int(move & 1)
   sashing = if side == 0 { room.height() } else { room.width() }
-  @queue |= u64(sashing <= @spare) <<% (first_filler_bit + needed_sashing + side)
-  @queue &= ~(u64(1) <<% (first_filler_bit + other_sashing + side))
+  edit bits = @queues[level].bits
+  bits |= u64(sashing <= spare) <<% (first_filler_bit + needed_sashing + side)
+  bits &= ~(u64(1) <<% (first_filler_bit + other_sashing + side))
 }

@@ -12,11 +12,12 @@ fn moves_for(list: Str, spare: Int) -> List<Rect> {
   block = rooms.start(1, :beside, Rect.at(0, 0, 4, 3), 0)
   rooms.open(2, block, 0)
 
-  var choices = Choices.new(), spots = List<Rect>()
+  var choices = Choices.new(stock.rack), spots = List<Rect>()
   lengths = stock.lengths()
-  sizes = Sizes.of(rooms.at(2, :beside), rooms.at(2, :below))
-  choices.gather(block, sizes, stock.rack, :where_needed, spare, lengths)
-  while choices.next(stock.rack, rooms, 2) is some(move) {
+  space = space_of(rooms.at(2, :beside), rooms.at(2, :below), lengths, spare)
+  choices.reserve(3)
+  choices.gather(2, block, space, stock.rack, :where_needed)
+  while choices.next(2, spare, stock.rack, rooms) is some(move) {
     room = rooms.at(2, direction_of(move))
     if is_patch(move) {
       shape = shape_of(move, stock.rack)

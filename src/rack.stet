@@ -1,45 +1,41 @@
-// The shapes in the order that they're to be tried, with bitmasks that find the ones that are
-// available and fit a room. A pick is a shape and a direction to lay it in, numbered
-// 2 * position + direction, and bit i stands for pick i.
+// The shapes in the order that they're to be tried, on shelves that are ranked 32 shapes at a time.
+// A pick is a shape and a direction to lay it in, numbered 2 * position + direction. In a shelf's
+// masks and rows, bit or lane i stands for its ith pick.
+import masks { bitmask_x64 }
 import ./basket { max_side }
-import ./rect { Offset, Rect }
+import ./rect { Offset }
+import ./rows { Lengths }
 
 pub type Length = u16 where it <= max_side
 
 // One way to lay a patch of some kind.
 pub data Shape { kind: u32, width: Length, height: Length }
 
+const shapes_per_shelf = 32
+
+type Shelf { widths: [u8; 64] = [0; 64], heights: [u8; 64] = [0; 64], available: u64 }
+
 pub type Rack {
   pub readonly shapes: List<Shape>,
-  available: List<u64>,
-  // These have a mask for each length that a shape has, after an empty one. `tiers` says which of
-  // them goes with a room's length.
-  no_wider: List<u64>,
-  no_taller: List<u64>,
-  tiers: [u16; max_side + 1],
+  shelves: List<Shelf>,
+  // The shelves only have the shapes' sizes if bytes are enough for all of them.
+  is_in_bytes: Bool,
   // The positions of a kind's shapes, which are the same if it has only one.
   by_kind: List<(u32, u32)>,
 }
 
-const shapes_per_word = 32
-const beside_picks: u64 = 0x5555_5555_5555_5555
+// In a room of 255 squares, a side of up to this leaves a gap that's too long to need filler. So
+// it ranks just as it would in any larger room.
+const max_byte_side = 255 - 64
 
 // All of the shapes start out available.
 pub fn Rack.new(shapes: [Shape], kind_count: Size) -> Rack {
-  var tiers = [u16(0); max_side + 1]
-  for shape in shapes {
-    tiers[shape.width] = 1
-    tiers[shape.height] = 1
-  }
-
-  for length in 1..=max_side { tiers[length] += tiers[length - 1] }
-  words = shapes.size.ceil_div(shapes_per_word)
   var rack = Rack {
     shapes: copy shapes,
-    available: List.filled(words, u64.max_value()),
-    no_wider: List.filled((Int(tiers[max_side]) + 1) * words, u64(0)),
-    no_taller: List.filled((Int(tiers[max_side]) + 1) * words, u64(0)),
-    tiers,
+    shelves: List.filled_by(shapes.size.ceil_div(shapes_per_shelf), shelf => Shelf {
+      available: u64.max_value() >> max(64 * (shelf + 1) - 2 * shapes.size, 0),
+    }),
+    is_in_bytes: shapes.all(shape => max(shape.width, shape.height) <= max_byte_side),
     by_kind: List.filled(kind_count, (u32(0), u32(0))),
   }
 
@@ -49,63 +45,149 @@ pub fn Rack.new(shapes: [Shape], kind_count: Size) -> Rack {
 
 // Puts the same shapes in another order, while they're all available.
 pub fn Rack.arrange(edit self, order: [Shape]) {
-  words = @available.size
   @shapes.copy_from(order)
-  @no_wider.fill(0)
-  @no_taller.fill(0)
-  for i, shape in order {
-    @no_wider[@tiers[shape.width] * words + i / shapes_per_word] |= picks_of(u32(i))
-    @no_taller[@tiers[shape.height] * words + i / shapes_per_word] |= picks_of(u32(i))
-    @by_kind[shape.kind].0 = u32(i)
-  }
-
+  for i, shape in order { @by_kind[shape.kind].0 = u32(i) }
   for i, shape in reverse order { @by_kind[shape.kind].1 = u32(i) }
-  for at in words..@no_wider.size {
-    @no_wider[at] |= @no_wider[at - words]
-    @no_taller[at] |= @no_taller[at - words]
+  if not @is_in_bytes { return }
+
+  for i, shape in order {
+    edit shelf = @shelves[i / shapes_per_shelf]
+    for direction in 0..2 {
+      shelf.widths[2 * (i % shapes_per_shelf) + direction] = u8(shape.width)
+      shelf.heights[2 * (i % shapes_per_shelf) + direction] = u8(shape.height)
+    }
   }
 }
 
 pub inline fn Rack.hide_if(edit self, kind: u32, is_hidden: Bool) {
   (first, second) = @by_kind[kind]
-  wanted = 0 -% u64(is_hidden)
-  @available[first / shapes_per_word] &= ~(picks_of(first) & wanted)
-  @available[second / shapes_per_word] &= ~(picks_of(second) & wanted)
+  @shelves[first / shapes_per_shelf].available &= ~picks_of(first, is_hidden)
+  @shelves[second / shapes_per_shelf].available &= ~picks_of(second, is_hidden)
 }
 
 pub inline fn Rack.show(edit self, kind: u32) {
   (first, second) = @by_kind[kind]
-  @available[first / shapes_per_word] |= picks_of(first)
-  @available[second / shapes_per_word] |= picks_of(second)
+  @shelves[first / shapes_per_shelf].available |= picks_of(first, true)
+  @shelves[second / shapes_per_shelf].available |= picks_of(second, true)
 }
 
-inline fn picks_of(position: u32) -> u64 { u64(3) <<% (2 * (position % shapes_per_word)) }
+inline fn picks_of(position: u32, is_wanted: Bool) -> u64 {
+  (3 * u64(is_wanted)) <<% (2 * (position % shapes_per_shelf))
+}
 
-pub inline fn Rack.word_count(self) -> Size { @available.size }
+pub inline fn Rack.shelf_count(self) -> Size { @shelves.size }
 
-// Where the masks are for a width and a height in each direction.
-pub type Gauge { widths: [u32; 2], heights: [u32; 2] }
+// What a pick is judged by: the size of the room in each direction, the lengths that could fill the
+// gaps that it leaves, and how many more squares may be filler.
+pub data Space {
+  widths: [Offset; 2],
+  heights: [Offset; 2],
+  across: Lengths,
+  down: Lengths,
+  spare: Size,
+}
 
-pub inline fn Rack.gauge(self, widths: [Offset; 2], heights: [Offset; 2]) -> Gauge {
-  Gauge {
-    widths: [@masks_for(widths[0]), @masks_for(widths[1])],
-    heights: [@masks_for(heights[0]), @masks_for(heights[1])],
+// A shelf's picks that fit their room and don't need too much filler, by rank:
+//   0     It spans its room both ways.
+//   1, 2  It spans its room one way.
+//   3, 4  It doesn't.
+// It gets the first of a pair if it leaves gaps that other patches could fill exactly.
+pub type Ranks = [u64; rank_count]
+
+pub const rank_count = 5
+
+// Ranks as many shelves as `out` has room for, from `first` on, and at most eight. Bit
+// 8 * rank + i of the result says whether out[i] has any picks of that rank.
+pub inline fn Rack.rank(self, space: Space, first: Size, edit out: [Ranks]) -> u64 {
+  require out.size <= 8
+
+  if not @is_in_bytes { return @rank_singly(space, first, edit out) }
+  shelves = @shelves[first..first + out.size]
+  (across, down) = (space.across.shortfalls(), space.down.shortfalls())
+  (widths, heights) = (lanes_of(space.widths), lanes_of(space.heights))
+  spare = u16(min(space.spare, u16.max_value()))
+
+  var summary: u64 = 0
+  for i, shelf in shelves {
+    var beside = [u8(0); 64], below = [u8(0); 64], filler = [u16(0); 64]
+    for k in 0..64 { beside[k] = shortfall(across, widths[k] -% shelf.widths[k]) }
+    for k in 0..64 { below[k] = shortfall(down, heights[k] -% shelf.heights[k]) }
+    for k in 0..64 {
+      // Each is under 64 * 256, so the sum can't wrap.
+      filler[k] = (u16(beside[k]) * u16(shelf.heights[k])) +% (u16(below[k]) * u16(shelf.widths[k]))
+    }
+
+    fitting = bitmask_x64(k => (shelf.widths[k] <= widths[k]) & (shelf.heights[k] <= heights[k]))
+    summary |= sort_picks(
+      usable: shelf.available & fitting & bitmask_x64(k => filler[k] <= spare),
+      exact: bitmask_x64(k => beside[k] | below[k] == 0),
+      as_wide: bitmask_x64(k => shelf.widths[k] == widths[k]),
+      as_tall: bitmask_x64(k => shelf.heights[k] == heights[k]),
+      ranks: edit out[i],
+    ) <<% i
   }
+
+  summary
 }
 
-inline fn Rack.masks_for(self, length: Offset) -> u32 { u32(@tiers[length] * @available.size) }
+inline fn lanes_of(lengths: [Offset; 2]) -> [u8; 64] {
+  pair = [u8(min(lengths[0], 255)), u8(min(lengths[1], 255))]
+  var lanes = [u8(0); 64]
+  for k in 0..64 {
+    lanes[k] = if k % 2 == 0 { pair[0] } else { pair[1] }
+  }
 
-// Returns one word of the available picks that are no wider and no taller than the gauge.
-pub inline fn Rack.fitting(self, gauge: Gauge, word: Size) -> u64 {
-  @available[word] & @narrow_enough(gauge, word) & @short_enough(gauge, word)
+  lanes
 }
 
-pub inline fn Rack.narrow_enough(self, gauge: Gauge, word: Size) -> u64 {
-  interleave(@no_wider[gauge.widths[0] + word], @no_wider[gauge.widths[1] + word])
+// A pick that doesn't fit has a gap that has wrapped around, and its answer isn't used.
+inline fn shortfall(shortfalls: [u8; 64], gap: u8) -> u8 {
+  if gap < 64 { shortfalls[gap & 63] } else { 0 }
 }
 
-pub inline fn Rack.short_enough(self, gauge: Gauge, word: Size) -> u64 {
-  interleave(@no_taller[gauge.heights[0] + word], @no_taller[gauge.heights[1] + word])
+// Does the same for shapes of any size, one pick at a time.
+fn Rack.rank_singly(self, space: Space, first: Size, edit out: [Ranks]) -> u64 {
+  var summary: u64 = 0
+  for i in 0..out.size {
+    var usable: u64 = 0, exact: u64 = 0, as_wide: u64 = 0, as_tall: u64 = 0
+    var left = @shelves[first + i].available
+    while left != 0 {
+      k = left.trailing_zeros()
+      left &= left - 1
+      shape = @shapes[(first + i) * shapes_per_shelf + k / 2]
+      (beside, below) = (space.widths[k % 2] - shape.width, space.heights[k % 2] - shape.height)
+      if beside < 0 or below < 0 { continue }
+
+      filler =
+        space.across.shortfall(beside) * shape.height + space.down.shortfall(below) * shape.width
+      usable |= u64(filler <= space.spare) <<% k
+      exact |= u64(filler == 0) <<% k
+      as_wide |= u64(beside == 0) <<% k
+      as_tall |= u64(below == 0) <<% k
+    }
+
+    summary |= sort_picks(usable, exact, as_wide, as_tall, edit out[i]) <<% i
+  }
+
+  summary
 }
 
-inline fn interleave(beside: u64, below: u64) -> u64 { below ^ ((beside ^ below) & beside_picks) }
+// Returns a byte for each rank, which is 1 if it has any picks.
+inline fn sort_picks(
+  usable: u64,
+  exact: u64,
+  as_wide: u64,
+  as_tall: u64,
+  edit ranks: Ranks,
+) -> u64 {
+  one_way = usable & (as_wide ^ as_tall)
+  neither = usable & ~(as_wide | as_tall)
+  ranks[0] = usable & as_wide & as_tall
+  (ranks[1], ranks[2]) = (one_way & exact, one_way & ~exact)
+  (ranks[3], ranks[4]) = (neither & exact, neither & ~exact)
+  flag(ranks[0], 0) | flag(ranks[1], 1) | flag(ranks[2], 2) | flag(ranks[3], 3) | flag(ranks[4], 4)
+}
+
+inline fn flag(picks: u64, rank: Int) -> u64 {
+  if picks == 0 { 0 } else { 1 <<% (8 * rank) }
+}

@@ -1,9 +1,14 @@
 import random
 
-test "the masks hold the same picks as a plain filter" (seed: u32) {
+test "picks get the ranks that a plain loop gives them" (seed: u32) {
   var rng = random.new(seed)
+  longest = [9, 60, max_byte_side, max_byte_side + 1, 3000][rng.below(5)]
   var shapes = List.filled_by(1 + rng.below(200), i => {
-    Shape { kind: u32(i / 2), width: u16(1 + rng.below(9)), height: u16(1 + rng.below(9)) }
+    Shape {
+      kind: u32(i / 2),
+      width: u16(1 + rng.below(longest)),
+      height: u16(1 + rng.below(longest)),
+    }
   })
 
   kind_count = shapes.size.ceil_div(2)
@@ -17,14 +22,34 @@ test "the masks hold the same picks as a plain filter" (seed: u32) {
     rack.hide_if(kind, is_hidden[kind])
   }
 
-  widths: [Offset; 2] = [rng.below(12), rng.below(12)]
-  heights: [Offset; 2] = [rng.below(12), rng.below(12)]
-  gauge = rack.gauge(widths, heights)
-  for pick in 0..64 * rack.word_count() {
-    fits = shapes.get(pick / 2) is some(shape)
-      and shape.width <= widths[pick % 2]
-      and shape.height <= heights[pick % 2]
-      and not is_hidden[shape.kind]
-    expect (rack.fitting(gauge, pick / 64) >> (pick % 64)) & 1 == u64(fits)
+  (one, other) = (shapes[0], shapes[shapes.size - 1])
+  gaps = List.filled_by(4, _ => rng.below([1, 4, 70, 1000][rng.below(4)]))
+  space = Space {
+    widths: [one.width + gaps[0], other.width + gaps[1]],
+    heights: [one.height + gaps[2], other.height + gaps[3]],
+    across: Lengths { bits: (rng.next() & rng.next()) | 1 },
+    down: Lengths { bits: (rng.next() >> rng.below(64)) | 1 },
+    spare: rng.below(1 << rng.below(20)),
   }
+
+  var expected = List.filled(rack.shelf_count(), [u64(0); rank_count]), summary: u64 = 0
+  for pick in 0..2 * shapes.size {
+    shape = shapes[pick / 2]
+    if not is_hidden[shape.kind] and plain_rank(shape, space, pick % 2) is some(rank) {
+      expected[pick / 64][rank] |= 1 << (pick % 64)
+      summary |= 1 << (8 * rank + pick / 64)
+    }
+  }
+
+  var ranks = List.filled(rack.shelf_count(), [u64.max_value(); rank_count])
+  expect rack.rank(space, 0, edit ranks) == summary
+  expect ranks == expected
+}
+
+fn plain_rank(shape: Shape, space: Space, side: Int) -> Int? {
+  (beside, below) = (space.widths[side] - shape.width, space.heights[side] - shape.height)
+  if beside < 0 or below < 0 { return none }
+  filler = space.across.shortfall(beside) * shape.height + space.down.shortfall(below) * shape.width
+  if filler > space.spare { return none }
+  [0, 1, 3][Int(beside > 0) + Int(below > 0)] + Int(filler > 0)
 }

@@ -10,6 +10,28 @@ pub inline fn Lengths.shortfall(self, gap: Int) -> Int {
   if gap >= 64 { 0 } else { (@bits <<% (63 - gap)).leading_zeros() }
 }
 
+// Returns the shortfall of every gap from 0 to 63.
+pub inline fn Lengths.shortfalls(self) -> [u8; 64] {
+  var longest = [u8(0); 64]
+  for gap in 0..64 {
+    longest[gap] = if (@bits >> gap) & 1 == 1 { u8(gap) } else { 0 }
+  }
+
+  longest = spread(spread(spread(spread(spread(spread(longest, 1), 2), 4), 8), 16), 32)
+  for gap in 0..64 { longest[gap] = u8(gap) -% longest[gap] }
+  longest
+}
+
+// Gives each gap the longest length that fits in it or in the gap that's `step` shorter.
+inline fn spread(longest: [u8; 64], step: Int) -> [u8; 64] {
+  var spread_out = [u8(0); 64]
+  for gap in 0..64 {
+    spread_out[gap] = max(longest[gap], longest[max(gap - step, 0)])
+  }
+
+  spread_out
+}
+
 // Bit n is set if the row's nth square from the end is free, and bit 0 always is. A row with too
 // many for the bits is treated as full, so that it too needs no filler.
 pub type Row { free: u64 }
@@ -26,4 +48,5 @@ pub inline fn Row.shortfall(self, lengths: Lengths) -> Int {
 test "a row's mask gives the shortfall of its gap" (bits: u64, gap: u8) {
   lengths = Lengths { bits: bits | 1 }
   expect Row.new(gap).shortfall(lengths) == lengths.shortfall(gap)
+  expect lengths.shortfalls()[gap % 64] == lengths.shortfall(gap % 64)
 }

@@ -11,14 +11,14 @@ import random
 import ./basket { Basket, Side }
 import ./block { Block, Rooms }
 import ./dead_ends { DeadEnds }
-import ./moves { Choices, Filler, Move, Sizes }
+import ./moves { Choices, Filler, Move }
 import ./neighbors { Neighbors }
 import ./rack { Shape }
 import ./rect { Rect }
 import ./stock { Stock }
 
 // The search after a move. It keeps its own stack of these, since a list can be very long.
-type Frame { shape: Shape?, spot: Rect, remainder: u64, choices: Choices }
+type Frame { shape: Shape?, spot: Rect, remainder: u64, spare: Size }
 
 pub type Outcome =
   | found(List<Rect>)  // Where each of the basket's patches lies.
@@ -31,6 +31,7 @@ pub data Report { outcome: Outcome, work: Int }
 pub type Search {
   pub readonly stock: Stock,
   neighbors: Neighbors,
+  choices: Choices,
   patch_count: Size,
   rule_count: Size,
   filler: Filler = :where_needed,
@@ -44,7 +45,13 @@ pub type Search {
 pub fn Search.new(basket: Basket) -> Search {
   var neighbors = Neighbors.new(basket)
   stock = Stock.new(basket, edit neighbors)
-  Search { stock, neighbors, patch_count: basket.patches.size, rule_count: basket.apart.size }
+  Search {
+    choices: Choices.new(stock.rack),
+    stock,
+    neighbors,
+    patch_count: basket.patches.size,
+    rule_count: basket.apart.size,
+  }
 }
 
 // Says whether `impossible` rules out every layout, and not just those with filler in likely
@@ -80,13 +87,13 @@ fn Search.work(self, width: Side, height: Side) -> Int {
   setup + @move_count * (200 + 2 * shapes + 10 * @rule_count + board_words)
 }
 
-fn Search.explore(edit self, max_moves: Int) -> Outcome {
+simd fn Search.explore(edit self, max_moves: Int) -> Outcome {
   while not @frames.is_empty() {
     if @stock.area == 0 { return :found(@spots()) }
     if @move_count == max_moves { return :gave_up }
 
     level = @frames.size
-    if @frames[level - 1].choices.next(@stock.rack, @rooms, level) is some(move) {
+    if @choices.next(level, @frames[level - 1].spare, @stock.rack, @rooms) is some(move) {
       @make(move)
     } else if @frames.pop() is some(spent) {
       @dead_ends.add(spent.remainder)
@@ -101,12 +108,12 @@ inline fn Search.make(edit self, move: Move) {
   level = @frames.size
   direction = moves.direction_of(move)
   room = @rooms.at(level, direction)
-  var spare = @frames[level - 1].choices.spare, camps: u64 = 0, shape: Shape? = none, spot = room
+  var spare = @frames[level - 1].spare, camps: u64 = 0, shape: Shape? = none, spot = room
   if moves.is_patch(move) {
     laid = moves.shape_of(move, @stock.rack)
     rules = @stock.rules(laid)
     spot = Rect.at(room.left, room.top, laid.width, laid.height)
-    if not @neighbors.allow(rules, spot) { return @frames[level - 1].choices.refuse(move, room) }
+    if not @neighbors.allow(rules, spot) { return @choices.refuse(level, move, room, spare) }
 
     @stock.take_out(laid)
     @neighbors.add(rules, spot)
@@ -131,11 +138,12 @@ inline fn Search.enter(edit self, shape: Shape?, spot: Rect, block: Block, spare
     return @undo(shape, spot)
   }
 
-  @frames.push(Frame { shape, spot, remainder, choices: Choices.new() })
+  @frames.push(Frame { shape, spot, remainder, spare })
   level = @frames.size
   @rooms.open(level, block, fingerprint)
-  sizes = Sizes.of(@rooms.at(level, :beside), @rooms.at(level, :below))
-  @frames[level - 1].choices.gather(block, sizes, @stock.rack, @filler, spare, lengths)
+  @choices.reserve(level + 1)
+  space = moves.space_of(@rooms.at(level, :beside), @rooms.at(level, :below), lengths, spare)
+  @choices.gather(level, block, space, @stock.rack, @filler)
 }
 
 inline fn Search.undo(edit self, shape: Shape?, spot: Rect) {

@@ -83,11 +83,7 @@ test "it fits the smallest quilts that joining sets finds, and no smaller" (seed
   }
 }
 
-test "it makes the same moves as the plain search" (seed: u32) {
-  var rng = random.new(seed)
-  (count, side) = [(5, 3), (12, 8), (80, 12), (12, 70), (25, 150)][rng.below(5)]
-  var wanted = model.random_basket(edit rng, count, side)
-  model.add_random_rules(edit rng, edit wanted)
+fn expect_plain_moves(wanted: Basket, side: Int, edit rng: random.Rng) {
   var search = Search.new(wanted), slow = plain.Search.new(wanted)
   width = 1 + wanted.area().isqrt() + rng.below(side)
   for attempt in 0..6 {
@@ -106,4 +102,18 @@ test "it makes the same moves as the plain search" (seed: u32) {
 
     expect report.work == slow.work()
   }
+}
+
+test "it makes the same moves as the plain search" (seed: u32) {
+  var rng = random.new(seed)
+  (count, side) = [(5, 3), (12, 8), (80, 12), (12, 70), (25, 150), (12, 400)][rng.below(6)]
+  var wanted = model.random_basket(edit rng, count, side)
+  model.add_random_rules(edit rng, edit wanted)
+  expect_plain_moves(wanted, side, edit rng)
+}
+
+test "it makes the plain moves with more shapes than are ranked at once" {
+  var rng = random.new(1)
+  list = List.filled_by(200, i => "patch p{i} {1 + i % 20}x{21 + i / 20} c{i % 3}\n").join("")
+  expect_plain_moves(basket.parse(list + each("", "apart c0 c0")), 30, edit rng)
 }
