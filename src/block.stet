@@ -49,12 +49,14 @@ pub type Rooms { width: Side, height: Side, list: List<Room> }
 
 pub fn Rooms.new() -> Rooms { Rooms { width: 1, height: 1, list: [] } }
 
+pub fn Rooms.reserve(edit self, levels: Size) {
+  @list.grow_to(2 * levels, Room { rect: Rect.at(0, 0, 0, 0), row: Row.new(0), column: Row.new(0) })
+}
+
 // Starts on an empty quilt, and returns its first block.
 pub fn Rooms.clear(edit self, width: Side, height: Side) -> Block {
   (@width, @height) = (width, height)
-  empty = Room { rect: Rect.at(0, 0, 0, 0), row: Row.new(0), column: Row.new(0) }
   quilt = Rect.at(0, 0, width, height)
-  @list.grow_to(2, empty)
   @list[0] = Room {
     rect: quilt,
     row: Row.new(width),
@@ -145,7 +147,6 @@ pub inline fn Rooms.open(edit self, level: Size, block: Block, fingerprint: u64)
     context: fingerprint,
   }
 
-  @list.grow_to(2 * level + 2, beside)
   (@list[2 * level], @list[2 * level + 1]) = (beside, below)
 }
 

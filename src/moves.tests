@@ -7,13 +7,14 @@ fn moves_for(list: Str, spare: Int) -> List<Rect> {
   wanted = basket.parse(list)
   var neighbors = Neighbors.new(wanted), rooms = Rooms.new()
   var stock = Stock.new(wanted, edit neighbors)
+  rooms.reserve(3)
   first = rooms.clear(7, 8)
   rooms.open(1, first, 0)
   block = rooms.start(1, :beside, Rect.at(0, 0, 4, 3), 0)
   rooms.open(2, block, 0)
 
   var choices = Choices.new(stock.rack), spots = List<Rect>()
-  lengths = stock.lengths()
+  lengths = stock.lengths(0, 0, false)
   space = space_of(rooms.at(2, :beside), rooms.at(2, :below), lengths, spare)
   choices.reserve(3)
   choices.gather(2, block, space, stock.rack, :where_needed)

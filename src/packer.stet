@@ -88,7 +88,7 @@ fn Packer.run(edit self) {
 
 fn Packer.try_every_width(edit self) {
   for width in @goal.width.low..=@goal.width.high {
-    needed = @search.stock.least_height(width) else continue
+    needed = @search.walk.stock.least_height(width) else continue
     @widths.push(OpenWidth {
       width,
       lowest: max(needed, @goal.height.low),

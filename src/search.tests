@@ -117,3 +117,13 @@ test "it makes the plain moves with more shapes than are ranked at once" {
   list = List.filled_by(200, i => "patch p{i} {1 + i % 20}x{21 + i / 20} c{i % 3}\n").join("")
   expect_plain_moves(basket.parse(list + each("", "apart c0 c0")), 30, edit rng)
 }
+
+test "shuffling changes the order of the shapes, and loses none" {
+  list = List.filled_by(20, i => "patch p{i} {i + 20}x9 red\n").join("")
+  var order = Search.new(basket.parse(list)).order, rng = random.new(1)
+  shuffle(edit order, edit rng)
+  before = order
+  shuffle(edit order, edit rng)
+  expect order != before and order.size == 40
+  expect before.all(shape => order.has(shape))
+}

@@ -1,6 +1,5 @@
 // The patches that haven't been placed yet. Those that could trade places in any layout are counted
 // as one kind, so the search never tries them in each other's places.
-import random
 import ./basket { Basket, Side }
 import ./dead_ends { mix }
 import ./neighbors { Neighbors, Rules, camps_by_patch }
@@ -15,20 +14,20 @@ type Kind {
   can_turn: Bool,
   rules: Rules,
   patches: List<Size> = [],
-  unplaced: Size = 0,
+  unplaced: u32 = 0,
+  fingerprint: u64,
 }
 
 // The same patches are often left over again, so their lengths are kept in a small table.
-type Known { fingerprint: u64, lengths: (Lengths, Lengths) }
+type Known { taken: u64, lengths: (Lengths, Lengths) }
 
 const known_bits = 10
 
 pub type Stock {
   kinds: List<Kind>,
   pub readonly rack: Rack,
-  pub readonly area: Int,
-  // It adds up a fingerprint of the kind of each patch that has been taken out.
-  pub readonly fingerprint: u64 = 0,
+  pub readonly area: Int,  // That of all the patches, placed or not.
+  pub readonly unplaced: Int,
   sums: Sums,
   known: [Known; 1 << known_bits],
 }
@@ -47,8 +46,9 @@ pub fn Stock.new(basket: Basket, edit neighbors: Neighbors) -> Stock {
 
     camps = all_camps[position]
     traits = (width, height, can_turn, camps)
+    fingerprint = mix(0, u64(by_traits.size))
     edit kind = by_traits.get_or_insert_by(traits, () => {
-      Kind { width, height, can_turn, rules: neighbors.enroll(camps) }
+      Kind { width, height, can_turn, rules: neighbors.enroll(camps), fingerprint }
     })
 
     kind.patches.push(position)
@@ -69,21 +69,19 @@ pub fn Stock.new(basket: Basket, edit neighbors: Neighbors) -> Stock {
     Pile { width: kind.width, height: kind.height, can_turn: kind.can_turn, count: kind.unplaced }
   }))
 
-  known = [Known { fingerprint: 0, lengths: sums.lengths() }; 1 << known_bits]
-  Stock { rack: Rack.new(shapes, kinds.size), kinds, area: basket.area(), sums, known }
+  known = [Known { taken: 0, lengths: sums.lengths() }; 1 << known_bits]
+  Stock {
+    rack: Rack.new(shapes, kinds.size),
+    kinds,
+    area: basket.area(),
+    unplaced: basket.patches.size,
+    sums,
+    known,
+  }
 }
 
-// Puts the shapes in a new order, so that each search takes a different path. Large ones tend to go
-// first, since small ones are easier to fit in at the end.
-pub fn Stock.shuffle(edit self, edit rng: random.Rng) {
-  require @fingerprint == 0  // No patch is out.
-
-  spread = 16 << rng.below(6)
-  var ranked =
-    @rack.shapes.map(shape => (Int(shape.width) * shape.height * (32 + rng.below(spread)), shape))
-  ranked.sort_by_int(((rank, _)) => -rank)
-  @rack.arrange(ranked.map(((_, shape)) => shape))
-}
+// Puts the shapes in another order.
+pub fn Stock.arrange(edit self, order: [Shape]) { @rack.arrange(order) }
 
 // Returns a height that a quilt of this width is sure to need, or none if a patch is too wide for
 // it.
@@ -103,40 +101,55 @@ pub fn Stock.least_height(self, width: Side) -> Int? {
   least
 }
 
-pub inline fn Stock.rules(self, shape: Shape) -> Rules { @kinds[shape.kind].rules }
+pub inline fn Stock.rules(self, kind: u32) -> Rules { @kinds[kind].rules }
 
-pub inline fn Stock.take_out(edit self, shape: Shape) {
-  @kinds[shape.kind].unplaced -= 1
-  @sums.flip(shape.kind, @kinds[shape.kind].unplaced)
-  @rack.hide_if(shape.kind, @kinds[shape.kind].unplaced == 0)
-  @area -= Int(shape.width) * shape.height
-  @fingerprint = @fingerprint +% mix(0, u64(shape.kind))
+// A set of patches is known by the sum of these.
+pub inline fn Stock.fingerprint(self, kind: u32) -> u64 { @kinds[kind].fingerprint }
+
+pub inline fn Stock.take_out(edit self, kind: u32) {
+  edit unplaced = @kinds[kind].unplaced
+  unplaced -= 1
+  @sums.flip(kind, unplaced)
+  @rack.hide_if(kind, unplaced == 0)
+  @unplaced -= 1
 }
 
-pub inline fn Stock.put_back(edit self, shape: Shape) {
-  @sums.flip(shape.kind, @kinds[shape.kind].unplaced)
-  @kinds[shape.kind].unplaced += 1
-  @rack.show(shape.kind)
-  @area += Int(shape.width) * shape.height
-  @fingerprint = @fingerprint -% mix(0, u64(shape.kind))
+pub inline fn Stock.put_back(edit self, kind: u32) {
+  edit unplaced = @kinds[kind].unplaced
+  @sums.flip(kind, unplaced)
+  unplaced += 1
+  @rack.show(kind)
+  @unplaced += 1
 }
 
-// Given where shapes were laid for all of the patches, returns each patch's spot.
-pub fn Stock.assign(self, laid: [(Shape, Rect)]) -> List<Rect> {
+// Given where a patch of each kind was laid, for all of them, returns each patch's spot.
+pub fn Stock.assign(self, laid: [(u32, Rect)]) -> List<Rect> {
   var spots = List.filled(laid.size, Rect.at(0, 0, 0, 0)), assigned = List.filled(@kinds.size, 0)
-  for (shape, spot) in laid {
-    spots[@kinds[shape.kind].patches[assigned[shape.kind]]] = spot
-    assigned[shape.kind] += 1
+  for (kind, spot) in laid {
+    spots[@kinds[kind].patches[assigned[kind]]] = spot
+    assigned[kind] += 1
   }
 
   spots
 }
 
-// Returns the lengths that the unplaced patches can make along a row, and down a column.
-pub inline fn Stock.lengths(edit self) -> (Lengths, Lengths) {
-  edit known = @known[Int(@fingerprint >> (64 - known_bits))]
-  if known.fingerprint != @fingerprint {
-    known = Known { fingerprint: @fingerprint, lengths: @sums.lengths() }
+// Returns the lengths that the unplaced patches can make along a row and down a column, leaving out
+// one of `kind` if `is_laying`. `taken` is the fingerprint of all those that are left out.
+pub inline fn Stock.lengths(
+  edit self,
+  taken: u64,
+  kind: u32,
+  is_laying: Bool,
+) -> (Lengths, Lengths) {
+  edit known = @known[Int(taken >> (64 - known_bits))]
+  if known.taken != taken {
+    lengths = if is_laying {
+      @sums.lengths_without(kind, @kinds[kind].unplaced - 1)
+    } else {
+      @sums.lengths()
+    }
+
+    known = Known { taken, lengths }
   }
 
   known.lengths

@@ -19,20 +19,11 @@ test "patches under different apart rules are different kinds" {
 
 test "a gap's shortfall is what the unplaced patches can't make up" {
   var stock = stock_of("patch a 3x70 red upright\npatch b 5x4 red")
-  (across, down) = stock.lengths()
+  (across, down) = stock.lengths(0, 0, false)
   expect [0, 2, 3, 6, 7, 8, 63, 64].map(gap => across.shortfall(gap)) == [0, 2, 0, 1, 0, 0, 55, 0]
   expect [3, 4, 9].map(gap => down.shortfall(gap)) == [3, 0, 4]
 
-  stock.take_out(Shape { kind: 0, width: 3, height: 70 })
-  expect stock.lengths().0.shortfall(3) == 3 and stock.area == 20
-}
-
-test "shuffling changes the order of the shapes, and loses none" {
-  list = List.filled_by(20, i => "patch p{i} {i + 20}x9 red\n").join("")
-  var stock = stock_of(list), rng = random.new(1)
-  stock.shuffle(edit rng)
-  before = stock.rack.shapes
-  stock.shuffle(edit rng)
-  expect stock.rack.shapes != before and stock.rack.shapes.size == 40
-  expect before.all(shape => stock.rack.shapes.has(shape))
+  expect stock.lengths(stock.fingerprint(0), 0, true).0.shortfall(3) == 3
+  stock.take_out(1)
+  expect stock.lengths(stock.fingerprint(1), 0, false).0.shortfall(5) == 2 and stock.unplaced == 1
 }

@@ -61,6 +61,13 @@ pub inline fn Sums.flip(edit self, pile: Size, others: Size) {
   @present[Int(position / 64)] ^= u64(others < run.size) <<% Int(position % 64)
 }
 
+pub inline fn Sums.lengths_without(edit self, pile: Size, others: Size) -> (Lengths, Lengths) {
+  @flip(pile, others)
+  lengths = @lengths()
+  @flip(pile, others)
+  lengths
+}
+
 // Returns the lengths that the patches can make along a row, and down a column.
 pub inline fn Sums.lengths(self) -> (Lengths, Lengths) {
   var across: u64 = 1, down: u64 = 1

@@ -1,0 +1,167 @@
+// A depth-first walk through the layouts of a quilt of one size.
+//
+// The quilt is covered from its top left corner by a stack of blocks, each started against the one
+// before it. Every arrangement that straight seams couldn't divide has a block that overhangs its
+// neighbor, and is pruned at the patch that would make it do so.
+import hint
+import ./basket { Basket, Side }
+import ./block { Block, Rooms }
+import ./dead_ends { Memory }
+import ./moves { Choices, Filler, Move }
+import ./neighbors { Neighbors }
+import ./rack { Shape }
+import ./rect { Rect }
+import ./stock { Stock }
+
+// The walk after a move. It keeps its own stack of these, since a list can be very long.
+type Frame {
+  move: Move = 0,
+  kind: u32 = 0,  // This is only set for a patch.
+  spot: Rect = Rect.at(0, 0, 0, 0),
+  taken: u64 = 0,   // The sum of the fingerprints of the patches that have been laid.
+  spare: Size = 0,  // How many more squares may be filler.
+  remainder: u64 = 0,
+}
+
+pub type Ending = found | impossible | gave_up
+
+pub type Walk {
+  pub readonly stock: Stock,
+  neighbors: Neighbors,
+  choices: Choices,
+  rooms: Rooms = Rooms.new(),
+  filler: Filler = :where_needed,
+  // The empty quilt is at level 1, and each move adds a level. Frames above the top one are unused.
+  frames: List<Frame> = [],
+  pub readonly level: Size = 0,
+  pub move_count: Int = 0,
+}
+
+pub fn Walk.new(basket: Basket) -> Walk {
+  var neighbors = Neighbors.new(basket)
+  stock = Stock.new(basket, edit neighbors)
+  Walk { choices: Choices.new(stock.rack), stock, neighbors }
+}
+
+// Starts over on an empty quilt. Returns false if that's already a dead end.
+pub fn Walk.begin<M: Memory>(
+  edit self,
+  edit memory: M,
+  width: Side,
+  height: Side,
+  order: [Shape],
+  filler: Filler,
+) -> Bool {
+  while @level > 0 { @leave() }
+  (@filler, @move_count) = (filler, 0)
+  @stock.arrange(order)
+  @neighbors.resize(width, height)
+  @make_room()
+  block = @rooms.clear(width, height)
+  spare = Size.of(width * height - @stock.area) else return false
+  @frames[1] = Frame { spare }
+  @enter(edit memory, block)
+}
+
+// Walks on until it has backed down to the level `floor`, or has made `max_moves` in all.
+pub simd fn Walk.explore<M: Memory>(
+  edit self,
+  edit memory: M,
+  floor: Size,
+  max_moves: Int,
+) -> Ending {
+  if @stock.unplaced == 0 { return :found }
+  while @level > floor {
+    if @move_count >= max_moves { return :gave_up }
+
+    if @choices.next(@level, @frames[@level].spare, @stock.rack, @rooms) is some(move) {
+      block = @prepare(move) else continue
+      @move_count += 1
+      if @enter(edit memory, block) and @stock.unplaced == 0 { return :found }
+    } else {
+      memory.remember(@frames[@level].remainder, @move_count)
+      @leave()
+    }
+  }
+
+  :impossible
+}
+
+// Describes a move in the frame above the top one, and returns the block that it would make. It
+// returns none if the move would put two patches together that have to be kept apart.
+inline fn Walk.prepare(edit self, move: Move) -> Block? {
+  level = @level
+  direction = moves.direction_of(move)
+  room = @rooms.at(level, direction)
+  (taken, spare) = (@frames[level].taken, @frames[level].spare)
+  edit frame = @frames[level + 1]
+  frame.move = move
+  if not moves.is_patch(move) {
+    frame.spot = moves.filler_spot(move, room)
+    (frame.taken, frame.spare) = (taken, spare - frame.spot.area())
+    return @rooms.start(level, direction, frame.spot, 0)
+  }
+
+  shape = moves.shape_of(move, @stock.rack)
+  rules = @stock.rules(shape.kind)
+  frame.spot = Rect { ..room, right: room.left + shape.width, bottom: room.top + shape.height }
+  (frame.kind, frame.taken, frame.spare) =
+    (shape.kind, taken +% @stock.fingerprint(shape.kind), spare)
+  if not @neighbors.allow(rules, frame.spot) {
+    @choices.refuse(level, move, room, spare)
+    return none
+  }
+
+  @rooms.start(level, direction, frame.spot, rules.fingerprint)
+}
+
+// Makes the move that was prepared, unless its remainder is sure to fail.
+inline fn Walk.enter<M: Memory>(edit self, edit memory: M, block: Block) -> Bool {
+  level = @level + 1
+  edit frame = @frames[level]
+  fingerprint = @rooms.fingerprint(block)
+  frame.remainder = fingerprint ^ frame.taken
+  memory.prefetch(frame.remainder)
+
+  is_patch = moves.is_patch(frame.move)
+  lengths = @stock.lengths(frame.taken, frame.kind, is_patch)
+  if @rooms.least_filler(block, lengths.0, lengths.1) > frame.spare { return false }
+  if memory.rules_out(frame.remainder, frame.move, @move_count) { return false }
+
+  @level = level
+  @rooms.open(level, block, fingerprint)
+  if is_patch {
+    @stock.take_out(frame.kind)
+    @neighbors.add(@stock.rules(frame.kind), frame.spot)
+  }
+
+  space = moves.space_of(@rooms.at(level, :beside), @rooms.at(level, :below), lengths, frame.spare)
+  @choices.gather(level, block, space, @stock.rack, @filler)
+  if level + 1 == @frames.size { @make_room() }
+  true
+}
+
+// Takes back the last move.
+inline fn Walk.leave(edit self) {
+  frame = @frames[@level]
+  @level -= 1
+  if moves.is_patch(frame.move) {
+    @stock.put_back(frame.kind)
+    @neighbors.remove(@stock.rules(frame.kind), frame.spot)
+  }
+}
+
+// Sees that there's a frame above the top one.
+fn Walk.make_room(edit self) {
+  hint.no_inline()
+  levels = @level + 2
+  @frames.grow_to(levels, Frame {})
+  @rooms.reserve(levels)
+  @choices.reserve(levels)
+}
+
+// Returns where each of the basket's patches lies, once they've all been laid.
+pub fn Walk.spots(self) -> List<Rect> {
+  laid = @frames[1..@level + 1].filter(frame => moves.is_patch(frame.move))
+  @stock.assign(laid.map(frame => (frame.kind, frame.spot)))
+}
