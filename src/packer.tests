@@ -1,3 +1,4 @@
+import random
 import ./basket
 import ./model
 import ./plain
@@ -12,8 +13,6 @@ fn squares(count: Int, side: Int) -> Basket {
 fn size_of(packing: Packing) -> (Int, Int) {
   (packing.pattern.quilt.width(), packing.pattern.quilt.height())
 }
-
-expect List.filled_by(10, i => patience(i + 1)) == [1, 1, 2, 1, 1, 2, 4, 1, 1, 2]
 
 test "the least filler wins, and then the squarest quilt" {
   expect size_of(pack(squares(36, 2), thorough)) == (12, 12)
@@ -93,10 +92,10 @@ fn expect_plain_run(wanted: Basket, goal: Goal, max_work: Int) {
   least = Rect.at(0, 0, goal.width.low, goal.height.low)
   most = Rect.at(0, 0, goal.width.high, goal.height.high)
   expect plain.pack(wanted, least, most, max_work) == plain.Run {
-    spots: packer.best?.spots,
-    is_finished: packer.widths.is_empty(),
-    attempts: packer.attempts,
-    work: packer.work_done,
+    spots: packer.sizes.best.map(_ => packer.spots),
+    is_finished: packer.sizes.is_finished(),
+    attempts: packer.sizes.attempts,
+    work: packer.sizes.work_done,
   }
 }
 

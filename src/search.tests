@@ -1,12 +1,30 @@
 import random
 import ./basket
 import ./model
+import ./order { Order }
 import ./plain
 import ./sewing
+import ./sizes { Counts }
+
+// A search, with what a packer would keep for it.
+type Rig { search: Search, order: Order, counts: Counts }
+
+fn Rig.new(wanted: Basket) -> Rig {
+  search = Search.new(wanted)
+  shapes = search.walk.stock.rack.shapes
+  counts = Counts { patches: wanted.patches.size, shapes: shapes.size, rules: wanted.apart.size }
+  Rig { order: Order.new(shapes), search, counts }
+}
+
+fn Rig.fill(edit self, width: Int, height: Int, patience: Int) -> Report {
+  @order.shuffle()
+  attempt = Attempt { position: 0, width, height, max_moves: @counts.max_moves(patience) }
+  @search.fill(attempt, @order.shapes)
+}
 
 // Searches to the end, and checks any layout that it finds.
-fn Search.fits(edit self, wanted: Basket, width: Side, height: Side) -> Bool {
-  if not @is_complete() { @widen() }
+fn Rig.fits(edit self, wanted: Basket, width: Int, height: Int) -> Bool {
+  if not @search.is_complete() { @search.widen() }
   match @fill(width, height, 1 << 40).outcome {
     :found(spots) => {
       sewing.plan(Rect.at(0, 0, width, height), spots).check(wanted)
@@ -19,30 +37,30 @@ fn Search.fits(edit self, wanted: Basket, width: Side, height: Side) -> Bool {
 
 test "patches that only fit as a pinwheel don't fit" {
   wanted = basket.parse("patch a 3x2 red\npatch b 3x2 red\npatch c 3x2 red\npatch d 3x2 red")
-  var search = Search.new(wanted)
-  expect not search.fits(wanted, 5, 5) and search.fits(wanted, 6, 4)
+  var rig = Rig.new(wanted)
+  expect not rig.fits(wanted, 5, 5) and rig.fits(wanted, 6, 4)
 }
 
 test "patches that are kept apart need filler between them, or meet at a corner" {
   wanted = basket.parse("patch a 2x2 red\npatch b 2x2 red\napart red red")
-  var search = Search.new(wanted)
-  expect not search.fits(wanted, 4, 3) and search.fits(wanted, 5, 2) and search.fits(wanted, 4, 4)
+  var rig = Rig.new(wanted)
+  expect not rig.fits(wanted, 4, 3) and rig.fits(wanted, 5, 2) and rig.fits(wanted, 4, 4)
 }
 
 test "a search that runs out of moves says so, and can be run again" {
   wanted = basket.parse(List.filled_by(12, i => "patch p{i} {i + 1}x{i + 1} red\n").join(""))
-  var search = Search.new(wanted)
-  expect search.fill(25, 27, 1).outcome is :gave_up
-  expect search.fits(wanted, 12, 78)
+  var rig = Rig.new(wanted)
+  expect rig.fill(25, 27, 1).outcome is :gave_up
+  expect rig.fits(wanted, 12, 78)
 }
 
 test "a size that was ruled out is ruled out again from memory" {
   wanted = basket.parse(List.filled_by(8, i => "patch p{i} {i + 1}x{i + 1} red\n").join(""))
-  var search = Search.new(wanted)
-  first = search.fill(14, 15, 1 << 40)
-  second = search.fill(14, 15, 1 << 40)
+  var rig = Rig.new(wanted)
+  first = rig.fill(14, 15, 1 << 40)
+  second = rig.fill(14, 15, 1 << 40)
   expect first.outcome is :impossible and second.outcome is :impossible
-  expect second.work * 50 < first.work
+  expect second.move_count == 0 and first.move_count > 500
 }
 
 // Blocks of one size are then often built from the same patches, with different ones at their
@@ -51,10 +69,10 @@ test "remembering dead ends loses no layout of many small patches that are kept 
   var rng = random.new(seed)
   var wanted = model.random_basket(edit rng, 6, 2)
   model.add_random_rules(edit rng, edit wanted)
-  var search = Search.new(wanted)
+  var rig = Rig.new(wanted)
   for width in 1..=7 {
     for height in 1..=14 / width {
-      expect search.fits(wanted, width, height) == model.fits_somehow(wanted, width, height)
+      expect rig.fits(wanted, width, height) == model.fits_somehow(wanted, width, height)
     }
   }
 }
@@ -63,10 +81,10 @@ test "it finds a layout just when trying every square does" (seed: u32) {
   var rng = random.new(seed)
   var wanted = model.random_basket(edit rng, 4, 3)
   model.add_random_rules(edit rng, edit wanted)
-  var search = Search.new(wanted)
+  var rig = Rig.new(wanted)
   for width in 1..=5 {
     for height in 1..=5 {
-      expect search.fits(wanted, width, height) == model.fits_somehow(wanted, width, height)
+      expect rig.fits(wanted, width, height) == model.fits_somehow(wanted, width, height)
     }
   }
 }
@@ -75,32 +93,32 @@ test "it fits the smallest quilts that joining sets finds, and no smaller" (seed
   var rng = random.new(seed)
   max_side = [4, 9, 50][rng.below(3)]
   wanted = model.random_basket(edit rng, 6, max_side)
-  var search = Search.new(wanted)
+  var rig = Rig.new(wanted)
   for (width, height) in model.smallest_quilts(wanted.patches) {
-    expect search.fits(wanted, width, height)
-    expect width == 1 or not search.fits(wanted, width - 1, height)
-    expect height == 1 or not search.fits(wanted, width, height - 1)
+    expect rig.fits(wanted, width, height)
+    expect width == 1 or not rig.fits(wanted, width - 1, height)
+    expect height == 1 or not rig.fits(wanted, width, height - 1)
   }
 }
 
 fn expect_plain_moves(wanted: Basket, side: Int, edit rng: random.Rng) {
-  var search = Search.new(wanted), slow = plain.Search.new(wanted)
+  var rig = Rig.new(wanted), slow = plain.Search.new(wanted)
   width = 1 + wanted.area().isqrt() + rng.below(side)
   for attempt in 0..6 {
     if attempt == 4 {
-      search.widen()
+      rig.search.widen()
       slow.widen()
     }
 
     height = wanted.area().ceil_div(width) + rng.below(2) * rng.below(side)
-    report = search.fill(width, height, 2)
+    report = rig.fill(width, height, 2)
     expect slow.fill(width, height, 2) == match report.outcome {
       :found(spots) => plain.Outcome.found(spots)
       :impossible => :impossible
       :gave_up => :gave_up
     }
 
-    expect report.work == slow.work()
+    expect rig.counts.work(width, height, report.move_count) == slow.work()
   }
 }
 
@@ -116,14 +134,4 @@ test "it makes the plain moves with more shapes than are ranked at once" {
   var rng = random.new(1)
   list = List.filled_by(200, i => "patch p{i} {1 + i % 20}x{21 + i / 20} c{i % 3}\n").join("")
   expect_plain_moves(basket.parse(list + each("", "apart c0 c0")), 30, edit rng)
-}
-
-test "shuffling changes the order of the shapes, and loses none" {
-  list = List.filled_by(20, i => "patch p{i} {i + 20}x9 red\n").join("")
-  var order = Search.new(basket.parse(list)).order, rng = random.new(1)
-  shuffle(edit order, edit rng)
-  before = order
-  shuffle(edit order, edit rng)
-  expect order != before and order.size == 40
-  expect before.all(shape => order.has(shape))
 }

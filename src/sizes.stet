@@ -1,0 +1,149 @@
+// Chooses the quilt's size for each search. It's one that would beat the best layout so far, until
+// every such size is ruled out or the effort is spent.
+import random
+import ./basket { Side }
+import ./rect { Rect }
+import ./stock { Stock }
+
+// However long the list is, it gets enough searches to find a fair layout.
+const min_attempts = 24
+
+// A width that might still give a better layout, at a height from `lowest` to `tallest`.
+type OpenWidth { width: Side, lowest: Int, tallest: Int, attempts: Int = 0 }
+
+// One search, in the width at `position` in the open ones.
+pub data Attempt { position: Size, width: Side, height: Side, max_moves: Int }
+
+// How large the list is.
+pub data Counts { patches: Size, shapes: Size, rules: Size }
+
+// For each unit of patience, a search gets enough moves to lay all of the patches a few times over.
+pub fn Counts.max_moves(self, patience: Int) -> Int { patience * (50 + 2 * @patches) }
+
+// The weights decide how many searches an effort buys, so changing one changes the layouts.
+pub fn Counts.work(self, width: Side, height: Side, move_count: Int) -> Int {
+  board_words = height * width.ceil_div(64)
+  setup = 1000 + 50 * @shapes + 2 * @rules * (50 + board_words)
+  setup + move_count * (200 + 2 * @shapes + 10 * @rules + board_words)
+}
+
+pub type Sizes {
+  // The quilt has to hold one of these, and fit in the other.
+  least: Rect,
+  most: Rect,
+  counts: Counts,
+  max_work: Int,
+  widths: List<OpenWidth> = [],  // The squarest come first.
+  pub readonly best: Rect? = none,
+  pub readonly attempts: Int = 0,
+  pub readonly work_done: Int = 0,
+  rng: random.Rng = random.new(1),  // The seed is fixed, so a list always gets the same quilt.
+}
+
+pub fn Sizes.new(least: Rect, most: Rect, counts: Counts, max_work: Int) -> Sizes {
+  Sizes { least, most, counts, max_work }
+}
+
+// Says whether every size that would beat the best has been ruled out.
+pub fn Sizes.is_finished(self) -> Bool { @widths.is_empty() }
+
+pub fn Sizes.open_every_width(edit self, stock: Stock) {
+  for width in @least.width()..=@most.width() {
+    lowest = max(stock.least_height(width) else continue, @least.height())
+    @widths.push(OpenWidth { width, lowest, tallest: @most.height() })
+  }
+
+  @widths.sort_by_int(open => (open.width - open.lowest).abs())
+  @close_widths()
+}
+
+// Drops the widths that can no longer give a better quilt than the best.
+fn Sizes.close_widths(edit self) {
+  if @best is some(best) {
+    for edit open in @widths {
+      open.tallest = min(open.tallest, tallest_to_beat(best, open.width))
+    }
+  }
+
+  @widths.retain(open => open.lowest <= open.tallest)
+}
+
+// Returns the next search to make, once the last one has been charged for.
+pub fn Sizes.next(edit self) -> Attempt? {
+  if @is_finished() or (@work_done >= @max_work and @attempts >= min_attempts) { return none }
+  (position, height) = if @best is none and @attempts < min_attempts {
+    @roomy_size()
+  } else {
+    @random_size()
+  }
+
+  @attempts += 1
+  edit open = @widths[position]
+  open.attempts += 1
+  Attempt {
+    position,
+    width: open.width,
+    height,
+    max_moves: @counts.max_moves(patience(open.attempts)),
+  }
+}
+
+// Until there's a layout to beat, each attempt gets more room than the last, in the squarest quilt
+// that has that much. A size is a position in `widths`, and a height.
+fn Sizes.roomy_size(self) -> (Size, Side) {
+  for position, open in @widths {
+    height = open.lowest + open.lowest * @attempts * @attempts / 16
+    if height <= open.tallest { return (position, height) }
+  }
+
+  largest = @widths.find_max_by(open => open.width * open.tallest) else panic("no width is open")
+  (largest, @widths[largest].tallest)
+}
+
+// Any size may be chosen, but most are squarish and only a little smaller than the best. Some are
+// much smaller, since a tight quilt prunes sooner.
+fn Sizes.random_size(edit self) -> (Size, Side) {
+  position = favor_small(edit @rng, @widths.size)
+  open = @widths[position]
+  (position, open.tallest - favor_small(edit @rng, open.tallest - open.lowest + 1))
+}
+
+fn favor_small(edit rng: random.Rng, count: Int) -> Size { rng.below(1 + rng.below(count)) }
+
+// Luby's sequence, 1 1 2 1 1 2 4 1 1 2 …, which mixes many short searches with a few long ones.
+fn patience(attempt: Int) -> Int {
+  var n = attempt
+  while not (n + 1).is_power_of_two() { n -= (1 << (n.bit_width() - 1)) - 1 }
+  (n + 1) / 2
+}
+
+expect List.filled_by(10, i => patience(i + 1)) == [1, 1, 2, 1, 1, 2, 4, 1, 1, 2]
+
+pub fn Sizes.charge(edit self, attempt: Attempt, move_count: Int) {
+  @work_done += @counts.work(attempt.width, attempt.height, move_count)
+}
+
+// Notes that the last attempt's size has no layout.
+pub fn Sizes.rule_out(edit self, attempt: Attempt) {
+  @widths[attempt.position].lowest = attempt.height + 1
+  @close_widths()
+}
+
+// Notes a layout that the last attempt found, and trims the quilt to its patches.
+pub fn Sizes.improve(edit self, spots: [Rect]) {
+  var quilt = @least
+  for spot in spots {
+    quilt.right = max(quilt.right, spot.right)
+    quilt.bottom = max(quilt.bottom, spot.bottom)
+  }
+
+  @best = quilt
+  @close_widths()
+}
+
+// A better quilt is smaller, or else it's the same size and squarer.
+fn tallest_to_beat(quilt: Rect, width: Side) -> Int {
+  height = quilt.area() / width
+  is_squarer = (width - height).abs() < (quilt.width() - quilt.height()).abs()
+  if width * height < quilt.area() or is_squarer { height } else { height - 1 }
+}
