@@ -7,9 +7,9 @@ import ./moves { Move }
 pub trait Memory {
   prefetch(self, remainder: u64)
 
-  // `move` leads to the remainder, and is the last of `move_count` moves.
-  rules_out(edit self, remainder: u64, move: Move, move_count: Int) -> Bool
-  remember(edit self, remainder: u64, move_count: Int)
+  // `move` leads to the remainder, after `moves_before` others.
+  rules_out(edit self, remainder: u64, move: Move, moves_before: Int) -> Bool
+  remember(edit self, remainder: u64, moves_before: Int)
 }
 
 const slot_bits = 18
@@ -24,6 +24,12 @@ pub inline fn DeadEnds.add(edit self, fingerprint: u64) {
   @slots[slot(fingerprint)] = entry(fingerprint)
 }
 
+// This takes no branch.
+pub inline fn DeadEnds.add_if(edit self, fingerprint: u64, is_wanted: Bool) {
+  edit held = @slots[slot(fingerprint)]
+  held = if is_wanted { entry(fingerprint) } else { held }
+}
+
 pub inline fn DeadEnds.has(self, fingerprint: u64) -> Bool {
   @slots[slot(fingerprint)] == entry(fingerprint)
 }
@@ -31,17 +37,38 @@ pub inline fn DeadEnds.has(self, fingerprint: u64) -> Bool {
 pub DeadEnds is Memory {
   inline fn prefetch(self, remainder: u64) { @slots.prefetch(slot(remainder)) }
 
-  inline fn rules_out(edit self, remainder: u64, _move: Move, _move_count: Int) -> Bool {
+  inline fn rules_out(edit self, remainder: u64, _move: Move, _moves_before: Int) -> Bool {
     @has(remainder)
   }
 
-  inline fn remember(edit self, remainder: u64, _move_count: Int) { @add(remainder) }
+  inline fn remember(edit self, remainder: u64, _moves_before: Int) { @add(remainder) }
 }
 
 inline fn slot(fingerprint: u64) -> Int { Int(fingerprint >> (64 - slot_bits)) }
 
 // The slot already tells the top bit, so setting it loses nothing, and 0 can mean an empty slot.
 inline fn entry(fingerprint: u64) -> u64 { fingerprint | (1 << 63) }
+
+// Enough of a fingerprint to tell its slot, and to tell it from most others there.
+pub type Hint { bits: u32 }
+
+pub inline fn Hint.of(fingerprint: u64) -> Hint { Hint { bits: u32(fingerprint >> 32) } }
+
+inline fn Hint.slot(self) -> Int { @bits >> (32 - slot_bits) }
+inline fn Hint.tag(self) -> u16 { u16(@bits % (1 << 16)) }
+
+// A rough copy of the table, in a quarter of the room. It's wrong about once in 16,000 lookups.
+pub type Hints { tags: List<u16> } where tags.size == 1 << slot_bits
+
+pub fn Hints.new() -> Hints { Hints { tags: List.filled(1 << slot_bits, u16(0)) } }
+
+pub inline fn Hints.add(edit self, hint: Hint) { @tags[hint.slot()] = hint.tag() }
+
+pub inline fn Hints.has(self, fingerprint: u64) -> Bool {
+  @tags[slot(fingerprint)] == Hint.of(fingerprint).tag()
+}
+
+pub inline fn Hints.prefetch(self, fingerprint: u64) { @tags.prefetch(slot(fingerprint)) }
 
 // Folds a word into a fingerprint. The factor is 2^64 over the golden ratio.
 pub inline fn mix(fingerprint: u64, word: u64) -> u64 {

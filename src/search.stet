@@ -5,11 +5,12 @@
 // match. Keeping patches apart can forbid that order, so then it takes `widen` to miss none.
 import ./basket { Basket }
 import ./dead_ends { DeadEnds }
-import ./moves { Filler }
+import ./moves { Filler, Move }
 import ./rack { Shape }
 import ./rect { Rect }
 import ./sizes { Attempt }
-import ./walk { Walk }
+import ./trail { Trail, entered, left }
+import ./walk { Blank, Ending, Walk }
 
 pub type Outcome =
   | found(List<Rect>)  // Where each of the basket's patches lies.
@@ -21,7 +22,7 @@ pub data Report { outcome: Outcome, move_count: Int }
 pub type Search {
   pub readonly walk: Walk,
   has_rules: Bool,
-  filler: Filler = :where_needed,
+  pub readonly filler: Filler = :where_needed,
   dead_ends: DeadEnds = DeadEnds.new(),  // It's kept from one search to the next.
 }
 
@@ -41,12 +42,10 @@ pub fn Search.widen(edit self) {
 }
 
 pub fn Search.fill(edit self, attempt: Attempt, order: [Shape]) -> Report {
-  ending = if @walk.begin(edit @dead_ends, attempt.width, attempt.height, order, @filler) {
-    @walk.explore(edit @dead_ends, 0, attempt.max_moves)
-  } else {
-    :impossible
-  }
+  @report(@walk.run(edit @dead_ends, attempt, order, @filler))
+}
 
+fn Search.report(self, ending: Ending) -> Report {
   outcome: Outcome = match ending {
     :found => :found(@walk.spots())
     :impossible => :impossible
@@ -54,4 +53,72 @@ pub fn Search.fill(edit self, attempt: Attempt, order: [Shape]) -> Report {
   }
 
   Report { outcome, move_count: @walk.move_count }
+}
+
+// Does just what `fill` would, given a scout's trail for the same size and order. It only walks
+// where the scout was wrong about a dead end, and past the end of the trail.
+pub fn Search.follow(edit self, attempt: Attempt, order: [Shape], trail: Trail) -> Report {
+  last_lookup = trail.marks.find_last_where(mark => mark.action() != left) else 0
+  if last_lookup == 0 or @dead_ends.has(trail.remainders[0]) { return @fill(attempt, order) }
+
+  // `extra` is how many more moves the real search has made than the scout had.
+  var at = 1, extra = 0, route = Route {}
+  loop {
+    allowed = attempt.max_moves - extra
+    is_long_enough = trail.ending is :gave_up and trail.move_count >= allowed
+    end = if is_long_enough { trail.marks.size } else { last_lookup }
+    at = trail.confirm(edit @dead_ends, at, end, allowed)
+    if at == trail.marks.size or trail.marks[at].moves_before() >= allowed {
+      return Report { outcome: :gave_up, move_count: attempt.max_moves }
+    }
+
+    moves_made = trail.marks[at].moves_before() + 1
+    is_dead_end = @dead_ends.has(trail.remainders[at])
+    if is_dead_end and at < last_lookup and trail.exit_of(at) is some(exit) and exit < last_lookup {
+      extra -= trail.marks[exit].moves_before() - moves_made
+      at = exit + 1
+      continue
+    }
+
+    @catch_up(edit route, trail, at, attempt, order)
+    level = @walk.level
+    @walk.retrace(trail.marks[at].move())
+    @walk.move_count = moves_made + extra
+    if is_dead_end { @walk.back_down(level) }
+
+    is_off_trail = is_dead_end or at == last_lookup
+    ending = @walk.explore(edit @dead_ends, if is_off_trail { 0 } else { level }, attempt.max_moves)
+    if is_off_trail or ending is not :impossible { return @report(ending) }
+    (at, extra) = (at + 1, @walk.move_count - moves_made)
+  }
+}
+
+// The moves that a scout had made and not taken back, as it came to the mark at `reached`.
+type Route { moves: List<Move> = [], reached: Size = 0 }
+
+// Moves the route and the walk along the trail, to just before the mark at `to`.
+fn Search.catch_up(
+  edit self,
+  edit route: Route,
+  trail: Trail,
+  to: Size,
+  attempt: Attempt,
+  order: [Shape],
+) {
+  if route.reached == 0 {
+    var blank = Blank {}
+    _ = @walk.begin(edit blank, attempt, order, @filler)
+    route.reached = 1
+  }
+
+  var kept = route.moves.size
+  for mark in trail.marks[route.reached..to] {
+    if mark.action() == entered { route.moves.push(mark.move()) }
+    if mark.action() == left { _ = route.moves.pop() }
+    kept = min(kept, route.moves.size)
+  }
+
+  route.reached = to
+  @walk.back_down(1 + kept)
+  for move in route.moves[kept..] { @walk.retrace(move) }
 }

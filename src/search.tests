@@ -1,10 +1,12 @@
 import random
 import ./basket
 import ./model
+import ./dead_ends { Hint }
 import ./order { Order }
 import ./plain
 import ./sewing
 import ./sizes { Counts }
+import ./trail { Scout }
 
 // A search, with what a packer would keep for it.
 type Rig { search: Search, order: Order, counts: Counts }
@@ -134,4 +136,35 @@ test "it makes the plain moves with more shapes than are ranked at once" {
   var rng = random.new(1)
   list = List.filled_by(200, i => "patch p{i} {1 + i % 20}x{21 + i / 20} c{i % 3}\n").join("")
   expect_plain_moves(basket.parse(list + each("", "apart c0 c0")), 30, edit rng)
+}
+
+// The scout forgets what it knew, is told of dead ends that aren't, and has the wrong patience.
+test "following a trail does just what searching does, however wrong the scout was" (seed: u32) {
+  var rng = random.new(seed)
+  (count, side) = [(5, 3), (9, 6), (30, 8)][rng.below(3)]
+  var wanted = model.random_basket(edit rng, count, side)
+  model.add_random_rules(edit rng, edit wanted)
+  var rig = Rig.new(wanted)
+  if rng.below(4) == 0 { rig.search.widen() }
+  var follower = copy rig.search, scout = Scout.new(rig.search.walk, rig.search.filler)
+  width = 1 + wanted.area().isqrt() + rng.below(side)
+  least_height = wanted.area().ceil_div(width)
+
+  for _ in 0..20 {
+    rig.order.shuffle()
+    (order, height) = (rig.order.shapes, least_height + rng.below(3))
+    attempt = Attempt { position: 0, width, height, max_moves: 1 + rng.below(200) }
+    if rng.below(4) == 0 { scout = Scout.new(rig.search.walk, rig.search.filler) }
+    if rng.below(2) == 0 {
+      var liar = Scout.new(rig.search.walk, rig.search.filler)
+      lies = liar.survey(attempt, order).remainders.filter(_ => rng.below(20) == 0)
+      scout.hear(lies.map(remainder => Hint.of(remainder)))
+    }
+
+    max_moves = if rng.below(2) == 0 { attempt.max_moves } else { 1 + rng.below(300) }
+    trail = scout.survey(Attempt { ..attempt, max_moves }, order)
+    expect follower.follow(attempt, order, trail) == rig.search.fill(attempt, order)
+  }
+
+  expect follower.dead_ends == rig.search.dead_ends
 }

@@ -4,13 +4,14 @@
 // before it. Every arrangement that straight seams couldn't divide has a block that overhangs its
 // neighbor, and is pruned at the patch that would make it do so.
 import hint
-import ./basket { Basket, Side }
+import ./basket { Basket }
 import ./block { Block, Rooms }
 import ./dead_ends { Memory }
 import ./moves { Choices, Filler, Move }
 import ./neighbors { Neighbors }
 import ./rack { Shape }
 import ./rect { Rect }
+import ./sizes { Attempt }
 import ./stock { Stock }
 
 // The walk after a move. It keeps its own stack of these, since a list can be very long.
@@ -43,16 +44,28 @@ pub fn Walk.new(basket: Basket) -> Walk {
   Walk { choices: Choices.new(stock.rack), stock, neighbors }
 }
 
+// Makes a whole search.
+pub fn Walk.run<M: Memory>(
+  edit self,
+  edit memory: M,
+  attempt: Attempt,
+  order: [Shape],
+  filler: Filler,
+) -> Ending {
+  if not @begin(edit memory, attempt, order, filler) { return :impossible }
+  @explore(edit memory, 0, attempt.max_moves)
+}
+
 // Starts over on an empty quilt. Returns false if that's already a dead end.
 pub fn Walk.begin<M: Memory>(
   edit self,
   edit memory: M,
-  width: Side,
-  height: Side,
+  attempt: Attempt,
   order: [Shape],
   filler: Filler,
 ) -> Bool {
-  while @level > 0 { @leave() }
+  (width, height) = (attempt.width, attempt.height)
+  @back_down(0)
   (@filler, @move_count) = (filler, 0)
   @stock.arrange(order)
   @neighbors.resize(width, height)
@@ -76,8 +89,9 @@ pub simd fn Walk.explore<M: Memory>(
 
     if @choices.next(@level, @frames[@level].spare, @stock.rack, @rooms) is some(move) {
       block = @prepare(move) else continue
+      is_entered = @enter(edit memory, block)
       @move_count += 1
-      if @enter(edit memory, block) and @stock.unplaced == 0 { return :found }
+      if is_entered and @stock.unplaced == 0 { return :found }
     } else {
       memory.remember(@frames[@level].remainder, @move_count)
       @leave()
@@ -85,6 +99,30 @@ pub simd fn Walk.explore<M: Memory>(
   }
 
   :impossible
+}
+
+// It rules out nothing, and keeps nothing.
+pub data Blank {}
+
+pub Blank is Memory {
+  fn prefetch(self, _remainder: u64) {}
+  fn rules_out(edit self, _remainder: u64, _move: Move, _moves_before: Int) -> Bool { false }
+  fn remember(edit self, _remainder: u64, _moves_before: Int) {}
+}
+
+// Makes a move that another walk made from here, and drops those that come before it.
+pub simd fn Walk.retrace(edit self, wanted: Move) {
+  while @choices.next(@level, @frames[@level].spare, @stock.rack, @rooms) is some(move) {
+    block = @prepare(move) else continue
+    var blank = Blank {}
+    if move == wanted and @enter(edit blank, block) { return }
+  }
+
+  panic("another walk made a move that this one can't")
+}
+
+pub fn Walk.back_down(edit self, level: Size) {
+  while @level > level { @leave() }
 }
 
 // Describes a move in the frame above the top one, and returns the block that it would make. It
