@@ -14,7 +14,7 @@ pub trait Memory {
 
 const slot_bits = 18
 
-pub type DeadEnds { slots: List<u64> } where slots.size == 1 << slot_bits
+pub type DeadEnds { slots: List<u64>, news: List<Hint> = [] } where slots.size == 1 << slot_bits
 
 pub fn DeadEnds.new() -> DeadEnds { DeadEnds { slots: List.filled(1 << slot_bits, u64(0)) } }
 
@@ -41,8 +41,17 @@ pub DeadEnds is Memory {
     @has(remainder)
   }
 
-  inline fn remember(edit self, remainder: u64, _moves_before: Int) { @add(remainder) }
+  inline fn remember(edit self, remainder: u64, _moves_before: Int) {
+    @add(remainder)
+    if @news.size < max_news { @news.push(Hint.of(remainder)) }
+  }
 }
+
+// A very long search tells of only this many of its dead ends.
+const max_news = 1 << 16
+
+// Returns the dead ends that a walk has found since it was last asked.
+pub fn DeadEnds.take_news(edit self) -> List<Hint> { replace(edit @news, []) }
 
 inline fn slot(fingerprint: u64) -> Int { Int(fingerprint >> (64 - slot_bits)) }
 

@@ -20,9 +20,6 @@ const other_sashing = 4
 const spacer = 6  // One square, which later moves can grow.
 const first_pick = 8
 
-// Returns how many moves there are with a rack of this many shapes.
-pub fn count(shapes: Size) -> Int { first_pick + 2 * shapes }
-
 pub inline fn direction_of(move: Move) -> Direction {
   if move & 1 == 0 { :beside } else { :below }
 }

@@ -1,5 +1,6 @@
 // Packs a basket, by many short searches in the sizes that would beat the best layout so far.
 import ./basket { Basket, Side, max_side, parse_side }
+import ./crew { Progress }
 import ./order { Order }
 import ./pattern { Pattern }
 import ./rect { Rect }
@@ -45,26 +46,18 @@ pub fn pack(basket: Basket, goal: Goal) -> Packing {
   claim if succeeds { result.pattern.keeps_every_rule(basket) }
 
   max_work = goal.effort.checked_mul(work_per_effort) else Int.max_value()
-  var packer = Packer.new(basket, goal, max_work)
-  packer.run()
-
-  is_finished = packer.sizes.is_finished()
-  quilt = packer.sizes.best
+  progress = search_sizes(basket, goal, max_work)
+  is_finished = progress.sizes.is_finished()
+  quilt = progress.sizes.best
     else fail if is_finished { NoLayout.impossible } else { NoLayout.gave_up }
-  pattern = sewing.plan(quilt, packer.spots) catch _ { panic("the layout can't be sewn") }
+  pattern = sewing.plan(quilt, progress.spots) catch _ { panic("the layout can't be sewn") }
   pattern.check(basket) catch flaw { panic("the layout breaks a rule: {flaw.name}") }
   Packing { pattern, is_best: is_finished }
 }
 
-type Packer {
-  search: Search,
-  sizes: Sizes,
-  order: Order,
-  spots: List<Rect> = [],  // Those of the best layout.
-}
-
-fn Packer.new(basket: Basket, goal: Goal, max_work: Int) -> Packer {
-  search = Search.new(basket)
+// Makes searches until every better size is ruled out, or `max_work` has been done.
+fn search_sizes(basket: Basket, goal: Goal, max_work: Int) -> Progress {
+  var search = Search.new(basket)
   shapes = search.walk.stock.rack.shapes
   sizes = Sizes.new(
     least: Rect.at(0, 0, goal.width.low, goal.height.low),
@@ -73,30 +66,11 @@ fn Packer.new(basket: Basket, goal: Goal, max_work: Int) -> Packer {
     max_work: max_work,
   )
 
-  Packer { order: Order.new(shapes), search, sizes }
-}
-
-fn Packer.run(edit self) {
-  @try_every_width()
-  if @sizes.is_finished() and not @search.is_complete() {
-    @search.widen()
-    @try_every_width()
-  }
-}
-
-fn Packer.try_every_width(edit self) {
-  @sizes.open_every_width(@search.walk.stock)
-  while @sizes.next() is some(attempt) {
-    @order.shuffle()
-    report = @search.fill(attempt, @order.shapes)
-    @sizes.charge(attempt, report.move_count)
-    match report.outcome {
-      :found(spots) => {
-        @sizes.improve(spots)
-        @spots = spots
-      }
-      :impossible => @sizes.rule_out(attempt)
-      :gave_up => {}
-    }
+  var progress = Progress { sizes, order: Order.new(shapes) }
+  loop {
+    progress.sizes.open_every_width(search.walk.stock)
+    (search, progress) = crew.run(search, progress)
+    if search.is_complete() or not progress.sizes.is_finished() { return progress }
+    search.widen()
   }
 }

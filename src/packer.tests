@@ -87,15 +87,14 @@ test "a layout that needs filler in an unlikely place is still found" {
 }
 
 fn expect_plain_run(wanted: Basket, goal: Goal, max_work: Int) {
-  var packer = Packer.new(wanted, goal, max_work)
-  packer.run()
+  progress = search_sizes(wanted, goal, max_work)
   least = Rect.at(0, 0, goal.width.low, goal.height.low)
   most = Rect.at(0, 0, goal.width.high, goal.height.high)
   expect plain.pack(wanted, least, most, max_work) == plain.Run {
-    spots: packer.sizes.best.map(_ => packer.spots),
-    is_finished: packer.sizes.is_finished(),
-    attempts: packer.sizes.attempts,
-    work: packer.sizes.work_done,
+    spots: progress.sizes.best.map(_ => progress.spots),
+    is_finished: progress.sizes.is_finished(),
+    attempts: progress.sizes.attempts,
+    work: progress.sizes.work_done,
   }
 }
 

@@ -4,7 +4,7 @@
 // order, so there's always a version in which the longest comes first, and the others are padded to
 // match. Keeping patches apart can forbid that order, so then it takes `widen` to miss none.
 import ./basket { Basket }
-import ./dead_ends { DeadEnds }
+import ./dead_ends { DeadEnds, Hint }
 import ./moves { Filler, Move }
 import ./rack { Shape }
 import ./rect { Rect }
@@ -40,6 +40,8 @@ pub fn Search.widen(edit self) {
   @filler = :everywhere
   @dead_ends.clear()  // They may not be dead ends any more.
 }
+
+pub fn Search.take_news(edit self) -> List<Hint> { @dead_ends.take_news() }
 
 pub fn Search.fill(edit self, attempt: Attempt, order: [Shape]) -> Report {
   @report(@walk.run(edit @dead_ends, attempt, order, @filler))

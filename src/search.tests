@@ -1,7 +1,6 @@
 import random
 import ./basket
 import ./model
-import ./dead_ends { Hint }
 import ./order { Order }
 import ./plain
 import ./sewing
@@ -166,5 +165,6 @@ test "following a trail does just what searching does, however wrong the scout w
     expect follower.follow(attempt, order, trail) == rig.search.fill(attempt, order)
   }
 
+  _ = (follower.take_news(), rig.search.take_news())
   expect follower.dead_ends == rig.search.dead_ends
 }

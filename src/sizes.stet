@@ -31,7 +31,7 @@ pub type Sizes {
   // The quilt has to hold one of these, and fit in the other.
   least: Rect,
   most: Rect,
-  counts: Counts,
+  pub readonly counts: Counts,
   max_work: Int,
   widths: List<OpenWidth> = [],  // The squarest come first.
   pub readonly best: Rect? = none,
@@ -68,9 +68,13 @@ fn Sizes.close_widths(edit self) {
   @widths.retain(open => open.lowest <= open.tallest)
 }
 
+pub fn Sizes.has_next(self) -> Bool {
+  not @is_finished() and (@work_done < @max_work or @attempts < min_attempts)
+}
+
 // Returns the next search to make, once the last one has been charged for.
 pub fn Sizes.next(edit self) -> Attempt? {
-  if @is_finished() or (@work_done >= @max_work and @attempts >= min_attempts) { return none }
+  if not @has_next() { return none }
   (position, height) = if @best is none and @attempts < min_attempts {
     @roomy_size()
   } else {

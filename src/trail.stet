@@ -4,7 +4,7 @@
 import ./dead_ends { DeadEnds, Hint, Hints, Memory }
 import ./moves { Filler, Move }
 import ./rack { Shape }
-import ./sizes { Attempt }
+import ./sizes { Attempt, Counts }
 import ./walk { Ending, Walk }
 
 // What the scout did at a remainder. A move that needed too much filler leaves no mark.
@@ -20,8 +20,8 @@ const move_bits = 12
 // A scout stops here, and leaves the rest of a longer search to be made in its turn.
 pub const max_scouted_moves = 1 << 17
 
-// Says whether a mark can hold every move that a rack of these shapes has.
-pub fn can_scout(shape_count: Size) -> Bool { moves.count(shape_count) <= 1 << move_bits }
+// A longer list could have more moves than a mark can hold, and it gets only a few searches.
+pub fn can_scout(counts: Counts) -> Bool { counts.patches <= 1000 }
 
 inline fn Mark.new(action: u32, move: Move, moves_before: Int) -> Mark {
   require move < 1 << move_bits, 0 <= moves_before <= max_scouted_moves
@@ -74,7 +74,7 @@ pub fn Trail.exit_of(self, start: Size) -> Size? {
 // Returns how it changes the walk's level.
 pub inline fn Mark.climb(self) -> Int { 1 - Int(@action()) }
 
-type Notebook { hints: Hints, trail: Trail }
+type Notebook { hints: Hints, trail: Trail, news: List<Hint> = [] }
 
 Notebook is Memory {
   inline fn prefetch(self, remainder: u64) { @hints.prefetch(remainder) }
@@ -87,6 +87,7 @@ Notebook is Memory {
 
   inline fn remember(edit self, remainder: u64, moves_before: Int) {
     @hints.add(Hint.of(remainder))
+    @news.push(Hint.of(remainder))
     @note(remainder, Mark.new(left, 0, moves_before))
   }
 }
@@ -102,7 +103,14 @@ pub fn Scout.new(take walk: Walk, filler: Filler) -> Scout {
   Scout { walk, filler, notebook: Notebook { hints: Hints.new(), trail: Trail {} } }
 }
 
-// Tells it of dead ends that have been added to the real table.
+// Returns the dead ends that it has found since it was last asked.
+pub fn Scout.take_news(edit self) -> List<Hint> {
+  news = copy @notebook.news
+  @notebook.news.clear()
+  news
+}
+
+// Tells it of dead ends that others have found.
 pub fn Scout.hear(edit self, news: [Hint]) {
   for hint in news { @notebook.hints.add(hint) }
 }

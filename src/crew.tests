@@ -1,0 +1,33 @@
+import random
+import ./basket { Basket }
+import ./model
+import ./sizes { Counts }
+
+fn start(wanted: Basket, longest: Int) -> (Search, Progress) {
+  search = Search.new(wanted)
+  shapes = search.walk.stock.rack.shapes
+  counts = Counts { patches: wanted.patches.size, shapes: shapes.size, rules: wanted.apart.size }
+  var sizes = Sizes.new(Rect.at(0, 0, 1, 1), Rect.at(0, 0, longest, longest), counts, 3_000_000)
+  sizes.open_every_width(search.walk.stock)
+  (search, Progress { sizes, order: Order.new(shapes) })
+}
+
+// A test has only one thread, so this plays the part of several.
+test "jobs that overlap and finish in any order give what one thread gives" (seed: u32) {
+  var rng = random.new(seed)
+  var wanted = model.random_basket(edit rng, 14, 8)
+  model.add_random_rules(edit rng, edit wanted)
+  (search, progress) = start(wanted, 10 + rng.below(30))
+  pace = Pace { batch: 1 + rng.below(500), lead: 1 + rng.below(5000) }
+  var crew = Crew.new(search, progress, pace), running = List<Job>()
+  loop {
+    while running.size < max_jobs and crew.next() is some(job) { running.push(job) }
+    if running.is_empty() { break }
+    crew.finish(perform(running.swap_remove(rng.below(running.size))))
+  }
+
+  (together, alone) = (crew.settled, run(search, progress).1)
+  expect together.spots == alone.spots and together.order.shapes == alone.order.shapes
+  expect together.sizes.work_done == alone.sizes.work_done
+  expect together.sizes.is_finished() == alone.sizes.is_finished()
+}
