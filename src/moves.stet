@@ -1,15 +1,14 @@
 // What can be laid against a block, and in which order to try it.
 import hint
-import ./block { Block, Rooms }
+import ./block { Rooms, Spot, Way }
 import ./rack { Rack, Ranks, Shape, Space, rank_count }
-import ./rect { Direction, Offset, Rect }
 import ./rows { Lengths }
 
 // Trying filler everywhere makes a search much slower. It only adds layouts if patches have to be
 // kept apart, and seldom better ones.
 pub type Filler = where_needed | everywhere
 
-// A move starts a block in one of the top block's rooms, whose direction is its lowest bit. The
+// A move starts a block in one of the top block's rooms, whose way is its lowest bit. The
 // first eight are filler, and the rest are the rack's picks.
 pub type Move = u32
 
@@ -20,21 +19,22 @@ const other_sashing = 4
 const spacer = 6  // One square, which later moves can grow.
 const first_pick = 8
 
-pub inline fn direction_of(move: Move) -> Direction {
-  if move & 1 == 0 { :beside } else { :below }
-}
+pub inline fn way_of(move: Move) -> Way { move & 1 }
 
 pub inline fn is_patch(move: Move) -> Bool { move >= first_pick }
 
 pub inline fn shape_of(move: Move, rack: Rack) -> Shape { rack.shapes[(move - first_pick) >> 1] }
 
-pub inline fn filler_spot(move: Move, room: Rect) -> Rect {
+pub inline fn filler_spot(move: Move, room: Spot) -> Spot {
   match move & ~1 {
     moves.padding => room
-    moves.spacer => Rect { ..room, right: room.left + 1, bottom: room.top + 1 }
-    _ if move & 1 == 0 => Rect { ..room, right: room.left + 1 }
-    else => Rect { ..room, bottom: room.top + 1 }
+    moves.spacer => Spot { ..room, width: 1, height: 1 }
+    else => sashing(room, way_of(move))
   }
+}
+
+inline fn sashing(room: Spot, way: Way) -> Spot {
+  if way == 0 { Spot { ..room, width: 1 } } else { Spot { ..room, height: 1 } }
 }
 
 // Patches are tried by rank, and then in the rack's order. A rack of up to this many shelves is
@@ -49,9 +49,9 @@ const first_filler_bit = more_bit + 1
 // The moves that are left to try against one block.
 type Queue {
   bits: u64 = 0,
-  first_shelf: Size = 0,
   // These are only for a large rack.
-  rank: Size = 0,
+  first_shelf: u32 = 0,
+  rank: u8 = 0,
   across: Lengths = Lengths { bits: 1 },
   down: Lengths = Lengths { bits: 1 },
 }
@@ -78,34 +78,39 @@ pub fn Choices.reserve(edit self, levels: Size) {
   @ranks.grow_to(levels * @ranks_per_level, [0; rank_count])
 }
 
-// Replaces a level's moves with those against a new block.
+// Replaces a level's moves with those against a new block, which lies that way from its neighbor.
+// Returns whether there are any.
 pub inline fn Choices.gather(
   edit self,
-  level: Size,
-  block: Block,
+  level: u32,
+  way: Way,
   space: Space,
   rack: Rack,
   filler: Filler,
-) {
-  bits = filler_moves(block, space, filler) <<% first_filler_bit
+) -> Bool {
+  var bits = filler_moves(way, space, filler) <<% first_filler_bit
   if @is_large {
+    hint.cold_path()
     @queues[level] = Queue { bits, across: space.across, down: space.down }
-    return @rank_more(level, space, rack)
+    @rank_more(level, space, rack)
+    return @queues[level].bits != 0
   }
 
-  start = level * @ranks_per_level
-  @queues[level].bits = bits | rack.rank(space, 0, edit @ranks[start..start + @ranks_per_level])
+  start = @ranks_per_level * level
+  bits |= rack.rank(space, 0, edit @ranks[start..start + @ranks_per_level])
+  @queues[level].bits = bits
+  bits != 0
 }
 
 // Queues a large rack's picks of one rank, from the next shelves that have any.
-simd fn Choices.rank_more(edit self, level: Size, space: Space, rack: Rack) {
+simd fn Choices.rank_more(edit self, level: u32, space: Space, rack: Rack) {
   hint.no_inline()
   edit queue = @queues[level]
-  start = level * @ranks_per_level
+  start = @ranks_per_level * level
   while queue.rank < rank_count {
     count = min(rack.shelf_count() - queue.first_shelf, shelves_at_once)
     found = rack.rank(space, queue.first_shelf, edit @ranks[start..start + count])
-    wanted = found & (0xff <<% (8 * queue.rank))
+    wanted = found & (0xff <<% (8 * Int(queue.rank)))
     if wanted != 0 {
       queue.bits |= wanted | (1 << more_bit)
       return
@@ -121,30 +126,32 @@ fn Queue.pass_shelves(edit self, rack: Rack) {
 }
 
 // Returns a bit for each move with filler that's worth trying, if no patch is refused.
-inline fn filler_moves(block: Block, space: Space, filler: Filler) -> u64 {
-  side = 1 - Int(block.direction())
-  area = space.widths[side] * space.heights[side]
-  var bits = u64((area > 0) & (area <= space.spare) & (not block.is_first())) <<% (padding + side)
+inline fn filler_moves(way: Way, space: Space, filler: Filler) -> u64 {
+  area = if way == 0 { space.below.area() } else { space.beside.area() }
+  var bits = u64((area > 0) & (area <= space.spare)) <<% (padding + (way ^ 1))
   if filler is :everywhere {
-    for direction in 0..2 {
-      if space.widths[direction] == 0 or space.heights[direction] == 0 { continue }
-      sashing = if direction == 0 { space.heights[0] } else { space.widths[1] }
-      bits |= u64(sashing <= space.spare) <<% (other_sashing + direction)
-      bits |= u64(space.spare >= 1) <<% (spacer + direction)
-    }
+    hint.cold_path()
+    bits |= unlikely_moves(space.beside, 0, space.spare)
+      | unlikely_moves(space.below, 1, space.spare)
   }
 
   bits
 }
 
+inline fn unlikely_moves(room: Spot, way: Way, spare: u32) -> u64 {
+  if room.area() == 0 { return 0 }
+  (u64(sashing(room, way).area() <= spare) <<% (other_sashing + way))
+    | (u64(spare >= 1) <<% (spacer + way))
+}
+
 // Returns the next move against the block at this level.
-pub inline fn Choices.next(edit self, level: Size, spare: Size, rack: Rack, rooms: Rooms) -> Move? {
+pub inline fn Choices.next(edit self, level: u32, spare: u32, rack: Rack, rooms: Rooms) -> Move? {
   loop {
     edit queue = @queues[level]
     if queue.bits == 0 { return none }
     bit = queue.bits.trailing_zeros()
     if bit < more_bit {
-      edit picks = @ranks[level * @ranks_per_level + bit % 8][bit / 8]
+      edit picks = @ranks[@ranks_per_level * level + bit % 8][bit / 8]
       move = u32(first_pick + 64 * (queue.first_shelf + bit % 8) + picks.trailing_zeros())
       picks &= picks -% 1
       queue.bits ^= u64(picks == 0) <<% bit
@@ -154,32 +161,23 @@ pub inline fn Choices.next(edit self, level: Size, spare: Size, rack: Rack, room
     queue.bits &= queue.bits - 1
     if bit != more_bit { return u32(bit - first_filler_bit) }
 
-    queue.pass_shelves(rack)
-    (beside, below) = (rooms.at(level, :beside), rooms.at(level, :below))
-    @rank_more(level, space_of(beside, below, (queue.across, queue.down), spare), rack)
+    hint.cold_path()
+    @go_on(level, spare, rack, rooms)
   }
 }
 
-pub inline fn space_of(
-  beside: Rect,
-  below: Rect,
-  lengths: (Lengths, Lengths),
-  spare: Size,
-) -> Space {
-  Space {
-    widths: [beside.width(), below.width()],
-    heights: [beside.height(), below.height()],
-    across: lengths.0,
-    down: lengths.1,
-    spare,
-  }
+fn Choices.go_on(edit self, level: u32, spare: u32, rack: Rack, rooms: Rooms) {
+  hint.no_inline()
+  edit queue = @queues[level]
+  queue.pass_shelves(rack)
+  (beside, below) = (rooms.at(level, 0), rooms.at(level, 1))
+  @rank_more(level, Space { beside, below, across: queue.across, down: queue.down, spare }, rack)
 }
 
 // Notes that a patch wasn't allowed in a room, which makes sashing there more promising.
-pub inline fn Choices.refuse(edit self, level: Size, move: Move, room: Rect, spare: Size) {
-  side = Int(move & 1)
-  sashing = if side == 0 { room.height() } else { room.width() }
+pub inline fn Choices.refuse(edit self, level: u32, way: Way, room: Spot, spare: u32) {
+  length = if way == 0 { room.height } else { room.width }
   edit bits = @queues[level].bits
-  bits |= u64(sashing <= spare) <<% (first_filler_bit + needed_sashing + side)
-  bits &= ~(u64(1) <<% (first_filler_bit + other_sashing + side))
+  bits |= u64(length <= spare) <<% (first_filler_bit + needed_sashing + way)
+  bits &= ~(u64(1) <<% (first_filler_bit + other_sashing + way))
 }

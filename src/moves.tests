@@ -1,30 +1,31 @@
 import ./basket
 import ./neighbors { Neighbors }
+import ./rect { Rect }
 import ./stock { Stock }
 
 // Lists the spots of the moves against a 4x3 block in the corner of a 7x8 quilt.
-fn moves_for(list: Str, spare: Int) -> List<Rect> {
+fn moves_for(list: Str, spare: u32) -> List<Rect> {
   wanted = basket.parse(list)
   var neighbors = Neighbors.new(wanted), rooms = Rooms.new()
   var stock = Stock.new(wanted, edit neighbors)
   rooms.reserve(3)
   first = rooms.clear(7, 8)
   rooms.open(1, first, 0)
-  block = rooms.start(1, :beside, Rect.at(0, 0, 4, 3), 0)
+  block = rooms.start(1, 0, Spot { width: 4, height: 3 }, 0)
   rooms.open(2, block, 0)
 
   var choices = Choices.new(stock.rack), spots = List<Rect>()
-  lengths = stock.lengths(0, 0, false)
-  space = space_of(rooms.at(2, :beside), rooms.at(2, :below), lengths, spare)
+  (across, down) = stock.lengths(0, 0, false)
+  space = Space { beside: rooms.at(2, 0), below: rooms.at(2, 1), across, down, spare }
   choices.reserve(3)
-  choices.gather(2, block, space, stock.rack, :where_needed)
+  _ = choices.gather(2, block.way(), space, stock.rack, :where_needed)
   while choices.next(2, spare, stock.rack, rooms) is some(move) {
-    room = rooms.at(2, direction_of(move))
+    room = rooms.at(2, way_of(move))
     if is_patch(move) {
       shape = shape_of(move, stock.rack)
       spots.push(Rect.at(room.left, room.top, shape.width, shape.height))
     } else {
-      spots.push(filler_spot(move, room))
+      spots.push(filler_spot(move, room).rect())
     }
   }
 

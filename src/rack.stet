@@ -1,9 +1,10 @@
 // The shapes in the order that they're to be tried, on shelves that are ranked 32 shapes at a time.
 // A pick is a shape and a direction to lay it in, numbered 2 * position + direction. In a shelf's
 // masks and rows, bit or lane i stands for its ith pick.
+import hint
 import masks { bitmask_x64 }
 import ./basket { max_side }
-import ./rect { Offset }
+import ./block { Spot }
 import ./rows { Lengths }
 
 pub type Length = u16 where it <= max_side
@@ -77,15 +78,9 @@ inline fn picks_of(position: u32, is_wanted: Bool) -> u64 {
 
 pub inline fn Rack.shelf_count(self) -> Size { @shelves.size }
 
-// What a pick is judged by: the size of the room in each direction, the lengths that could fill the
+// What a pick is judged by: the room in each direction, the lengths that could fill the
 // gaps that it leaves, and how many more squares may be filler.
-pub data Space {
-  widths: [Offset; 2],
-  heights: [Offset; 2],
-  across: Lengths,
-  down: Lengths,
-  spare: Size,
-}
+pub data Space { beside: Spot, below: Spot, across: Lengths, down: Lengths, spare: u32 }
 
 // A shelf's picks that fit their room and don't need too much filler, by rank:
 //   0     It spans its room both ways.
@@ -104,7 +99,10 @@ pub inline fn Rack.rank(self, space: Space, first: Size, edit out: [Ranks]) -> u
   if not @is_in_bytes { return @rank_singly(space, first, edit out) }
   shelves = @shelves[first..first + out.size]
   (across, down) = (space.across.shortfalls(), space.down.shortfalls())
-  (widths, heights) = (lanes_of(space.widths), lanes_of(space.heights))
+  (widths, heights) = (
+    lanes_of(space.beside.width, space.below.width),
+    lanes_of(space.beside.height, space.below.height),
+  )
   spare = u16(min(space.spare, u16.max_value()))
 
   var summary: u64 = 0
@@ -130,8 +128,8 @@ pub inline fn Rack.rank(self, space: Space, first: Size, edit out: [Ranks]) -> u
   summary
 }
 
-inline fn lanes_of(lengths: [Offset; 2]) -> [u8; 64] {
-  pair = [u8(min(lengths[0], 255)), u8(min(lengths[1], 255))]
+inline fn lanes_of(beside: u16, below: u16) -> [u8; 64] {
+  pair = [u8(min(beside, 255)), u8(min(below, 255))]
   var lanes = [u8(0); 64]
   for k in 0..64 {
     lanes[k] = if k % 2 == 0 { pair[0] } else { pair[1] }
@@ -147,6 +145,7 @@ inline fn shortfall(shortfalls: [u8; 64], gap: u8) -> u8 {
 
 // Does the same for shapes of any size, one pick at a time.
 fn Rack.rank_singly(self, space: Space, first: Size, edit out: [Ranks]) -> u64 {
+  hint.no_inline()
   var summary: u64 = 0
   for i in 0..out.size {
     var usable: u64 = 0, exact: u64 = 0, as_wide: u64 = 0, as_tall: u64 = 0
@@ -155,7 +154,8 @@ fn Rack.rank_singly(self, space: Space, first: Size, edit out: [Ranks]) -> u64 {
       k = left.trailing_zeros()
       left &= left - 1
       shape = @shapes[(first + i) * shapes_per_shelf + k / 2]
-      (beside, below) = (space.widths[k % 2] - shape.width, space.heights[k % 2] - shape.height)
+      room = if k % 2 == 0 { space.beside } else { space.below }
+      (beside, below) = (Int(room.width) - shape.width, Int(room.height) - shape.height)
       if beside < 0 or below < 0 { continue }
 
       filler =

@@ -25,11 +25,11 @@ test "picks get the ranks that a plain loop gives them" (seed: u32) {
   (one, other) = (shapes[0], shapes[shapes.size - 1])
   gaps = List.filled_by(4, _ => rng.below([1, 4, 70, 1000][rng.below(4)]))
   space = Space {
-    widths: [one.width + gaps[0], other.width + gaps[1]],
-    heights: [one.height + gaps[2], other.height + gaps[3]],
+    beside: Spot { width: u16(one.width + gaps[0]), height: u16(one.height + gaps[1]) },
+    below: Spot { width: u16(other.width + gaps[2]), height: u16(other.height + gaps[3]) },
     across: Lengths { bits: (rng.next() & rng.next()) | 1 },
     down: Lengths { bits: (rng.next() >> rng.below(64)) | 1 },
-    spare: rng.below(1 << rng.below(20)),
+    spare: u32(rng.below(1 << rng.below(20))),
   }
 
   var expected = List.filled(rack.shelf_count(), [u64(0); rank_count]), summary: u64 = 0
@@ -47,7 +47,8 @@ test "picks get the ranks that a plain loop gives them" (seed: u32) {
 }
 
 fn plain_rank(shape: Shape, space: Space, side: Int) -> Int? {
-  (beside, below) = (space.widths[side] - shape.width, space.heights[side] - shape.height)
+  room = [space.beside, space.below][side]
+  (beside, below) = (Int(room.width) - shape.width, Int(room.height) - shape.height)
   if beside < 0 or below < 0 { return none }
   filler = space.across.shortfall(beside) * shape.height + space.down.shortfall(below) * shape.width
   if filler > space.spare { return none }

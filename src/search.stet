@@ -121,6 +121,6 @@ fn Search.catch_up(
   }
 
   route.reached = to
-  @walk.back_down(1 + kept)
+  @walk.back_down(u32(1 + kept))
   for move in route.moves[kept..] { @walk.retrace(move) }
 }

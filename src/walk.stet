@@ -5,11 +5,11 @@
 // neighbor, and is pruned at the patch that would make it do so.
 import hint
 import ./basket { Basket }
-import ./block { Block, Rooms }
+import ./block { Block, Rooms, Spot }
 import ./dead_ends { Memory }
 import ./moves { Choices, Filler, Move }
 import ./neighbors { Neighbors }
-import ./rack { Shape }
+import ./rack { Shape, Space }
 import ./rect { Rect }
 import ./sizes { Attempt }
 import ./stock { Stock }
@@ -18,9 +18,10 @@ import ./stock { Stock }
 type Frame {
   move: Move = 0,
   kind: u32 = 0,  // This is only set for a patch.
-  spot: Rect = Rect.at(0, 0, 0, 0),
-  taken: u64 = 0,   // The sum of the fingerprints of the patches that have been laid.
-  spare: Size = 0,  // How many more squares may be filler.
+  spot: Spot = Spot {},
+  taken: u64 = 0,           // The sum of the fingerprints of the patches that have been laid.
+  spare: u32 = 0,           // How many more squares may be filler.
+  has_moves: Bool = false,  // If it never had any, its rooms and its edges weren't recorded.
   remainder: u64 = 0,
 }
 
@@ -34,7 +35,7 @@ pub type Walk {
   filler: Filler = :where_needed,
   // The empty quilt is at level 1, and each move adds a level. Frames above the top one are unused.
   frames: List<Frame> = [],
-  pub readonly level: Size = 0,
+  pub readonly level: u32 = 0,
   pub move_count: Int = 0,
 }
 
@@ -64,14 +65,14 @@ pub fn Walk.begin<M: Memory>(
   order: [Shape],
   filler: Filler,
 ) -> Bool {
-  (width, height) = (attempt.width, attempt.height)
+  (width, height) = (u16(attempt.width), u16(attempt.height))
   @back_down(0)
   (@filler, @move_count) = (filler, 0)
   @stock.arrange(order)
   @neighbors.resize(width, height)
   @make_room()
   block = @rooms.clear(width, height)
-  spare = Size.of(width * height - @stock.area) else return false
+  spare = u32.of(attempt.width * attempt.height - @stock.area) else return false
   @frames[1] = Frame { spare }
   @enter(edit memory, block)
 }
@@ -80,7 +81,7 @@ pub fn Walk.begin<M: Memory>(
 pub simd fn Walk.explore<M: Memory>(
   edit self,
   edit memory: M,
-  floor: Size,
+  floor: u32,
   max_moves: Int,
 ) -> Ending {
   if @stock.unplaced == 0 { return :found }
@@ -121,7 +122,7 @@ pub simd fn Walk.retrace(edit self, wanted: Move) {
   panic("another walk made a move that this one can't")
 }
 
-pub fn Walk.back_down(edit self, level: Size) {
+pub fn Walk.back_down(edit self, level: u32) {
   while @level > level { @leave() }
 }
 
@@ -129,28 +130,28 @@ pub fn Walk.back_down(edit self, level: Size) {
 // returns none if the move would put two patches together that have to be kept apart.
 inline fn Walk.prepare(edit self, move: Move) -> Block? {
   level = @level
-  direction = moves.direction_of(move)
-  room = @rooms.at(level, direction)
+  way = moves.way_of(move)
+  room = @rooms.at(level, way)
   (taken, spare) = (@frames[level].taken, @frames[level].spare)
-  edit frame = @frames[level + 1]
+  edit frame = @frames[Int(level) + 1]
   frame.move = move
   if not moves.is_patch(move) {
     frame.spot = moves.filler_spot(move, room)
     (frame.taken, frame.spare) = (taken, spare - frame.spot.area())
-    return @rooms.start(level, direction, frame.spot, 0)
+    return @rooms.start(level, way, frame.spot, 0)
   }
 
   shape = moves.shape_of(move, @stock.rack)
   rules = @stock.rules(shape.kind)
-  frame.spot = Rect { ..room, right: room.left + shape.width, bottom: room.top + shape.height }
+  frame.spot = Spot { ..room, width: shape.width, height: shape.height }
   (frame.kind, frame.taken, frame.spare) =
     (shape.kind, taken +% @stock.fingerprint(shape.kind), spare)
   if not @neighbors.allow(rules, frame.spot) {
-    @choices.refuse(level, move, room, spare)
+    @choices.refuse(level, way, room, spare)
     return none
   }
 
-  @rooms.start(level, direction, frame.spot, rules.fingerprint)
+  @rooms.start(level, way, frame.spot, rules.fingerprint)
 }
 
 // Makes the move that was prepared, unless its remainder is sure to fail.
@@ -167,15 +168,15 @@ inline fn Walk.enter<M: Memory>(edit self, edit memory: M, block: Block) -> Bool
   if memory.rules_out(frame.remainder, frame.move, @move_count) { return false }
 
   @level = level
-  @rooms.open(level, block, fingerprint)
-  if is_patch {
-    @stock.take_out(frame.kind)
-    @neighbors.add(@stock.rules(frame.kind), frame.spot)
-  }
+  if is_patch { @stock.take_out(frame.kind) }
+  (beside, below) = @rooms.around(block)
+  space = Space { beside, below, across: lengths.0, down: lengths.1, spare: frame.spare }
+  frame.has_moves = @choices.gather(level, block.way(), space, @stock.rack, @filler)
+  if not frame.has_moves { return true }
 
-  space = moves.space_of(@rooms.at(level, :beside), @rooms.at(level, :below), lengths, frame.spare)
-  @choices.gather(level, block, space, @stock.rack, @filler)
-  if level + 1 == @frames.size { @make_room() }
+  @rooms.open(level, block, fingerprint)
+  if is_patch { @neighbors.set(@stock.rules(frame.kind), frame.spot, true) }
+  if Int(level) + 1 == @frames.size { @make_room() }
   true
 }
 
@@ -185,14 +186,14 @@ inline fn Walk.leave(edit self) {
   @level -= 1
   if moves.is_patch(frame.move) {
     @stock.put_back(frame.kind)
-    @neighbors.remove(@stock.rules(frame.kind), frame.spot)
+    if frame.has_moves { @neighbors.set(@stock.rules(frame.kind), frame.spot, false) }
   }
 }
 
 // Sees that there's a frame above the top one.
 fn Walk.make_room(edit self) {
   hint.no_inline()
-  levels = @level + 2
+  levels = Int(@level) + 2
   @frames.grow_to(levels, Frame {})
   @rooms.reserve(levels)
   @choices.reserve(levels)
@@ -201,5 +202,5 @@ fn Walk.make_room(edit self) {
 // Returns where each of the basket's patches lies, once they've all been laid.
 pub fn Walk.spots(self) -> List<Rect> {
   laid = @frames[1..@level + 1].filter(frame => moves.is_patch(frame.move))
-  @stock.assign(laid.map(frame => (frame.kind, frame.spot)))
+  @stock.assign(laid.map(frame => (frame.kind, frame.spot.rect())))
 }
