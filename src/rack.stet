@@ -1,6 +1,7 @@
 // The shapes in the order that they're to be tried, on shelves that are ranked 32 shapes at a time.
 // A pick is a shape and a direction to lay it in, numbered 2 * position + direction. In a shelf's
 // masks and rows, bit or lane i stands for its ith pick.
+import arrays
 import hint
 import masks { bitmask_x64 }
 import ./basket { max_side }
@@ -21,9 +22,12 @@ pub type Rack {
   shelves: List<Shelf>,
   // The shelves only have the shapes' sizes if bytes are enough for all of them.
   is_in_bytes: Bool,
-  // The positions of a kind's shapes, which are the same if it has only one.
-  by_kind: List<(u32, u32)>,
+  by_kind: List<Places>,
 }
+
+// Where a kind's shapes are. One that's taller than it's wide goes second, and a kind has at most
+// one of each. Where it has none, there are no picks.
+type Places { shelves: [u32; 2] = [0, 0], picks: [u64; 2] = [0, 0] }
 
 // In a room of 255 squares, a side of up to this leaves a gap that's too long to need filler. So
 // it ranks just as it would in any larger room.
@@ -37,7 +41,7 @@ pub fn Rack.new(shapes: [Shape], kind_count: Size) -> Rack {
       available: u64.max_value() >> max(64 * (shelf + 1) - 2 * shapes.size, 0),
     }),
     is_in_bytes: shapes.all(shape => max(shape.width, shape.height) <= max_byte_side),
-    by_kind: List.filled(kind_count, (u32(0), u32(0))),
+    by_kind: List.filled(kind_count, Places {}),
   }
 
   rack.arrange(shapes)
@@ -47,33 +51,26 @@ pub fn Rack.new(shapes: [Shape], kind_count: Size) -> Rack {
 // Puts the same shapes in another order, while they're all available.
 pub fn Rack.arrange(edit self, order: [Shape]) {
   @shapes.copy_from(order)
-  for i, shape in order { @by_kind[shape.kind].0 = u32(i) }
-  for i, shape in reverse order { @by_kind[shape.kind].1 = u32(i) }
-  if not @is_in_bytes { return }
-
   for i, shape in order {
-    edit shelf = @shelves[i / shapes_per_shelf]
-    for direction in 0..2 {
-      shelf.widths[2 * (i % shapes_per_shelf) + direction] = u8(shape.width)
-      shelf.heights[2 * (i % shapes_per_shelf) + direction] = u8(shape.height)
+    (number, lane) = (i / shapes_per_shelf, 2 * (i % shapes_per_shelf))
+    edit places = @by_kind[shape.kind]
+    which = Int(shape.width < shape.height)
+    (places.shelves[which], places.picks[which]) = (u32(number), u64(3) << lane)
+    if not @is_in_bytes { continue }
+
+    edit shelf = @shelves[number]
+    for k in lane..lane + 2 {
+      (shelf.widths[k], shelf.heights[k]) = (u8(shape.width), u8(shape.height))
     }
   }
 }
 
-pub inline fn Rack.hide_if(edit self, kind: u32, is_hidden: Bool) {
-  (first, second) = @by_kind[kind]
-  @shelves[first / shapes_per_shelf].available &= ~picks_of(first, is_hidden)
-  @shelves[second / shapes_per_shelf].available &= ~picks_of(second, is_hidden)
-}
-
-pub inline fn Rack.show(edit self, kind: u32) {
-  (first, second) = @by_kind[kind]
-  @shelves[first / shapes_per_shelf].available |= picks_of(first, true)
-  @shelves[second / shapes_per_shelf].available |= picks_of(second, true)
-}
-
-inline fn picks_of(position: u32, is_wanted: Bool) -> u64 {
-  (3 * u64(is_wanted)) <<% (2 * (position % shapes_per_shelf))
+// Makes a kind's shapes unavailable, or available again.
+pub inline fn Rack.flip_if(edit self, kind: u32, is_wanted: Bool) {
+  places = @by_kind[kind]
+  wanted = 0 -% u64(is_wanted)
+  @shelves[places.shelves[0]].available ^= places.picks[0] & wanted
+  @shelves[places.shelves[1]].available ^= places.picks[1] & wanted
 }
 
 pub inline fn Rack.shelf_count(self) -> Size { @shelves.size }
@@ -185,9 +182,13 @@ inline fn sort_picks(
   ranks[0] = usable & as_wide & as_tall
   (ranks[1], ranks[2]) = (one_way & exact, one_way & ~exact)
   (ranks[3], ranks[4]) = (neither & exact, neither & ~exact)
-  flag(ranks[0], 0) | flag(ranks[1], 1) | flag(ranks[2], 2) | flag(ranks[3], 3) | flag(ranks[4], 4)
+  var found = 0
+  for rank in reverse 0..rank_count { found = 2 * found + Int(ranks[rank] != 0) }
+  bits_as_bytes[found]
 }
 
-inline fn flag(picks: u64, rank: Int) -> u64 {
-  if picks == 0 { 0 } else { 1 <<% (8 * rank) }
-}
+const bits_as_bytes: [u64; 32] = arrays.filled_by(bits => {
+  var bytes: u64 = 0
+  for i in 0..rank_count { bytes |= u64((bits >> i) & 1) << (8 * i) }
+  bytes
+})

@@ -3,23 +3,24 @@ import random
 test "picks get the ranks that a plain loop gives them" (seed: u32) {
   var rng = random.new(seed)
   longest = [9, 60, max_byte_side, max_byte_side + 1, 3000][rng.below(5)]
-  var shapes = List.filled_by(1 + rng.below(200), i => {
-    Shape {
-      kind: u32(i / 2),
-      width: u16(1 + rng.below(longest)),
-      height: u16(1 + rng.below(longest)),
+  var shapes = List<Shape>()
+  kind_count = 1 + rng.below(128)
+  for kind in 0..u32(kind_count) {
+    (width, height) = (u16(1 + rng.below(longest)), u16(1 + rng.below(longest)))
+    shapes.push(Shape { kind, width, height })
+    if width != height and rng.below(3) > 0 {
+      shapes.push(Shape { kind, width: height, height: width })
     }
-  })
+  }
 
-  kind_count = shapes.size.ceil_div(2)
   var rack = Rack.new(shapes, kind_count), is_hidden = List.filled(kind_count, false)
   rng.shuffle(edit shapes)
   rack.arrange(shapes)
   for _ in 0..kind_count {
     kind = u32(rng.below(kind_count))
-    is_hidden[kind] = not is_hidden[kind]
-    rack.show(kind)
-    rack.hide_if(kind, is_hidden[kind])
+    is_flipped = rng.below(4) > 0
+    if is_flipped { is_hidden[kind] = not is_hidden[kind] }
+    rack.flip_if(kind, is_flipped)
   }
 
   (one, other) = (shapes[0], shapes[shapes.size - 1])

@@ -6,17 +6,12 @@ import ./neighbors { Neighbors, Rules, camps_by_patch }
 import ./rack { Rack, Shape }
 import ./rect { Rect }
 import ./rows { Lengths }
-import ./sums { Pile, Sums }
+import ./sums { Pile, Run, Sums }
 
-type Kind {
-  width: Side,
-  height: Side,
-  can_turn: Bool,
-  rules: Rules,
-  patches: List<Size> = [],
-  unplaced: u32 = 0,
-  fingerprint: u64,
-}
+type Kind { width: Side, height: Side, can_turn: Bool, camps: List<Size>, patches: List<Size> = [] }
+
+// What a move needs to know of a kind.
+type Supply { unplaced: u32, fingerprint: u64, rules: Rules, run: Run }
 
 // The same patches are often left over again, so their lengths are kept in a small table.
 type Known { taken: u64, lengths: (Lengths, Lengths) }
@@ -25,6 +20,7 @@ const known_bits = 10
 
 pub type Stock {
   kinds: List<Kind>,
+  supplies: List<Supply>,
   pub readonly rack: Rack,
   pub readonly area: Int,  // That of all the patches, placed or not.
   pub readonly unplaced: Int,
@@ -46,13 +42,7 @@ pub fn Stock.new(basket: Basket, edit neighbors: Neighbors) -> Stock {
 
     camps = all_camps[position]
     traits = (width, height, can_turn, camps)
-    fingerprint = mix(0, u64(by_traits.size))
-    edit kind = by_traits.get_or_insert_by(traits, () => {
-      Kind { width, height, can_turn, rules: neighbors.enroll(camps), fingerprint }
-    })
-
-    kind.patches.push(position)
-    kind.unplaced += 1
+    by_traits.get_or_insert(traits, Kind { width, height, can_turn, camps }).patches.push(position)
   }
 
   kinds = by_traits.values()
@@ -65,14 +55,27 @@ pub fn Stock.new(basket: Basket, edit neighbors: Neighbors) -> Stock {
     }
   }
 
-  sums = Sums.new(kinds.map(kind => {
-    Pile { width: kind.width, height: kind.height, can_turn: kind.can_turn, count: kind.unplaced }
+  (sums, runs) = Sums.new(kinds.map(kind => {
+    Pile {
+      width: kind.width,
+      height: kind.height,
+      can_turn: kind.can_turn,
+      count: kind.patches.size,
+    }
   }))
+
+  supplies = List.filled_by(kinds.size, number => Supply {
+    unplaced: u32(kinds[number].patches.size),
+    fingerprint: mix(0, u64(number)),
+    rules: neighbors.enroll(kinds[number].camps),
+    run: runs[number],
+  })
 
   known = [Known { taken: 0, lengths: sums.lengths() }; 1 << known_bits]
   Stock {
     rack: Rack.new(shapes, kinds.size),
     kinds,
+    supplies,
     area: basket.area(),
     unplaced: basket.patches.size,
     sums,
@@ -101,25 +104,28 @@ pub fn Stock.least_height(self, width: Side) -> Int? {
   least
 }
 
-pub inline fn Stock.rules(self, kind: u32) -> Rules { @kinds[kind].rules }
+pub inline fn Stock.rules(self, kind: u32) -> Rules { @supplies[kind].rules }
 
 // A set of patches is known by the sum of these.
-pub inline fn Stock.fingerprint(self, kind: u32) -> u64 { @kinds[kind].fingerprint }
+pub inline fn Stock.fingerprint(self, kind: u32) -> u64 { @supplies[kind].fingerprint }
 
 pub inline fn Stock.take_out(edit self, kind: u32) {
-  edit unplaced = @kinds[kind].unplaced
-  unplaced -= 1
-  @sums.flip(kind, unplaced)
-  @rack.hide_if(kind, unplaced == 0)
+  @supplies[kind].unplaced -= 1
+  @flip(kind)
   @unplaced -= 1
 }
 
 pub inline fn Stock.put_back(edit self, kind: u32) {
-  edit unplaced = @kinds[kind].unplaced
-  @sums.flip(kind, unplaced)
-  unplaced += 1
-  @rack.show(kind)
+  @flip(kind)
+  @supplies[kind].unplaced += 1
   @unplaced += 1
+}
+
+// Removes or restores the one patch of a kind that isn't counted as unplaced.
+inline fn Stock.flip(edit self, kind: u32) {
+  supply = @supplies[kind]
+  @sums.flip(supply.run, supply.unplaced)
+  @rack.flip_if(kind, supply.unplaced == 0)
 }
 
 // Given where a patch of each kind was laid, for all of them, returns each patch's spot.
@@ -143,13 +149,11 @@ pub inline fn Stock.lengths(
 ) -> (Lengths, Lengths) {
   edit known = @known[Int(taken >> (64 - known_bits))]
   if known.taken != taken {
-    lengths = if is_laying {
-      @sums.lengths_without(kind, @kinds[kind].unplaced - 1)
-    } else {
-      @sums.lengths()
-    }
-
-    known = Known { taken, lengths }
+    supply = @supplies[kind]
+    others = if is_laying { supply.unplaced - 1 } else { u32.max_value() }
+    @sums.flip(supply.run, others)
+    known = Known { taken, lengths: @sums.lengths() }
+    @sums.flip(supply.run, others)
   }
 
   known.lengths

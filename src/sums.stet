@@ -7,85 +7,81 @@ pub data Pile { width: Side, height: Side, can_turn: Bool, count: Size }
 
 fn Pile.shortest(self) -> Side { min(@width, @height) }
 
-// What one patch can add along a row and down a column, laid each way. A side that's too long for
-// the bits adds 0.
-type Addend {
-  across: [Shift; 2],
-  down: [Shift; 2],
-  too_short: u64,  // The lengths that are less than either side.
-}
+// What one patch can add along a row and down a column, as it is and turned. A side that's too long
+// for the bits adds 0.
+type Addend { plain: [Shift; 2] = [0, 0], turned: [Shift; 2] = [0, 0] }
 
-type Shift = u8 where it < 64
+type Shift = Int where 0 <= it < 64
 
 fn Addend.new(pile: Pile) -> Addend {
-  width = if pile.width < 64 { u8(pile.width) } else { 0 }
-  height = if pile.height < 64 { u8(pile.height) } else { 0 }
-  Addend {
-    across: [width, if pile.can_turn { height } else { width }],
-    down: [height, if pile.can_turn { width } else { height }],
-    too_short: u64.max_value() >> (64 - min(pile.shortest(), 64)),
-  }
+  width: Shift = if pile.width < 64 { pile.width } else { 0 }
+  height: Shift = if pile.height < 64 { pile.height } else { 0 }
+  Addend { plain: [width, height], turned: if pile.can_turn { [height, width] } else { [0, 0] } }
+}
+
+// Bit i of `present` stands for the ith addend. The last addend is always 0, and is what an empty
+// mask finds.
+type Bank {
+  present: u64 = 0,
+  addends: [Addend; 65] = [Addend {}; 65],
+  too_short: [u64; 64] = [0; 64],  // The lengths that are less than either side of each.
 }
 
 // Where a pile's addends are. It has no more of them than can add up to a length under 64.
-type Run { first: Size, size: Size }
+pub type Run { bank: u32, first: u64, all: u64 }
 
-pub type Sums {
-  addends: List<Addend>,  // The shortest come first.
-  present: List<u64>,     // Bit i stands for the addend at position i.
-  runs: List<Run>,        // By pile.
-}
+pub type Sums { banks: List<Bank> }  // The shortest addends come first.
 
-pub fn Sums.new(piles: [Pile]) -> Sums {
+// Returns the sums of all the piles, and each pile's run.
+pub fn Sums.new(piles: [Pile]) -> (Sums, List<Run>) {
   var order = List.filled_by(piles.size, number => number)
   order.sort_by_int(number => piles[number].shortest())
 
-  var addends = List<Addend>(), runs = List.filled(piles.size, Run { first: 0, size: 0 })
+  var banks = List<Bank>(), runs = List.filled(piles.size, Run { bank: 0, first: 0, all: 0 })
   for number in order {
     pile = piles[number]
-    runs[number] = Run { first: addends.size, size: min(pile.count, max(63 / pile.shortest(), 1)) }
-    addends.grow_by(runs[number].size, Addend.new(pile))
+    size = min(pile.count, max(63 / pile.shortest(), 1))
+    if banks.is_empty() or banks[banks.size - 1].present.leading_zeros() < size {
+      banks.push(Bank {})
+    }
+
+    last = banks.size - 1
+    edit bank = banks[last]
+    first = bank.present.count_ones()
+    runs[number] = Run { bank: u32(last), first: 1 << first, all: ((u64(1) << size) - 1) << first }
+    bank.present |= runs[number].all
+    bank.addends[first..first + size].fill(Addend.new(pile))
+    bank.too_short[first..first + size].fill(u64.max_value() >> (64 - min(pile.shortest(), 64)))
   }
 
-  present = List.filled_by(addends.size.ceil_div(64), word => {
-    u64.max_value() >> max(64 * (word + 1) - addends.size, 0)
-  })
-
-  Sums { addends, present, runs }
+  (Sums { banks }, runs)
 }
 
 // Removes the patch that has `others` of its pile left under it, or puts it back.
-pub inline fn Sums.flip(edit self, pile: Size, others: Size) {
-  run = @runs[pile]
-  position = u64(run.first + min(others, run.size - 1))
-  @present[Int(position / 64)] ^= u64(others < run.size) <<% Int(position % 64)
-}
-
-pub inline fn Sums.lengths_without(edit self, pile: Size, others: Size) -> (Lengths, Lengths) {
-  @flip(pile, others)
-  lengths = @lengths()
-  @flip(pile, others)
-  lengths
+pub inline fn Sums.flip(edit self, run: Run, others: u32) {
+  @banks[run.bank].present ^= run.all & (run.first <<% min(others, 63))
 }
 
 // Returns the lengths that the patches can make along a row, and down a column.
 pub inline fn Sums.lengths(self) -> (Lengths, Lengths) {
-  var across: u64 = 1, down: u64 = 1
-  for word, present in @present {
-    var left = present
+  var sums = [u64(1); 2]
+  for bank in @banks {
+    var left = bank.present
     while left != 0 {
-      addend = @addends[64 * word + left.trailing_zeros()]
-      left &= left - 1
-
       // No later patch is shorter, so they could only add lengths that are there already.
-      if (across & down) | addend.too_short == u64.max_value() {
-        return (Lengths { bits: across }, Lengths { bits: down })
+      if (sums[0] & sums[1]) | bank.too_short[left.trailing_zeros()] == u64.max_value() {
+        return (Lengths { bits: sums[0] }, Lengths { bits: sums[1] })
       }
 
-      across |= (across <<% addend.across[0]) | (across <<% addend.across[1])
-      down |= (down <<% addend.down[0]) | (down <<% addend.down[1])
+      for _ in 0..4 {
+        addend = bank.addends[left.trailing_zeros()]
+        left &= left -% 1
+        for k in 0..2 {
+          sums[k] |= (sums[k] <<% addend.plain[k]) | (sums[k] <<% addend.turned[k])
+        }
+      }
     }
   }
 
-  (Lengths { bits: across }, Lengths { bits: down })
+  (Lengths { bits: sums[0] }, Lengths { bits: sums[1] })
 }

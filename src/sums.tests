@@ -24,13 +24,14 @@ test "the lengths are those of every patch that's left" (seed: u32) {
     count: 1 + rng.below(1 + rng.below(2) * rng.below(70)),
   })
 
-  var sums = Sums.new(piles)
+  (built, runs) = Sums.new(piles)
+  var sums = built
   for _ in 0..60 {
     expect sums.lengths() == (plain_lengths(piles, true), plain_lengths(piles, false))
     number = rng.below(piles.size)
     for _ in 0..rng.below(piles[number].count + 1) {
       piles[number].count -= 1
-      sums.flip(number, piles[number].count)
+      sums.flip(runs[number], u32(piles[number].count))
     }
   }
 }
