@@ -89,7 +89,8 @@ pub type Ranks = [u64; rank_count]
 pub const rank_count = 5
 
 // Ranks as many shelves as `out` has room for, from `first` on, and at most eight. Bit
-// 8 * rank + i of the result says whether out[i] has any picks of that rank.
+// 8 * rank + i of the result says whether out[i] has any picks of that rank. If it has none at all,
+// it may be left as it was.
 pub inline fn Rack.rank(self, space: Space, first: Size, edit out: [Ranks]) -> u64 {
   require out.size <= 8
 
@@ -104,6 +105,10 @@ pub inline fn Rack.rank(self, space: Space, first: Size, edit out: [Ranks]) -> u
 
   var summary: u64 = 0
   for i, shelf in shelves {
+    if shelf.available == 0 { continue }
+    fitting = bitmask_x64(k => (shelf.widths[k] <= widths[k]) & (shelf.heights[k] <= heights[k]))
+    if shelf.available & fitting == 0 { continue }
+
     var beside = [u8(0); 64], below = [u8(0); 64], filler = [u16(0); 64]
     for k in 0..64 { beside[k] = shortfall(across, widths[k] -% shelf.widths[k]) }
     for k in 0..64 { below[k] = shortfall(down, heights[k] -% shelf.heights[k]) }
@@ -112,7 +117,6 @@ pub inline fn Rack.rank(self, space: Space, first: Size, edit out: [Ranks]) -> u
       filler[k] = (u16(beside[k]) * u16(shelf.heights[k])) +% (u16(below[k]) * u16(shelf.widths[k]))
     }
 
-    fitting = bitmask_x64(k => (shelf.widths[k] <= widths[k]) & (shelf.heights[k] <= heights[k]))
     summary |= sort_picks(
       usable: shelf.available & fitting & bitmask_x64(k => filler[k] <= spare),
       exact: bitmask_x64(k => beside[k] | below[k] == 0),

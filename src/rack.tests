@@ -42,7 +42,7 @@ test "picks get the ranks that a plain loop gives them" (seed: u32) {
     }
   }
 
-  var ranks = List.filled(rack.shelf_count(), [u64.max_value(); rank_count])
+  var ranks = List.filled(rack.shelf_count(), [u64(0); rank_count])
   expect rack.rank(space, 0, edit ranks) == summary
   expect ranks == expected
 }

@@ -16,7 +16,7 @@ type Supply { unplaced: u32, fingerprint: u64, rules: Rules, run: Run }
 // The same patches are often left over again, so their lengths are kept in a small table.
 type Known { taken: u64, lengths: (Lengths, Lengths) }
 
-const known_bits = 10
+const known_bits = 9
 
 pub type Stock {
   kinds: List<Kind>,
