@@ -24,12 +24,15 @@ pub data Progress {
 data Pace {
   // Starting the threads would slow a short run down, so it begins without them.
   alone: Int = 20_000,
-  batch: Int = 1500,
+  batch: Int = 1000,
   // The scouts get no further ahead than this, since their trails take memory and go stale.
   lead: Int = 100_000,
+  // Nor do they go on while this many are ready to be settled.
+  backlog: Int = 20_000,
 }
 
 const max_jobs = 4
+const max_batches = 4  // For one job to settle.
 
 // Makes every search that the sizes call for.
 pub fn run(take search: Search, take progress: Progress) -> (Search, Progress) {
@@ -102,7 +105,9 @@ fn Crew.next(edit self) -> Job? {
 
     // With no scout to wait for, it makes the next searches itself.
     if @waiting.is_empty() { batches.push(try @plan()) }
-    while @waiting.first() is some(some(_)) and @waiting.pop_front() is some(some(batch)) {
+    while batches.size < max_batches
+        and @waiting.first() is some(some(_))
+        and @waiting.pop_front() is some(some(batch)) {
       batches.push(batch)
       @first_waiting += 1
     }
@@ -110,11 +115,19 @@ fn Crew.next(edit self) -> Job? {
     if not batches.is_empty() { return :settle(try @search.take(), batches) }
   }
 
-  if @template is none or @moves_ahead >= @pace.lead { return none }
+  is_swamped = @search is none and @moves_ready() >= @pace.backlog
+  if @template is none or @moves_ahead >= @pace.lead or is_swamped { return none }
   batch = try @plan()
   @waiting.push_back(none)
   (number, scout) = @idle.pop() else @new_scout()
   :scout(number, scout, replace(edit @inboxes[number], []), batch)
+}
+
+// Returns how many moves could be settled without waiting for a scout.
+fn Crew.moves_ready(self) -> Int {
+  var moves = 0
+  for entry in @waiting { moves += (entry else break).moves }
+  moves
 }
 
 fn Crew.plan(edit self) -> Batch? {

@@ -14,6 +14,9 @@ pub trait Memory {
 
 const slot_bits = 18
 
+// A slot is seldom in the cache, so a run of them is asked for this far ahead.
+pub const lookahead = 24
+
 pub type DeadEnds { slots: List<u64>, news: List<Hint> = [] } where slots.size == 1 << slot_bits
 
 pub fn DeadEnds.new() -> DeadEnds { DeadEnds { slots: List.filled(1 << slot_bits, u64(0)) } }
@@ -43,14 +46,21 @@ pub DeadEnds is Memory {
 
   inline fn remember(edit self, remainder: u64, _moves_before: Int) {
     @add(remainder)
-    if @news.size < max_news { @news.push(Hint.of(remainder)) }
+    @tell(remainder)
   }
+}
+
+// Adds what's really in this fingerprint's slot to the news.
+pub inline fn DeadEnds.tell(edit self, fingerprint: u64) {
+  slot_mask = u64.max_value() <<% (64 - slot_bits)
+  held = (fingerprint & slot_mask) | (@slots[slot(fingerprint)] & ~slot_mask)
+  if @news.size < max_news { @news.push(Hint.of(held)) }
 }
 
 // A very long search tells of only this many of its dead ends.
 const max_news = 1 << 16
 
-// Returns the dead ends that a walk has found since it was last asked.
+// Returns what scouts should be told, since it was last asked.
 pub fn DeadEnds.take_news(edit self) -> List<Hint> { replace(edit @news, []) }
 
 inline fn slot(fingerprint: u64) -> Int { Int(fingerprint >> (64 - slot_bits)) }
@@ -72,6 +82,13 @@ pub type Hints { tags: List<u16> } where tags.size == 1 << slot_bits
 pub fn Hints.new() -> Hints { Hints { tags: List.filled(1 << slot_bits, u16(0)) } }
 
 pub inline fn Hints.add(edit self, hint: Hint) { @tags[hint.slot()] = hint.tag() }
+
+pub fn Hints.add_all(edit self, news: [Hint]) {
+  for i, hint in news {
+    @tags.prefetch(news[min(i + lookahead, news.size - 1)].slot())
+    @add(hint)
+  }
+}
 
 pub inline fn Hints.has(self, fingerprint: u64) -> Bool {
   @tags[slot(fingerprint)] == Hint.of(fingerprint).tag()

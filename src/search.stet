@@ -71,6 +71,7 @@ pub fn Search.follow(edit self, attempt: Attempt, order: [Shape], trail: Trail) 
     end = if is_long_enough { trail.marks.size } else { last_lookup }
     at = trail.confirm(edit @dead_ends, at, end, allowed)
     if at == trail.marks.size or trail.marks[at].moves_before() >= allowed {
+      trail.retract(edit @dead_ends, at, trail.marks.size)
       return Report { outcome: :gave_up, move_count: attempt.max_moves }
     }
 
@@ -78,6 +79,7 @@ pub fn Search.follow(edit self, attempt: Attempt, order: [Shape], trail: Trail) 
     is_dead_end = @dead_ends.has(trail.remainders[at])
     if is_dead_end and at < last_lookup and trail.exit_of(at) is some(exit) and exit < last_lookup {
       extra -= trail.marks[exit].moves_before() - moves_made
+      trail.retract(edit @dead_ends, at, exit + 1)
       at = exit + 1
       continue
     }
@@ -90,7 +92,11 @@ pub fn Search.follow(edit self, attempt: Attempt, order: [Shape], trail: Trail) 
 
     is_off_trail = is_dead_end or at == last_lookup
     ending = @walk.explore(edit @dead_ends, if is_off_trail { 0 } else { level }, attempt.max_moves)
-    if is_off_trail or ending is not :impossible { return @report(ending) }
+    if is_off_trail or ending is not :impossible {
+      trail.retract(edit @dead_ends, at, trail.marks.size)
+      return @report(ending)
+    }
+
     (at, extra) = (at + 1, @walk.move_count - moves_made)
   }
 }

@@ -1,7 +1,7 @@
 // A scout makes a search ahead of its turn, with only a rough copy of the table of dead ends, and
 // leaves a trail of what it looked up there and what it added. Checking a trail against the real
 // table takes far less time than the search did.
-import ./dead_ends { DeadEnds, Hint, Hints, Memory }
+import ./dead_ends { DeadEnds, Hint, Hints, Memory, lookahead }
 import ./moves { Filler, Move }
 import ./rack { Shape }
 import ./sizes { Attempt, Counts }
@@ -57,8 +57,13 @@ pub fn Trail.confirm(self, edit dead_ends: DeadEnds, from: Size, to: Size, max_m
   to
 }
 
-// The table is seldom in the cache, so it's asked for this many marks ahead.
-const lookahead = 24
+// Takes back the dead ends that the scout told of between two marks, which the real search didn't
+// reach. Other scouts would otherwise go on to make the same mistakes.
+pub fn Trail.retract(self, edit dead_ends: DeadEnds, from: Size, to: Size) {
+  for at in from..to {
+    if @marks[at].action() == left { dead_ends.tell(@remainders[at]) }
+  }
+}
 
 // Returns the position of the mark where the scout left the remainder that it entered at `start`.
 pub fn Trail.exit_of(self, start: Size) -> Size? {
@@ -111,9 +116,7 @@ pub fn Scout.take_news(edit self) -> List<Hint> {
 }
 
 // Tells it of dead ends that others have found.
-pub fn Scout.hear(edit self, news: [Hint]) {
-  for hint in news { @notebook.hints.add(hint) }
-}
+pub fn Scout.hear(edit self, news: [Hint]) { @notebook.hints.add_all(news) }
 
 pub fn Scout.survey(edit self, attempt: Attempt, order: [Shape]) -> Trail {
   edit trail = @notebook.trail
