@@ -7,6 +7,7 @@ import parallel
 import ./dead_ends { Hint }
 import ./moves { Filler }
 import ./order { Order }
+import ./paged { Paged }
 import ./rect { Rect }
 import ./search { Report, Search }
 import ./sizes { Attempt, Sizes }
@@ -60,7 +61,7 @@ type Plan { attempt: Attempt, order: Order, trail: Trail? = none }
 type Batch { number: Int, plans: List<Plan>, moves: Int }
 
 // The dead ends that one job found.
-type News = Frozen<List<Hint>>
+type News = Frozen<Paged<Hint>>
 
 type Job = scout(number: Size, Box<Scout>, List<News>, Batch) | settle(Box<Search>, List<Batch>)
 

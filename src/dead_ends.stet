@@ -1,6 +1,7 @@
 // A small table of the remainders that couldn't be filled. It keeps only a 64-bit fingerprint of
 // each, and a new one replaces whatever was in its slot, which at worst repeats some work.
 import ./moves { Move }
+import ./paged { Paged }
 
 // What a walk knows of the remainders that can't be filled. A remainder is the room that's left and
 // the patches to fill it with, and is known by its fingerprint.
@@ -14,10 +15,8 @@ pub trait Memory {
 
 const slot_bits = 18
 
-// A slot is seldom in the cache, so a run of them is asked for this far ahead.
-pub const lookahead = 24
-
-pub type DeadEnds { slots: List<u64>, news: List<Hint> = [] } where slots.size == 1 << slot_bits
+pub type DeadEnds { slots: List<u64>, news: Paged<Hint> = Paged.new() }
+  where slots.size == 1 << slot_bits
 
 pub fn DeadEnds.new() -> DeadEnds { DeadEnds { slots: List.filled(1 << slot_bits, u64(0)) } }
 
@@ -61,7 +60,7 @@ pub inline fn DeadEnds.tell(edit self, fingerprint: u64) {
 const max_news = 1 << 16
 
 // Returns what scouts should be told, since it was last asked.
-pub fn DeadEnds.take_news(edit self) -> List<Hint> { replace(edit @news, []) }
+pub fn DeadEnds.take_news(edit self) -> Paged<Hint> { replace(edit @news, Paged.new()) }
 
 inline fn slot(fingerprint: u64) -> Int { Int(fingerprint >> (64 - slot_bits)) }
 
@@ -83,11 +82,11 @@ pub fn Hints.new() -> Hints { Hints { tags: List.filled(1 << slot_bits, u16(0)) 
 
 pub inline fn Hints.add(edit self, hint: Hint) { @tags[hint.slot()] = hint.tag() }
 
-pub fn Hints.add_all(edit self, news: [Hint]) {
-  for i, hint in news {
-    @tags.prefetch(news[min(i + lookahead, news.size - 1)].slot())
-    @add(hint)
-  }
+pub fn Hints.add_all(edit self, news: Paged<Hint>) {
+  news.each_page(page => {
+    for hint in page { @tags.prefetch(hint.slot()) }
+    for hint in page { @add(hint) }
+  })
 }
 
 pub inline fn Hints.has(self, fingerprint: u64) -> Bool {

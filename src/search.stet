@@ -6,6 +6,7 @@
 import ./basket { Basket }
 import ./dead_ends { DeadEnds, Hint }
 import ./moves { Filler, Move }
+import ./paged { Paged }
 import ./rack { Shape }
 import ./rect { Rect }
 import ./sizes { Attempt }
@@ -41,7 +42,7 @@ pub fn Search.widen(edit self) {
   @dead_ends.clear()  // They may not be dead ends any more.
 }
 
-pub fn Search.take_news(edit self) -> List<Hint> { @dead_ends.take_news() }
+pub fn Search.take_news(edit self) -> Paged<Hint> { @dead_ends.take_news() }
 
 pub fn Search.fill(edit self, attempt: Attempt, order: [Shape]) -> Report {
   @report(@walk.run(edit @dead_ends, attempt, order, @filler))
@@ -60,25 +61,27 @@ fn Search.report(self, ending: Ending) -> Report {
 // Does just what `fill` would, given a scout's trail for the same size and order. It only walks
 // where the scout was wrong about a dead end, and past the end of the trail.
 pub fn Search.follow(edit self, attempt: Attempt, order: [Shape], trail: Trail) -> Report {
-  last_lookup = trail.marks.find_last_where(mark => mark.action() != left) else 0
-  if last_lookup == 0 or @dead_ends.has(trail.remainders[0]) { return @fill(attempt, order) }
+  last_lookup = trail.last_lookup()
+  if last_lookup == 0 or @dead_ends.has(trail.marks.at(0).remainder()) {
+    return @fill(attempt, order)
+  }
 
   // `extra` is how many more moves the real search has made than the scout had.
-  var at = 1, extra = 0, route = Route {}
+  var at: u32 = 1, extra = 0, route = Route {}
   loop {
     allowed = attempt.max_moves - extra
     is_long_enough = trail.ending is :gave_up and trail.move_count >= allowed
     end = if is_long_enough { trail.marks.size } else { last_lookup }
     at = trail.confirm(edit @dead_ends, at, end, allowed)
-    if at == trail.marks.size or trail.marks[at].moves_before() >= allowed {
+    if at == trail.marks.size or trail.marks.at(at).moves_before() >= allowed {
       trail.retract(edit @dead_ends, at, trail.marks.size)
       return Report { outcome: :gave_up, move_count: attempt.max_moves }
     }
 
-    moves_made = trail.marks[at].moves_before() + 1
-    is_dead_end = @dead_ends.has(trail.remainders[at])
+    moves_made = trail.marks.at(at).moves_before() + 1
+    is_dead_end = @dead_ends.has(trail.marks.at(at).remainder())
     if is_dead_end and at < last_lookup and trail.exit_of(at) is some(exit) and exit < last_lookup {
-      extra -= trail.marks[exit].moves_before() - moves_made
+      extra -= trail.marks.at(exit).moves_before() - moves_made
       trail.retract(edit @dead_ends, at, exit + 1)
       at = exit + 1
       continue
@@ -86,7 +89,7 @@ pub fn Search.follow(edit self, attempt: Attempt, order: [Shape], trail: Trail) 
 
     @catch_up(edit route, trail, at, attempt, order)
     level = @walk.level
-    @walk.retrace(trail.marks[at].move())
+    @walk.retrace(trail.marks.at(at).move())
     @walk.move_count = moves_made + extra
     if is_dead_end { @walk.back_down(level) }
 
@@ -102,14 +105,14 @@ pub fn Search.follow(edit self, attempt: Attempt, order: [Shape], trail: Trail) 
 }
 
 // The moves that a scout had made and not taken back, as it came to the mark at `reached`.
-type Route { moves: List<Move> = [], reached: Size = 0 }
+type Route { moves: List<Move> = [], reached: u32 = 0 }
 
 // Moves the route and the walk along the trail, to just before the mark at `to`.
 fn Search.catch_up(
   edit self,
   edit route: Route,
   trail: Trail,
-  to: Size,
+  to: u32,
   attempt: Attempt,
   order: [Shape],
 ) {
@@ -120,7 +123,8 @@ fn Search.catch_up(
   }
 
   var kept = route.moves.size
-  for mark in trail.marks[route.reached..to] {
+  for at in route.reached..to {
+    mark = trail.marks.at(at)
     if mark.action() == entered { route.moves.push(mark.move()) }
     if mark.action() == left { _ = route.moves.pop() }
     kept = min(kept, route.moves.size)

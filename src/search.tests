@@ -156,8 +156,14 @@ test "following a trail does just what searching does, however wrong the scout w
     if rng.below(4) == 0 { scout = Scout.new(rig.search.walk, rig.search.filler) }
     if rng.below(2) == 0 {
       var liar = Scout.new(rig.search.walk, rig.search.filler)
-      lies = liar.survey(attempt, order).remainders.filter(_ => rng.below(20) == 0)
-      scout.hear(lies.map(remainder => Hint.of(remainder)))
+      var lies = Paged<Hint>.new()
+      liar.survey(attempt, order).marks.each_page(marks => {
+        for mark in marks {
+          if rng.below(20) == 0 { lies.push(Hint.of(mark.remainder())) }
+        }
+      })
+
+      scout.hear(lies)
     }
 
     max_moves = if rng.below(2) == 0 { attempt.max_moves } else { 1 + rng.below(300) }

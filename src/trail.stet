@@ -1,8 +1,9 @@
 // A scout makes a search ahead of its turn, with only a rough copy of the table of dead ends, and
 // leaves a trail of what it looked up there and what it added. Checking a trail against the real
 // table takes far less time than the search did.
-import ./dead_ends { DeadEnds, Hint, Hints, Memory, lookahead }
+import ./dead_ends { DeadEnds, Hint, Hints, Memory }
 import ./moves { Filler, Move }
+import ./paged { Paged }
 import ./rack { Shape }
 import ./sizes { Attempt, Counts }
 import ./walk { Ending, Walk }
@@ -12,8 +13,9 @@ pub const entered = 0
 pub const passed = 1  // It took it for a dead end.
 pub const left = 2    // It found it to be a dead end.
 
-// A mark holds one of those, the move that led there, and how many moves had been made before.
-pub type Mark { bits: u32 }
+// `bits` has one of those, the move that led there, and how many moves had been made before. The
+// remainder is in halves, so that a mark takes 12 bytes.
+pub type Mark { low: u32, high: u32, bits: u32 }
 
 const move_bits = 12
 
@@ -23,32 +25,32 @@ pub const max_scouted_moves = 1 << 17
 // A longer list could have more moves than a mark can hold, and it gets only a few searches.
 pub fn can_scout(counts: Counts) -> Bool { counts.patches <= 1000 }
 
-inline fn Mark.new(action: u32, move: Move, moves_before: Int) -> Mark {
+inline fn Mark.new(remainder: u64, action: u32, move: Move, moves_before: Int) -> Mark {
   require move < 1 << move_bits, 0 <= moves_before <= max_scouted_moves
 
-  Mark { bits: action | (move << 2) | (u32(moves_before) << (2 + move_bits)) }
+  Mark {
+    low: u32(remainder % (1 << 32)),
+    high: u32(remainder >> 32),
+    bits: action | (move << 2) | (u32(moves_before) << (2 + move_bits)),
+  }
 }
 
+pub inline fn Mark.remainder(self) -> u64 { u64(@low) | (u64(@high) << 32) }
 pub inline fn Mark.action(self) -> u32 { @bits & 3 }
 pub inline fn Mark.move(self) -> Move { (@bits >> 2) % (1 << move_bits) }
 pub inline fn Mark.moves_before(self) -> Int { @bits >> (2 + move_bits) }
 
 // The first mark is for the empty quilt.
-pub data Trail {
-  marks: List<Mark> = [],
-  remainders: List<u64> = [],  // One for each mark.
-  ending: Ending = :gave_up,
-  move_count: Int = 0,
-}
+pub data Trail { marks: Paged<Mark>, ending: Ending, move_count: Int }
 
 // Adds the trail's dead ends to the table, from the mark `from` on. Returns the position of the
 // first mark where the table disagrees, or that comes after `max_moves`, or else `to`.
-pub fn Trail.confirm(self, edit dead_ends: DeadEnds, from: Size, to: Size, max_moves: Int) -> Size {
-  (marks, remainders) = (@marks[..to], @remainders[..to])
-  for at in from..min(from + lookahead, to) { dead_ends.prefetch(remainders[at]) }
+pub fn Trail.confirm(self, edit dead_ends: DeadEnds, from: u32, to: u32, max_moves: Int) -> u32 {
+  for at in from..min(from + lookahead, to) { dead_ends.prefetch(@marks.at(at).remainder()) }
   for at in from..to {
-    dead_ends.prefetch(remainders[min(at + lookahead, to - 1)])
-    (mark, remainder) = (marks[at], remainders[at])
+    if to - at > lookahead { dead_ends.prefetch(@marks.at(at + lookahead).remainder()) }
+    mark = @marks.at(at)
+    remainder = mark.remainder()
     wrong_action = if dead_ends.has(remainder) { entered } else { passed }
     if mark.action() == wrong_action or mark.moves_before() >= max_moves { return at }
     dead_ends.add_if(remainder, mark.action() == left)
@@ -57,19 +59,32 @@ pub fn Trail.confirm(self, edit dead_ends: DeadEnds, from: Size, to: Size, max_m
   to
 }
 
+// A slot is seldom in the cache, so it's asked for this many marks ahead.
+const lookahead = 24
+
+// Returns the position of the last mark where the scout looked in its table, or else 0.
+pub fn Trail.last_lookup(self) -> u32 {
+  for at in reverse 0..@marks.size {
+    if @marks.at(at).action() != left { return at }
+  }
+
+  0
+}
+
 // Takes back the dead ends that the scout told of between two marks, which the real search didn't
 // reach. Other scouts would otherwise go on to make the same mistakes.
-pub fn Trail.retract(self, edit dead_ends: DeadEnds, from: Size, to: Size) {
+pub fn Trail.retract(self, edit dead_ends: DeadEnds, from: u32, to: u32) {
   for at in from..to {
-    if @marks[at].action() == left { dead_ends.tell(@remainders[at]) }
+    mark = @marks.at(at)
+    if mark.action() == left { dead_ends.tell(mark.remainder()) }
   }
 }
 
 // Returns the position of the mark where the scout left the remainder that it entered at `start`.
-pub fn Trail.exit_of(self, start: Size) -> Size? {
+pub fn Trail.exit_of(self, start: u32) -> u32? {
   var depth = 0
   for at in start..@marks.size {
-    depth += @marks[at].climb()
+    depth += @marks.at(at).climb()
     if depth == 0 { return at }
   }
 
@@ -79,50 +94,38 @@ pub fn Trail.exit_of(self, start: Size) -> Size? {
 // Returns how it changes the walk's level.
 pub inline fn Mark.climb(self) -> Int { 1 - Int(@action()) }
 
-type Notebook { hints: Hints, trail: Trail, news: List<Hint> = [] }
+type Notebook { hints: Hints, marks: Paged<Mark> = Paged.new(), news: Paged<Hint> = Paged.new() }
 
 Notebook is Memory {
   inline fn prefetch(self, remainder: u64) { @hints.prefetch(remainder) }
 
   inline fn rules_out(edit self, remainder: u64, move: Move, moves_before: Int) -> Bool {
     is_known = @hints.has(remainder)
-    @note(remainder, Mark.new(if is_known { passed } else { entered }, move, moves_before))
+    @marks.push(Mark.new(remainder, if is_known { passed } else { entered }, move, moves_before))
     is_known
   }
 
   inline fn remember(edit self, remainder: u64, moves_before: Int) {
     @hints.add(Hint.of(remainder))
     @news.push(Hint.of(remainder))
-    @note(remainder, Mark.new(left, 0, moves_before))
+    @marks.push(Mark.new(remainder, left, 0, moves_before))
   }
-}
-
-inline fn Notebook.note(edit self, remainder: u64, mark: Mark) {
-  @trail.marks.push(mark)
-  @trail.remainders.push(remainder)
 }
 
 pub type Scout { walk: Walk, filler: Filler, notebook: Notebook }
 
 pub fn Scout.new(take walk: Walk, filler: Filler) -> Scout {
-  Scout { walk, filler, notebook: Notebook { hints: Hints.new(), trail: Trail {} } }
+  Scout { walk, filler, notebook: Notebook { hints: Hints.new() } }
 }
 
 // Returns the dead ends that it has found since it was last asked.
-pub fn Scout.take_news(edit self) -> List<Hint> {
-  news = copy @notebook.news
-  @notebook.news.clear()
-  news
-}
+pub fn Scout.take_news(edit self) -> Paged<Hint> { replace(edit @notebook.news, Paged.new()) }
 
 // Tells it of dead ends that others have found.
-pub fn Scout.hear(edit self, news: [Hint]) { @notebook.hints.add_all(news) }
+pub fn Scout.hear(edit self, news: Paged<Hint>) { @notebook.hints.add_all(news) }
 
 pub fn Scout.survey(edit self, attempt: Attempt, order: [Shape]) -> Trail {
-  edit trail = @notebook.trail
-  trail.marks.clear()
-  trail.remainders.clear()
   max_moves = min(attempt.max_moves, max_scouted_moves)
   ending = @walk.run(edit @notebook, Attempt { ..attempt, max_moves }, order, @filler)
-  Trail { ..@notebook.trail, ending, move_count: @walk.move_count }
+  Trail { marks: replace(edit @notebook.marks, Paged.new()), ending, move_count: @walk.move_count }
 }
