@@ -1,5 +1,5 @@
-// A small table of the remainders that couldn't be filled. It keeps only a 64-bit fingerprint of
-// each, and a new one replaces whatever was in its slot, which at worst repeats some work.
+// A small table of the remainders that couldn't be filled. It knows each only by a 64-bit
+// fingerprint, and a new one replaces whatever was in its slot, which at worst repeats some work.
 import ./moves { Move }
 import ./paged { Paged }
 
@@ -15,25 +15,38 @@ pub trait Memory {
 
 const slot_bits = 18
 
-pub type DeadEnds { slots: List<u64>, news: Paged<Hint> = Paged.new() }
+// A slot's position tells the top bits of its fingerprint, so it holds only the rest, and a bit
+// that says that it's in use.
+const kept_bits = 64 - slot_bits
+const slot_bytes = 6
+
+pub type DeadEnds { slots: List<[u8; slot_bytes]>, news: Paged<Hint> = Paged.new() }
   where slots.size == 1 << slot_bits
 
-pub fn DeadEnds.new() -> DeadEnds { DeadEnds { slots: List.filled(1 << slot_bits, u64(0)) } }
+pub fn DeadEnds.new() -> DeadEnds { DeadEnds { slots: List.filled(1 << slot_bits, empty) } }
 
-pub fn DeadEnds.clear(edit self) { @slots.fill(0) }
+const empty = [u8(0); slot_bytes]
 
-pub inline fn DeadEnds.add(edit self, fingerprint: u64) {
-  @slots[slot(fingerprint)] = entry(fingerprint)
-}
+pub fn DeadEnds.clear(edit self) { @slots.fill(empty) }
+
+pub inline fn DeadEnds.add(edit self, fingerprint: u64) { @add_if(fingerprint, true) }
 
 // This takes no branch.
 pub inline fn DeadEnds.add_if(edit self, fingerprint: u64, is_wanted: Bool) {
-  edit held = @slots[slot(fingerprint)]
-  held = if is_wanted { entry(fingerprint) } else { held }
+  held = if is_wanted { entry(fingerprint) } else { @held(fingerprint) }
+  edit bytes = @slots[slot(fingerprint)]
+  bytes.store_le32(0, u32(held % (1 << 32)))
+  bytes.store_le16(4, u16(held >> 32))
 }
 
 pub inline fn DeadEnds.has(self, fingerprint: u64) -> Bool {
-  @slots[slot(fingerprint)] == entry(fingerprint)
+  @held(fingerprint) == entry(fingerprint)
+}
+
+// Returns what's in this fingerprint's slot.
+inline fn DeadEnds.held(self, fingerprint: u64) -> u64 {
+  bytes = @slots[slot(fingerprint)]
+  u64(bytes.load_le32(0)) | (u64(bytes.load_le16(4)) << 32)
 }
 
 pub DeadEnds is Memory {
@@ -51,8 +64,8 @@ pub DeadEnds is Memory {
 
 // Adds what's really in this fingerprint's slot to the news.
 pub inline fn DeadEnds.tell(edit self, fingerprint: u64) {
-  slot_mask = u64.max_value() <<% (64 - slot_bits)
-  held = (fingerprint & slot_mask) | (@slots[slot(fingerprint)] & ~slot_mask)
+  slot_mask = u64.max_value() <<% kept_bits
+  held = (fingerprint & slot_mask) | (@held(fingerprint) & ~slot_mask)
   if @news.size < max_news { @news.push(Hint.of(held)) }
 }
 
@@ -62,10 +75,9 @@ const max_news = 1 << 16
 // Returns what scouts should be told, since it was last asked.
 pub fn DeadEnds.take_news(edit self) -> Paged<Hint> { replace(edit @news, Paged.new()) }
 
-inline fn slot(fingerprint: u64) -> Int { Int(fingerprint >> (64 - slot_bits)) }
+inline fn slot(fingerprint: u64) -> Int { Int(fingerprint >> kept_bits) }
 
-// The slot already tells the top bit, so setting it loses nothing, and 0 can mean an empty slot.
-inline fn entry(fingerprint: u64) -> u64 { fingerprint | (1 << 63) }
+inline fn entry(fingerprint: u64) -> u64 { (fingerprint % (1 << kept_bits)) | (1 << kept_bits) }
 
 // Enough of a fingerprint to tell its slot, and to tell it from most others there.
 pub type Hint { bits: u32 }
@@ -75,7 +87,7 @@ pub inline fn Hint.of(fingerprint: u64) -> Hint { Hint { bits: u32(fingerprint >
 inline fn Hint.slot(self) -> Int { @bits >> (32 - slot_bits) }
 inline fn Hint.tag(self) -> u16 { u16(@bits % (1 << 16)) }
 
-// A rough copy of the table, in a quarter of the room. It's wrong about once in 16,000 lookups.
+// A rough copy of the table, in a third of the room. It's wrong about once in 16,000 lookups.
 pub type Hints { tags: List<u16> } where tags.size == 1 << slot_bits
 
 pub fn Hints.new() -> Hints { Hints { tags: List.filled(1 << slot_bits, u16(0)) } }

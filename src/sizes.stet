@@ -9,7 +9,7 @@ import ./stock { Stock }
 const min_attempts = 24
 
 // A width that might still give a better layout, at a height from `lowest` to `tallest`.
-type OpenWidth { width: Side, lowest: Int, tallest: Int, attempts: Int = 0 }
+type OpenWidth { width: u16, lowest: u16, tallest: u16, attempts: Int = 0 }
 
 // One search, in the width at `position` in the open ones.
 pub data Attempt { position: Size, width: Side, height: Side, max_moves: Int }
@@ -50,10 +50,11 @@ pub fn Sizes.is_finished(self) -> Bool { @widths.is_empty() }
 pub fn Sizes.open_every_width(edit self, stock: Stock) {
   for width in @least.width()..=@most.width() {
     lowest = max(stock.least_height(width) else continue, @least.height())
-    @widths.push(OpenWidth { width, lowest, tallest: @most.height() })
+    if lowest > @most.height() { continue }
+    @widths.push(OpenWidth { width: u16(width), lowest: u16(lowest), tallest: u16(@most.height()) })
   }
 
-  @widths.sort_by_int(open => (open.width - open.lowest).abs())
+  @widths.sort_by_int(open => (Int(open.width) - open.lowest).abs())
   @close_widths()
 }
 
@@ -61,7 +62,7 @@ pub fn Sizes.open_every_width(edit self, stock: Stock) {
 fn Sizes.close_widths(edit self) {
   if @best is some(best) {
     for edit open in @widths {
-      open.tallest = min(open.tallest, tallest_to_beat(best, open.width))
+      open.tallest = u16(min(Int(open.tallest), tallest_to_beat(best, open.width)))
     }
   }
 
@@ -96,11 +97,12 @@ pub fn Sizes.next(edit self) -> Attempt? {
 // that has that much. A size is a position in `widths`, and a height.
 fn Sizes.roomy_size(self) -> (Size, Side) {
   for position, open in @widths {
-    height = open.lowest + open.lowest * @attempts * @attempts / 16
+    height = open.lowest + Int(open.lowest) * @attempts * @attempts / 16
     if height <= open.tallest { return (position, height) }
   }
 
-  largest = @widths.find_max_by(open => open.width * open.tallest) else panic("no width is open")
+  largest =
+    @widths.find_max_by(open => Int(open.width) * open.tallest) else panic("no width is open")
   (largest, @widths[largest].tallest)
 }
 
@@ -109,7 +111,7 @@ fn Sizes.roomy_size(self) -> (Size, Side) {
 fn Sizes.random_size(edit self) -> (Size, Side) {
   position = favor_small(edit @rng, @widths.size)
   open = @widths[position]
-  (position, open.tallest - favor_small(edit @rng, open.tallest - open.lowest + 1))
+  (position, open.tallest - favor_small(edit @rng, Int(open.tallest) - open.lowest + 1))
 }
 
 fn favor_small(edit rng: random.Rng, count: Int) -> Size { rng.below(1 + rng.below(count)) }
@@ -129,7 +131,7 @@ pub fn Sizes.charge(edit self, attempt: Attempt, move_count: Int) {
 
 // Notes that the last attempt's size has no layout.
 pub fn Sizes.rule_out(edit self, attempt: Attempt) {
-  @widths[attempt.position].lowest = attempt.height + 1
+  @widths[attempt.position].lowest = u16(attempt.height + 1)
   @close_widths()
 }
 
