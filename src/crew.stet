@@ -25,11 +25,11 @@ pub data Progress {
 data Pace {
   // Starting the threads would slow a short run down, so it begins without them.
   alone: Int = 20_000,
-  batch: Int = 1000,
+  batch: Int = 600,
   // The scouts get no further ahead than this, since their trails take memory and go stale.
-  lead: Int = 100_000,
-  // Nor do they go on while this many are ready to be settled.
-  backlog: Int = 20_000,
+  lead: Int = 200_000,
+  // Nor do they go on while the trails that are ready may need this many dead ends put right.
+  backlog: Int = 2000,
 }
 
 const max_jobs = 4
@@ -75,6 +75,9 @@ type Crew {
   search: Box<Search>?,  // It's none while a job has it.
   settled: Progress,
   moves_settled: Int = 0,
+  // Fading sums, whose ratio says how often the scouts have been wrong lately.
+  recent_moves: Int = 0,
+  recent_news: Int = 0,
   // Where things will stand if every search that has been planned gives up.
   planned: Progress,
   moves_ahead: Int = 0,
@@ -116,19 +119,18 @@ fn Crew.next(edit self) -> Job? {
     if not batches.is_empty() { return :settle(try @search.take(), batches) }
   }
 
-  is_swamped = @search is none and @moves_ready() >= @pace.backlog
-  if @template is none or @moves_ahead >= @pace.lead or is_swamped { return none }
+  if @template is none or @moves_ahead >= @pace.lead or @is_swamped() { return none }
   batch = try @plan()
   @waiting.push_back(none)
   (number, scout) = @idle.pop() else @new_scout()
   :scout(number, scout, replace(edit @inboxes[number], []), batch)
 }
 
-// Returns how many moves could be settled without waiting for a scout.
-fn Crew.moves_ready(self) -> Int {
-  var moves = 0
-  for entry in @waiting { moves += (entry else break).moves }
-  moves
+// If settling is what holds things up, more scouting would only make the trails staler.
+fn Crew.is_swamped(self) -> Bool {
+  var ready = 0
+  for entry in @waiting { ready += (entry else break).moves }
+  @search is none and i128(ready) * @recent_news > i128(@pace.backlog) * @recent_moves
 }
 
 fn Crew.plan(edit self) -> Batch? {
@@ -199,13 +201,15 @@ fn Crew.finish(edit self, take done: Done) {
     :settled(search, news, settlement) => {
       @tell(news, except: none)
       @search = search
+      @recent_moves += settlement.moves - @recent_moves / 16
+      @recent_news += news.size - @recent_news / 16
       @record(settlement)
     }
   }
 }
 
 // A scout that's been idle for this many jobs misses the news of later ones.
-const max_inbox = 256
+const max_inbox = 1024
 
 fn Crew.tell(edit self, news: News, except: Size?) {
   for number, edit inbox in @inboxes {

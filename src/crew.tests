@@ -18,7 +18,7 @@ test "jobs that overlap and finish in any order give what one thread gives" (see
   var wanted = model.random_basket(edit rng, 14, 8)
   model.add_random_rules(edit rng, edit wanted)
   (search, progress) = start(wanted, 10 + rng.below(30))
-  pace = Pace { batch: 1 + rng.below(500), lead: 1 + rng.below(5000), backlog: rng.below(5000) }
+  pace = Pace { batch: 1 + rng.below(500), lead: 1 + rng.below(5000), backlog: rng.below(500) }
   var crew = Crew.new(search, progress, pace), running = List<Job>()
   loop {
     while running.size < max_jobs and crew.next() is some(job) { running.push(job) }
