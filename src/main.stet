@@ -17,7 +17,7 @@ data Options {
   file: cli.FileOrDash?,  // the list of patches, which is otherwise read from standard input
   width: Bounds?,  // the quilt's width in squares, such as 40, 30-40, or 30- for at least 30
   height: Bounds?,  // the quilt's height in squares, such as 40, 30-40, or 30- for at least 30
-  effort: Effort = 2,  // how hard to search, where 1 takes about a second
+  effort: Effort = 2,  // how hard to search, where 10 takes about a second on four cores
 }
 
 Options is cli.Cli {

@@ -1,6 +1,6 @@
 #!/usr/bin/env python3
-"""Packs a dozen typical lists at the default effort, prints the times, and checks that each
-output is the one that's recorded here. Run it as `PROGRAM=tmp/main slow/load.py`."""
+"""Packs a dozen typical lists at the default effort, on every core and on one. Each output has to
+be the one that the plain search gave. To see the times, run `PROGRAM=tmp/main test/load.py`."""
 import hashlib
 import math
 import os
@@ -41,13 +41,16 @@ def shirts(number, count, low, high):
     return "\n".join(lines), ["--width", f"{side}-", "--height", f"{side}-"] * (number // 2 % 2)
 
 
-total = 0
-for number, (count, low, high, expected) in enumerate(LISTS):
-    text, options = shirts(number, count, low, high)
-    start = time.monotonic()
-    output = subprocess.check_output([os.environ["PROGRAM"], *options], input=text.encode())
-    seconds = time.monotonic() - start
-    total += seconds
-    print(f"{count:3} patches of {low} to {high}: {seconds:.3f} s")
-    assert hashlib.sha256(output).hexdigest()[:16] == expected, output.decode()
-print(f"total: {total:.3f} s")
+for cores, setting in [("every core", {}), ("one core", {"STET_CORES": "1"})]:
+    total = 0
+    for number, (count, low, high, expected) in enumerate(LISTS):
+        text, options = shirts(number, count, low, high)
+        start = time.monotonic()
+        output = subprocess.check_output(
+            [os.environ["PROGRAM"], *options], input=text.encode(), env={**os.environ, **setting}
+        )
+        seconds = time.monotonic() - start
+        total += seconds
+        print(f"{count:3} patches of {low} to {high}: {seconds:.3f} s")
+        assert hashlib.sha256(output).hexdigest()[:16] == expected, output.decode()
+    print(f"on {cores}: {total:.3f} s")
