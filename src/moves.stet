@@ -1,5 +1,4 @@
 // What can be laid against a block, and in which order to try it.
-import hint
 import ./block { Rooms, Spot, Way }
 import ./rack { Rack, Ranks, Shape, Space, rank_count }
 import ./rows { Lengths }
@@ -79,8 +78,8 @@ pub fn Choices.reserve(edit self, levels: Size) {
 }
 
 // Replaces a level's moves with those against a new block, which lies that way from its neighbor.
-// Returns whether there are any.
-pub inline fn Choices.gather(
+// Returns whether there are any. Inlined in the walk, this would get no version for AVX-512.
+pub simd fn Choices.gather(
   edit self,
   level: u32,
   way: Way,
@@ -90,7 +89,6 @@ pub inline fn Choices.gather(
 ) -> Bool {
   var bits = filler_moves(way, space, filler) <<% first_filler_bit
   if @is_large {
-    hint.cold_path()
     @queues[level] = Queue { bits, across: space.across, down: space.down }
     @rank_more(level, space, rack)
     return @queues[level].bits != 0
@@ -104,7 +102,6 @@ pub inline fn Choices.gather(
 
 // Queues a large rack's picks of one rank, from the next shelves that have any.
 simd fn Choices.rank_more(edit self, level: u32, space: Space, rack: Rack) {
-  hint.no_inline()
   edit queue = @queues[level]
   start = @ranks_per_level * level
   while queue.rank < rank_count {
@@ -130,7 +127,6 @@ inline fn filler_moves(way: Way, space: Space, filler: Filler) -> u64 {
   area = if way == 0 { space.below.area() } else { space.beside.area() }
   var bits = u64((area > 0) & (area <= space.spare)) <<% (padding + (way ^ 1))
   if filler is :everywhere {
-    hint.cold_path()
     bits |= unlikely_moves(space.beside, 0, space.spare)
       | unlikely_moves(space.below, 1, space.spare)
   }
@@ -161,13 +157,11 @@ pub inline fn Choices.next(edit self, level: u32, spare: u32, rack: Rack, rooms:
     queue.bits &= queue.bits - 1
     if bit != more_bit { return u32(bit - first_filler_bit) }
 
-    hint.cold_path()
     @go_on(level, spare, rack, rooms)
   }
 }
 
 fn Choices.go_on(edit self, level: u32, spare: u32, rack: Rack, rooms: Rooms) {
-  hint.no_inline()
   edit queue = @queues[level]
   queue.pass_shelves(rack)
   (beside, below) = (rooms.at(level, 0), rooms.at(level, 1))

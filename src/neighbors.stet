@@ -3,7 +3,6 @@
 //
 // The quilt is covered from its top left corner, so a new patch can only meet others along its top
 // and its left side. Each group has bitboards of the squares under its patches and beside them.
-import hint
 import ./basket { Basket }
 import ./block { Spot }
 import ./board { Board, RowNumber, max_run }
@@ -96,7 +95,6 @@ pub inline fn Neighbors.allow(self, rules: Rules, spot: Spot) -> Bool {
 }
 
 fn Neighbors.allow_any(self, rules: Rules, spot: Spot) -> Bool {
-  hint.no_inline()
   var met: u64 = 0
   for feud in @feuds[rules.start..rules.start + rules.count] {
     (row, column) =
@@ -124,7 +122,6 @@ pub inline fn Neighbors.set(edit self, rules: Rules, spot: Spot, is_laid: Bool) 
 }
 
 fn Neighbors.set_any(edit self, rules: Rules, spot: Spot, is_laid: Bool) {
-  hint.no_inline()
   for feud in @feuds[rules.start..rules.start + rules.count] {
     (row, column) = edges_of(spot, feud.own, @group_count)
     each_run(spot.left, spot.width, (x, length) => @under.set(row, x, length, is_laid))

@@ -1,6 +1,5 @@
 // A list that grows a page at a time. Threads hand these to each other all the time, and each
 // thread holds on to freed blocks of every size, so it saves megabytes to use only one size.
-import hint
 
 const page_size = 256
 
@@ -14,10 +13,7 @@ pub inline fn Paged.push<T: Plain>(edit self, item: T) {
   @size += 1
 }
 
-fn Paged.add_page<T: Plain>(edit self, filling: T) {
-  hint.no_inline()
-  @pages.push(Box.of([filling; page_size]))
-}
+fn Paged.add_page<T: Plain>(edit self, filling: T) { @pages.push(Box.of([filling; page_size])) }
 
 pub inline fn Paged.at<T: Plain>(self, position: u32) -> T {
   require position < @size

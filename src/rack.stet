@@ -1,8 +1,6 @@
 // The shapes in the order that they're to be tried, on shelves that are ranked 32 shapes at a time.
 // A pick is a shape and a direction to lay it in, numbered 2 * position + direction. In a shelf's
 // masks and rows, bit or lane i stands for its ith pick.
-import arrays
-import hint
 import masks { bitmask_x64 }
 import ./basket { max_side }
 import ./block { Spot }
@@ -146,7 +144,6 @@ inline fn shortfall(shortfalls: [u8; 64], gap: u8) -> u8 {
 
 // Does the same for shapes of any size, one pick at a time.
 fn Rack.rank_singly(self, space: Space, first: Size, edit out: [Ranks]) -> u64 {
-  hint.no_inline()
   var summary: u64 = 0
   for i in 0..out.size {
     var usable: u64 = 0, exact: u64 = 0, as_wide: u64 = 0, as_tall: u64 = 0
@@ -191,8 +188,13 @@ inline fn sort_picks(
   bits_as_bytes[found]
 }
 
-const bits_as_bytes: [u64; 32] = arrays.filled_by(bits => {
-  var bytes: u64 = 0
-  for i in 0..rank_count { bytes |= u64((bits >> i) & 1) << (8 * i) }
+const bits_as_bytes = spread_bits()
+
+fn spread_bits() -> [u64; 1 << rank_count] {
+  var bytes = [u64(0); 1 << rank_count]
+  for bits in 0..bytes.size {
+    for i in 0..rank_count { bytes[bits] |= u64((bits >> i) & 1) << (8 * i) }
+  }
+
   bytes
-})
+}

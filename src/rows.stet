@@ -1,8 +1,6 @@
 // A bitmask for each row of the quilt, which says how much of the row has to be filler. The rows
 // of a room are all alike, so they share one mask. A column is a row that runs downward.
 
-import arrays
-
 // The lengths that patches can add up to when they're laid end to end. Bit n stands for length n.
 pub data Lengths { bits: u64 }
 
@@ -38,8 +36,13 @@ inline fn spread(longest: [u8; 64], step: Int) -> [u8; 64] {
 // many for the bits is treated as full, so that it too needs no filler.
 pub type Row { free: u64 }
 
-const free_masks: [u64; 65] =
-  arrays.filled_by(count => if count < 64 { u64.max_value() >> (63 - count) } else { 1 })
+const free_masks = masks_by_count()
+
+fn masks_by_count() -> [u64; 65] {
+  var by_count = [u64(1); 65]
+  for count in 0..64 { by_count[count] = u64.max_value() >> (63 - count) }
+  by_count
+}
 
 pub inline fn Row.new(free_squares: u16) -> Row { Row { free: free_masks[min(free_squares, 64)] } }
 

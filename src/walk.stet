@@ -3,7 +3,6 @@
 // The quilt is covered from its top left corner by a stack of blocks, each started against the one
 // before it. Every arrangement that straight seams couldn't divide has a block that overhangs its
 // neighbor, and is pruned at the patch that would make it do so.
-import hint
 import ./basket { Basket }
 import ./block { Block, Rooms, Spot }
 import ./dead_ends { Memory }
@@ -192,7 +191,6 @@ inline fn Walk.leave(edit self) {
 
 // Sees that there's a frame above the top one.
 fn Walk.make_room(edit self) {
-  hint.no_inline()
   levels = Int(@level) + 2
   @frames.grow_to(levels, Frame {})
   @rooms.reserve(levels)
