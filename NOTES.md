@@ -6,6 +6,9 @@
   narrow the choice.
 - **Is there a largest quilt?** SPEC.md gives none, but the bitboards need one. A side can be up to
   4,096 squares. The number of patches has no limit of its own.
+- **Does "a bitmask per row" mean a separate one for each?** The search keeps one mask for each run
+  of rows that are alike, which covers a gap of up to 63 squares. Only the bitboards for `apart`
+  lines have a separate mask for every row.
 
 ## What must always hold
 1. Every one of my patches is in the quilt exactly once, at its own size.
@@ -21,7 +24,7 @@
   neither is a mistake, so that a misspelling can't drop a rule. The line may come before its patches.
 - Color affects the layout only through `apart` lines.
 - A list with no patches, or with a control character in a word, is refused.
-- The same list and options always give the same output, on any machine.
+- The same list and options always give the same output, on any machine and any number of cores.
 - Even at `--effort 0` it makes up to 24 short searches, so that a long list still gets a layout.
 - "No layout needs less" is about quilts of up to 4,096 squares a side.
 - A quilt that's smaller than `--width` or `--height` asks for is padded with filler.

@@ -67,9 +67,14 @@ Names and colors are single words, and a word that begins with `#` starts a comm
 ## Options
 - `--width` and `--height` take `40`, `30-40`, or `30-` for at least 30. Without them, the quilt is
   whatever size needs the least filler, which may be a long strip. A side is at most 4,096 squares.
-- `--effort N` searches for about N seconds, and is 2 by default. The search stops sooner if it has
-  ruled out every better layout, as it usually does for up to ten patches with no `apart` lines. A
-  very long list takes longer: 10,000 patches took 5 seconds, and 300,000 took 50.
+- `--effort N` sets how long it searches, and is 2 by default. Each unit takes about a tenth of a
+  second on four cores, or a third of a second on one, and the layout is the same either way. The
+  search stops sooner if it has ruled out every better layout, as it usually does for up to ten
+  patches with no `apart` lines. A very long list takes longer: 10,000 patches took under a second,
+  and 300,000 took 3.
+
+It uses up to four cores, or as few as the environment's `STET_CORES` says. On lists of up to 150
+small patches it takes 8 to 13 MB.
 
 It exits with 1 if it has no layout, 2 for a mistake in the list or the options, and 3 if the output
 couldn't be written.
@@ -78,12 +83,14 @@ couldn't be written.
 | File in src/ | What it does |
 |-|-|
 | basket.stet | Reads the list |
-| packer.stet | Runs many short searches, each in a size that would beat the best so far |
-| search.stet, moves.stet | The depth-first search in one size, and the order of its moves |
+| packer.stet, sizes.stet, order.stet | Plans many short searches, each in a size that would beat the best so far |
+| search.stet, walk.stet, moves.stet | The depth-first search in one size, and the order of its moves |
 | block.stet | Prunes a patch that would cross an edge-to-edge seam |
-| board.stet, neighbors.stet | A bitmask per row, for the gaps that are left and for patches to keep apart |
-| stock.stet, rack.stet | Bitmasks of the lengths that the remaining patches can make, and of those that fit |
-| dead_ends.stet | The 2 MB table of failed remainders |
+| rows.stet | A bitmask per row for the gaps that are left. Rows that are alike share one |
+| board.stet, neighbors.stet | A bitmask per row for the edges of the patches to keep apart |
+| stock.stet, sums.stet, rack.stet | Bitmasks of the lengths that the remaining patches can make, and of those that fit |
+| dead_ends.stet | The 1.5 MB table of failed remainders |
+| crew.stet, trail.stet, paged.stet | Scouts make searches ahead on other cores, and their trails are checked against the table |
 | sewing.stet, pattern.stet | Works out the filler and the sewing order, and checks them |
 | instructions.stet, drawing.stet | Writes the result |
 
@@ -101,5 +108,8 @@ These are **only tested**:
 - Printing. test/sew.py sews quilts of up to 20,000 patches from the printed text alone.
 - That a layout is found, and that it's within `--width` and `--height`.
 - That "No layout needs less" and "can't be sewn" are true. They're compared with two plain models
-  on lists of up to six patches. They also assume that no two remainders in the table share a 64-bit
-  fingerprint.
+  on lists of up to six patches. They also assume that no two remainders, and no two sets of
+  patches, share a 64-bit fingerprint.
+- That the layout is the same on any number of cores, and is the one that the plain search in
+  src/plain.tests finds. The two are compared on generated lists, and test/load.py checks the
+  recorded outputs of a dozen typical ones.
