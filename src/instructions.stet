@@ -7,6 +7,10 @@ import ./pattern { Pattern }
 import ./rect { Rect }
 
 pub fn write(basket: Basket, goal: Goal, packing: Packing) -> Text {
+  // So nothing is written of a pattern that hasn't been checked against this basket and goal.
+  proved require packing.pattern.keeps_every_rule(basket)
+  proved require packing.pattern.is_within(goal.width, goal.height)
+
   pattern = packing.pattern
   labels = List.filled_by(pattern.pieces.size, n => label(n, basket.patches.size))
   [

@@ -5,8 +5,9 @@ import cli
 import io
 import system
 import ./basket
+import ./bounds { Bounds }
 import ./instructions
-import ./packer { Bounds, Effort, Goal }
+import ./packer { Effort, Goal }
 
 // Packs patches into a quilt that can be sewn with straight seams.
 // Each line of the list is one of these:

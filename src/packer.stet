@@ -1,5 +1,6 @@
 // Packs a basket, by many short searches in the sizes that would beat the best layout so far.
-import ./basket { Basket, Side, max_side, parse_side }
+import ./basket { Basket }
+import ./bounds { Bounds }
 import ./crew { Progress }
 import ./order { Order }
 import ./pattern { Pattern }
@@ -7,26 +8,6 @@ import ./rect { Rect }
 import ./search { Search }
 import ./sewing
 import ./sizes { Counts, Sizes }
-
-// The lengths that one side of the quilt may have.
-pub data Bounds { low: Side = 1, high: Side = max_side } where low <= high
-
-pub Bounds is Shown {
-  fn text(self) -> Text {
-    if @low == @high { "{@low}" } else { "{@low}-{@high}" }
-  }
-}
-
-pub Bounds is FromText {
-  misfit = "must be a number from 1 to 4096, or a range of them such as 30-40 or 30-"
-
-  fn read(text: Str) -> Bounds? {
-    (first, second) = text.cut('-')
-    low = try parse_side(first)
-    high = if second is some("") { max_side } else { try parse_side(second else first) }
-    if low <= high { Bounds { low, high } } else { none }
-  }
-}
 
 // Effort is counted in work and not in time, so that the answer is the same on every machine.
 pub type Effort = Int where it >= 0
@@ -44,6 +25,7 @@ pub type NoLayout = impossible | gave_up
 
 pub fn pack(basket: Basket, goal: Goal) -> Packing {
   claim if succeeds { result.pattern.keeps_every_rule(basket) }
+  claim if succeeds { result.pattern.is_within(goal.width, goal.height) }
 
   max_work = goal.effort.checked_mul(work_per_effort) else Int.max_value()
   progress = search_sizes(basket, goal, max_work)
@@ -51,7 +33,10 @@ pub fn pack(basket: Basket, goal: Goal) -> Packing {
   quilt = progress.sizes.best
     else fail if is_finished { NoLayout.impossible } else { NoLayout.gave_up }
   pattern = sewing.plan(quilt, progress.spots) catch _ { panic("the layout can't be sewn") }
-  pattern.check(basket) catch flaw { panic("the layout breaks a rule: {flaw.name}") }
+  pattern.check(basket, goal.width, goal.height) catch flaw {
+    panic("the layout breaks a rule: {flaw.name}")
+  }
+
   Packing { pattern, is_best: is_finished }
 }
 

@@ -1,5 +1,5 @@
 import random
-import ./basket
+import ./basket { max_side }
 import ./model
 import ./plain
 

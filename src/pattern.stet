@@ -1,6 +1,7 @@
 // A finished design for a quilt, and the rules that it has to keep. The search only proposes a
 // pattern. `check` decides whether it's shown, and is proved to accept none that breaks a rule.
 import ./basket { Basket, Patch }
+import ./bounds { Bounds }
 import ./rect { Direction, Rect }
 
 // One seam, which joins two parts into `whole`.
@@ -14,11 +15,14 @@ pub fn Pattern.part(self, number: Size) -> Rect {
   if number < @pieces.size { @pieces[number] } else { @steps[number - @pieces.size].whole }
 }
 
-pub type Flaw = wrong_patch | bad_seam | unfinished | neighbors
+pub type Flaw = wrong_size | wrong_patch | bad_seam | unfinished | neighbors
 
-pub fn Pattern.check(self, basket: Basket) {
+pub fn Pattern.check(self, basket: Basket, width: Bounds = Bounds {}, height: Bounds = Bounds {}) {
   claim if succeeds { @keeps_every_rule(basket) }
+  claim if succeeds { @is_within(width, height) }
 
+  if @quilt.left != 0 or @quilt.top != 0 { fail Flaw.wrong_size }
+  if not width.has(@quilt.width()) or not height.has(@quilt.height()) { fail Flaw.wrong_size }
   @check_patches(basket)
   @check_sewing()
   @check_neighbors(basket)
@@ -26,6 +30,14 @@ pub fn Pattern.check(self, basket: Basket) {
 
 pub spec fn Pattern.keeps_every_rule(self, basket: Basket) -> Bool {
   @has_every_patch(basket) and @covers_quilt_once() and @can_be_sewn() and @keeps_apart(basket)
+}
+
+// The quilt starts at the square that columns and rows are counted from, and has a size that's
+// allowed.
+pub spec fn Pattern.is_within(self, width: Bounds, height: Bounds) -> Bool {
+  @quilt.left == @quilt.top == 0
+    and width.low <= @quilt.right <= width.high
+    and height.low <= @quilt.bottom <= height.high
 }
 
 // Each patch has a piece of its own, of its size, and an upright one isn't turned.

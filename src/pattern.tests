@@ -20,6 +20,15 @@ test "a sound pattern passes, and patches kept apart may meet at a corner" {
   sample().check(basket.parse(list + "apart b c\napart b b"))
 }
 
+test "a quilt that's a square outside its bounds is caught" {
+  (wanted, three, two) =
+    (basket.parse(list), Bounds { low: 3, high: 3 }, Bounds { low: 2, high: 2 })
+  sample().check(wanted, three, two)
+  expect sample().check(wanted, each(Bounds { low: 4 }, Bounds { high: 2 }), two) fails :wrong_size
+  expect sample()
+    .check(wanted, three, each(Bounds { low: 3 }, Bounds { high: 1 })) fails :wrong_size
+}
+
 test "a patch that's missing, cut down or wrongly turned is caught" {
   changed = each(
     list + "patch d 1x1 red\npatch e 1x1 red",
