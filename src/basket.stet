@@ -49,36 +49,69 @@ fn Mistake.message(self) -> Text {
   }
 }
 
-// An apart line may come before its patches, so its words are looked up once all have been read.
-type ApartLine { number: Int, first: Text, second: Text }
+// Reads lines such as `patch plaid 4x6 red upright` and `apart plaid blue`.
+pub fn parse(list: [u8]) -> Basket {
+  claim if succeeds { result.is_described_by(without_mark(list).parts('\n')) }
 
-type Draft {
-  patches: List<Patch> = [],
-  names: Set<Text> = Set(),
-  patches_by_word: Map<Text, List<Size>> = Map(),
-  apart_lines: List<ApartLine> = [],
+  var draft = Draft {}, number = 0
+  spec lines = without_mark(list).parts('\n')
+  for line in without_mark(list).split('\n') {
+    invariant 0 <= number <= lines.size and _rest.remaining() == lines[number..]
+    invariant draft.patches == patches_on(lines[..number])
+    invariant draft.apart_lines.map(apart => apart.words) == pairs_on(lines[..number])
+
+    number += 1
+    draft.add(number, read_line(line)) catch mistake { fail ListError.on_line(number, mistake) }
+  }
+
+  draft.finish()
+}
+
+// It has just the patches that the lines give, and a rule for each apart line, in their order.
+spec fn Basket.is_described_by(self, lines: [[u8]]) -> Bool {
+  @patches == patches_on(lines) and @has_rules_for(pairs_on(lines))
+}
+
+spec fn patches_on(lines: [[u8]]) -> [Patch] {
+  line = lines.last() else return []
+  before = patches_on(lines[..lines.size - 1])
+  if read_line(line) returns :patch(patch) { before + [patch] } else { before }
+}
+
+spec fn pairs_on(lines: [[u8]]) -> [Pair] {
+  line = lines.last() else return []
+  before = pairs_on(lines[..lines.size - 1])
+  if read_line(line) returns :apart(pair) { before + [pair] } else { before }
+}
+
+spec fn Basket.has_rules_for(self, pairs: [Pair]) -> Bool {
+  @apart.size == pairs.size and every n, pair in pairs {
+    are_all_with(unicode.name_key(pair.first), @apart[n].these, @patches)
+      and are_all_with(unicode.name_key(pair.second), @apart[n].those, @patches)
+  }
+}
+
+// The positions are those of every patch whose name or color has this key, and of no other.
+spec fn are_all_with(key: Str, positions: [Size], patches: [Patch]) -> Bool {
+  opaque
+
+  (every position in positions { position < patches.size })
+    and every position, patch in patches { positions.has(position) == patch.answers_to(key) }
+}
+
+spec fn Patch.answers_to(self, key: Str) -> Bool {
+  unicode.name_key(@name) == key or unicode.name_key(@color) == key
 }
 
 const byte_order_mark = "\u{feff}"
 
-// Reads lines such as `patch plaid 4x6 red upright` and `apart plaid blue`.
-pub fn parse(list: [u8]) -> Basket {
-  var draft = Draft {}, number = 0
-  for line in (list.strip_prefix(byte_order_mark) else list).split('\n') {
-    number += 1
-    draft.add_line(number, line) catch mistake { fail ListError.on_line(number, mistake) }
-  }
+fn without_mark(list: [u8]) -> [u8] { list.strip_prefix(byte_order_mark) else list }
 
-  if draft.patches.is_empty() { fail ListError.no_patches }
-  apart = draft.apart_lines.map(line => Apart {
-    these: draft.look_up(line.first, line.number),
-    those: draft.look_up(line.second, line.number),
-  })
+// The two words of an apart line.
+type Pair { first: Text, second: Text }
+type Line = blank | patch(Patch) | apart(Pair)
 
-  Basket { patches: draft.patches, apart }
-}
-
-fn Draft.add_line(edit self, number: Int, line: [u8]) {
+fn read_line(line: [u8]) -> Line {
   text = line.utf8() else fail Mistake.not_utf8
   all_words = text.words().list()
   words = all_words[..all_words.find_where(word => word.starts_with("#")) else all_words.size]
@@ -87,29 +120,86 @@ fn Draft.add_line(edit self, number: Int, line: [u8]) {
   }
 
   match words {
-    [] => {}
-    ["patch", name, size, color] => @add_patch(name, size, color, false)
-    ["patch", name, size, color, "upright"] => @add_patch(name, size, color, true)
+    [] => :blank
+    ["patch", name, size, color] => :patch(read_patch(name, size, color, false))
+    ["patch", name, size, color, "upright"] => :patch(read_patch(name, size, color, true))
     ["patch", ..] => fail Mistake.bad_patch
-    ["apart", first, second] => @apart_lines.push(ApartLine { number, first, second })
+    ["apart", first, second] => :apart(Pair { first, second })
     ["apart", ..] => fail Mistake.bad_apart
     else => fail Mistake.unknown_line
   }
 }
 
-fn Draft.add_patch(edit self, name: Str, size: Str, color: Str, is_upright: Bool) {
+fn read_patch(name: Str, size: Str, color: Str, is_upright: Bool) -> Patch {
   (width, height) = parse_size(size) else fail Mistake.bad_size(size)
-  name_key = unicode.name_key(name)
-  color_key = unicode.name_key(color)
-  if not @names.add(name_key) { fail Mistake.repeated_name(name) }
+  Patch { name, width, height, color, is_upright }
+}
+
+// An apart line may come before its patches, so its words are looked up once all have been read.
+type ApartLine { number: Int, words: Pair }
+
+type Draft {
+  patches: List<Patch> = [],
+  names: Set<Text> = Set(),
+  patches_by_word: Map<Text, List<Size>> = Map(),
+  apart_lines: List<ApartLine> = [],
+}
+  claim every key: Text {
+    are_all_with(key, @patches_by_word.get(key) else [], @patches)
+  }
+
+fn Draft.add(edit self, number: Int, take line: Line) {
+  match take line {
+    :blank => {}
+    :patch(patch) => @add_patch(patch)
+    :apart(words) => @apart_lines.push(ApartLine { number, words })
+  }
+}
+
+fn Draft.add_patch(edit self, take patch: Patch) {
+  claim if succeeds { @patches == old @patches + [patch] }
+  claim @apart_lines == old @apart_lines
+
+  name_key = unicode.name_key(patch.name)
+  color_key = unicode.name_key(patch.color)
+  if not @names.add(name_key) { fail Mistake.repeated_name(patch.name) }
 
   position = @patches.size
-  @patches.push(Patch { name, width, height, color, is_upright })
+  @patches.push(patch)
   @patches_by_word.get_or_insert(name_key, []).push(position)
   if color_key != name_key { @patches_by_word.get_or_insert(color_key, []).push(position) }
+
+  prove every key: Text {
+    are_all_with(key, @patches_by_word.get(key) else [], @patches)
+  } by {
+    spec before = (old @patches_by_word).get(key) else []
+    spec after = @patches_by_word.get(key) else []
+    prove are_all_with(key, before, old @patches)
+    prove after == if @patches[position].answers_to(key) { before + [position] } else { before }
+  }
+}
+
+fn Draft.finish(take self) -> Basket {
+  claim if succeeds { result.patches == @patches }
+  claim if succeeds { result.has_rules_for(@apart_lines.map(apart => apart.words)) }
+
+  if @patches.is_empty() { fail ListError.no_patches }
+  apart = @apart_lines.map(line => Apart {
+    these: @look_up(line.words.first, line.number),
+    those: @look_up(line.words.second, line.number),
+  })
+
+  prove every n, line in @apart_lines {
+    are_all_with(unicode.name_key(line.words.first), apart[n].these, @patches)
+      and are_all_with(unicode.name_key(line.words.second), apart[n].those, @patches)
+  }
+
+  Basket { patches: @patches, apart }
 }
 
 fn Draft.look_up(self, word: Str, line_number: Int) -> List<Size> {
+  claim if succeeds { are_all_with(unicode.name_key(word), result, @patches) }
+
   @patches_by_word.get(unicode.name_key(word))
     else fail ListError.on_line(line_number, :unknown_word(word))
 }

@@ -1,3 +1,4 @@
+import random
 import tasks
 
 fn complaint(list: [u8]) -> Text {
@@ -17,6 +18,60 @@ test "a word in an apart line means every patch with that name or color, in any 
   list = "apart ROSÉ b\npatch rosé 1x1 white\npatch b 1x1 Rosé\npatch c 1x1 rosé\napart c c"
   expect parse(list).apart
     == [Apart { these: [0, 1, 2], those: [1] }, Apart { these: [2], those: [2] }]
+}
+
+// The spellings in a row are one word. The last two have their accents as separate characters.
+const spellings: List<List<Text>> = [
+  ["red", "RED", "Red"],
+  ["upright", "Upright"],
+  ["apart", "APART"],
+  ["no#1", "NO#1"],
+  ["rose", "Rose"],
+  ["rosé", "ROSÉ", "rose\u{301}", "ROSE\u{301}"],
+]
+
+fn any_of(edit rng: random.Rng, choices: [Text]) -> Text { choices[rng.below(choices.size)] }
+
+fn any_line(edit rng: random.Rng, words: [Text]) -> Text {
+  space = any_of(edit rng, [" ", "\t", "  "])
+  any_of(edit rng, ["", " ", "\n", "# apart red red\n"])
+    + words.join(space)
+    + any_of(edit rng, ["\n", "\r\n", " \n", " # upright\n", " #patch a 1x1 red\n"])
+}
+
+// Names and colors are drawn from the same few words, so that one is often both.
+test "a list reads as it was meant, however it's spelled and spaced" (seed: u32) {
+  var rng = random.new(seed), meant = Basket { patches: [] }, lines = List<Text>()
+  count = 1 + rng.below(spellings.size)
+  names = rng.sample(List.filled_by(spellings.size, word => word), count)
+  colors = List.filled_by(count, _ => rng.below(spellings.size))
+  for i in 0..count {
+    patch = Patch {
+      name: any_of(edit rng, spellings[names[i]]),
+      width: 1 + rng.below(max_side),
+      height: 1 + rng.below(9),
+      color: any_of(edit rng, spellings[colors[i]]),
+      is_upright: rng.below(2) == 0,
+    }
+
+    var words: List<Text> = ["patch", patch.name, "{patch.width}x{patch.height}", patch.color]
+    if patch.is_upright { words.push("upright") }
+    lines.push(any_line(edit rng, words))
+    meant.patches.push(patch)
+
+    if rng.below(2) == 0 { continue }
+    (first, second) =
+      ((names + colors)[rng.below(2 * count)], (names + colors)[rng.below(2 * count)])
+    words = ["apart", any_of(edit rng, spellings[first]), any_of(edit rng, spellings[second])]
+    lines.push(any_line(edit rng, words))
+    everyone = List.filled_by(count, n => Size(n))
+    meant.apart.push(Apart {
+      these: everyone.filter(n => names[n] == first or colors[n] == first),
+      those: everyone.filter(n => names[n] == second or colors[n] == second),
+    })
+  }
+
+  expect parse(lines.join("")) == meant
 }
 
 test "a size is two whole numbers in range" {
