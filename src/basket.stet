@@ -17,6 +17,17 @@ pub data Basket { patches: List<Patch>, apart: List<Apart> = [] }
 // Returns how many squares the patches cover.
 pub fn Basket.area(self) -> Int { @patches.sum(patch => patch.width * patch.height) }
 
+// The patches cover more squares than a quilt of this size has, or one of them is too large for it.
+pub spec fn Basket.outgrows(self, width: Int, height: Int) -> Bool {
+  @patches.sum(patch => patch.width * patch.height) > width * height
+    or any patch in @patches { not patch.fits_in(width, height) }
+}
+
+pub spec fn Patch.fits_in(self, width: Int, height: Int) -> Bool {
+  (@width <= width and @height <= height)
+    or (not @is_upright and @height <= width and @width <= height)
+}
+
 pub type Mistake =
   | not_utf8
   | control_character

@@ -1,5 +1,6 @@
 import random
 import ./basket { Basket }
+import ./bounds { Bounds }
 import ./model
 import ./sizes { Counts }
 
@@ -7,8 +8,8 @@ fn start(wanted: Basket, longest: Int) -> (Search, Progress) {
   search = Search.new(wanted)
   shapes = search.walk.stock.rack.shapes
   counts = Counts { patches: wanted.patches.size, shapes: shapes.size, rules: wanted.apart.size }
-  var sizes = Sizes.new(Rect.at(0, 0, 1, 1), Rect.at(0, 0, longest, longest), counts, 3_000_000)
-  sizes.open_every_width(search.walk.stock)
+  side = Bounds { high: longest }
+  sizes = Sizes.new(search.walk.stock, side, side, counts, 3_000_000)
   (search, Progress { sizes, order: Order.new(shapes) })
 }
 

@@ -4,7 +4,6 @@ import ./bounds { Bounds }
 import ./crew { Progress }
 import ./order { Order }
 import ./pattern { Pattern }
-import ./rect { Rect }
 import ./search { Search }
 import ./sewing
 import ./sizes { Counts, Sizes }
@@ -45,17 +44,18 @@ fn search_sizes(basket: Basket, goal: Goal, max_work: Int) -> Progress {
   var search = Search.new(basket)
   shapes = search.walk.stock.rack.shapes
   sizes = Sizes.new(
-    least: Rect.at(0, 0, goal.width.low, goal.height.low),
-    most: Rect.at(0, 0, goal.width.high, goal.height.high),
+    stock: search.walk.stock,
+    width: goal.width,
+    height: goal.height,
     counts: Counts { patches: basket.patches.size, shapes: shapes.size, rules: basket.apart.size },
     max_work: max_work,
   )
 
   var progress = Progress { sizes, order: Order.new(shapes) }
   loop {
-    progress.sizes.open_every_width(search.walk.stock)
     (search, progress) = crew.run(search, progress)
     if search.is_complete() or not progress.sizes.is_finished() { return progress }
     search.widen()
+    progress.sizes.reopen(search.walk.stock)
   }
 }

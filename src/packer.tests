@@ -2,6 +2,7 @@ import random
 import ./basket { max_side }
 import ./model
 import ./plain
+import ./rect { Rect }
 
 const attic: [u8] = embed "../attic.txt"
 const thorough = Goal { effort: Int.max_value() }

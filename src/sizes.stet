@@ -1,7 +1,8 @@
 // Chooses the quilt's size for each search. It's one that would beat the best layout so far, until
 // every such size is ruled out or the effort is spent.
 import random
-import ./basket { Side }
+import ./basket { Basket, Side }
+import ./bounds { Bounds }
 import ./rect { Rect }
 import ./stock { Stock }
 
@@ -28,45 +29,124 @@ pub fn Counts.work(self, width: Side, height: Side, move_count: Int) -> Int {
 }
 
 pub type Sizes {
-  // The quilt has to hold one of these, and fit in the other.
-  least: Rect,
-  most: Rect,
+  width: Bounds,
+  height: Bounds,
   pub readonly counts: Counts,
   max_work: Int,
-  widths: List<OpenWidth> = [],  // The squarest come first.
+  widths: List<OpenWidth>,  // The squarest come first.
   pub readonly best: Rect? = none,
   pub readonly attempts: Int = 0,
   pub readonly work_done: Int = 0,
   rng: random.Rng = random.new(1),  // The seed is fixed, so a list always gets the same quilt.
+  basket: ProofOnly<Basket>,
+  failures: ProofOnly<List<Attempt>> = proof_only([]),  // Since the widths were last opened.
 }
-
-pub fn Sizes.new(least: Rect, most: Rect, counts: Counts, max_work: Int) -> Sizes {
-  Sizes { least, most, counts, max_work }
-}
-
-// Says whether every size that would beat the best has been ruled out.
-pub fn Sizes.is_finished(self) -> Bool { @widths.is_empty() }
-
-pub fn Sizes.open_every_width(edit self, stock: Stock) {
-  for width in @least.width()..=@most.width() {
-    lowest = max(stock.least_height(width) else continue, @least.height())
-    if lowest > @most.height() { continue }
-    @widths.push(OpenWidth { width: u16(width), lowest: u16(lowest), tallest: u16(@most.height()) })
-  }
-
-  @widths.sort_by_int(open => (Int(open.width) - open.lowest).abs())
-  @close_widths()
-}
-
-// Drops the widths that can no longer give a better quilt than the best.
-fn Sizes.close_widths(edit self) {
-  if @best is some(best) {
-    for edit open in @widths {
-      open.tallest = u16(min(Int(open.tallest), tallest_to_beat(best, open.width)))
+  // No size that would beat the best is dropped without a reason.
+  claim every width: Side, height: Side {
+    if @is_wanted(width, height) {
+      is_open(@widths, width, height) or @is_ruled_out(width, height)
     }
   }
 
-  @widths.retain(open => open.lowest <= open.tallest)
+// A quilt of this size is allowed, and would be better than any so far.
+spec fn Sizes.is_wanted(self, width: Int, height: Int) -> Bool {
+  @width.low <= width <= @width.high
+    and @height.low <= height <= @height.high
+    and beats(width, height, @best)
+}
+
+// A better quilt is smaller, or else it's the same size and squarer.
+spec fn beats(width: Int, height: Int, best: Rect?) -> Bool {
+  quilt = best else return true
+  width * height < quilt.area()
+    or (width * height == quilt.area()
+      and (width - height).abs() < (quilt.width() - quilt.height()).abs())
+}
+
+spec fn is_open(widths: [OpenWidth], width: Int, height: Int) -> Bool {
+  any open in widths {
+    open.width == width and open.lowest <= height <= open.tallest
+  }
+}
+
+// It's plainly too small, or a search found no layout in a quilt as wide and at least as tall.
+spec fn Sizes.is_ruled_out(self, width: Int, height: Int) -> Bool {
+  @basket.outgrows(width, height)
+    or any failure in @failures { failure.width == width and height <= failure.height }
+}
+
+pub fn Sizes.new(
+  stock: Stock,
+  width: Bounds,
+  height: Bounds,
+  counts: Counts,
+  max_work: Int,
+) -> Sizes {
+  claim result.basket == stock.basket and result.width == width and result.height == height
+  claim result.best is none and result.failures == []
+
+  widths = every_width(stock, width, height)
+  Sizes { width, height, counts, max_work, widths, basket: proof_only(stock.basket) }
+}
+
+// Says whether every size that would beat the best has been ruled out.
+pub fn Sizes.is_finished(self) -> Bool {
+  claim if result {
+    every width: Side, height: Side {
+      if @is_wanted(width, height) { @is_ruled_out(width, height) }
+    }
+  }
+
+  @widths.is_empty()
+}
+
+// Forgets which sizes the searches have ruled out, so that a wider search can try them again.
+pub fn Sizes.reopen(edit self, stock: Stock) {
+  claim @failures == [] and @basket == stock.basket and @best == old @best
+
+  (@basket, @failures) = (proof_only(stock.basket), proof_only([]))
+  @widths = every_width(stock, @width, @height)
+  close_widths(edit @widths, @best)
+}
+
+fn every_width(stock: Stock, across: Bounds, down: Bounds) -> List<OpenWidth> {
+  claim every width in across.low..=across.high {
+    every height in down.low..=down.high {
+      is_open(result, width, height) or stock.basket.outgrows(width, height)
+    }
+  }
+
+  var widths = List<OpenWidth>()
+  for width in across.low..across.high + 1 {
+    invariant every done in across.low..width {
+      every height in down.low..=down.high {
+        is_open(widths, done, height) or stock.basket.outgrows(done, height)
+      }
+    }
+
+    lowest = max(stock.least_height(width) else continue, down.low)
+    if lowest > down.high { continue }
+    widths.push(OpenWidth { width: u16(width), lowest: u16(lowest), tallest: u16(down.high) })
+  }
+
+  widths.sort_by_int(open => (Int(open.width) - open.lowest).abs())
+  widths
+}
+
+// Drops the sizes that can no longer give a better quilt than the best.
+fn close_widths(edit widths: List<OpenWidth>, best: Rect?) {
+  claim every width: Side, height: Side {
+    is_open(widths, width, height)
+      == (is_open(old widths, width, height) and beats(width, height, best))
+  }
+
+  if best is some(quilt) {
+    for edit open in widths {
+      open.tallest = u16(min(Int(open.tallest), tallest_to_beat(quilt, open.width)))
+    }
+  }
+
+  widths.retain(open => open.lowest <= open.tallest)
 }
 
 pub fn Sizes.has_next(self) -> Bool {
@@ -131,24 +211,36 @@ pub fn Sizes.charge(edit self, attempt: Attempt, move_count: Int) {
 
 // Notes that the last attempt's size has no layout.
 pub fn Sizes.rule_out(edit self, attempt: Attempt) {
+  require @widths[attempt.position].width == attempt.width
+  claim @failures == old @failures + [attempt]
+
+  @failures = proof_only(@failures + [attempt])
   @widths[attempt.position].lowest = u16(attempt.height + 1)
-  @close_widths()
+  close_widths(edit @widths, @best)
 }
 
 // Notes a layout that the last attempt found, and trims the quilt to its patches.
 pub fn Sizes.improve(edit self, spots: [Rect]) {
-  var quilt = @least
+  claim @best is some(quilt) and beats(quilt.width(), quilt.height(), old @best)
+
+  var quilt = Rect.at(0, 0, @width.low, @height.low)
   for spot in spots {
     quilt.right = max(quilt.right, spot.right)
     quilt.bottom = max(quilt.bottom, spot.bottom)
   }
 
+  // The sizes between the two would already have been dropped.
+  if @best is some(best) and quilt.height() > tallest_to_beat(best, quilt.width()) {
+    panic("the layout is no better than the last")
+  }
+
   @best = quilt
-  @close_widths()
+  close_widths(edit @widths, @best)
 }
 
-// A better quilt is smaller, or else it's the same size and squarer.
 fn tallest_to_beat(quilt: Rect, width: Side) -> Int {
+  claim every height: Side { (height <= result) == beats(width, height, quilt) }
+
   height = quilt.area() / width
   is_squarer = (width - height).abs() < (quilt.width() - quilt.height()).abs()
   if width * height < quilt.area() or is_squarer { height } else { height - 1 }

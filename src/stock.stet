@@ -1,6 +1,6 @@
 // The patches that haven't been placed yet. Those that could trade places in any layout are counted
 // as one kind, so the search never tries them in each other's places.
-import ./basket { Basket, Side }
+import ./basket { Basket, Patch, Side, max_side }
 import ./dead_ends { mix }
 import ./neighbors { Neighbors, Rules, camps_by_patch }
 import ./rack { Rack, Shape }
@@ -9,6 +9,19 @@ import ./rows { Lengths }
 import ./sums { Pile, Run, Sums }
 
 type Kind { width: Side, height: Side, can_turn: Bool, camps: List<Size>, patches: List<Size> = [] }
+
+// A kind that can turn is kept with its longer side as its width.
+spec fn Kind.has_shape_of(self, patch: Patch) -> Bool {
+  if @can_turn {
+    not patch.is_upright
+      and @width == max(patch.width, patch.height)
+      and @height == min(patch.width, patch.height)
+  } else {
+    (patch.is_upright or patch.width == patch.height)
+      and @width == patch.width
+      and @height == patch.height
+  }
+}
 
 // What a move needs to know of a kind.
 type Supply { unplaced: u32, fingerprint: u64, rules: Rules, run: Run }
@@ -19,6 +32,7 @@ type Known { taken: u64, lengths: (Lengths, Lengths) }
 const known_bits = 9
 
 pub type Stock {
+  pub readonly basket: ProofOnly<Basket>,
   kinds: List<Kind>,
   supplies: List<Supply>,
   pub readonly rack: Rack,
@@ -27,25 +41,15 @@ pub type Stock {
   sums: Sums,
   known: [Known; 1 << known_bits],
 }
-
-pub fn Stock.new(basket: Basket, edit neighbors: Neighbors) -> Stock {
-  all_camps = camps_by_patch(basket)
-  var by_traits = Map<(Int, Int, Bool, List<Size>), Kind>()
-  for position, patch in basket.patches {
-    can_turn = not patch.is_upright and patch.width != patch.height
-    is_turned = can_turn and patch.height > patch.width
-    (width, height) = if is_turned {
-      (patch.height, patch.width)
-    } else {
-      (patch.width, patch.height)
-    }
-
-    camps = all_camps[position]
-    traits = (width, height, can_turn, camps)
-    by_traits.get_or_insert(traits, Kind { width, height, can_turn, camps }).patches.push(position)
+  claim @area == @basket.patches.sum(patch => patch.width * patch.height)
+  claim every kind in @kinds {
+    any patch in @basket.patches { kind.has_shape_of(patch) }
   }
 
-  kinds = by_traits.values()
+pub fn Stock.new(basket: Basket, edit neighbors: Neighbors) -> Stock {
+  claim result.basket == basket
+
+  kinds = kinds_of(basket)
   var shapes = List<Shape>()
   for number, kind in kinds {
     (width, height) = (u16(kind.width), u16(kind.height))
@@ -73,6 +77,7 @@ pub fn Stock.new(basket: Basket, edit neighbors: Neighbors) -> Stock {
 
   known = [Known { taken: 0, lengths: sums.lengths() }; 1 << known_bits]
   Stock {
+    basket: proof_only(basket),
     rack: Rack.new(shapes, kinds.size),
     kinds,
     supplies,
@@ -83,15 +88,46 @@ pub fn Stock.new(basket: Basket, edit neighbors: Neighbors) -> Stock {
   }
 }
 
+fn kinds_of(basket: Basket) -> List<Kind> {
+  claim every kind in result {
+    any patch in basket.patches { kind.has_shape_of(patch) }
+  }
+
+  all_camps = camps_by_patch(basket)
+  var by_traits = Map<(Int, Int, Bool, List<Size>), Kind>()
+  for position, patch in basket.patches {
+    invariant every _, kind in by_traits {
+      any known in basket.patches { kind.has_shape_of(known) }
+    }
+
+    can_turn = not patch.is_upright and patch.width != patch.height
+    is_turned = can_turn and patch.height > patch.width
+    (width, height) = if is_turned {
+      (patch.height, patch.width)
+    } else {
+      (patch.width, patch.height)
+    }
+
+    camps = all_camps[position]
+    traits = (width, height, can_turn, camps)
+    by_traits.get_or_insert(traits, Kind { width, height, can_turn, camps }).patches.push(position)
+  }
+
+  by_traits.values()
+}
+
 // Puts the shapes in another order.
 pub fn Stock.arrange(edit self, order: [Shape]) { @rack.arrange(order) }
 
 // Returns a height that a quilt of this width is sure to need, or none if a patch is too wide for
 // it.
 pub fn Stock.least_height(self, width: Side) -> Int? {
+  claim every height in 1..(result else max_side + 1) { @basket.outgrows(width, height) }
+
   var least = @area.ceil_div(width)
   for kind in @kinds {
-    // A kind that can turn is kept with its longer side as its width.
+    invariant every height in 1..least { @basket.outgrows(width, height) }
+
     if kind.width <= width {
       least = max(least, kind.height)
     } else if kind.can_turn and kind.height <= width {
