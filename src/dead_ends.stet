@@ -23,16 +23,37 @@ const slot_bytes = 6
 pub type DeadEnds { slots: List<[u8; slot_bytes]>, news: Paged<Hint> = Paged.new() }
   where slots.size == 1 << slot_bits
 
-pub fn DeadEnds.new() -> DeadEnds { DeadEnds { slots: List.filled(1 << slot_bits, empty) } }
+pub fn DeadEnds.new() -> DeadEnds {
+  claim result.is_blank()
+
+  DeadEnds { slots: List.filled(1 << slot_bits, empty) }
+}
+
+pub spec fn DeadEnds.is_blank(self) -> Bool {
+  every fingerprint: u64 { not @has(fingerprint) }
+}
 
 const empty = [u8(0); slot_bytes]
 
-pub fn DeadEnds.clear(edit self) { @slots.fill(empty) }
+pub fn DeadEnds.clear(edit self) {
+  claim @is_blank()
+
+  @slots.fill(empty)
+}
 
 pub inline fn DeadEnds.add(edit self, fingerprint: u64) { @add_if(fingerprint, true) }
 
 // This takes no branch.
 pub inline fn DeadEnds.add_if(edit self, fingerprint: u64, is_wanted: Bool) {
+  // It never comes to have a fingerprint that wasn't added, though it keeps only a part of each.
+  claim every other: u64 {
+    if @has(other) {
+      (old self).has(other) or (is_wanted and other == fingerprint)
+    }
+  }
+
+  claim if is_wanted { @has(fingerprint) }
+
   held = if is_wanted { entry(fingerprint) } else { @held(fingerprint) }
   edit bytes = @slots[slot(fingerprint)]
   bytes.store_le32(0, u32(held % (1 << 32)))

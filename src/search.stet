@@ -36,7 +36,7 @@ pub fn Search.new(basket: Basket) -> Search {
 pub fn Search.is_complete(self) -> Bool { not @has_rules or @filler is :everywhere }
 
 pub fn Search.widen(edit self) {
-  claim @is_complete()
+  claim @is_complete() and @dead_ends.is_blank()
 
   @filler = :everywhere
   @dead_ends.clear()  // They may not be dead ends any more.

@@ -27,6 +27,12 @@ pub fn can_scout(counts: Counts) -> Bool { counts.patches <= 1000 }
 
 inline fn Mark.new(remainder: u64, action: u32, move: Move, moves_before: Int) -> Mark {
   require move < 1 << move_bits, 0 <= moves_before <= max_scouted_moves
+  claim if action < 4 {
+    result.remainder() == remainder
+      and result.action() == action
+      and result.move() == move
+      and result.moves_before() == moves_before
+  }
 
   Mark {
     low: u32(remainder % (1 << 32)),
