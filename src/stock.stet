@@ -6,9 +6,13 @@ import ./neighbors { Neighbors, Rules, camps_by_patch }
 import ./rack { Rack, Shape }
 import ./rect { Rect }
 import ./rows { Lengths }
-import ./sums { Pile, Run, Sums }
+import ./sums { Pile, Run, Sums, are_clear, has_every_line, misses_no_line }
 
 type Kind { width: Side, height: Side, can_turn: Bool, camps: List<Size>, patches: List<Size> = [] }
+
+fn Kind.pile(self) -> Pile {
+  Pile { width: @width, height: @height, can_turn: @can_turn, count: @patches.size }
+}
 
 // A kind that can turn is kept with its longer side as its width.
 spec fn Kind.has_shape_of(self, patch: Patch) -> Bool {
@@ -21,6 +25,12 @@ spec fn Kind.has_shape_of(self, patch: Patch) -> Bool {
       and @width == patch.width
       and @height == patch.height
   }
+}
+
+// It has some of the patches, and each of them can lie in just the ways that the kind can.
+spec fn Kind.is_drawn_from(self, patches: [Patch]) -> Bool {
+  @patches.size > 0
+    and every position in @patches { position < patches.size and @has_shape_of(patches[position]) }
 }
 
 // What a move needs to know of a kind.
@@ -42,8 +52,11 @@ pub type Stock {
   known: [Known; 1 << known_bits],
 }
   claim @area == @basket.patches.sum(patch => patch.width * patch.height)
-  claim every kind in @kinds {
-    any patch in @basket.patches { kind.has_shape_of(patch) }
+  claim every kind in @kinds { kind.is_drawn_from(@basket.patches) }
+  // The sums are always those of the patches that are unplaced.
+  claim @supplies.size == @kinds.size and are_clear(@supplies.map(supply => supply.run))
+  claim every k, kind in @kinds {
+    @sums.holds(@supplies[k].run, kind.pile(), @supplies[k].unplaced)
   }
 
 pub fn Stock.new(basket: Basket, edit neighbors: Neighbors) -> Stock {
@@ -59,22 +72,16 @@ pub fn Stock.new(basket: Basket, edit neighbors: Neighbors) -> Stock {
     }
   }
 
-  (sums, runs) = Sums.new(kinds.map(kind => {
-    Pile {
-      width: kind.width,
-      height: kind.height,
-      can_turn: kind.can_turn,
-      count: kind.patches.size,
-    }
-  }))
-
+  (sums, runs) = Sums.new(kinds.map(kind => kind.pile()))
+  rules = kinds.map(kind => neighbors.enroll(kind.camps))
   supplies = List.filled_by(kinds.size, number => Supply {
     unplaced: u32(kinds[number].patches.size),
     fingerprint: mix(0, u64(number)),
-    rules: neighbors.enroll(kinds[number].camps),
+    rules: rules[number],
     run: runs[number],
   })
 
+  prove supplies.map(supply => supply.run) == runs
   known = [Known { taken: 0, lengths: sums.lengths() }; 1 << known_bits]
   Stock {
     basket: proof_only(basket),
@@ -89,15 +96,16 @@ pub fn Stock.new(basket: Basket, edit neighbors: Neighbors) -> Stock {
 }
 
 fn kinds_of(basket: Basket) -> List<Kind> {
-  claim every kind in result {
-    any patch in basket.patches { kind.has_shape_of(patch) }
-  }
+  claim every kind in result { kind.is_drawn_from(basket.patches) }
+  claim result.sum(kind => kind.patches.size) == basket.patches.size
 
   all_camps = camps_by_patch(basket)
   var by_traits = Map<(Int, Int, Bool, List<Size>), Kind>()
   for position, patch in basket.patches {
-    invariant every _, kind in by_traits {
-      any known in basket.patches { kind.has_shape_of(known) }
+    invariant by_traits.values().sum(kind => kind.patches.size) == position
+    invariant every traits, kind in by_traits {
+      kind.is_drawn_from(basket.patches[..position])
+        and (traits.0, traits.1, traits.2) == (kind.width, kind.height, kind.can_turn)
     }
 
     can_turn = not patch.is_upright and patch.width != patch.height
@@ -128,6 +136,7 @@ pub fn Stock.least_height(self, width: Side) -> Int? {
   for kind in @kinds {
     invariant every height in 1..least { @basket.outgrows(width, height) }
 
+    prove kind.has_shape_of(@basket.patches[kind.patches[0]])
     if kind.width <= width {
       least = max(least, kind.height)
     } else if kind.can_turn and kind.height <= width {
@@ -147,21 +156,20 @@ pub inline fn Stock.fingerprint(self, kind: u32) -> u64 { @supplies[kind].finger
 
 pub inline fn Stock.take_out(edit self, kind: u32) {
   @supplies[kind].unplaced -= 1
-  @flip(kind)
+  flip(kind, @supplies[kind], edit @sums, edit @rack)
   @unplaced -= 1
 }
 
 pub inline fn Stock.put_back(edit self, kind: u32) {
-  @flip(kind)
+  flip(kind, @supplies[kind], edit @sums, edit @rack)
   @supplies[kind].unplaced += 1
   @unplaced += 1
 }
 
 // Removes or restores the one patch of a kind that isn't counted as unplaced.
-inline fn Stock.flip(edit self, kind: u32) {
-  supply = @supplies[kind]
-  @sums.flip(supply.run, supply.unplaced)
-  @rack.flip_if(kind, supply.unplaced == 0)
+inline fn flip(kind: u32, supply: Supply, edit sums: Sums, edit rack: Rack) {
+  sums.flip(supply.run, supply.unplaced)
+  rack.flip_if(kind, supply.unplaced == 0)
 }
 
 // Given where a patch of each kind was laid, for all of them, returns each patch's spot.
@@ -183,14 +191,40 @@ pub inline fn Stock.lengths(
   kind: u32,
   is_laying: Bool,
 ) -> (Lengths, Lengths) {
-  edit known = @known[Int(taken >> (64 - known_bits))]
-  if known.taken != taken {
-    supply = @supplies[kind]
-    others = if is_laying { supply.unplaced - 1 } else { u32.max_value() }
-    @sums.flip(supply.run, others)
-    known = Known { taken, lengths: @sums.lengths() }
-    @sums.flip(supply.run, others)
+  slot = Int(taken >> (64 - known_bits))
+  if @known[slot].taken != taken {
+    @known[slot] = Known { taken, lengths: @work_out_lengths(kind, is_laying) }
   }
 
-  known.lengths
+  @known[slot].lengths
+}
+
+inline fn Stock.work_out_lengths(edit self, kind: u32, is_laying: Bool) -> (Lengths, Lengths) {
+  claim @supplies == old @supplies
+  claim has_every_line(
+    result,
+    @kinds.map(each_kind => each_kind.pile()),
+    @left_after(kind, is_laying),
+  )
+
+  supply = @supplies[kind]
+  others = if is_laying { supply.unplaced - 1 } else { u32.max_value() }
+  spec left = @left_after(kind, is_laying)
+  @sums.flip(supply.run, others)
+  lengths = @sums.lengths()
+  prove every k, each_kind in @kinds { @sums.holds(@supplies[k].run, each_kind.pile(), left[k]) }
+  proof misses_no_line(
+    @sums,
+    @supplies.map(each => each.run),
+    @kinds.map(each_kind => each_kind.pile()),
+    left,
+    lengths,
+  )
+  @sums.flip(supply.run, others)
+  lengths
+}
+
+// How many patches of each kind are unplaced, leaving out one of `kind` if `is_laying`.
+spec fn Stock.left_after(self, kind: Int, is_laying: Bool) -> [Int] {
+  range_list(0, @supplies.size).map(k => @supplies[k].unplaced - Int(is_laying and k == kind))
 }

@@ -1,4 +1,6 @@
+import random
 import ./basket
+import ./model
 
 fn stock_of(list: Str) -> Stock {
   wanted = basket.parse(list)
@@ -26,4 +28,25 @@ test "a gap's shortfall is what the unplaced patches can't make up" {
   expect stock.lengths(stock.fingerprint(0), 0, true).0.shortfall(3) == 3
   stock.take_out(1)
   expect stock.lengths(stock.fingerprint(1), 0, false).0.shortfall(5) == 2 and stock.unplaced == 1
+}
+
+// It goes back and forth over more sets of patches than the table of lengths has slots.
+test "remembered lengths are the ones that would be worked out" (seed: u32) {
+  var rng = random.new(seed)
+  wanted = model.random_basket(edit rng, 16, 40)
+  var neighbors = Neighbors.new(wanted)
+  var stock = Stock.new(wanted, edit neighbors), laid = List<u32>(), taken: u64 = 0
+  for _ in 0..2 << known_bits {
+    kind = u32(rng.below(stock.kinds.size))
+    expect stock.lengths(taken, kind, false) == stock.work_out_lengths(kind, false)
+    if laid.find(kind) is some(at) and (stock.supplies[kind].unplaced == 0 or rng.below(2) == 0) {
+      stock.put_back(laid.remove(at))
+      taken = taken -% stock.fingerprint(kind)
+    } else {
+      taken = taken +% stock.fingerprint(kind)
+      expect stock.lengths(taken, kind, true) == stock.work_out_lengths(kind, true)
+      stock.take_out(kind)
+      laid.push(kind)
+    }
+  }
 }
