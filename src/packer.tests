@@ -3,6 +3,7 @@ import ./basket { max_side }
 import ./model
 import ./plain
 import ./rect { Rect }
+import ./sliding
 
 const attic: [u8] = embed "../attic.txt"
 const thorough = Goal { effort: Int.max_value() }
@@ -71,6 +72,26 @@ test "with patches to keep apart, trying every square finds no smaller quilt" (s
   } else {
     expect pack(wanted, goal) fails :impossible
   }
+}
+
+// Returns the area of the best quilt that sliding finds, and how far from square it is.
+fn best_by_sliding(wanted: Basket) -> (Int, Int) {
+  sliding.smallest_quilts(wanted)
+      .map(((width, height)) => (width * height, (width - height).abs()))
+      .min()
+    else panic("a few patches always fit")
+}
+
+// Only a list that needs little filler can be searched to the end.
+test "with long sides to keep apart, the best layout is the one that sliding finds" (seed: u32) {
+  var rng = random.new(seed), wanted = model.random_long_basket(edit rng)
+  while wanted.patches.size < 3 or best_by_sliding(wanted).0 > wanted.area() + 12 {
+    wanted = model.random_long_basket(edit rng)
+  }
+
+  packing = pack(wanted, thorough)
+  (width, height) = size_of(packing)
+  expect packing.is_best and (width * height, (width - height).abs()) == best_by_sliding(wanted)
 }
 
 test "with no effort to spare, it still finds a layout when one side is fixed" {

@@ -4,6 +4,7 @@ import ./model
 import ./order { Order }
 import ./plain
 import ./sewing
+import ./sliding
 import ./sizes { Counts }
 import ./trail { Scout }
 
@@ -99,6 +100,31 @@ test "it fits the smallest quilts that joining sets finds, and no smaller" (seed
     expect rig.fits(wanted, width, height)
     expect width == 1 or not rig.fits(wanted, width - 1, height)
     expect height == 1 or not rig.fits(wanted, width, height - 1)
+  }
+}
+
+test "it finds a layout for any quilt that was cut up, with long sides kept apart" (seed: u32) {
+  var rng = random.new(seed)
+  for _ in 0..20 {
+    (wanted, width, height) = model.planted_basket(edit rng, 2 + rng.below(7))
+    var rig = Rig.new(wanted)
+    expect rig.fits(wanted, width, height)
+  }
+}
+
+// With much filler to place, the wide search can't be run to its end. It still mustn't say no.
+test "with long sides kept apart, it rules out no size that sliding finds" (seed: u32) {
+  var rng = random.new(seed)
+  wanted = model.random_long_basket(edit rng)
+  var rig = Rig.new(wanted)
+  rig.search.widen()
+  for (width, height) in sliding.smallest_quilts(wanted) {
+    filler = width * height - wanted.area()
+    if filler <= 12 {
+      expect rig.fits(wanted, width, height)
+    } else if filler <= 200 {
+      expect rig.fill(width, height, 50).outcome is not :impossible
+    }
   }
 }
 
