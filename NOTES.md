@@ -26,6 +26,7 @@
 - A list with no patches, or with a control character in a word, is refused.
 - The same list and options always give the same output, on any machine and any number of cores.
 - Even at `--effort 0` it makes up to 24 short searches, so that a long list still gets a layout.
+  If those find none, it goes on until it has one, or has spent a hundredth of a unit of effort.
 - "No layout needs less" is about quilts of up to 4,096 squares a side.
 - A quilt that's smaller than `--width` or `--height` asks for is padded with filler.
 - If no size was given and the quilt is more than twice as long as it's wide, the output suggests

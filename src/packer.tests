@@ -102,6 +102,20 @@ test "with no effort to spare, it still finds a layout when one side is fixed" {
   expect pack(wanted, goal).pattern.quilt.area() < wanted.area() * 5 / 4
 }
 
+test "with no effort to spare, a short list gets a layout though its first searches all give up" {
+  wanted = basket.parse(
+    each(
+      "patch a 18x16 red\npatch b 17x3 red upright\npatch c 1x14 red upright\n"
+        + "patch d 20x2 red upright\npatch e 16x2 red upright\npatch f 18x13 red",
+      "patch a 18x11 red\npatch b 15x44 red upright\npatch c 9x1 red upright\n"
+        + "patch d 39x17 red upright\npatch e 6x4 red\napart red red",
+    )
+  )
+
+  expect pack(wanted, Goal { effort: 0 }) succeeds
+  expect_plain_run(wanted, Goal { effort: 0 }, 0)
+}
+
 test "a layout that needs filler in an unlikely place is still found" {
   wanted = basket.parse("patch a 2x2 red\npatch b 2x2 red\napart a b")
   goal = Goal { effort: 1, width: Bounds { high: 4 }, height: Bounds { high: 4 } }

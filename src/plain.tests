@@ -307,7 +307,8 @@ pub fn pack(basket: Basket, least: Rect, most: Rect, max_work: Int) -> Run {
 
       widths.retain(open => open.lowest <= open.tallest)
       if widths.is_empty() { break }
-      if run.work >= max_work and run.attempts >= 24 { return run }
+      allowed = if best is none { max(max_work, 10_000_000) } else { max_work }
+      if run.work >= allowed and run.attempts >= 24 { return run }
 
       (chosen, height) = if best is none and run.attempts < 24 {
         roomy_size(widths, run.attempts)

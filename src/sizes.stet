@@ -9,6 +9,10 @@ import ./stock { Stock }
 // However long the list is, it gets enough searches to find a fair layout.
 const min_attempts = 24
 
+// A short list's searches are so brief that all of those can give up. So until it has a layout, it
+// gets a hundredth of a unit of effort.
+const min_work_for_layout = 10_000_000
+
 // A width that might still give a better layout, at a height from `lowest` to `tallest`.
 type OpenWidth { width: u16, lowest: u16, tallest: u16, attempts: Int = 0 }
 
@@ -150,7 +154,8 @@ fn close_widths(edit widths: List<OpenWidth>, best: Rect?) {
 }
 
 pub fn Sizes.has_next(self) -> Bool {
-  not @is_finished() and (@work_done < @max_work or @attempts < min_attempts)
+  is_owed_more = @attempts < min_attempts or (@best is none and @work_done < min_work_for_layout)
+  not @is_finished() and (@work_done < @max_work or is_owed_more)
 }
 
 // Returns the next search to make, once the last one has been charged for.
