@@ -65,19 +65,60 @@ type Span { from: Size, to: Size, needs: Size }
 // Returns the cell that each grid line from 0 to `length` is drawn in. Different seams never share
 // one.
 fn positions(length: Size, scale: F64, spans: [Span]) -> List<Int> {
+  claim result.size == length + 1 and every span in spans { span.to <= length }
+  claim every span in spans {
+    if span.from < span.to { result[span.from] + span.needs < result[span.to] }
+  }
+
+  claim every span in spans {
+    every later in spans {
+      if span.to < later.to { result[span.to] < result[later.to] }
+    }
+  }
+
   var ending_at = List.filled(length + 1, List<Span>())
-  for span in spans { ending_at[span.to].push(span) }
+  for n, span in spans {
+    invariant ending_at.size == length + 1
+    invariant every done in spans[..n] { done.to <= length and ending_at[done.to].has(done) }
+
+    ending_at[span.to].push(span)
+  }
 
   var cells = List.filled(length + 1, 0), last_seam = 0
-  for at in 1..=length {
-    cells[at] = (F64(at) * scale).round().to_int() else panic("the scale is finite")
-    if ending_at[at].is_empty() { continue }
-    cells[at] = max(cells[at], last_seam + 1)
-    for span in ending_at[at] {
-      cells[at] = max(cells[at], cells[span.from] + span.needs + 1)
+  for at in 1..length + 1 {
+    invariant cells.size == length + 1
+    invariant every span in spans {
+      if span.to < at { cells[span.to] <= last_seam }
     }
 
-    last_seam = cells[at]
+    invariant every span in spans {
+      if span.from < span.to < at { cells[span.from] + span.needs < cells[span.to] }
+    }
+
+    invariant every span in spans {
+      every later in spans {
+        if span.to < later.to < at { cells[span.to] < cells[later.to] }
+      }
+    }
+
+    var cell = (F64(at) * scale).round().to_int() else panic("the scale is finite")
+    if not ending_at[at].is_empty() {
+      cell = max(cell, last_seam + 1)
+      for n, span in ending_at[at] {
+        invariant cell > last_seam
+        invariant every k in 0..n { cells[ending_at[at][k].from] + ending_at[at][k].needs < cell }
+
+        cell = max(cell, cells[span.from] + span.needs + 1)
+      }
+
+      prove every span in spans {
+        if span.to == at { cells[span.from] + span.needs < cell }
+      }
+
+      last_seam = cell
+    }
+
+    cells[at] = cell
   }
 
   cells

@@ -1,5 +1,9 @@
 // These tests run the real main on a simulated machine.
+import random
 import server/scenarios { CommandResult, run_command, start_command }
+import ./basket { Basket }
+import ./model
+import ./reader
 
 const shirts = "patch plaid 4x3 red upright\npatch denim 3x2 blue\npatch linen 5x1 white\n"
 
@@ -75,6 +79,59 @@ test "a long strip comes with advice, which gives a squarer quilt" with scenario
       "No layout of a size that you allowed needs less.",
       "",
     ]
+  })
+}
+
+fn list_of(wanted: Basket) -> Text {
+  wanted.patches
+    .map(patch => {
+      note = if patch.is_upright { "upright" } else { "" }
+      "patch {patch.name} {patch.width}x{patch.height} {patch.color} {note}\n"
+    })
+    .join("")
+}
+
+test "the drawing, the table and the sewing order all show one quilt" (seed: u32) with scenarios {
+  var rng = random.new(seed)
+  (count, side) = [(4, 3), (12, 9), (35, 4), (12, 300)][rng.below(4)]
+  var wanted = model.random_basket(edit rng, count, side)
+  for edit patch in wanted.patches { patch.color = ["red", "blue", "aquamarine"][rng.below(3)] }
+  rule = if rng.below(2) == 0 { "apart p0 {wanted.patches[0].color}" } else { "" }
+  (narrowest, shortest) = (1 + rng.below(2 * side), 1 + rng.below(2 * side))
+  widest = narrowest + side + rng.below(4 * side)
+
+  with_tool(() => {
+    options = "--effort 0 --width {narrowest}-{widest} --height {shortest}-"
+    quilt = reader.read_back(run_command(options, input: list_of(wanted) + rule).stdout, wanted)
+    expect narrowest <= quilt.width <= widest and shortest <= quilt.height
+  })
+}
+
+// With no effort, it's often stopped before it has found the best.
+test "it only prints that no layout needs less when none does" (seed: u32) with scenarios {
+  var rng = random.new(seed)
+  wanted = model.random_basket(edit rng, 6, 20)
+  with_tool(() => {
+    quilt = reader.read_back(run_command("--effort 0", input: list_of(wanted)).stdout, wanted)
+    if not quilt.verdict.starts_with("That's the least that was found") {
+      expect model.smallest_quilts(wanted.patches).map(size => size.0 * size.1).min()
+        == quilt.width * quilt.height
+    }
+  })
+}
+
+test "a search that was cut short doesn't pass for one that finished" with scenarios {
+  list = List.filled_by(21, i => "patch p{i} {i + 60}x{i + 60} red\n").join("")
+  with_tool(() => {
+    for options in ["--effort 0", "--effort 0 --width 300-"] {
+      expect run_command(options, input: list).stdout.lines()[1]
+        == "That's the least that was found, and a higher --effort may find less."
+    }
+
+    expect run_command("--effort 0 --width 324 --height 324", input: list) == CommandResult {
+      exit_code: 1,
+      stderr: "quilt: no layout was found for a quilt that's 324 wide and 324 tall, but a higher --effort may find one\n",
+    }
   })
 }
 
