@@ -4,8 +4,9 @@ import ./bounds { Bounds }
 import ./model
 import ./sizes { Counts }
 
-fn start(wanted: Basket, longest: Int) -> (Search, Progress) {
-  search = Search.new(wanted)
+fn start(wanted: Basket, longest: Int, is_wide: Bool) -> (Search, Progress) {
+  var search = Search.new(wanted)
+  if is_wide { search.widen() }
   shapes = search.walk.stock.rack.shapes
   counts = Counts { patches: wanted.patches.size, shapes: shapes.size, rules: wanted.apart.size }
   side = Bounds { high: longest }
@@ -18,7 +19,7 @@ test "jobs that overlap and finish in any order give what one thread gives" (see
   var rng = random.new(seed)
   var wanted = model.random_basket(edit rng, 14, 8)
   model.add_random_rules(edit rng, edit wanted)
-  (search, progress) = start(wanted, 10 + rng.below(30))
+  (search, progress) = start(wanted, 10 + rng.below(30), rng.below(3) == 0)
   pace = Pace { batch: 1 + rng.below(500), lead: 1 + rng.below(5000), backlog: rng.below(500) }
   var crew = Crew.new(search, progress, pace), running = List<Job>()
   loop {
@@ -27,7 +28,9 @@ test "jobs that overlap and finish in any order give what one thread gives" (see
     crew.finish(perform(running.swap_remove(rng.below(running.size))))
   }
 
-  (together, alone) = (crew.settled, run(search, progress).1)
+  (together, (lone_search, alone)) = (crew.settled, run(search, progress))
+  expect crew.search is some(shared_search)
+    and shared_search.dead_ends.slots == lone_search.dead_ends.slots
   expect together.spots == alone.spots and together.order.shapes == alone.order.shapes
   expect together.sizes.work_done == alone.sizes.work_done
   expect together.sizes.is_finished() == alone.sizes.is_finished()

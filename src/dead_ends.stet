@@ -20,7 +20,7 @@ const slot_bits = 18
 const kept_bits = 64 - slot_bits
 const slot_bytes = 6
 
-pub type DeadEnds { slots: List<[u8; slot_bytes]>, news: Paged<Hint> = Paged.new() }
+pub type DeadEnds { pub readonly slots: List<[u8; slot_bytes]>, news: Paged<Hint> = Paged.new() }
   where slots.size == 1 << slot_bits
 
 pub fn DeadEnds.new() -> DeadEnds {

@@ -24,7 +24,7 @@ pub type Search {
   pub readonly walk: Walk,
   has_rules: Bool,
   pub readonly filler: Filler = :where_needed,
-  dead_ends: DeadEnds = DeadEnds.new(),  // It's kept from one search to the next.
+  pub readonly dead_ends: DeadEnds = DeadEnds.new(),  // It's kept from one search to the next.
 }
 
 pub fn Search.new(basket: Basket) -> Search {

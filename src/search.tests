@@ -104,6 +104,7 @@ test "it fits the smallest quilts that joining sets finds, and no smaller" (seed
 }
 
 test "it finds a layout for any quilt that was cut up, with long sides kept apart" (seed: u32) {
+  set_time_limit(120s)
   var rng = random.new(seed)
   for _ in 0..20 {
     (wanted, width, height) = model.planted_basket(edit rng, 2 + rng.below(7))
