@@ -185,7 +185,6 @@ fn Draft.add_patch(edit self, take patch: Patch) {
   } by {
     spec before = (old @patches_by_word).get(key) else []
     spec after = @patches_by_word.get(key) else []
-    prove are_all_with(key, before, old @patches)
     prove after == if @patches[position].answers_to(key) { before + [position] } else { before }
   }
 }

@@ -78,7 +78,6 @@ fn positions(length: Size, scale: F64, spans: [Span]) -> List<Int> {
 
   var ending_at = List.filled(length + 1, List<Span>())
   for n, span in spans {
-    invariant ending_at.size == length + 1
     invariant every done in spans[..n] { done.to <= length and ending_at[done.to].has(done) }
 
     ending_at[span.to].push(span)
@@ -86,7 +85,6 @@ fn positions(length: Size, scale: F64, spans: [Span]) -> List<Int> {
 
   var cells = List.filled(length + 1, 0), last_seam = 0
   for at in 1..length + 1 {
-    invariant cells.size == length + 1
     invariant every span in spans {
       if span.to < at { cells[span.to] <= last_seam }
     }
@@ -105,14 +103,9 @@ fn positions(length: Size, scale: F64, spans: [Span]) -> List<Int> {
     if not ending_at[at].is_empty() {
       cell = max(cell, last_seam + 1)
       for n, span in ending_at[at] {
-        invariant cell > last_seam
         invariant every k in 0..n { cells[ending_at[at][k].from] + ending_at[at][k].needs < cell }
 
         cell = max(cell, cells[span.from] + span.needs + 1)
-      }
-
-      prove every span in spans {
-        if span.to == at { cells[span.from] + span.needs < cell }
       }
 
       last_seam = cell

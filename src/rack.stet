@@ -64,11 +64,6 @@ pub fn Rack.new(shapes: [Shape], kind_count: Size) -> Rack {
 pub fn Rack.arrange(edit self, order: [Shape]) {
   @shapes.copy_from(order)
   for i, shape in order {
-    invariant @shelves.size == old @shelves.size
-    invariant if @is_in_bytes {
-      every done in 0..i { is_on_shelf(@shelves, done, order[done]) }
-    }
-
     (number, lane) = (i / shapes_per_shelf, 2 * (i % shapes_per_shelf))
     edit places = @by_kind[shape.kind]
     which = Int(shape.width < shape.height)
@@ -160,6 +155,7 @@ pub inline fn Rack.rank(self, space: Space, first: Size, edit out: [Ranks]) -> u
   for i, shelf in shelves {
     invariant every done in 0..i { @has_ranked(space, first, done, out[done], summary) }
 
+    // Cutting the rooms down to bytes loses no pick.
     prove every k in 0..64 {
       if @is_worth_trying(space, first + i, k) {
         has_bit(shelf.available, k)
@@ -171,14 +167,7 @@ pub inline fn Rack.rank(self, space: Space, first: Size, edit out: [Ranks]) -> u
       }
     } by {
       spec shape = @shapes[(first + i) * shapes_per_shelf + k / 2]
-      spec room = if k % 2 == 0 { space.beside } else { space.below }
-      prove is_on_shelf(@shelves, (first + i) * shapes_per_shelf + k / 2, shape)
       prove shelf.widths[k] == shape.width and shelf.heights[k] == shape.height
-      prove widths[k] == min(room.width, 255) and heights[k] == min(room.height, 255)
-      prove shortfall(across, widths[k] -% shelf.widths[k])
-        == space.across.shortfall(room.width - shape.width)
-      prove shortfall(down, heights[k] -% shelf.heights[k])
-        == space.down.shortfall(room.height - shape.height)
     }
 
     if shelf.available == 0 { continue }

@@ -27,17 +27,8 @@ pub inline fn Lengths.shortfalls(self) -> [u8; 64] {
     longest[gap] = if (@bits >> gap) & 1 == 1 { u8(gap) } else { 0 }
   }
 
-  prove @has_longest(longest, 1)
   longest = @spread(@spread(@spread(@spread(@spread(@spread(longest, 1), 2), 4), 8), 16), 32)
-  prove every gap in 0..64 { longest[gap] == gap - @shortfall(gap) }
-  spec found = longest
-  for gap in 0..64 {
-    invariant every k in 0..64 {
-      longest[k] == if k < gap { k - found[k] } else { found[k] }
-    }
-
-    longest[gap] = u8(gap) -% longest[gap]
-  }
+  for gap in 0..64 { longest[gap] = u8(gap) -% longest[gap] }
 
   longest
 }

@@ -121,13 +121,7 @@ fn every_width(stock: Stock, across: Bounds, down: Bounds) -> List<OpenWidth> {
   }
 
   var widths = List<OpenWidth>()
-  for width in across.low..across.high + 1 {
-    invariant every done in across.low..width {
-      every height in down.low..=down.high {
-        is_open(widths, done, height) or stock.basket.outgrows(done, height)
-      }
-    }
-
+  for width in across.low..=across.high {
     lowest = max(stock.least_height(width) else continue, down.low)
     if lowest > down.high { continue }
     widths.push(OpenWidth { width: u16(width), lowest: u16(lowest), tallest: u16(down.high) })

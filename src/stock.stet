@@ -134,8 +134,6 @@ pub fn Stock.least_height(self, width: Side) -> Int? {
 
   var least = @area.ceil_div(width)
   for kind in @kinds {
-    invariant every height in 1..least { @basket.outgrows(width, height) }
-
     prove kind.has_shape_of(@basket.patches[kind.patches[0]])
     if kind.width <= width {
       least = max(least, kind.height)
@@ -212,7 +210,6 @@ inline fn Stock.work_out_lengths(edit self, kind: u32, is_laying: Bool) -> (Leng
   spec left = @left_after(kind, is_laying)
   @sums.flip(supply.run, others)
   lengths = @sums.lengths()
-  prove every k, each_kind in @kinds { @sums.holds(@supplies[k].run, each_kind.pile(), left[k]) }
   proof misses_no_line(
     @sums,
     @supplies.map(each => each.run),

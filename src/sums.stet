@@ -58,15 +58,12 @@ pub fn Sums.new(piles: [Pile]) -> (Sums, List<Run>) {
   claim every number, pile in piles { result.0.holds(result.1[number], pile, pile.count) }
 
   var order = List.filled_by(piles.size, number => number)
-  prove every number in 0..piles.size { order[number] == number }
   order.sort_by_int(number => piles[number].shortest())
-  prove every number in 0..piles.size { order.has(number) }
 
   var banks = List<Bank>()
   var runs = List.filled(piles.size, Run { bank: 0, first: 1, all: 0, size: proof_only(0) })
   for done, number in order {
-    invariant runs.size == piles.size and are_clear(runs)
-    invariant is_in_order(banks)
+    // This is why the piles are sorted.
     invariant is_filled_to(banks, if done == 0 { 0 } else { piles[order[done - 1]].shortest() })
     invariant every run in runs { run.end() <= slots_used(banks) }
     invariant every k in 0..done {
@@ -105,8 +102,6 @@ fn add_pile(edit banks: List<Bank>, pile: Pile) -> Run {
   last = banks.size - 1
   spec before = banks
   prove is_filled_to(before, pile.shortest()) and is_in_order(before)
-  prove slots_used(old banks) <= slots_used(before)
-  prove every slot in 0..slots_used(old banks) { is_same_at(before, old banks, slot) }
   edit bank = banks[last]
   first: Shift = bank.present.count_ones()
   proof extend_mask(bank.present, first, size)
@@ -155,7 +150,6 @@ pub inline fn Sums.flip(edit self, run: Run, others: u32) {
   }
 
   @banks[run.bank].present ^= run.all & (run.first <<% min(others, 63))
-  proof flip_one((old @banks)[run.bank].present, run, others)
   prove every slot in 0..64 * @banks.size {
     addend_at(@banks, slot) == addend_at(old @banks, slot)
       and too_short_at(@banks, slot) == too_short_at(old @banks, slot)
@@ -176,8 +170,6 @@ pub inline fn Sums.lengths(self) -> (Lengths, Lengths) {
 
   var sums = [u64(1); 2]
   for number, bank in @banks {
-    invariant has_sums(sums, @banks, 64 * number)
-
     var left = bank.present
     proof start_bank(sums, @banks, number)
     while left != 0 {
@@ -190,8 +182,6 @@ pub inline fn Sums.lengths(self) -> (Lengths, Lengths) {
       }
 
       for _ in 0..4 {
-        invariant has_reached(sums, @banks, number, left)
-
         proof take_addend(sums, @banks, number, left)
         addend = bank.addends[left.trailing_zeros()]
         left &= left -% 1
@@ -257,10 +247,6 @@ pub proof fn misses_no_line(
       taken_from(line.patches, laid.pile) <= 63 / piles[laid.pile].shortest()
     } by {
       few_fit(line.patches, piles, line.axis, laid.pile)
-    }
-
-    prove every laid in line.patches {
-      laid.extent(piles, line.axis) <= span(line.patches, piles, line.axis)
     }
 
     line_is_made(sums.banks, runs, piles, left, line.patches, line.axis, 64 * sums.banks.size)

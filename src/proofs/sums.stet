@@ -105,14 +105,6 @@ proof fn extend_mask(present: u64, start: Shift, size: Shift) {
   } by bits
 }
 
-proof fn flip_one(present: u64, run: Run, others: u32) {
-  claim every bit in 0..64 {
-    has_bit(present ^ (run.all & (run.first <<% min(others, 63))), bit)
-      == (has_bit(present, bit)
-        != (bit == run.first.trailing_zeros() + others and others < run.size))
-  }
-}
-
 // Some of the addends that are present before the slot `end` add up to this length.
 spec fn makes(banks: [Bank], end: Int, axis: Axis, length: Int) -> Bool {
   decreases end
@@ -163,7 +155,6 @@ proof fn pass_absent(sums: [u64; 2], banks: [Bank], number: Int, from: Int, to: 
   require has_sums(sums, banks, 64 * number + from)
   claim has_sums(sums, banks, 64 * number + to)
 
-  prove every slot in 64 * number + from..64 * number + to { not is_present(banks, slot) }
   prove every axis in 0..2 {
     every length in 0..64 {
       makes(banks, 64 * number + to, axis, length) == makes(banks, 64 * number + from, axis, length)
@@ -177,10 +168,7 @@ proof fn start_bank(sums: [u64; 2], banks: [Bank], number: Int) {
   require 0 <= number < banks.size, has_sums(sums, banks, 64 * number)
   claim has_reached(sums, banks, number, banks[number].present)
 
-  present = banks[number].present
-  prove every bit in 0..64 { bit >= present.trailing_zeros() or not has_bit(present, bit) } by bits
-  prove is_rest_of(present, present) by bits
-  pass_absent(sums, banks, number, 0, present.trailing_zeros())
+  pass_absent(sums, banks, number, 0, banks[number].present.trailing_zeros())
 }
 
 spec fn with_addend(sums: u64, plain: Shift, turned: Shift) -> u64 {
@@ -236,9 +224,6 @@ proof fn stop_early(sums: [u64; 2], banks: [Bank], number: Int, left: u64) {
 
   slot = 64 * number + left.trailing_zeros()
   too_short = banks[number].too_short[left.trailing_zeros()]
-  prove every length in 0..64 {
-    has_bit(too_short, length) or (has_bit(sums[0], length) and has_bit(sums[1], length))
-  } by bits
 
   prove every axis in 0..2 {
     every length in 0..64 {
@@ -288,10 +273,8 @@ proof fn line_is_made(
   decreases end
   claim makes(banks, end, axis, span(line, piles, axis))
 
-  if end == 0 {
-    prove line.size == 0 or taken_from(line, line[0].pile) > 0
-  } else if line.find_where(laid => runs[laid.pile].start() + taken_from(line, laid.pile) == end)
-      is some(at) {
+  needy = line.find_where(laid => runs[laid.pile].start() + taken_from(line, laid.pile) == end)
+  if needy is some(at) {
     (laid, rest) = (line[at], line.without(at))
     prove taken_from(line, laid.pile) > 0
     prove is_present(banks, end - 1) and addend_at(banks, end - 1) == Addend.new(piles[laid.pile])
@@ -302,7 +285,7 @@ proof fn line_is_made(
 
     prove every other in rest { line.has(other) and taken_from(line, other.pile) > 0 }
     line_is_made(banks, runs, piles, left, rest, axis, end - 1)
-  } else {
+  } else if end > 0 {
     line_is_made(banks, runs, piles, left, line, axis, end - 1)
   }
 }
