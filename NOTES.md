@@ -17,6 +17,7 @@
 4. Each sewing step joins two rectangles that I've already finished, along sides of equal length.
 5. Patches that I asked to keep apart never share an edge.
 6. I'm only told that no layout needs less filler, or that none exists, when that's true.
+7. The quilt is within the `--width` and `--height` that I gave.
 
 ## Other rules
 - Names and colors are matched without regard to case, and no two patches may share a name.

@@ -82,7 +82,7 @@ couldn't be written.
 ## How it works
 | File in src/ | What it does |
 |-|-|
-| basket.stet | Reads the list |
+| basket.stet, bounds.stet | Reads the list, and the sizes that are allowed |
 | packer.stet, sizes.stet, order.stet | Plans many short searches, each in a size that would beat the best so far |
 | search.stet, walk.stet, moves.stet | The depth-first search in one size, and the order of its moves |
 | block.stet | Prunes a patch that would cross an edge-to-edge seam |
@@ -95,6 +95,7 @@ couldn't be written.
 | instructions.stet, drawing.stet | Writes the result |
 
 ## What's proved, and what's tested
+### The layout
 The search itself isn't proved. Instead, its layout is **checked on every run** before anything is
 printed, and the program stops if the check fails. That check is **proved** to pass only if:
 - Each patch has a piece of its own, at its own size, and an upright one isn't turned.
@@ -102,14 +103,52 @@ printed, and the program stops if the check fails. That check is **proved** to p
 - Each step joins two finished rectangles along whole sides of equal length, none is used twice, and
   the last step makes the quilt.
 - Patches that are kept apart share no edge.
+- The quilt is within `--width` and `--height`.
 
-These are **only tested**:
-- Reading the list, which includes finding the patches that an `apart` line means.
-- Printing. test/sew.py sews quilts of up to 20,000 patches from the printed text alone.
-- That a layout is found, and that it's within `--width` and `--height`.
-- That "No layout needs less" and "can't be sewn" are true. They're compared with two plain models
-  on lists of up to six patches. They also assume that no two remainders, and no two sets of
-  patches, share a 64-bit fingerprint.
-- That the layout is the same on any number of cores, and is the one that the plain search in
-  src/plain.tests finds. The two are compared on generated lists, and test/load.py checks the
-  recorded outputs of a dozen typical ones.
+That a layout is found, and that it passes the check, is **only tested**.
+
+### The list
+It's **proved** that no patch and no `apart` line is lost once its line has been read, and that each
+word of an `apart` line stands for just the patches with that name or color. Reading the words and
+numbers on a line or in an option is **only tested**, and so is which spellings count as one word.
+
+### "No layout needs less" and "can't be sewn"
+As a whole, these are **only tested**. They also assume that no two remainders, and no two sets of
+patches, share a 64-bit fingerprint. Some of their parts are proved:
+
+| Proved | Where the proof stops |
+|-|-|
+| The choice of sizes only finishes once every allowed size that would beat the best is ruled out. Either the patches' area or one patch is too large for it, or a search failed in a quilt as wide and at least as tall. Failures from before the search was widened don't count. | It believes what it's told of each search. Passing it the bounds and the results, and widening the search before the end, are only tested. That each layout beats the last is checked at run time. |
+| The sums have every length under 64 that the unplaced patches can make end to end. | Counting which patches are unplaced, and the table that remembers the sums, are only tested. |
+| A gap's shortfall is never more than any of those lengths would leave, and is 0 from 64 squares on. The row masks and the vector code give the same number. | Adding the shortfalls up over the rest of the quilt is only tested. |
+| Ranking offers every available shape that fits a room, unless the shortfalls of the two gaps that it leaves there need more filler than is spare. | Which shapes are available, where the rooms are, and taking each offered move are only tested. |
+| The table of dead ends is empty at first and after widening, and adding a fingerprint makes it have no other new one. | That only real dead ends are added is only tested. |
+
+That the moves reach every layout, and that the `apart` bitboards refuse no more than they should,
+are only tested too. The tests compare the search with models that share none of its reasoning:
+
+| Model | Patches | Sides | `apart` lines |
+|-|-|-|-|
+| Trying every square | up to 6 | up to 3 | yes |
+| Joining every two sets of patches | up to 6 | up to 50 | no |
+| Sliding the patches along every set of cuts | up to 4 | around 57, 63, 114 and 191 | yes |
+| Cutting up a quilt, so that a layout is known | up to 8 | up to 400 | yes |
+
+With long sides and `apart` lines, a search is only run to its end if the quilt has up to 12 squares
+of filler. With up to 200, the test is that a short search doesn't rule the size out.
+
+### The printed text
+It's **proved** that the text is only written for a layout that keeps the rules above, and that the
+drawing's seams are given their places in order, with as much room as each piece asks for. What the
+text says is **only tested**. On generated lists, src/reader.tests reads it back, follows the sewing
+order, and finds each piece in the drawing where the table puts it. test/sew.py sews quilts of up to
+20,000 patches from the printed text, without looking at the drawing.
+
+### Any number of cores
+That the output is the same on any number of cores is **only tested**.
+- src/crew.tests and src/search.tests finish jobs in random orders, and follow scouts that are wrong.
+- test/threads.stet runs real threads on generated lists, and compares their layout, their work and
+  their whole table of dead ends with those of the same searches made in turn.
+- test/cores.py compares the output on one, two, three and four cores, for generated lists.
+- The search has to make the same moves as the plain one in src/plain.tests, and test/load.py checks
+  the recorded outputs of a dozen typical lists.
