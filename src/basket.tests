@@ -74,6 +74,11 @@ test "a list reads as it was meant, however it's spelled and spaced" (seed: u32)
   expect parse(lines.join("")) == meant
 }
 
+test "the word upright isn't taken for a color, or for part of one" {
+  ending = each("upright", "Upright", "blue,upright", "blue(upright)")
+  expect parse("patch jersey 2x5 {ending}") fails :on_line(1, _)
+}
+
 test "a size is two whole numbers in range" {
   size = each("0x1", "1x4097", "-1x2", "+1x2", "2.5x2", "3", "3x", "x3", "1x2x3")
   expect parse("patch a {size} red") fails :on_line(1, :bad_size(_))
