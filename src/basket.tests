@@ -79,6 +79,20 @@ test "the word upright isn't taken for a color, or for part of one" {
   expect parse("patch jersey 2x5 {ending}") fails :on_line(1, _)
 }
 
+// Any of the words before it may be left out, and any two may be run together.
+test "a line that ends in upright never gives a patch that can turn" (seed: u32) {
+  var rng = random.new(seed), line = ""
+  for word in ["patch", "jersey", "2x5", "blue"] {
+    if rng.below(5) == 0 { continue }
+    line += word
+    line += if rng.below(4) > 0 { " " } else { any_of(edit rng, ["", ",", "-", "/", "\u{a0}"]) }
+  }
+
+  line += any_of(edit rng, ["upright", "Upright", "UPRIGHT", "upright.", "(upright)"])
+  wanted = parse(line) catch _ { return }
+  expect wanted.patches.all(patch => patch.is_upright)
+}
+
 test "a size is two whole numbers in range" {
   size = each("0x1", "1x4097", "-1x2", "+1x2", "2.5x2", "3", "3x", "x3", "1x2x3")
   expect parse("patch a {size} red") fails :on_line(1, :bad_size(_))
