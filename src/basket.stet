@@ -34,6 +34,7 @@ pub type Mistake =
   | unknown_line
   | bad_patch
   | bad_size(Text)
+  | upright_in_color(Text)
   | repeated_name(Text)
   | bad_apart
   | unknown_word(Text)
@@ -54,6 +55,7 @@ fn Mistake.message(self) -> Text {
     :unknown_line => "a line has to begin with patch or apart"
     :bad_patch => "expected patch NAME WIDTHxHEIGHT COLOR, and then upright or nothing"
     :bad_size(word) => "{word} isn't a size such as 4x6, with sides from 1 to {max_side}"
+    :upright_in_color(word) => "expected a color and then upright as two words, but found {word}"
     :repeated_name(name) => "there's already a patch called {name}"
     :bad_apart => "expected apart and then two words, each a name or a color"
     :unknown_word(word) => "no patch has the name or color {word}"
@@ -143,6 +145,9 @@ fn read_line(line: [u8]) -> Line {
 
 fn read_patch(name: Str, size: Str, color: Str, is_upright: Bool) -> Patch {
   (width, height) = parse_size(size) else fail Mistake.bad_size(size)
+
+  // The color was left out, or run together with upright, and the patch would be free to turn.
+  if unicode.name_key(color).contains("upright") { fail Mistake.upright_in_color(color) }
   Patch { name, width, height, color, is_upright }
 }
 

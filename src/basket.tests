@@ -22,8 +22,8 @@ test "a word in an apart line means every patch with that name or color, in any 
 
 // The spellings in a row are one word. The last two have their accents as separate characters.
 const spellings: List<List<Text>> = [
+  ["upright", "Upright"],  // This can be a name, but not a color.
   ["red", "RED", "Red"],
-  ["upright", "Upright"],
   ["apart", "APART"],
   ["no#1", "NO#1"],
   ["rose", "Rose"],
@@ -44,7 +44,7 @@ test "a list reads as it was meant, however it's spelled and spaced" (seed: u32)
   var rng = random.new(seed), meant = Basket { patches: [] }, lines = List<Text>()
   count = 1 + rng.below(spellings.size)
   names = rng.sample(List.filled_by(spellings.size, word => word), count)
-  colors = List.filled_by(count, _ => rng.below(spellings.size))
+  colors = List.filled_by(count, _ => 1 + rng.below(spellings.size - 1))
   for i in 0..count {
     patch = Patch {
       name: any_of(edit rng, spellings[names[i]]),
@@ -76,7 +76,7 @@ test "a list reads as it was meant, however it's spelled and spaced" (seed: u32)
 
 test "the word upright isn't taken for a color, or for part of one" {
   ending = each("upright", "Upright", "blue,upright", "blue(upright)")
-  expect parse("patch jersey 2x5 {ending}") fails :on_line(1, _)
+  expect parse("patch jersey 2x5 {ending}") fails :on_line(1, :upright_in_color(_))
 }
 
 // Any of the words before it may be left out, and any two may be run together.
