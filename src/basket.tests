@@ -20,6 +20,12 @@ test "a word in an apart line means every patch with that name or color, in any 
     == [Apart { these: [0, 1, 2], those: [1] }, Apart { these: [2], those: [2] }]
 }
 
+test "a color that was pasted with a character that can't be seen is still kept apart" {
+  color = each("red\u{200b}", "r\u{ad}ed", "red\u{a0}#faded")
+  expect parse("patch a 2x2 {color}\npatch b 2x2 red\napart red red").apart
+    == [Apart { these: [0, 1], those: [0, 1] }]
+}
+
 // The spellings in a row are one word. The last two have their accents as separate characters.
 const spellings: List<List<Text>> = [
   ["upright", "Upright"],  // This can be a name, but not a color.
