@@ -38,11 +38,24 @@ const spellings: List<List<Text>> = [
 
 fn any_of(edit rng: random.Rng, choices: [Text]) -> Text { choices[rng.below(choices.size)] }
 
+// A soft hyphen, a zero-width space, two joiners, a variation selector and a byte order mark.
+const unseen: List<Char> = "\u{ad}\u{200b}\u{200d}\u{2060}\u{fe0f}\u{feff}".char_list()
+
+fn any_spelling(edit rng: random.Rng, word: Int) -> Text {
+  var spelling = ""
+  for c in any_of(edit rng, spellings[word]).chars {
+    if rng.below(10) == 0 { spelling.push_char(unseen[rng.below(unseen.size)]) }
+    spelling.push_char(c)
+  }
+
+  spelling
+}
+
 fn any_line(edit rng: random.Rng, words: [Text]) -> Text {
-  space = any_of(edit rng, [" ", "\t", "  "])
-  any_of(edit rng, ["", " ", "\n", "# apart red red\n"])
+  space = any_of(edit rng, [" ", "\t", "  ", "\u{a0}", " \u{2003}", "\u{202f}", "\u{3000}"])
+  any_of(edit rng, ["", space, "\n", "# apart red red\n"])
     + words.join(space)
-    + any_of(edit rng, ["\n", "\r\n", " \n", " # upright\n", " #patch a 1x1 red\n"])
+    + any_of(edit rng, ["\n", "\r\n", "{space}\n", " # upright\n", "{space}#patch a 1x1 red\n"])
 }
 
 // Names and colors are drawn from the same few words, so that one is often both.
@@ -53,10 +66,10 @@ test "a list reads as it was meant, however it's spelled and spaced" (seed: u32)
   colors = List.filled_by(count, _ => 1 + rng.below(spellings.size - 1))
   for i in 0..count {
     patch = Patch {
-      name: any_of(edit rng, spellings[names[i]]),
+      name: any_spelling(edit rng, names[i]),
       width: 1 + rng.below(max_side),
       height: 1 + rng.below(9),
-      color: any_of(edit rng, spellings[colors[i]]),
+      color: any_spelling(edit rng, colors[i]),
       is_upright: rng.below(2) == 0,
     }
 
@@ -68,7 +81,7 @@ test "a list reads as it was meant, however it's spelled and spaced" (seed: u32)
     if rng.below(2) == 0 { continue }
     (first, second) =
       ((names + colors)[rng.below(2 * count)], (names + colors)[rng.below(2 * count)])
-    words = ["apart", any_of(edit rng, spellings[first]), any_of(edit rng, spellings[second])]
+    words = ["apart", any_spelling(edit rng, first), any_spelling(edit rng, second)]
     lines.push(any_line(edit rng, words))
     everyone = List.filled_by(count, n => Size(n))
     meant.apart.push(Apart {
