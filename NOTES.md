@@ -20,7 +20,9 @@
 7. The quilt is within the `--width` and `--height` that I gave.
 
 ## Other rules
-- Names and colors are matched without regard to case, and no two patches may share a name.
+- Names and colors are matched without regard to case, or to characters that can't be seen, such as a
+  zero-width space. No two patches may share a name.
+- Any kind of space parts two words, even a no-break space.
 - A word in an `apart` line that's both a name and a color means all of those patches. One that's
   neither is a mistake, so that a misspelling can't drop a rule. The line may come before its patches.
 - Color affects the layout only through `apart` lines.

@@ -99,8 +99,8 @@ spec fn pairs_on(lines: [[u8]]) -> [Pair] {
 
 spec fn Basket.has_rules_for(self, pairs: [Pair]) -> Bool {
   @apart.size == pairs.size and every n, pair in pairs {
-    are_all_with(unicode.name_key(pair.first), @apart[n].these, @patches)
-      and are_all_with(unicode.name_key(pair.second), @apart[n].those, @patches)
+    are_all_with(key_of(pair.first), @apart[n].these, @patches)
+      and are_all_with(key_of(pair.second), @apart[n].those, @patches)
   }
 }
 
@@ -112,8 +112,17 @@ spec fn are_all_with(key: Str, positions: [Size], patches: [Patch]) -> Bool {
     and every position, patch in patches { positions.has(position) == patch.answers_to(key) }
 }
 
-spec fn Patch.answers_to(self, key: Str) -> Bool {
-  unicode.name_key(@name) == key or unicode.name_key(@color) == key
+spec fn Patch.answers_to(self, key: Str) -> Bool { key_of(@name) == key or key_of(@color) == key }
+
+// Two spellings are one word if they have the same key. Pasted text often has characters that can't
+// be seen, such as a zero-width space, so those don't count.
+fn key_of(word: Str) -> Text {
+  var seen = ""
+  for c in word.chars {
+    if not unicode.is_default_ignorable(c) { seen.push_char(c) }
+  }
+
+  unicode.name_key(seen)
 }
 
 const byte_order_mark = "\u{feff}"
@@ -126,7 +135,7 @@ type Line = blank | patch(Patch) | apart(Pair)
 
 fn read_line(line: [u8]) -> Line {
   text = line.utf8() else fail Mistake.not_utf8
-  all_words = text.words().list()
+  all_words = unicode.words(text)
   words = all_words[..all_words.find_where(word => word.starts_with("#")) else all_words.size]
   if words.any(word => word.chars.any(c => c.is_unsafe_to_print())) {
     fail Mistake.control_character
@@ -147,7 +156,7 @@ fn read_patch(name: Str, size: Str, color: Str, is_upright: Bool) -> Patch {
   (width, height) = parse_size(size) else fail Mistake.bad_size(size)
 
   // The color was left out, or run together with upright, and the patch would be free to turn.
-  if unicode.name_key(color).contains("upright") { fail Mistake.upright_in_color(color) }
+  if key_of(color).contains("upright") { fail Mistake.upright_in_color(color) }
   Patch { name, width, height, color, is_upright }
 }
 
@@ -176,8 +185,8 @@ fn Draft.add_patch(edit self, take patch: Patch) {
   claim if succeeds { @patches == old @patches + [patch] }
   claim @apart_lines == old @apart_lines
 
-  name_key = unicode.name_key(patch.name)
-  color_key = unicode.name_key(patch.color)
+  name_key = key_of(patch.name)
+  color_key = key_of(patch.color)
   if not @names.add(name_key) { fail Mistake.repeated_name(patch.name) }
 
   position = @patches.size
@@ -205,18 +214,17 @@ fn Draft.finish(take self) -> Basket {
   })
 
   prove every n, line in @apart_lines {
-    are_all_with(unicode.name_key(line.words.first), apart[n].these, @patches)
-      and are_all_with(unicode.name_key(line.words.second), apart[n].those, @patches)
+    are_all_with(key_of(line.words.first), apart[n].these, @patches)
+      and are_all_with(key_of(line.words.second), apart[n].those, @patches)
   }
 
   Basket { patches: @patches, apart }
 }
 
 fn Draft.look_up(self, word: Str, line_number: Int) -> List<Size> {
-  claim if succeeds { are_all_with(unicode.name_key(word), result, @patches) }
+  claim if succeeds { are_all_with(key_of(word), result, @patches) }
 
-  @patches_by_word.get(unicode.name_key(word))
-    else fail ListError.on_line(line_number, :unknown_word(word))
+  @patches_by_word.get(key_of(word)) else fail ListError.on_line(line_number, :unknown_word(word))
 }
 
 fn parse_size(word: Str) -> (Side, Side)? {
