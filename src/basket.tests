@@ -112,6 +112,10 @@ test "a line that ends in upright never gives a patch that can turn" (seed: u32)
   expect wanted.patches.all(patch => patch.is_upright)
 }
 
+test "a comment doesn't swallow the patches after a carriage return" {
+  expect parse("patch a 2x2 red # Dad's\rpatch b 2x2 red\rpatch c 2x2 red\r") fails :on_line(1, _)
+}
+
 test "a size is two whole numbers in range" {
   size = each("0x1", "1x4097", "-1x2", "+1x2", "2.5x2", "3", "3x", "x3", "1x2x3")
   expect parse("patch a {size} red") fails :on_line(1, :bad_size(_))
