@@ -116,6 +116,14 @@ test "a comment doesn't swallow the patches after a carriage return" {
   expect parse("patch a 2x2 red # Dad's\rpatch b 2x2 red\rpatch c 2x2 red\r") fails :on_line(1, _)
 }
 
+test "however a line ends, the list is read whole or is refused" {
+  lines = ["patch a 2x2 red", "", "patch b 1x3 red upright", "apart a b"]
+  ending = each("", " # Dad's") + each("\r", "\u{b}", "\u{c}", "\u{85}", "\u{2028}", "\u{2029}")
+  at = each(0..=lines.size)
+  wanted = parse(lines[..at].join("\n") + ending + lines[at..].join("\n")) catch _ { return }
+  expect wanted == parse(lines.join("\n"))
+}
+
 test "a size is two whole numbers in range" {
   size = each("0x1", "1x4097", "-1x2", "+1x2", "2.5x2", "3", "3x", "x3", "1x2x3")
   expect parse("patch a {size} red") fails :on_line(1, :bad_size(_))
