@@ -27,6 +27,7 @@
   neither is a mistake, so that a misspelling can't drop a rule. The line may come before its patches.
 - Color affects the layout only through `apart` lines.
 - A color can't have the word `upright` in it, so that a missing color or space can't let a patch turn.
+- Lines end with LF or CR LF. Any other line break in the middle of one is refused, even in a comment.
 - A list with no patches, or with a control character in a word, is refused.
 - The same list and options always give the same output, on any machine and any number of cores.
 - Even at `--effort 0` it makes up to 24 short searches, so that a long list still gets a layout.

@@ -30,6 +30,7 @@ pub spec fn Patch.fits_in(self, width: Int, height: Int) -> Bool {
 
 pub type Mistake =
   | not_utf8
+  | odd_line_break
   | control_character
   | unknown_line
   | bad_patch
@@ -51,6 +52,7 @@ pub fn ListError.message(self) -> Text {
 fn Mistake.message(self) -> Text {
   match self {
     :not_utf8 => "this isn't UTF-8 text"
+    :odd_line_break => "this has an unusual line break, so save the list with LF or CR LF endings"
     :control_character => "this has a control character"
     :unknown_line => "a line has to begin with patch or apart"
     :bad_patch => "expected patch NAME WIDTHxHEIGHT COLOR, and then upright or nothing"
@@ -133,8 +135,13 @@ fn without_mark(list: [u8]) -> [u8] { list.strip_prefix(byte_order_mark) else li
 type Pair { first: Text, second: Text }
 type Line = blank | patch(Patch) | apart(Pair)
 
+// An editor may show a new line after any of these, but a comment would run on past them.
+const odd_line_breaks: List<Char> = "\r\u{b}\u{c}\u{85}\u{2028}\u{2029}".char_list()
+
 fn read_line(line: [u8]) -> Line {
-  text = line.utf8() else fail Mistake.not_utf8
+  text = unicode.trim(line.utf8() else fail Mistake.not_utf8)
+  if text.chars.any(c => odd_line_breaks.has(c)) { fail Mistake.odd_line_break }
+
   all_words = unicode.words(text)
   words = all_words[..all_words.find_where(word => word.starts_with("#")) else all_words.size]
   if words.any(word => word.chars.any(c => c.is_unsafe_to_print())) {

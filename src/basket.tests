@@ -113,7 +113,8 @@ test "a line that ends in upright never gives a patch that can turn" (seed: u32)
 }
 
 test "a comment doesn't swallow the patches after a carriage return" {
-  expect parse("patch a 2x2 red # Dad's\rpatch b 2x2 red\rpatch c 2x2 red\r") fails :on_line(1, _)
+  list = "patch a 2x2 red # Dad's\rpatch b 2x2 red\rpatch c 2x2 red\r"
+  expect parse(list) fails :on_line(1, :odd_line_break)
 }
 
 test "however a line ends, the list is read whole or is refused" {
