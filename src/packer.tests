@@ -116,6 +116,12 @@ test "with no effort to spare, a short list gets a layout though its first searc
   expect_plain_run(wanted, Goal { effort: 0 }, 0)
 }
 
+test "a unit of effort finds a layout for a few patches that were measured on a fine grid" {
+  lines = List.filled_by(16, i => "patch p{i} {100 + i * 37 % 150}x{100 + i * 53 % 170} red\n")
+  side = Bounds { low: 795, high: 795 }
+  expect pack(basket.parse(lines.join("")), Goal { effort: 1, width: side, height: side }) succeeds
+}
+
 test "a layout that needs filler in an unlikely place is still found" {
   wanted = basket.parse("patch a 2x2 red\npatch b 2x2 red\napart a b")
   goal = Goal { effort: 1, width: Bounds { high: 4 }, height: Bounds { high: 4 } }
