@@ -1,5 +1,5 @@
 import random
-import ./basket { max_side }
+import ./basket { Apart, Patch, max_side }
 import ./model
 import ./plain
 import ./rect { Rect }
@@ -120,6 +120,25 @@ test "a unit of effort finds a layout for a few patches that were measured on a 
   lines = List.filled_by(16, i => "patch p{i} {100 + i * 37 % 150}x{100 + i * 53 % 170} red\n")
   side = Bounds { low: 795, high: 795 }
   expect pack(basket.parse(lines.join("")), Goal { effort: 1, width: side, height: side }) succeeds
+}
+
+// The lists are too long for a search to finish, so each run spends all of its work.
+test "an effort buys about as many searches however fine the grid is" (seed: u32) {
+  var rng = random.new(seed)
+  sizes = List.filled_by(20 + rng.below(20), _ => (4 + rng.below(13), 4 + rng.below(13)))
+  [coarse, fine] = [2, 4 + rng.below(37)].map(scale => {
+    patches = List.filled_by(sizes.size, i => Patch {
+      name: "p{i}",
+      width: scale * sizes[i].0 + rng.below(scale),
+      height: scale * sizes[i].1 + rng.below(scale),
+      color: "red",
+    })
+
+    apart = List.filled(seed % 3, Apart { these: [0, 1, 2], those: [2, 3] })
+    search_sizes(Basket { patches, apart }, Goal { effort: 0 }, 10_000_000).sizes.attempts
+  }) else panic("there are two")
+
+  expect coarse / 2 <= fine <= coarse * 2
 }
 
 test "a layout that needs filler in an unlikely place is still found" {
