@@ -136,7 +136,7 @@ fn Crew.is_swamped(self) -> Bool {
 fn Crew.plan(edit self) -> Batch? {
   var batch = Batch { number: @first_waiting + @waiting.size, plans: [], moves: 0 }
   while batch.moves < @pace.batch and @planned.sizes.next() is some(attempt) {
-    @planned.sizes.charge(attempt, attempt.max_moves)
+    @planned.sizes.charge(attempt.max_moves)
     @planned.order.shuffle()
     batch.plans.push(Plan { attempt, order: @planned.order })
     batch.moves += attempt.max_moves
@@ -223,10 +223,7 @@ fn Crew.record(edit self, take settlement: Settlement) {
   for made in 1..=settlement.count {
     attempt = sizes.next() else panic("it was planned")
     if made == settlement.count and attempt != last { panic("the plan has gone astray") }
-    sizes.charge(
-      attempt,
-      if made < settlement.count { attempt.max_moves } else { report.move_count },
-    )
+    sizes.charge(if made < settlement.count { attempt.max_moves } else { report.move_count })
   }
 
   @settled.order = settlement.last.order

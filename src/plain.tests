@@ -90,7 +90,6 @@ pub type Search {
   pub is_wide: Bool = false,
   dead_ends: Map<u64, u64> = Map(),  // By slot.
   rng: random.Rng = random.new(2),
-  width: Int = 0,
   free: List<Int> = [],  // How many squares are free in each row.
   blocks: List<Block> = [],
   pub move_count: Int = 0,
@@ -124,7 +123,7 @@ pub fn Search.fill(edit self, width: Int, height: Int, patience: Int) -> Outcome
   }
 
   @shapes = ranked.sorted_by(pair => -pair.0).map(pair => pair.1)
-  (@width, @free) = (width, List.filled(height, width))
+  @free = List.filled(height, width)
   (@move_count, @max_moves) = (0, patience * (50 + 2 * @basket.patches.size))
   context = mix(0, bits_of(Rect.at(0, 0, width, height)))
   first = Block { rect: Rect.at(0, 0, 0, height), limits: (width, height), context }
@@ -133,11 +132,7 @@ pub fn Search.fill(edit self, width: Int, height: Int, patience: Int) -> Outcome
 
 pub fn Search.work(self) -> Int {
   (shapes, rules) = (@shapes.size, @basket.apart.size)
-  board_words = @free.size * @width.ceil_div(64)
-  1000
-    + 50 * shapes
-    + 2 * rules * (50 + board_words)
-    + @move_count * (200 + 2 * shapes + 10 * rules + board_words)
+  1000 + 50 * shapes + 100 * rules + @move_count * (200 + 2 * shapes + 10 * rules)
 }
 
 // Bit n is set if unplaced patches can add up to n, along a row or down a column.

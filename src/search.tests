@@ -146,7 +146,7 @@ fn expect_plain_moves(wanted: Basket, side: Int, edit rng: random.Rng) {
       :gave_up => :gave_up
     }
 
-    expect rig.counts.work(width, height, report.move_count) == slow.work()
+    expect rig.counts.work(report.move_count) == slow.work()
   }
 }
 

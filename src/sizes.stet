@@ -26,10 +26,9 @@ pub data Counts { patches: Size, shapes: Size, rules: Size }
 pub fn Counts.max_moves(self, patience: Int) -> Int { patience * (50 + 2 * @patches) }
 
 // The weights decide how many searches an effort buys, so changing one changes the layouts.
-pub fn Counts.work(self, width: Side, height: Side, move_count: Int) -> Int {
-  board_words = height * width.ceil_div(64)
-  setup = 1000 + 50 * @shapes + 2 * @rules * (50 + board_words)
-  setup + move_count * (200 + 2 * @shapes + 10 * @rules + board_words)
+pub fn Counts.work(self, move_count: Int) -> Int {
+  setup = 1000 + 50 * @shapes + 100 * @rules
+  setup + move_count * (200 + 2 * @shapes + 10 * @rules)
 }
 
 pub type Sizes {
@@ -204,9 +203,7 @@ fn patience(attempt: Int) -> Int {
 
 expect List.filled_by(10, i => patience(i + 1)) == [1, 1, 2, 1, 1, 2, 4, 1, 1, 2]
 
-pub fn Sizes.charge(edit self, attempt: Attempt, move_count: Int) {
-  @work_done += @counts.work(attempt.width, attempt.height, move_count)
-}
+pub fn Sizes.charge(edit self, move_count: Int) { @work_done += @counts.work(move_count) }
 
 // Notes that the last attempt's size has no layout.
 pub fn Sizes.rule_out(edit self, attempt: Attempt) {

@@ -15,15 +15,15 @@ LISTS = [
     (10, 4, 16, "b7ed5222c3d10231"),
     (15, 4, 16, "c5ba8990ade74e7e"),
     (20, 4, 16, "b198ec788312b4ea"),
-    (30, 4, 16, "3ba3a2c8fd5e5974"),
+    (30, 4, 16, "fecc7f366cc11fe4"),
     (40, 4, 16, "71bb71d2f846c030"),
     (50, 4, 16, "a7d604e329a4d256"),
     (70, 4, 16, "8e624f573f2044cc"),
     (90, 4, 16, "11700841dc4dd835"),
-    (120, 4, 16, "63431bb64ab0bd5d"),
+    (120, 4, 16, "01b86127686b38d9"),
     (150, 4, 16, "50a67ae2e6b5fc6d"),
-    (10, 16, 60, "ec9bfaa836325769"),
-    (40, 16, 60, "dd4645a64f5030a0"),
+    (10, 16, 60, "87a6afbdf7809e72"),
+    (40, 16, 60, "3f555048ce1e63e9"),
 ]
 
 

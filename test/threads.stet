@@ -33,7 +33,7 @@ fn search_in_turn(edit search: Search, edit progress: Progress) {
   while progress.sizes.next() is some(attempt) {
     progress.order.shuffle()
     report = search.fill(attempt, progress.order.shapes)
-    progress.sizes.charge(attempt, report.move_count)
+    progress.sizes.charge(report.move_count)
     match report.outcome {
       :found(spots) => {
         progress.sizes.improve(spots)
