@@ -102,6 +102,13 @@ test "with no effort to spare, it still finds a layout when one side is fixed" {
   expect pack(wanted, goal).pattern.quilt.area() < wanted.area() * 5 / 4
 }
 
+test "a low quilt with sashing all through it isn't mostly filler" {
+  lines = List.filled_by(40, i => "patch p{i} {4 + i * 5 % 13}x{4 + i * 7 % 11} red\n")
+  wanted = basket.parse(lines.join("") + "apart red red")
+  quilt = pack(wanted, Goal { effort: 1, height: Bounds { low: 20, high: 20 } }).pattern.quilt
+  expect quilt.area() < wanted.area() * 4 / 3
+}
+
 test "with no effort to spare, a short list gets a layout though its first searches all give up" {
   wanted = basket.parse(
     each(
