@@ -109,6 +109,18 @@ test "a low quilt with sashing all through it isn't mostly filler" {
   expect quilt.area() < wanted.area() * 4 / 3
 }
 
+test "a quilt that has to be low needs no more filler than its mirror image" (seed: u32) {
+  var rng = random.new(seed), wanted = model.random_basket(edit rng, 40, 8)
+  model.add_random_rules(edit rng, edit wanted)
+  limit = Bounds { high: 8 + rng.below(8) }
+  if limit.high * limit.high >= wanted.area() { return }
+
+  var mirrored = copy wanted
+  for edit patch in mirrored.patches { (patch.width, patch.height) = (patch.height, patch.width) }
+  expect pack(wanted, Goal { effort: 0, height: limit }).pattern.quilt.area()
+    <= pack(mirrored, Goal { effort: 0, width: limit }).pattern.quilt.area()
+}
+
 test "with no effort to spare, a short list gets a layout though its first searches all give up" {
   wanted = basket.parse(
     each(
