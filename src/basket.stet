@@ -17,6 +17,12 @@ pub data Basket { patches: List<Patch>, apart: List<Apart> = [] }
 // Returns how many squares the patches cover.
 pub fn Basket.area(self) -> Int { @patches.sum(patch => patch.width * patch.height) }
 
+// Returns it with each patch's width and height swapped.
+pub fn Basket.transposed(self) -> Basket {
+  patches = @patches.map(patch => Patch { ..patch, width: patch.height, height: patch.width })
+  Basket { ..self, patches }
+}
+
 // The patches cover more squares than a quilt of this size has, or one of them is too large for it.
 pub spec fn Basket.outgrows(self, width: Int, height: Int) -> Bool {
   @patches.sum(patch => patch.width * patch.height) > width * height

@@ -4,6 +4,7 @@ import ./bounds { Bounds }
 import ./crew { Progress }
 import ./order { Order }
 import ./pattern { Pattern }
+import ./rect { Rect }
 import ./search { Search }
 import ./sewing
 import ./sizes { Counts, Sizes }
@@ -27,16 +28,37 @@ pub fn pack(basket: Basket, goal: Goal) -> Packing {
   claim if succeeds { result.pattern.is_within(goal.width, goal.height) }
 
   max_work = goal.effort.checked_mul(work_per_effort) else Int.max_value()
-  progress = search_sizes(basket, goal, max_work)
-  is_finished = progress.sizes.is_finished()
-  quilt = progress.sizes.best
-    else fail if is_finished { NoLayout.impossible } else { NoLayout.gave_up }
-  pattern = sewing.plan(quilt, progress.spots) catch _ { panic("the layout can't be sewn") }
+
+  // The search is much worse at wide quilts than at tall ones, since it finishes each row first. So
+  // if the quilt has to be wider than it's tall, it's found with its rows and columns swapped.
+  layout = if goal.height.high * goal.height.high < basket.area() {
+    find_layout(basket.transposed(), goal.transposed(), max_work).transposed()
+  } else {
+    find_layout(basket, goal, max_work)
+  }
+
+  pattern = sewing.plan(layout.quilt, layout.spots) catch _ { panic("the layout can't be sewn") }
   pattern.check(basket, goal.width, goal.height) catch flaw {
     panic("the layout breaks a rule: {flaw.name}")
   }
 
-  Packing { pattern, is_best: is_finished }
+  Packing { pattern, is_best: layout.is_best }
+}
+
+fn Goal.transposed(self) -> Goal { Goal { ..self, width: @height, height: @width } }
+
+type Layout { quilt: Rect, spots: List<Rect>, is_best: Bool }
+
+fn Layout.transposed(self) -> Layout {
+  Layout { ..self, quilt: @quilt.transposed(), spots: @spots.map(spot => spot.transposed()) }
+}
+
+fn find_layout(basket: Basket, goal: Goal, max_work: Int) -> Layout {
+  progress = search_sizes(basket, goal, max_work)
+  is_finished = progress.sizes.is_finished()
+  quilt = progress.sizes.best
+    else fail if is_finished { NoLayout.impossible } else { NoLayout.gave_up }
+  Layout { quilt, spots: progress.spots, is_best: is_finished }
 }
 
 // Makes searches until every better size is ruled out, or `max_work` has been done.

@@ -54,6 +54,25 @@ test "a layout that's called the best is as small as any that joining sets finds
   expect packing.is_best and (width * height, (width - height).abs()) == expected
 }
 
+test "under a low height, the best layout is the one that joining sets finds" (seed: u32) {
+  var rng = random.new(seed)
+  wanted = model.random_basket(edit rng, 6, 8)
+  tallest = 4 + rng.below(8)
+  limit = Bounds { low: 1 + rng.below(tallest), high: tallest }
+  least = model.smallest_quilts(wanted.patches)
+    .filter(((_, height)) => height <= tallest)
+    .map(((width, height)) => width * max(height, limit.low))
+    .min()
+
+  goal = Goal { ..thorough, height: limit }
+  if least is some(area) {
+    packing = pack(wanted, goal)
+    expect packing.is_best and packing.pattern.quilt.area() == area
+  } else {
+    expect pack(wanted, goal) fails :impossible
+  }
+}
+
 test "with patches to keep apart, trying every square finds no smaller quilt" (seed: u32) {
   var rng = random.new(seed)
   var wanted = model.random_basket(edit rng, 4, 3)

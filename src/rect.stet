@@ -15,6 +15,11 @@ pub fn Rect.height(self) -> Int { @bottom - @top }
 pub fn Rect.area(self) -> Int { @width() * @height() }
 pub fn Rect.is_empty(self) -> Bool { @right <= @left or @bottom <= @top }
 
+// Returns it with its rows and columns swapped.
+pub fn Rect.transposed(self) -> Rect {
+  Rect { left: @top, top: @left, right: @bottom, bottom: @right }
+}
+
 pub spec fn Rect.covers(self, x: Int, y: Int) -> Bool {
   @left <= x < @right and @top <= y < @bottom
 }

@@ -74,6 +74,7 @@ def shirts(count, low, high):
 same_colors = [(color, color) for color in COLORS]
 sew(shirts(25, 2, 10), [("p1", "p2"), ("red", "red")], [], 1)
 sew(shirts(60, 2, 10), same_colors + [("red", "green")], ["--width", "40-50"], 3)
+sew(shirts(40, 2, 10), same_colors, ["--height", "14"], 6)
 sew(shirts(80, 5, 30), [], [], 3)
 sew(shirts(3000, 2, 12), same_colors, ["--effort", "0"], 1)
 sew(shirts(20000, 1, 8), [], ["--effort", "0"], 1)
