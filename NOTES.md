@@ -9,6 +9,13 @@
 - **Does "a bitmask per row" mean a separate one for each?** The search keeps one mask for each run
   of rows that are alike, which covers a gap of up to 63 squares. Only the bitboards for `apart`
   lines have a separate mask for every row.
+- **How good does a layout have to be?** SPEC.md asks only for the least filler that was found. With
+  sides of up to 30 squares, the search did about as well as plain rows or better on every list that
+  was tried. With 25 or more larger patches, above all under `apart` lines, rows can make a quilt up
+  to 30% smaller, or fit bounds that the search gives up on. Starting from rows would prevent that.
+- **Should a color that only one patch has get a warning?** It gets none, so a patch that's misspelled
+  as `rde` escapes `apart red red`. So does the Turkish `KIRMIZI` beside `kırmızı`, since I is
+  paired with i.
 
 ## What must always hold
 1. Every one of my patches is in the quilt exactly once, at its own size.
@@ -35,7 +42,7 @@
 - "No layout needs less" is about quilts of up to 4,096 squares a side.
 - A quilt that's smaller than `--width` or `--height` asks for is padded with filler.
 - If no size was given and the quilt is more than twice as long as it's wide, the output suggests
-  bounds for a squarer one.
+  bounds for a squarer one, unless this one already meets them.
 - Columns and rows are counted from 1 at the top left, and a size is given as the piece lies.
 - The drawing stretches a piece that's too small for its label, and leaves out a name or a color that
   doesn't fit. The table of pieces is always exact.

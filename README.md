@@ -70,11 +70,14 @@ Names and colors are single words, and a word that begins with `#` starts a comm
 - `--effort N` sets how long it searches, and is 2 by default. Each unit takes about a tenth of a
   second on four cores, or a third of a second on one, and the layout is the same either way. The
   search stops sooner if it has ruled out every better layout, as it usually does for up to ten
-  patches with no `apart` lines. A very long list takes longer: 10,000 patches took under a second,
-  and 300,000 took 3.
+  patches with no `apart` lines. Sides of over 191 squares can take a few times as long.
+- A very long list takes longer: 10,000 patches took about a second, or up to 5 with `apart` lines.
+  300,000 took a second too, but 40 with six colors each kept apart from itself, since every pair is
+  checked.
 
 It uses up to four cores, or as few as the environment's `STET_CORES` says. On lists of up to 150
-small patches it takes 8 to 13 MB.
+small patches it takes 8 to 13 MB. Each name or color in an `apart` line adds about a byte for each
+square of the quilt, which came to 5 GB for 1,000 names in a quilt of 2,000 by 2,500.
 
 It exits with 1 if it has no layout, 2 for a mistake in the list or the options, and 3 if the output
 couldn't be written.
@@ -110,7 +113,8 @@ That a layout is found, and that it passes the check, is **only tested**.
 ### The list
 It's **proved** that no patch and no `apart` line is lost once its line has been read, and that each
 word of an `apart` line stands for just the patches with that name or color. Reading the words and
-numbers on a line or in an option is **only tested**, and so is which spellings count as one word.
+numbers on a line or in an option is **only tested**. So are which spellings count as one word, and
+that a line is refused if a comment could hide the next one in it, or a color could hide `upright`.
 
 ### "No layout needs less" and "can't be sewn"
 As a whole, these are **only tested**. They also assume that no two remainders, and no two sets of
@@ -118,7 +122,7 @@ patches, share a 64-bit fingerprint. Some of their parts are proved:
 
 | Proved | Where the proof stops |
 |-|-|
-| The choice of sizes only finishes once every allowed size that would beat the best is ruled out. Either the patches' area or one patch is too large for it, or a search failed in a quilt as wide and at least as tall. Failures from before the search was widened don't count. | It believes what it's told of each search. Passing it the bounds and the results, and widening the search before the end, are only tested. That each layout beats the last is checked at run time. |
+| The choice of sizes only finishes once every allowed size that would beat the best is ruled out. Either the patches' area or one patch is too large for it, or a search failed in a quilt as wide and at least as tall. Failures from before the search was widened don't count. | It believes what it's told of each search. Passing it the bounds and the results, swapping rows and columns for a low quilt, and widening the search before the end, are only tested. That each layout beats the last is checked at run time. |
 | The sums have every length under 64 that the unplaced patches can make end to end. | Counting which patches are unplaced, and the table that remembers the sums, are only tested. |
 | A gap's shortfall is never more than any of those lengths would leave, and is 0 from 64 squares on. The row masks and the vector code give the same number. | Adding the shortfalls up over the rest of the quilt is only tested. |
 | Ranking offers every available shape that fits a room, unless the shortfalls of the two gaps that it leaves there need more filler than is spare. | Which shapes are available, where the rooms are, and taking each offered move are only tested. |
