@@ -66,6 +66,45 @@ test "the quilt's size can be set, and one that's too small exits with 1" with s
   })
 }
 
+const sashed_pattern = """
+  The quilt is 3 wide and 5 tall, and needs 3 squares of filler.
+  No layout of a size that you allowed needs less.
+
+  ┌───────────┐
+  │     A     │
+  │   plaid   │
+  │    red    │
+  ├───────────┤
+  │░░░░f1░░░░░│
+  ├───────────┤
+  │     B     │
+  │  gingham  │
+  │    red    │
+  └───────────┘
+
+  Piece  Name     Color  Size  Column  Row
+  A      plaid    red    3x2        1    1  upright
+  B      gingham  red    3x2        1    4  upright
+  f1     filler   plain  3x1        1    3
+
+  Sewing order
+  1. Sew f1 below A (plaid) with a seam of 3, to make block 1 (3x3).
+  2. Sew B (gingham) below block 1 with a seam of 3, to make the quilt (3x5).
+
+  """
+
+test "two rows that are kept apart need room for a strip between them" with scenarios {
+  list = "patch plaid 3x2 red upright\npatch gingham 3x2 red upright\napart red red\n"
+  with_tool(() => {
+    expect run_command("--width 3 --height 5", input: list)
+      == CommandResult { stdout: sashed_pattern }
+    expect run_command("--width 3 --height 4", input: list) == CommandResult {
+      exit_code: 1,
+      stderr: "quilt: these patches can't be sewn into a quilt that's 3 wide and 4 tall\n",
+    }
+  })
+}
+
 test "a long strip comes with advice, which gives a squarer quilt" with scenarios {
   list = List.filled_by(7, i => "patch p{i} 3x2 red upright\n").join("")
   with_tool(() => {

@@ -185,6 +185,16 @@ test "a layout that needs filler in an unlikely place is still found" {
   expect size_of(pack(wanted, goal)) == (4, 4)  // They meet only at a corner.
 }
 
+test "three patches that simply stack get a layout" {
+  wanted = basket.parse(
+    "patch bib 60x55 red upright\npatch denim 68x55 blue\npatch jersey 58x67 red upright\n"
+      + "apart red red"
+  )
+
+  goal = Goal { effort: 0, width: Bounds { high: 68 }, height: Bounds { high: 177 } }
+  expect size_of(pack(wanted, goal)) == (68, 177)
+}
+
 fn expect_plain_run(wanted: Basket, goal: Goal, max_work: Int) {
   progress = search_sizes(wanted, goal, max_work)
   least = Rect.at(0, 0, goal.width.low, goal.height.low)

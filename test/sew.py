@@ -12,8 +12,9 @@ STEP = re.compile(
 )
 
 
-def sew(patches, apart, options, max_filler_percent):
-    """Each patch is a name, a width, a height, a color and whether it's upright."""
+def sew(patches, apart, options, max_filler_percent=100):
+    """Each patch is a name, a width, a height, a color and whether it's upright. Returns the quilt's
+    width and height."""
     lines = [f"patch {n} {w}x{h} {c} {'upright' * up}" for n, w, h, c, up in patches]
     lines += [f"apart {a} {b}" for a, b in apart]
     summary, _drawing, table, order = subprocess.run(
@@ -61,6 +62,7 @@ def sew(patches, apart, options, max_filler_percent):
     for (x, y), here in owner.items():
         for there in (owner.get((x + 1, y), here), owner.get((x, y + 1), here)):
             assert here == there or not any((a, b) in forbidden for a in here for b in there)
+    return width, height
 
 
 def shirts(count, low, high):
@@ -68,6 +70,14 @@ def shirts(count, low, high):
     return [
         (f"p{i}", rng.randint(low, high), rng.randint(low, high), COLORS[i % 6], i % 4 == 0)
         for i in range(count)
+    ]
+
+
+def listed(text):
+    """Reads patches such as `4x6 red upright`, with commas between them."""
+    return [
+        (f"shirt{i}", *map(int, size.split("x")), color, notes == ["upright"])
+        for i, (size, color, *notes) in enumerate(patch.split() for patch in text.split(","))
     ]
 
 
@@ -81,3 +91,35 @@ sew(shirts(20000, 1, 8), [], ["--effort", "0"], 1)
 
 # These only fit in the largest quilt that there can be.
 sew([(f"p{i}", 2048, 1024, "red", False) for i in range(8)], [], [], 0)
+
+# Plain rows or columns fit each of these sizes.
+like_colors = [(color, color) for color in ["blue", "gold", "green", "red"]]
+throw = listed("""
+    45x46 red upright, 49x53 green, 45x49 gold, 60x55 gold, 45x44 green, 54x56 gold,
+    60x49 blue upright, 44x49 green upright, 60x60 green, 49x58 gold, 55x55 green, 58x49 gold,
+    58x60 blue, 59x60 green, 58x58 green, 58x59 blue, 49x52 gold upright, 60x60 gold upright,
+    50x59 green, 46x54 red, 50x47 red, 45x52 blue, 47x60 blue, 51x50 red, 45x45 green upright
+""")
+on_its_side = [(n, h, w, c, up) for n, w, h, c, up in throw]
+assert sew(throw, like_colors, "--width 240 --height 320".split()) == (240, 320)
+assert sew(on_its_side, like_colors, "--width 319 --height 240 --effort 0".split()) == (319, 240)
+assert sew(throw, [], "--width 240 --height 316".split()) == (240, 316)
+width, height = sew(throw, like_colors, ["--width", "240"])
+assert width == 240 and height <= 319
+
+large = listed("""
+    134x245 red upright, 226x215 gold, 153x124 gold upright, 199x210 red, 168x158 red, 107x105 red,
+    102x197 blue, 107x235 blue, 226x241 blue upright, 156x217 green, 206x242 red upright,
+    175x130 green, 228x208 blue upright, 250x227 gold, 108x222 blue, 203x206 blue upright,
+    195x122 gold, 127x141 gold upright, 107x220 red upright, 248x200 blue upright, 158x103 blue,
+    240x159 gold, 247x190 gold, 240x101 gold, 231x133 blue, 114x223 green, 151x229 gold,
+    191x206 green upright, 238x184 gold, 158x145 blue
+""")
+width, height = sew(large, like_colors, "--width 900-1200 --height 900-940".split())
+assert 900 <= width <= 1200 and 900 <= height <= 940 and width * height <= 1178 * 933
+width, height = sew(large, like_colors, [])
+assert width * height <= 1178 * 933
+
+stack = [("bib", 60, 55, "red", True), ("denim", 68, 55, "blue", False), ("jersey", 58, 67, "red", True)]
+width, height = sew(stack, [("red", "red")], "--width 1-68 --height 1-177".split())
+assert width <= 68 and height <= 177
