@@ -1,21 +1,7 @@
 # Notes
 
 ## Open questions
-- **How large is the quilt?** SPEC.md gives no size, so the program chooses the one that needs the
-  least filler, even if that's a long strip, and the squarer one on a tie. `--width` and `--height`
-  narrow the choice.
-- **Is there a largest quilt?** SPEC.md gives none, but the bitboards need one. A side can be up to
-  4,096 squares. The number of patches has no limit of its own.
-- **Does "a bitmask per row" mean a separate one for each?** The search keeps one mask for each run
-  of rows that are alike, which covers a gap of up to 63 squares. Only the bitboards for `apart`
-  lines have a separate mask for every row.
-- **How good does a layout have to be?** SPEC.md asks only for the least filler that was found. With
-  sides of up to 30 squares, the search did about as well as plain rows or better on every list that
-  was tried. With 25 or more larger patches, above all under `apart` lines, rows can make a quilt up
-  to 30% smaller, or fit bounds that the search gives up on. Starting from rows would prevent that.
-- **Should a color that only one patch has get a warning?** It gets none, so a patch that's misspelled
-  as `rde` escapes `apart red red`. So does the Turkish `KIRMIZI` beside `kırmızı`, since I is
-  paired with i.
+None.
 
 ## What must always hold
 1. Every one of my patches is in the quilt exactly once, at its own size.
@@ -25,8 +11,25 @@
 5. Patches that I asked to keep apart never share an edge.
 6. I'm only told that no layout needs less filler, or that none exists, when that's true.
 7. The quilt is within the `--width` and `--height` that I gave.
+8. My quilt never needs more filler than plain rows or columns of a size that I allowed, and I always
+   get a layout when those fit, even at `--effort 0`.
+9. However a layout was found, it keeps every rule here, and is checked before it's printed.
+
+For a given width, these are plain rows:
+- A patch that may turn lies with its longer side across, unless that's wider than the quilt. If any
+  patch is still too wide, this width has no plain rows.
+- The patches are taken tallest first as they lie, then widest first, then as listed.
+- They go from left to right with their tops level. One square of filler parts two neighbors that are
+  kept apart. When the next patch doesn't fit, it begins a new row at the left edge.
+- A row is as tall as its first patch. A strip of filler one square tall goes between two rows only if
+  patches that are kept apart would otherwise share an edge there.
+- The quilt is padded to the least height allowed. Rows that are taller than allowed don't count.
+
+Plain columns are the same, with across and down swapped. An upright patch stays upright in both.
 
 ## Other rules
+- The least filler wins, even in a long strip, and the squarer quilt wins a tie. But plain rows or
+  columns only replace the search's layout if they need less filler, however square they are.
 - Names and colors are matched without regard to case, or to characters that can't be seen, such as a
   zero-width space. No two patches may share a name.
 - Any kind of space parts two words, even a no-break space.

@@ -2,6 +2,7 @@
 // from SPEC.md, and share no code with the search.
 import random
 import ./basket { Apart, Basket, Patch }
+import ./bounds { Bounds }
 
 type Spot { x: Int, y: Int, width: Int, height: Int }
 
@@ -117,6 +118,12 @@ pub fn add_random_rules(edit rng: random.Rng, edit basket: Basket) {
     those = rng.sample(everyone, 1 + rng.below(everyone.size))
     basket.apart.push(Apart { these, those })
   }
+}
+
+// Returns bounds that suit patches with sides of up to `side`.
+pub fn random_bounds(edit rng: random.Rng, side: Int) -> Bounds {
+  low = 1 + rng.below(2) * rng.below(3 * side)
+  Bounds { low, high: low + rng.below(8 * side) }
 }
 
 // The masks change their ways past these lengths: one run of a board and then two, the longest gap

@@ -1,5 +1,6 @@
 import random
 import ./basket { Apart, Patch, max_side }
+import ./by_hand
 import ./model
 import ./plain
 import ./rect { Rect }
@@ -195,6 +196,26 @@ test "three patches that simply stack get a layout" {
   expect size_of(pack(wanted, goal)) == (68, 177)
 }
 
+// The bounds often leave just enough room for plain rows or columns.
+fn random_request(seed: u32) -> (Basket, Goal) {
+  var rng = random.new(seed)
+  side = [3, 9, 60][rng.below(3)]
+  var wanted = model.random_basket(edit rng, [4, 30][rng.below(2)], side)
+  model.add_random_rules(edit rng, edit wanted)
+  var width = model.random_bounds(edit rng, side), height = model.random_bounds(edit rng, side)
+  if rng.below(2) == 0 and rng.choice(by_hand.quilts(wanted, width, height)) is some(size) {
+    (width, height) = (Bounds { ..width, high: size.0 }, Bounds { ..height, high: size.1 })
+  }
+
+  (wanted, Goal { effort: 0, width, height })
+}
+
+test "it never does worse than plain rows or columns of an allowed size" (seed: u32) {
+  (wanted, goal) = random_request(seed)
+  least = by_hand.quilts(wanted, goal.width, goal.height).map(size => size.0 * size.1).min()
+  if least is some(area) { expect pack(wanted, goal).pattern.quilt.area() <= area }
+}
+
 fn expect_plain_run(wanted: Basket, goal: Goal, max_work: Int) {
   progress = search_sizes(wanted, goal, max_work)
   least = Rect.at(0, 0, goal.width.low, goal.height.low)
@@ -212,11 +233,7 @@ test "it makes the same attempts as the plain packer" (seed: u32) {
   side = [3, 9, 70][rng.below(3)]
   var wanted = model.random_basket(edit rng, 12, side)
   model.add_random_rules(edit rng, edit wanted)
-  [width, height] = List.filled_by(2, _ => {
-    low = 1 + rng.below(2) * rng.below(3 * side)
-    Bounds { low, high: low + rng.below(8 * side) }
-  }) else panic("there are two")
-
+  (width, height) = (model.random_bounds(edit rng, side), model.random_bounds(edit rng, side))
   expect_plain_run(wanted, Goal { effort: 0, width, height }, 2_000_000)
 }
 
