@@ -26,13 +26,15 @@ fn height_of_rows(basket: Basket, width: Int) -> Int? {
   var patches = List<Laid>()
   for number, patch in basket.patches {
     (long, short) = (max(patch.width, patch.height), min(patch.width, patch.height))
-    patches.push(if patch.is_upright {
-      Laid { number, width: patch.width, height: patch.height }
-    } else if long <= width {
-      Laid { number, width: long, height: short }
-    } else {
-      Laid { number, width: short, height: long }
-    })
+    patches.push(
+      if patch.is_upright {
+        Laid { number, width: patch.width, height: patch.height }
+      } else if long <= width {
+        Laid { number, width: long, height: short }
+      } else {
+        Laid { number, width: short, height: long }
+      }
+    )
   }
 
   if patches.any(patch => patch.width > width) { return none }

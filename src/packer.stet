@@ -1,9 +1,11 @@
-// Packs a basket, by many short searches in the sizes that would beat the best layout so far.
+// Packs a basket, by many short searches in the sizes that would beat the best layout so far. If
+// plain rows or columns do better than all of those, it takes them instead.
 import ./basket { Basket }
 import ./bounds { Bounds }
 import ./crew { Progress }
 import ./order { Order }
 import ./pattern { Pattern }
+import ./plain_rows
 import ./rect { Rect }
 import ./search { Search }
 import ./sewing
@@ -54,15 +56,38 @@ fn Layout.transposed(self) -> Layout {
 }
 
 fn find_layout(basket: Basket, goal: Goal, max_work: Int) -> Layout {
-  progress = search_sizes(basket, goal, max_work)
+  (search, searched) = search_sizes(basket, goal, max_work)
+  var progress = searched
+  try_plain_rows(basket, goal, search, edit progress)
+
   is_finished = progress.sizes.is_finished()
   quilt = progress.sizes.best
     else fail if is_finished { NoLayout.impossible } else { NoLayout.gave_up }
   Layout { quilt, spots: progress.spots, is_best: is_finished }
 }
 
+// Until the search is widened, its failures don't show that a size has no layout. So the sizes
+// mustn't finish because of them.
+spec fn is_trustworthy(sizes: Sizes, search: Search) -> Bool {
+  not sizes.is_finished() or search.is_complete() or not sizes.has_failures()
+}
+
+// The rows come after the search, and lose a tie, so they never change a layout that's as good.
+fn try_plain_rows(basket: Basket, goal: Goal, search: Search, edit progress: Progress) {
+  proved require is_trustworthy(progress.sizes, search)
+  claim is_trustworthy(progress.sizes, search)
+
+  max_area = progress.sizes.best.map(best => best.area() - 1) else Int.max_value()
+  spots = plain_rows.lay(basket, goal.width, goal.height, max_area) else return
+  progress.sizes.improve(spots)
+  progress.spots = spots
+  if not search.is_complete() { progress.sizes.reopen(search.walk.stock) }
+}
+
 // Makes searches until every better size is ruled out, or `max_work` has been done.
-fn search_sizes(basket: Basket, goal: Goal, max_work: Int) -> Progress {
+fn search_sizes(basket: Basket, goal: Goal, max_work: Int) -> (Search, Progress) {
+  claim is_trustworthy(result.1.sizes, result.0)
+
   var search = Search.new(basket)
   shapes = search.walk.stock.rack.shapes
   sizes = Sizes.new(
@@ -76,7 +101,7 @@ fn search_sizes(basket: Basket, goal: Goal, max_work: Int) -> Progress {
   var progress = Progress { sizes, order: Order.new(shapes) }
   loop {
     (search, progress) = crew.run(search, progress)
-    if search.is_complete() or not progress.sizes.is_finished() { return progress }
+    if search.is_complete() or not progress.sizes.is_finished() { return (search, progress) }
     search.widen()
     progress.sizes.reopen(search.walk.stock)
   }

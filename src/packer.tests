@@ -174,7 +174,7 @@ test "an effort buys about as many searches however fine the grid is" (seed: u32
     })
 
     apart = List.filled(seed % 3, Apart { these: [0, 1, 2], those: [2, 3] })
-    search_sizes(Basket { patches, apart }, Goal { effort: 0 }, 10_000_000).sizes.attempts
+    search_sizes(Basket { patches, apart }, Goal { effort: 0 }, 10_000_000).1.sizes.attempts
   }) else panic("there are two")
 
   expect coarse / 2 <= fine <= coarse * 2
@@ -193,7 +193,11 @@ test "three patches that simply stack get a layout" {
   )
 
   goal = Goal { effort: 0, width: Bounds { high: 68 }, height: Bounds { high: 177 } }
-  expect size_of(pack(wanted, goal)) == (68, 177)
+  packing = pack(wanted, goal)
+  expect size_of(packing) == (68, 177) and not packing.is_best
+
+  (width, height) = (Bounds { low: 68, high: 68 }, Bounds { low: 177, high: 177 })
+  expect pack(wanted, Goal { effort: 0, width, height }).is_best  // No other size is allowed.
 }
 
 // The bounds often leave just enough room for plain rows or columns.
@@ -216,8 +220,37 @@ test "it never does worse than plain rows or columns of an allowed size" (seed: 
   if least is some(area) { expect pack(wanted, goal).pattern.quilt.area() <= area }
 }
 
+test "the search's layout is kept unless plain rows or columns need less filler" (seed: u32) {
+  (wanted, goal) = random_request(seed)
+  (_, searched) = search_sizes(wanted, goal, 0)
+  quilt = searched.sizes.best else return
+  if by_hand.quilts(wanted, goal.width, goal.height).all(size => size.0 * size.1 >= quilt.area()) {
+    expect find_layout(wanted, goal, 0)
+      == Layout { quilt, spots: searched.spots, is_best: searched.sizes.is_finished() }
+  }
+}
+
+// The patches fit in 4x4 if they meet at a corner, but only a widened search finds that.
+test "rows aren't called the best because a search failed before it was widened" {
+  wanted = basket.parse("patch a 2x2 red\npatch b 2x2 red\napart a b")
+  goal = Goal { effort: 0, width: Bounds { low: 4, high: 4 }, height: Bounds { low: 4, high: 5 } }
+  var search = Search.new(wanted)
+  counts = Counts { patches: 2, shapes: 2, rules: 1 }
+  var progress = Progress {
+    sizes: Sizes.new(search.walk.stock, goal.width, goal.height, counts, 0),
+    order: Order.new(search.walk.stock.rack.shapes),
+  }
+
+  attempt = progress.sizes.next() else panic("a size is open")
+  expect attempt.height == 4 and search.fill(attempt, progress.order.shapes).outcome is :impossible
+  progress.sizes.rule_out(attempt)
+
+  try_plain_rows(wanted, goal, search, edit progress)
+  expect progress.sizes.best == Rect.at(0, 0, 4, 5) and not progress.sizes.is_finished()
+}
+
 fn expect_plain_run(wanted: Basket, goal: Goal, max_work: Int) {
-  progress = search_sizes(wanted, goal, max_work)
+  (_, progress) = search_sizes(wanted, goal, max_work)
   least = Rect.at(0, 0, goal.width.low, goal.height.low)
   most = Rect.at(0, 0, goal.width.high, goal.height.high)
   expect plain.pack(wanted, least, most, max_work) == plain.Run {

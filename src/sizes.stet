@@ -78,6 +78,8 @@ spec fn Sizes.is_ruled_out(self, width: Int, height: Int) -> Bool {
     or any failure in @failures { failure.width == width and height <= failure.height }
 }
 
+pub spec fn Sizes.has_failures(self) -> Bool { @failures != [] }
+
 pub fn Sizes.new(
   stock: Stock,
   width: Bounds,
@@ -215,7 +217,7 @@ pub fn Sizes.rule_out(edit self, attempt: Attempt) {
   close_widths(edit @widths, @best)
 }
 
-// Notes a layout that the last attempt found, and trims the quilt to its patches.
+// Notes a layout that beats the best, and trims the quilt to its patches.
 pub fn Sizes.improve(edit self, spots: [Rect]) {
   claim @best is some(quilt) and beats(quilt.width(), quilt.height(), old @best)
 
