@@ -1,7 +1,8 @@
 # Memory Quilt Packer
 
 Packs keepsake patches into one rectangular quilt that can be sewn with full straight seams. It
-prints the layout with the least plain filler that it found, and the order in which to sew it.
+prints the layout with the least plain filler that it found, and the order in which to sew it. That's
+never more filler than plain rows or columns would need, as NOTES.md defines them.
 
     stet build
     tmp/main attic.txt --width 9- --height 9-
@@ -64,6 +65,10 @@ It comes from a file or from standard input. attic.txt is a sample.
 
 Names and colors are single words, and a word that begins with `#` starts a comment.
 
+Check how you've spelled each color. A misspelled color is a different color, and so escapes an `apart`
+line with no warning. A patch that's `rde` may touch a red one despite `apart red red`. The Turkish
+`KIRMIZI` isn't `kırmızı` either, since I is paired with i.
+
 ## Options
 - `--width` and `--height` take `40`, `30-40`, or `30-` for at least 30. Without them, the quilt is
   whatever size needs the least filler, which may be a long strip. A side is at most 4,096 squares.
@@ -71,6 +76,7 @@ Names and colors are single words, and a word that begins with `#` starts a comm
   second on four cores, or a third of a second on one, and the layout is the same either way. The
   search stops sooner if it has ruled out every better layout, as it usually does for up to ten
   patches with no `apart` lines. Sides of over 191 squares can take a few times as long.
+- At every effort, even 0, you get a layout if plain rows or columns fit a size that you allowed.
 - A very long list takes longer: 10,000 patches took about a second, or up to 5 with `apart` lines.
   300,000 took a second too, but 40 with six colors each kept apart from itself, since every pair is
   checked.
@@ -94,13 +100,15 @@ couldn't be written.
 | stock.stet, sums.stet, rack.stet | Bitmasks of the lengths that the remaining patches can make, and of those that fit |
 | dead_ends.stet | The 1.5 MB table of failed remainders |
 | crew.stet, trail.stet, paged.stet | Scouts make searches ahead on other cores, and their trails are checked against the table |
+| plain_rows.stet, foes.stet | Tries plain rows and columns at every allowed size, in case they beat the search |
 | sewing.stet, pattern.stet | Works out the filler and the sewing order, and checks them |
 | instructions.stet, drawing.stet | Writes the result |
 
 ## What's proved, and what's tested
 ### The layout
-The search itself isn't proved. Instead, its layout is **checked on every run** before anything is
-printed, and the program stops if the check fails. That check is **proved** to pass only if:
+Neither the search nor the laying of plain rows is proved. Instead, the layout is **checked on every
+run** before anything is printed, and the program stops if the check fails. That check is **proved** to
+pass only if:
 - Each patch has a piece of its own, at its own size, and an upright one isn't turned.
 - Every square of the quilt is under exactly one patch or piece of filler, and nothing sticks out.
 - Each step joins two finished rectangles along whole sides of equal length, none is used twice, and
@@ -108,7 +116,9 @@ printed, and the program stops if the check fails. That check is **proved** to p
 - Patches that are kept apart share no edge.
 - The quilt is within `--width` and `--height`.
 
-That a layout is found, and that it passes the check, is **only tested**.
+That a layout is found, and that it passes the check, is **only tested**. So is that it's never worse
+than plain rows or columns, and that the search's layout is kept when it's as good. The tests compare
+it with src/by_hand.tests, which lays them a patch at a time at every allowed size.
 
 ### The list
 It's **proved** that no patch and no `apart` line is lost once its line has been read, and that each
@@ -122,7 +132,8 @@ patches, share a 64-bit fingerprint. Some of their parts are proved:
 
 | Proved | Where the proof stops |
 |-|-|
-| The choice of sizes only finishes once every allowed size that would beat the best is ruled out. Either the patches' area or one patch is too large for it, or a search failed in a quilt as wide and at least as tall. Failures from before the search was widened don't count. | It believes what it's told of each search. Passing it the bounds and the results, swapping rows and columns for a low quilt, and widening the search before the end, are only tested. That each layout beats the last is checked at run time. |
+| The choice of sizes only finishes once every allowed size that would beat the best is ruled out. Either the patches' area or one patch is too large for it, or a search failed in a quilt as wide and at least as tall. Failures from before the search was widened don't count. | It believes what it's told of each search. Passing it the bounds and the results, and swapping rows and columns for a low quilt, are only tested. That each layout beats the last is checked at run time. |
+| With `apart` lines, the choice of sizes only ends up finished if the search has been widened, or no failed search is counted. That holds when plain rows win, too. | Turning that into the verdict that's printed is only tested. |
 | The sums have every length under 64 that the unplaced patches can make end to end. | Counting which patches are unplaced, and the table that remembers the sums, are only tested. |
 | A gap's shortfall is never more than any of those lengths would leave, and is 0 from 64 squares on. The row masks and the vector code give the same number. | Adding the shortfalls up over the rest of the quilt is only tested. |
 | Ranking offers every available shape that fits a room, unless the shortfalls of the two gaps that it leaves there need more filler than is spare. | Which shapes are available, where the rooms are, and taking each offered move are only tested. |
