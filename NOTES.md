@@ -1,7 +1,10 @@
 # Notes
 
 ## Open questions
-None.
+- Is "about twice as long as today's" measured against a run that uses its `--effort`? With a bed's
+  size and no frame, a run ends at the first layout that fits, often in a hundredth of a second. The
+  widest margin takes a search, so a framed run goes on to spend its `--effort` on that, which is
+  about a fifth of a second by default. `--effort 0` keeps it brief.
 
 ## What must always hold
 1. Every one of my patches is in the quilt exactly once, at its own size.
@@ -9,11 +12,29 @@ None.
 3. My patches and the filler cover the whole quilt, with no hole and no overlap.
 4. Each sewing step joins two rectangles that I've already finished, along sides of equal length.
 5. Patches that I asked to keep apart never share an edge.
-6. I'm only told that no layout needs less filler, or that none exists, when that's true.
-7. The quilt is within the `--width` and `--height` that I gave.
+6. I'm only told that no layout needs less filler, or that none exists, when that's true of quilts
+   with the sashing and border that I asked for.
+7. The whole quilt, with any sashing and border, is within the `--width` and `--height` that I gave.
 8. My quilt never needs more filler than plain rows or columns of a size that I allowed, and I always
    get a layout when those fit, even at `--effort 0`.
 9. However a layout was found, it keeps every rule here, and is checked before it's printed.
+
+With `--sashing S` or `--border B` above 0, the quilt is framed, and these hold as well. A margin is
+the distance from an edge of the quilt to the patch nearest that edge.
+
+10. Each margin is at least S + B. My patches are centered: the right margin equals the left or is
+    one more, and the bottom margin equals the top or is one more.
+11. Where a step joins two parts that both hold patches, a band of filler at least S wide lies
+    between their patches, along the whole seam. So no two patches are closer than S.
+12. With sashing, no piece of filler is under S wide or tall, except to match a single patch that it's
+    sewn directly to. There are at most two pieces for each patch, and two more. Border strips don't
+    count in this rule.
+13. A border is four whole strips, each at least B wide, round the smallest rectangle that holds the
+    patches with S squares all round. The left and right ones are as tall as that, and the top and
+    bottom ones are as wide as the quilt. They're the last four steps and the last four pieces, in
+    the order left, right, top, bottom.
+14. My narrowest margin is never less than plain rows or columns would leave, laid to any width or
+    height and centered in my quilt.
 
 For a given width, these are plain rows:
 - A patch that may turn lies with its longer side across, unless that's wider than the quilt. If any
@@ -27,9 +48,15 @@ For a given width, these are plain rows:
 
 Plain columns are the same, with across and down swapped. An upright patch stays upright in both.
 
+In a framed quilt, they're laid inside margins of S + B. With sashing, there are S squares between all
+neighbors and between rows, in place of the single squares above.
+
 ## Other rules
 - The least filler wins, even in a long strip, and the squarer quilt wins a tie. But plain rows or
   columns only replace the search's layout if they need less filler, however square they are.
+- Sashing and border count as filler. Among framed layouts of the chosen size, the widest narrowest
+  margin that's found wins, even if it's that of plain rows. "No layout needs less" says nothing of it.
+- In a framed quilt, rows may be laid to less than the least width allowed, and then centered.
 - Names and colors are matched without regard to case, or to characters that can't be seen, such as a
   zero-width space. No two patches may share a name.
 - Any kind of space parts two words, even a no-break space.
@@ -45,7 +72,8 @@ Plain columns are the same, with across and down swapped. An upright patch stays
 - "No layout needs less" is about quilts of up to 4,096 squares a side.
 - A quilt that's smaller than `--width` or `--height` asks for is padded with filler.
 - If no size was given and the quilt is more than twice as long as it's wide, the output suggests
-  bounds for a squarer one, unless this one already meets them.
+  bounds for a squarer one, unless this one already meets them. They allow for sashing and border.
+- A message that there's no layout names the sashing and the border, if they're above 0.
 - Columns and rows are counted from 1 at the top left, and a size is given as the piece lies.
 - The drawing stretches a piece that's too small for its label, and leaves out a name or a color that
   doesn't fit. The table of pieces is always exact.
