@@ -70,7 +70,7 @@ spec fn Pattern.can_be_sewn(self) -> Bool {
     }
 }
 
-spec fn Step.takes(self, number: Int) -> Bool { @first == number or @second == number }
+pub spec fn Step.takes(self, number: Int) -> Bool { @first == number or @second == number }
 
 spec fn Pattern.is_full_seam(self, k: Int) -> Bool {
   step = @steps[k]

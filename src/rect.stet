@@ -20,6 +20,48 @@ pub fn Rect.transposed(self) -> Rect {
   Rect { left: @top, top: @left, right: @bottom, bottom: @right }
 }
 
+pub fn Rect.moved(self, across: Int, down: Int) -> Rect {
+  Rect.at(@left + across, @top + down, @width(), @height())
+}
+
+// Returns the smallest rectangle that holds them both.
+pub fn Rect.union(self, other: Rect) -> Rect {
+  Rect {
+    left: min(@left, other.left),
+    top: min(@top, other.top),
+    right: max(@right, other.right),
+    bottom: max(@bottom, other.bottom),
+  }
+}
+
+// Returns the smallest rectangle that holds them all, which is called their hull.
+pub fn around(rects: [Rect]) -> Rect {
+  require not rects.is_empty()
+  claim result.is_around(rects)
+
+  var hull = rects[0]
+  for n in 1..rects.size {
+    invariant hull.is_around(rects[..n])
+
+    hull = hull.union(rects[n])
+  }
+
+  hull
+}
+
+// It holds them all, and one of them reaches each of its sides.
+pub spec fn Rect.is_around(self, rects: [Rect]) -> Bool {
+  (every rect in rects { @holds(rect) })
+    and (any rect in rects { rect.left == @left })
+    and (any rect in rects { rect.top == @top })
+    and (any rect in rects { rect.right == @right })
+    and any rect in rects { rect.bottom == @bottom }
+}
+
+pub spec fn Rect.holds(self, other: Rect) -> Bool {
+  @left <= other.left and @top <= other.top and other.right <= @right and other.bottom <= @bottom
+}
+
 pub spec fn Rect.covers(self, x: Int, y: Int) -> Bool {
   @left <= x < @right and @top <= y < @bottom
 }

@@ -1,5 +1,6 @@
 // Works out the filler and the sewing order for patches that have been placed. It cuts the quilt
 // along edge-to-edge seams until only pieces are left, and sewing is the same in reverse.
+import ./framing { Framing }
 import ./pattern { Pattern, Step }
 import ./rect { Direction, Rect }
 
@@ -10,16 +11,34 @@ pub type NoSeam {}
 pub fn plan(quilt: Rect, spots: [Rect]) -> Pattern {
   var planner = Planner { pieces: copy spots }
   _ = planner.assemble(Strip { region: quilt, patches: List.filled_by(spots.size, i => i) })
+  planner.pattern(quilt)
+}
 
-  piece_count = planner.pieces.size
-  steps = planner.seams.map(seam => Step {
+// Centers the patches in the smallest quilt that has room for their frame, and is at least as wide
+// and as tall as `least`.
+pub fn plan_framed(least: Rect, spots: [Rect], framing: Framing) -> Pattern {
+  hull = rect.around(spots)
+  width = max(least.width(), hull.width() + 2 * framing.border)
+  height = max(least.height(), hull.height() + 2 * framing.border)
+  quilt = Rect.at(0, 0, width, height)
+  (across, down) = ((width - hull.width()) / 2 - hull.left, (height - hull.height()) / 2 - hull.top)
+  var planner = Planner { pieces: spots.map(spot => spot.moved(across, down)) }
+  patches = List.filled_by(spots.size, i => Size(i))
+  middle = planner.assemble(Strip { region: hull.moved(across, down), patches })
+  _ = planner.surround(middle, quilt)
+  planner.pattern(quilt)
+}
+
+fn Planner.pattern(take self, quilt: Rect) -> Pattern {
+  piece_count = @pieces.size
+  steps = @seams.map(seam => Step {
     first: seam.first.number(piece_count),
     second: seam.second.number(piece_count),
     direction: seam.direction,
     whole: seam.whole,
   })
 
-  Pattern { quilt, pieces: planner.pieces, steps }
+  Pattern { quilt, pieces: @pieces, steps }
 }
 
 // A step's part can't be numbered until all of the filler has been counted.
@@ -38,23 +57,46 @@ type Planner { pieces: List<Rect>, seams: List<Seam> = [] }
 
 // Adds the filler and the seams that make up a strip, and returns the finished part.
 fn Planner.assemble(edit self, strip: Strip) -> Part {
-  if strip.patches.is_empty() {
-    @pieces.push(strip.region)
-    return :piece(@pieces.size - 1)
-  }
-
+  if strip.patches.is_empty() { return @add_filler(strip.region) }
   if strip.patches is [only] and @pieces[only] == strip.region { return :piece(only) }
 
   (direction, strips) = divide(strip, @pieces) else fail NoSeam {}
   parts = strips.map(each_strip => @assemble(each_strip))
   var sewn = parts[0]
-  for i in 1..parts.size {
-    whole = Rect { ..strip.region, right: strips[i].region.right, bottom: strips[i].region.bottom }
-    @seams.push(Seam { first: sewn, second: parts[i], direction, whole })
-    sewn = :seam(@seams.size - 1)
-  }
-
+  for part in parts[1..] { sewn = @join(sewn, part, direction) }
   sewn
+}
+
+// Makes a part fill a region, with a strip on each side that falls short: left, right, top, bottom.
+fn Planner.surround(edit self, part: Part, region: Rect) -> Part {
+  middle = @region_of(part)
+  left = Rect { ..middle, left: region.left, right: middle.left }
+  right = Rect { ..middle, left: middle.right, right: region.right }
+  (top, bottom) = (Rect { ..region, bottom: middle.top }, Rect { ..region, top: middle.bottom })
+
+  var sewn = part
+  if not left.is_empty() { sewn = @join(@add_filler(left), sewn, :beside) }
+  if not right.is_empty() { sewn = @join(sewn, @add_filler(right), :beside) }
+  if not top.is_empty() { sewn = @join(@add_filler(top), sewn, :below) }
+  if not bottom.is_empty() { sewn = @join(sewn, @add_filler(bottom), :below) }
+  sewn
+}
+
+fn Planner.add_filler(edit self, region: Rect) -> Part {
+  @pieces.push(region)
+  :piece(@pieces.size - 1)
+}
+
+fn Planner.join(edit self, first: Part, second: Part, direction: Direction) -> Part {
+  @seams.push(Seam { first, second, direction, whole: @region_of(first).union(@region_of(second)) })
+  :seam(@seams.size - 1)
+}
+
+fn Planner.region_of(self, part: Part) -> Rect {
+  match part {
+    :piece(n) => @pieces[n]
+    :seam(k) => @seams[k].whole
+  }
 }
 
 // Cuts off empty margins first, so that each is one piece of filler. Otherwise it prefers rows,

@@ -46,7 +46,11 @@ test "whatever straight cuts made can be sewn back together" (seed: u32) {
 
   pattern = plan(quilt, spots)
   expect pattern.pieces[..spots.size] == spots
-  pattern.check(Basket {
+  pattern.check(basket_of(spots))
+}
+
+fn basket_of(spots: [Rect]) -> Basket {
+  Basket {
     patches: spots.map(spot => Patch {
       name: "",
       width: spot.width(),
@@ -54,5 +58,30 @@ test "whatever straight cuts made can be sewn back together" (seed: u32) {
       color: "",
       is_upright: true,
     }),
-  })
+  }
+}
+
+test "a border is four strips round the centered patches, with any odd square at the far side" {
+  pattern = plan_framed(Rect.at(0, 0, 7, 1), [Rect.at(3, 5, 2, 4)], Framing { border: 1 })
+  expect pattern.quilt == Rect.at(0, 0, 7, 6)
+  expect pattern.pieces == [
+    Rect.at(2, 1, 2, 4),
+    Rect.at(0, 1, 2, 4),
+    Rect.at(4, 1, 3, 4),
+    Rect.at(0, 0, 7, 1),
+    Rect.at(0, 5, 7, 1),
+  ]
+}
+
+test "whatever straight cuts made can be framed" (seed: u32) {
+  var rng = random.new(seed), spots = List<Rect>()
+  while spots.is_empty() {
+    scatter(Rect.at(0, 0, 1 + rng.below(12), 1 + rng.below(12)), edit rng, edit spots)
+  }
+
+  rng.shuffle(edit spots)
+  wanted = Framing { border: 1 + rng.below(3) }
+  pattern = plan_framed(Rect.at(0, 0, 1 + rng.below(30), 1 + rng.below(30)), spots, wanted)
+  pattern.check(basket_of(spots))
+  wanted.check(pattern, spots.size)
 }
