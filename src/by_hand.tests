@@ -12,6 +12,20 @@ pub fn quilts(basket: Basket, across: Bounds, down: Bounds) -> List<(Int, Int)> 
   row_quilts(basket, across, down) + columns.map(((height, width)) => (width, height))
 }
 
+// The same, for whole quilts whose rows or columns are laid inside a margin.
+pub fn framed_quilts(
+  basket: Basket,
+  across: Bounds,
+  down: Bounds,
+  margin: Int,
+) -> List<(Int, Int)> {
+  if min(across.high, down.high) <= 2 * margin { return [] }
+  quilts(basket, Bounds { high: across.high - 2 * margin }, Bounds { high: down.high - 2 * margin })
+    .map(
+      ((width, height)) => (max(width + 2 * margin, across.low), max(height + 2 * margin, down.low))
+    )
+}
+
 fn row_quilts(basket: Basket, across: Bounds, down: Bounds) -> List<(Int, Int)> {
   var sizes = List<(Int, Int)>()
   for width in across.low..=across.high {

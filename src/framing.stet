@@ -1,5 +1,7 @@
 // The frame that the quilter asked for, and the rules that it adds to a pattern's. As with those,
 // `check` decides whether a pattern is shown, and is proved to accept none that breaks a rule.
+import ./basket { Side }
+import ./bounds { Bounds }
 import ./pattern { Pattern }
 import ./rect { Offset, Rect }
 
@@ -7,6 +9,18 @@ import ./rect { Offset, Rect }
 pub data Framing { border: Offset = 0 }
 
 pub fn Framing.is_wanted(self) -> Bool { @border > 0 }
+
+// How much wider and taller the whole quilt is than the layout that's searched for.
+pub fn Framing.rim(self) -> Int { 2 * @border }
+
+// Returns the lengths that the layout may have along one side, or none if the frame leaves no room.
+pub fn Framing.inside(self, whole: Bounds) -> Bounds? {
+  claim every length in 1..=whole.high {
+    (result is some(bounds) and bounds.has(length)) == whole.has(length + @rim())
+  }
+
+  Bounds { low: max(whole.low - @rim(), 1), high: try Side.of(whole.high - @rim()) }
+}
 
 // How many of a pattern's last pieces and steps are the border's.
 pub fn Framing.strip_count(self) -> Size {

@@ -2,6 +2,7 @@
 import unicode
 import ./basket { Basket }
 import ./drawing
+import ./framing { Framing }
 import ./packer { Goal, Packing }
 import ./pattern { Pattern }
 import ./rect { Rect }
@@ -10,13 +11,14 @@ pub fn write(basket: Basket, goal: Goal, packing: Packing) -> Text {
   // So nothing is written of a pattern that hasn't been checked against this basket and goal.
   proved require packing.pattern.keeps_every_rule(basket)
   proved require packing.pattern.is_within(goal.width, goal.height)
+  proved require goal.framing.is_kept_by(packing.pattern, basket.patches.size)
 
   pattern = packing.pattern
   labels = List.filled_by(pattern.pieces.size, n => label(n, basket.patches.size))
   [
     summary(basket, goal, packing) + shape_advice(basket, goal, pattern.quilt),
     drawing.draw(basket, pattern, labels),
-    piece_table(basket, pattern, labels),
+    piece_table(basket, pattern, labels, goal.framing),
     sewing_order(basket, pattern, labels),
   ].join("\n")
 }
@@ -58,12 +60,13 @@ fn shape_advice(basket: Basket, goal: Goal, quilt: Rect) -> Text {
   "For a squarer quilt, try --width {side}- --height {side}-\n"
 }
 
-fn piece_table(basket: Basket, pattern: Pattern, labels: [Text]) -> Text {
+fn piece_table(basket: Basket, pattern: Pattern, labels: [Text], framing: Framing) -> Text {
+  first_strip = pattern.pieces.size - framing.strip_count()
   var rows: List<List<Text>> = [["Piece", "Name", "Color", "Size", "Column", "Row"]]
   for n, piece in pattern.pieces {
     var row: List<Text> = [
       labels[n],
-      "filler",
+      if n < first_strip { "filler" } else { "border" },
       "plain",
       size_text(piece),
       "{piece.left + 1}",

@@ -1,4 +1,4 @@
-// quilt [FILE] [--width N] [--height N] [--effort N]
+// quilt [FILE] [--width N] [--height N] [--border N] [--effort N]
 //
 // Reads a list of patches, and prints a layout for them and the order in which to sew it.
 import cli
@@ -6,8 +6,10 @@ import io
 import system
 import ./basket
 import ./bounds { Bounds }
+import ./framing { Framing }
 import ./instructions
 import ./packer { Effort, Goal }
+import ./rect { Offset }
 
 // Packs patches into a quilt that can be sewn with straight seams.
 // Each line of the list is one of these:
@@ -18,11 +20,15 @@ data Options {
   file: cli.FileOrDash?,  // the list of patches, which is otherwise read from standard input
   width: Bounds?,  // the quilt's width in squares, such as 40, 30-40, or 30- for at least 30
   height: Bounds?,  // the quilt's height in squares, such as 40, 30-40, or 30- for at least 30
+  border: Offset = 0,  // the least width of a border round the outside, in squares
   effort: Effort = 2,  // how hard to search, where 10 takes about a second on four cores
 }
 
 Options is cli.Cli {
-  file as "FILE", width as "--width SQUARES", height as "--height SQUARES"
+  file as "FILE",
+  width as "--width SQUARES",
+  height as "--height SQUARES",
+  border as "--border SQUARES"
 }
 
 table Failure | exit_code: u8 {
@@ -33,6 +39,11 @@ table Failure | exit_code: u8 {
 
 fn report(failure: Failure, message: Str) -> u8 {
   io.report(failure.exit_code, "quilt: {system.unquoted_line(message)}")
+}
+
+fn describe(goal: Goal) -> Text {
+  size = "a quilt that's {goal.width} wide and {goal.height} tall"
+  if goal.framing.border == 0 { size } else { "{size}, with a border of {goal.framing.border}" }
 }
 
 fn main() -> u8 {
@@ -46,10 +57,11 @@ fn main() -> u8 {
     width: options.width else Bounds {},
     height: options.height else Bounds {},
     effort: options.effort,
+    framing: Framing { border: options.border },
   }
 
   packing = packer.pack(wanted, goal) catch e {
-    size = "a quilt that's {goal.width} wide and {goal.height} tall"
+    size = describe(goal)
     return report(:no_layout, match e {
       :impossible => "these patches can't be sewn into {size}"
       :gave_up => "no layout was found for {size}, but a higher --effort may find one"

@@ -105,6 +105,68 @@ test "two rows that are kept apart need room for a strip between them" with scen
   })
 }
 
+const bordered_pattern = """
+  The quilt is 8 wide and 7 tall, and needs 44 squares of filler.
+  No layout needs less.
+
+  ┌───────────────────────────────┐
+  │░░░░░░░░░░░░░░░░░░░░░░░░░░░░░░░│
+  │░░░░░░░░░░░░░░f3░░░░░░░░░░░░░░░│
+  │░░░░░░░░░░░░░░░░░░░░░░░░░░░░░░░│
+  ├───────┬───────────────┬───────┤
+  │░░░░░░░│               │░░░░░░░│
+  │░░░░░░░│       A       │░░░░░░░│
+  │░░f1░░░│     plaid     │░░f2░░░│
+  │░░░░░░░│      red      │░░░░░░░│
+  │░░░░░░░│               │░░░░░░░│
+  ├───────┴───────────────┴───────┤
+  │░░░░░░░░░░░░░░░░░░░░░░░░░░░░░░░│
+  │░░░░░░░░░░░░░░f4░░░░░░░░░░░░░░░│
+  │░░░░░░░░░░░░░░░░░░░░░░░░░░░░░░░│
+  └───────────────────────────────┘
+
+  Piece  Name    Color  Size  Column  Row
+  A      plaid   red    4x3        3    3  upright
+  f1     border  plain  2x3        1    3
+  f2     border  plain  2x3        7    3
+  f3     border  plain  8x2        1    1
+  f4     border  plain  8x2        1    6
+
+  Sewing order
+  1. Sew A (plaid) to the right of f1 with a seam of 3, to make block 1 (6x3).
+  2. Sew f2 to the right of block 1 with a seam of 3, to make block 2 (8x3).
+  3. Sew block 2 below f3 with a seam of 8, to make block 3 (8x5).
+  4. Sew f4 below block 3 with a seam of 8, to make the quilt (8x7).
+
+  """
+
+test "a border is four strips, which are listed and sewn last" with scenarios {
+  with_tool(() => {
+    expect run_command("--border 2", input: "patch plaid 4x3 red upright\n")
+      == CommandResult { stdout: bordered_pattern }
+    expect run_command("shirts --border 0") == CommandResult { stdout: shirts_pattern }
+  })
+}
+
+test "the least filler in the whole quilt wins, and not the smallest middle" with scenarios {
+  list = ["bib", "cuff", "collar", "pocket", "yoke"].map(name => "patch {name} 2x2 red\n").join("")
+  with_tool(() => {
+    quilt = reader.read_back(run_command("--border 3", input: list).stdout, basket.parse(list), 4)
+    expect (quilt.filler, quilt.verdict) == (100, "No layout needs less.")
+  })
+}
+
+test "a message that there's no layout names the frame" with scenarios {
+  with_tool(() => {
+    expect run_command("shirts --border 2 --width 7") == CommandResult {
+      exit_code: 1,
+      stderr: "quilt: these patches can't be sewn into a quilt that's 7 wide and 1-4096 tall, with a border of 2\n",
+    }
+
+    expect run_command("shirts --border 4096").stderr.contains("can't be sewn")
+  })
+}
+
 test "a long strip comes with advice, which gives a squarer quilt" with scenarios {
   list = List.filled_by(7, i => "patch p{i} 3x2 red upright\n").join("")
   with_tool(() => {
@@ -177,6 +239,14 @@ test "a search that was cut short doesn't pass for one that finished" with scena
 test "a bad option exits with 2" with scenarios {
   option = each("--width 0", "--width 9-3", "--height 4097", "--height 3-x", "--effort -1")
   with_tool(() => { expect run_command("shirts {option}").exit_code == 2 })
+}
+
+test "a frame's width has to be a whole number from 0 to 4096" with scenarios {
+  (option, width) = ("--border", each("4097", "-1", "1.5", "2-3", "wide", ""))
+  with_tool(() => {
+    ran = run_command("shirts {option} {width}")
+    expect ran.exit_code == 2 and ran.stdout == "" and ran.stderr.contains(option)
+  })
 }
 
 test "input that can't be used exits with 2" with scenarios {

@@ -1,8 +1,10 @@
 // Packs a basket, by many short searches in the sizes that would beat the best layout so far. If
 // plain rows or columns do better than all of those, it takes them instead.
+import ./aim { Aim }
 import ./basket { Basket }
 import ./bounds { Bounds }
 import ./crew { Progress }
+import ./framing { Framing }
 import ./order { Order }
 import ./pattern { Pattern }
 import ./plain_rows
@@ -16,7 +18,12 @@ pub type Effort = Int where it >= 0
 
 const work_per_effort = 1_000_000_000
 
-pub data Goal { width: Bounds = Bounds {}, height: Bounds = Bounds {}, effort: Effort }
+pub data Goal {
+  width: Bounds = Bounds {},
+  height: Bounds = Bounds {},
+  effort: Effort,
+  framing: Framing = Framing {},
+}
 
 pub fn Goal.has_bounds(self) -> Bool { @width != Bounds {} or @height != Bounds {} }
 
@@ -28,23 +35,55 @@ pub type NoLayout = impossible | gave_up
 pub fn pack(basket: Basket, goal: Goal) -> Packing {
   claim if succeeds { result.pattern.keeps_every_rule(basket) }
   claim if succeeds { result.pattern.is_within(goal.width, goal.height) }
+  claim if succeeds { goal.framing.is_kept_by(result.pattern, basket.patches.size) }
 
   max_work = goal.effort.checked_mul(work_per_effort) else Int.max_value()
-
-  // The search is much worse at wide quilts than at tall ones, since it finishes each row first. So
-  // if the quilt has to be wider than it's tall, it's found with its rows and columns swapped.
-  layout = if goal.height.high * goal.height.high < basket.area() {
-    find_layout(basket.transposed(), goal.transposed(), max_work).transposed()
-  } else {
-    find_layout(basket, goal, max_work)
+  packing = {
+    if goal.framing.is_wanted() {
+      pack_framed(basket, goal, max_work)
+    } else {
+      pack_plain(basket, goal, max_work)
+    }
+  } catch sewing.NoSeam(_) {
+    panic("the layout can't be sewn")
   }
 
-  pattern = sewing.plan(layout.quilt, layout.spots) catch _ { panic("the layout can't be sewn") }
-  pattern.check(basket, goal.width, goal.height) catch flaw {
+  packing.pattern.check(basket, goal.width, goal.height) catch flaw {
     panic("the layout breaks a rule: {flaw.name}")
   }
 
-  Packing { pattern, is_best: layout.is_best }
+  goal.framing.check(packing.pattern, basket.patches.size) catch flaw {
+    panic("the frame breaks a rule: {flaw.name}")
+  }
+
+  packing
+}
+
+fn pack_plain(basket: Basket, goal: Goal, max_work: Int) -> Packing {
+  layout = find_either_way(basket, goal, max_work, Aim {})
+  Packing { pattern: sewing.plan(layout.quilt, layout.spots), is_best: layout.is_best }
+}
+
+// Searches for the layout that goes inside the frame.
+fn pack_framed(basket: Basket, goal: Goal, max_work: Int) -> Packing {
+  framing = goal.framing
+  width = framing.inside(goal.width) else fail NoLayout.impossible
+  height = framing.inside(goal.height) else fail NoLayout.impossible
+  inner = Goal { width, height, effort: goal.effort }
+  layout = find_either_way(basket, inner, max_work, Aim { rim: framing.rim() })
+
+  least = Rect.at(0, 0, goal.width.low, goal.height.low)
+  Packing { pattern: sewing.plan_framed(least, layout.spots, framing), is_best: layout.is_best }
+}
+
+// The search is much worse at wide quilts than at tall ones, since it finishes each row first. So
+// if the quilt has to be wider than it's tall, it's found with its rows and columns swapped.
+fn find_either_way(basket: Basket, goal: Goal, max_work: Int, aim: Aim) -> Layout {
+  if goal.height.high * goal.height.high < basket.area() {
+    find_layout(basket.transposed(), goal.transposed(), max_work, aim).transposed()
+  } else {
+    find_layout(basket, goal, max_work, aim)
+  }
 }
 
 fn Goal.transposed(self) -> Goal { Goal { ..self, width: @height, height: @width } }
@@ -55,8 +94,8 @@ fn Layout.transposed(self) -> Layout {
   Layout { ..self, quilt: @quilt.transposed(), spots: @spots.map(spot => spot.transposed()) }
 }
 
-fn find_layout(basket: Basket, goal: Goal, max_work: Int) -> Layout {
-  (search, searched) = search_sizes(basket, goal, max_work)
+fn find_layout(basket: Basket, goal: Goal, max_work: Int, aim: Aim = Aim {}) -> Layout {
+  (search, searched) = search_sizes(basket, goal, max_work, aim)
   var progress = searched
   try_plain_rows(basket, goal, search, edit progress)
 
@@ -77,15 +116,22 @@ fn try_plain_rows(basket: Basket, goal: Goal, search: Search, edit progress: Pro
   proved require is_trustworthy(progress.sizes, search)
   claim is_trustworthy(progress.sizes, search)
 
-  max_area = progress.sizes.best.map(best => best.area() - 1) else Int.max_value()
-  spots = plain_rows.lay(basket, goal.width, goal.height, max_area) else return
+  aim = progress.sizes.aim
+  max_cost = progress.sizes.best.map(best => aim.cost(best.width(), best.height()) - 1)
+  spots =
+    plain_rows.lay(basket, goal.width, goal.height, max_cost else Int.max_value(), aim) else return
   progress.sizes.improve(spots)
   progress.spots = spots
   if not search.is_complete() { progress.sizes.reopen(search.walk.stock) }
 }
 
 // Makes searches until every better size is ruled out, or `max_work` has been done.
-fn search_sizes(basket: Basket, goal: Goal, max_work: Int) -> (Search, Progress) {
+fn search_sizes(
+  basket: Basket,
+  goal: Goal,
+  max_work: Int,
+  aim: Aim = Aim {},
+) -> (Search, Progress) {
   claim is_trustworthy(result.1.sizes, result.0)
 
   var search = Search.new(basket)
@@ -96,6 +142,7 @@ fn search_sizes(basket: Basket, goal: Goal, max_work: Int) -> (Search, Progress)
     height: goal.height,
     counts: Counts { patches: basket.patches.size, shapes: shapes.size, rules: basket.apart.size },
     max_work: max_work,
+    aim: aim,
   )
 
   var progress = Progress { sizes, order: Order.new(shapes) }

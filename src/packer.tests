@@ -275,3 +275,42 @@ test "it packs the sample list as the plain packer does" {
   least = Bounds { low: each(1, 9) }
   expect_plain_run(wanted, Goal { effort: 0, width: least, height: least }, 5_000_000)
 }
+
+fn random_framing(edit rng: random.Rng) -> Framing { Framing { border: 1 + rng.below(4) } }
+
+test "a framed quilt that's called the best is as small as any that joining sets finds" (
+  seed: u32,
+) {
+  var rng = random.new(seed)
+  (wanted, framing) = (model.random_basket(edit rng, 6, 8), random_framing(edit rng))
+  (across, down) = (model.random_bounds(edit rng, 8), model.random_bounds(edit rng, 8))
+  margin = framing.border
+  expected = model.smallest_quilts(wanted.patches)
+    .map(
+      ((width, height)) => (max(width + 2 * margin, across.low), max(height + 2 * margin, down.low))
+    )
+    .filter(((width, height)) => width <= across.high and height <= down.high)
+    .map(((width, height)) => (width * height, (width - height).abs()))
+    .min()
+
+  goal = Goal { ..thorough, width: across, height: down, framing }
+  if expected is none {
+    expect pack(wanted, goal) fails :impossible
+  } else {
+    packing = pack(wanted, goal)
+    (width, height) = size_of(packing)
+    expect packing.is_best and (width * height, (width - height).abs()) == expected
+  }
+}
+
+test "a framed quilt never does worse than plain rows or columns inside its margins" (seed: u32) {
+  var rng = random.new(seed)
+  ((wanted, plain_goal), framing) = (random_request(seed), random_framing(edit rng))
+  margin = framing.border
+  width = Bounds { ..plain_goal.width, high: plain_goal.width.high + 2 * margin }
+  height = Bounds { ..plain_goal.height, high: plain_goal.height.high + 2 * margin }
+  least = by_hand.framed_quilts(wanted, width, height, margin).map(size => size.0 * size.1).min()
+  if least is some(area) {
+    expect pack(wanted, Goal { effort: 0, width, height, framing }).pattern.quilt.area() <= area
+  }
+}

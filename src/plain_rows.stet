@@ -2,29 +2,38 @@
 //
 // There can be thousands of widths to try, so the patches aren't laid one by one for each. They're
 // put in one endless line, which is cut into rows.
+import ./aim { Aim }
 import ./basket { Basket, Patch, Side, max_side }
 import ./bounds { Bounds }
 import ./foes { Foes }
 import ./rect { Rect }
 
-// Returns each patch's spot in the smallest allowed quilt that plain rows or columns make, or in
-// the squarest on a tie. It's none if they make no quilt of up to `max_area` squares.
-pub fn lay(basket: Basket, across: Bounds, down: Bounds, max_area: Int) -> List<Rect>? {
+// Returns each patch's spot in the best allowed quilt that plain rows or columns make, or in the
+// squarest on a tie. It's none if they make no quilt that costs up to `max_cost`.
+pub fn lay(
+  basket: Basket,
+  across: Bounds,
+  down: Bounds,
+  max_cost: Int,
+  aim: Aim = Aim {},
+) -> List<Rect>? {
   foes = Foes.new(basket)
   (poses, swapped) = (poses_of(basket.patches), poses_of(basket.transposed().patches))
-  in_rows = best_quilt(poses, foes, across, down, max_area)
-  in_columns = best_quilt(swapped, foes, down, across, in_rows?.area() else max_area)
-  if in_columns is some(quilt) and is_better(quilt, than: in_rows) {
-    return spots_in(quilt, swapped, foes).map(spot => spot.transposed())
+  in_rows = best_fit(poses, foes, across, down, max_cost, aim)
+  in_columns = best_fit(swapped, foes, down, across, in_rows?.cost else max_cost, aim)
+  if in_columns is some(fit) and is_better(fit, than: in_rows) {
+    return spots_in(fit.rows, swapped, foes).map(spot => spot.transposed())
   }
 
-  spots_in(try in_rows, poses, foes)
+  spots_in(try in_rows?.rows, poses, foes)
 }
 
-fn is_better(quilt: Rect, than: Rect?) -> Bool {
+// Rows that were laid in `rows`, with their quilt's cost and how far from square it is.
+type Fit { rows: Rect, cost: Int, skew: Int }
+
+fn is_better(fit: Fit, than: Fit?) -> Bool {
   other = than else return true
-  (quilt.area(), (quilt.width() - quilt.height()).abs())
-    < (other.area(), (other.width() - other.height()).abs())
+  (fit.cost, fit.skew) < (other.cost, other.skew)
 }
 
 // How a patch lies in a quilt that has one of these widths.
@@ -52,17 +61,33 @@ fn poses_of(patches: [Patch]) -> List<Pose> {
   poses
 }
 
-fn best_quilt(poses: [Pose], foes: Foes, across: Bounds, down: Bounds, max_area: Int) -> Rect? {
+fn best_fit(
+  poses: [Pose],
+  foes: Foes,
+  across: Bounds,
+  down: Bounds,
+  max_cost: Int,
+  aim: Aim,
+) -> Fit? {
+  // Narrower rows are sometimes shorter too, and would then leave a frame a wider margin.
+  narrowest = if aim.is_framed() { 1 } else { across.low }
   turning_widths = Set.of(poses.map(pose => pose.quilt_widths.low))
-  var line = Line.new(poses, foes, across.low), best: Rect? = none
-  for width in across.low..=across.high {
-    tallest = min(down.high, (best?.area() else max_area) / width)
+  var line = Line.new(poses, foes, narrowest), best: Fit? = none
+  for width in narrowest..=across.high {
+    quilt_width = max(width, across.low)
+    tallest = min(down.high, aim.tallest(quilt_width, best?.cost else max_cost))
     if tallest < down.low { break }
-    if width > across.low and turning_widths.has(width) { line = Line.new(poses, foes, width) }
+    if width > narrowest and turning_widths.has(width) { line = Line.new(poses, foes, width) }
 
     rows = line.cut(foes, width, tallest) else continue
-    quilt = Rect.at(0, 0, width, max(rows[rows.size - 1].bottom, down.low))
-    if is_better(quilt, than: best) { best = quilt }
+    height = max(rows[rows.size - 1].bottom, down.low)
+    fit = Fit {
+      rows: Rect.at(0, 0, width, height),
+      cost: aim.cost(quilt_width, height),
+      skew: (quilt_width - height).abs(),
+    }
+
+    if is_better(fit, than: best) { best = fit }
   }
 
   best

@@ -8,15 +8,15 @@ data Piece { label: Text, name: Text, color: Text, edges: Edges, notes: List<Tex
 
 pub data Quilt { width: Int, height: Int, filler: Int, verdict: Text }
 
-// The names and colors mustn't look like labels.
-pub fn read_back(printed: Str, wanted: Basket) -> Quilt {
+// The names and colors mustn't look like labels. The last `strip_count` pieces are a border's.
+pub fn read_back(printed: Str, wanted: Basket, strip_count: Int = 0) -> Quilt {
   [summary, drawing, table, order] =
     printed.split_text("\n\n").list() else panic("it has four parts")
   quilt = read_summary(summary)
   pieces = table.lines()[1..].map(line => read_piece(line))
   expect quilt.filler
     == quilt.width * quilt.height - wanted.patches.sum(patch => patch.width * patch.height)
-  expect_patches(pieces, wanted)
+  expect_patches(pieces, wanted, strip_count)
   expect_drawn(pieces, drawing.lines().map(line => line.char_list()))
   expect sew(pieces, order) == Edges { left: 0, top: 0, right: quilt.width, bottom: quilt.height }
   quilt
@@ -58,7 +58,7 @@ fn read_piece(line: Str) -> Piece {
   }
 }
 
-fn expect_patches(pieces: [Piece], wanted: Basket) {
+fn expect_patches(pieces: [Piece], wanted: Basket, strip_count: Int) {
   for n, patch in wanted.patches {
     piece = pieces[n]
     is_turned = piece.notes == ["turned"]
@@ -68,7 +68,9 @@ fn expect_patches(pieces: [Piece], wanted: Basket) {
       == if is_turned { (patch.height, patch.width) } else { (patch.width, patch.height) }
   }
 
-  expect pieces[wanted.patches.size..].all(piece => piece.name == "filler")
+  first_strip = pieces.size - strip_count
+  expect pieces[wanted.patches.size..first_strip].all(piece => piece.name == "filler")
+  expect pieces[first_strip..].all(piece => piece.name == "border")
 }
 
 // Follows the sewing order, and returns the one part that's left.
@@ -121,7 +123,7 @@ fn expect_drawn(pieces: [Piece], cells: [List<Char>]) {
       }
     }
 
-    background = if piece.name == "filler" { '░' } else { ' ' }
+    background = if piece.name is "filler" | "border" { '░' } else { ' ' }
     for line in cells[box.top + 1..box.bottom] {
       expect line[box.left + 1..box.right].all(c => c == background or is_in_word(c))
     }

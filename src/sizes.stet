@@ -1,6 +1,7 @@
 // Chooses the quilt's size for each search. It's one that would beat the best layout so far, until
 // every such size is ruled out or the effort is spent.
 import random
+import ./aim { Aim }
 import ./basket { Basket, Side }
 import ./bounds { Bounds }
 import ./rect { Rect }
@@ -34,6 +35,7 @@ pub fn Counts.work(self, move_count: Int) -> Int {
 pub type Sizes {
   width: Bounds,
   height: Bounds,
+  pub readonly aim: Aim,
   pub readonly counts: Counts,
   max_work: Int,
   widths: List<OpenWidth>,  // The squarest come first.
@@ -55,15 +57,16 @@ pub type Sizes {
 spec fn Sizes.is_wanted(self, width: Int, height: Int) -> Bool {
   @width.low <= width <= @width.high
     and @height.low <= height <= @height.high
-    and beats(width, height, @best)
+    and beats(width, height, @best, @aim)
 }
 
-// A better quilt is smaller, or else it's the same size and squarer.
-spec fn beats(width: Int, height: Int, best: Rect?) -> Bool {
+// A better quilt is smaller, with its frame, or else it's the same size and squarer.
+spec fn beats(width: Int, height: Int, best: Rect?, aim: Aim) -> Bool {
   quilt = best else return true
-  width * height < quilt.area()
-    or (width * height == quilt.area()
-      and (width - height).abs() < (quilt.width() - quilt.height()).abs())
+  area = (width + aim.rim) * (height + aim.rim)
+  best_area = (quilt.width() + aim.rim) * (quilt.height() + aim.rim)
+  area < best_area
+    or (area == best_area and (width - height).abs() < (quilt.width() - quilt.height()).abs())
 }
 
 spec fn is_open(widths: [OpenWidth], width: Int, height: Int) -> Bool {
@@ -86,12 +89,13 @@ pub fn Sizes.new(
   height: Bounds,
   counts: Counts,
   max_work: Int,
+  aim: Aim = Aim {},
 ) -> Sizes {
   claim result.basket == stock.basket and result.width == width and result.height == height
-  claim result.best is none and result.failures == []
+  claim result.aim == aim and result.best is none and result.failures == []
 
   widths = every_width(stock, width, height)
-  Sizes { width, height, counts, max_work, widths, basket: proof_only(stock.basket) }
+  Sizes { width, height, aim, counts, max_work, widths, basket: proof_only(stock.basket) }
 }
 
 // Says whether every size that would beat the best has been ruled out.
@@ -111,7 +115,7 @@ pub fn Sizes.reopen(edit self, stock: Stock) {
 
   (@basket, @failures) = (proof_only(stock.basket), proof_only([]))
   @widths = every_width(stock, @width, @height)
-  close_widths(edit @widths, @best)
+  close_widths(edit @widths, @best, @aim)
 }
 
 fn every_width(stock: Stock, across: Bounds, down: Bounds) -> List<OpenWidth> {
@@ -133,15 +137,15 @@ fn every_width(stock: Stock, across: Bounds, down: Bounds) -> List<OpenWidth> {
 }
 
 // Drops the sizes that can no longer give a better quilt than the best.
-fn close_widths(edit widths: List<OpenWidth>, best: Rect?) {
+fn close_widths(edit widths: List<OpenWidth>, best: Rect?, aim: Aim) {
   claim every width: Side, height: Side {
     is_open(widths, width, height)
-      == (is_open(old widths, width, height) and beats(width, height, best))
+      == (is_open(old widths, width, height) and beats(width, height, best, aim))
   }
 
   if best is some(quilt) {
     for edit open in widths {
-      open.tallest = u16(min(Int(open.tallest), tallest_to_beat(quilt, open.width)))
+      open.tallest = u16(min(Int(open.tallest), tallest_to_beat(quilt, open.width, aim)))
     }
   }
 
@@ -214,12 +218,12 @@ pub fn Sizes.rule_out(edit self, attempt: Attempt) {
 
   @failures = proof_only(@failures + [attempt])
   @widths[attempt.position].lowest = u16(attempt.height + 1)
-  close_widths(edit @widths, @best)
+  close_widths(edit @widths, @best, @aim)
 }
 
 // Notes a layout that beats the best, and trims the quilt to its patches.
 pub fn Sizes.improve(edit self, spots: [Rect]) {
-  claim @best is some(quilt) and beats(quilt.width(), quilt.height(), old @best)
+  claim @best is some(quilt) and beats(quilt.width(), quilt.height(), old @best, @aim)
 
   var quilt = Rect.at(0, 0, @width.low, @height.low)
   for spot in spots {
@@ -228,18 +232,19 @@ pub fn Sizes.improve(edit self, spots: [Rect]) {
   }
 
   // The sizes between the two would already have been dropped.
-  if @best is some(best) and quilt.height() > tallest_to_beat(best, quilt.width()) {
+  if @best is some(best) and quilt.height() > tallest_to_beat(best, quilt.width(), @aim) {
     panic("the layout is no better than the last")
   }
 
   @best = quilt
-  close_widths(edit @widths, @best)
+  close_widths(edit @widths, @best, @aim)
 }
 
-fn tallest_to_beat(quilt: Rect, width: Side) -> Int {
-  claim every height: Side { (height <= result) == beats(width, height, quilt) }
+fn tallest_to_beat(quilt: Rect, width: Side, aim: Aim) -> Int {
+  claim every height: Side { (height <= result) == beats(width, height, quilt, aim) }
 
-  height = quilt.area() / width
+  cost = aim.cost(quilt.width(), quilt.height())
+  height = aim.tallest(width, cost)
   is_squarer = (width - height).abs() < (quilt.width() - quilt.height()).abs()
-  if width * height < quilt.area() or is_squarer { height } else { height - 1 }
+  if is_squarer { height } else { aim.tallest(width, cost - 1) }
 }
