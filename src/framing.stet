@@ -3,12 +3,12 @@
 import ./basket { Side }
 import ./bounds { Bounds }
 import ./pattern { Pattern }
-import ./rect { Offset, Rect }
+import ./rect { Direction, Offset, Rect }
 
-// The width is in squares.
-pub data Framing { border: Offset = 0 }
+// The widths are in squares.
+pub data Framing { sashing: Offset = 0, border: Offset = 0 }
 
-pub fn Framing.is_wanted(self) -> Bool { @border > 0 }
+pub fn Framing.is_wanted(self) -> Bool { @sashing > 0 or @border > 0 }
 
 // How much wider and taller the whole quilt is than the layout that's searched for.
 pub fn Framing.rim(self) -> Int { 2 * @border }
@@ -27,7 +27,7 @@ pub fn Framing.strip_count(self) -> Size {
   if @border > 0 { 4 } else { 0 }
 }
 
-pub type Flaw = narrow_margin | off_center | bad_border
+pub type Flaw = narrow_margin | off_center | bad_border | too_close | sliver | too_many_pieces
 
 // The first `patch_count` pieces are the patches.
 pub fn Framing.check(self, pattern: Pattern, patch_count: Size) {
@@ -38,23 +38,32 @@ pub fn Framing.check(self, pattern: Pattern, patch_count: Size) {
   @check_margins(hull.left - pattern.quilt.left, pattern.quilt.right - hull.right)
   @check_margins(hull.top - pattern.quilt.top, pattern.quilt.bottom - hull.bottom)
   if @border > 0 { @check_border(pattern, patch_count, hull) }
+  if @sashing > 0 {
+    @check_bands(pattern, patch_count)
+    @check_filler(pattern, patch_count)
+  }
 }
 
 pub spec fn Framing.is_kept_by(self, pattern: Pattern, patch_count: Size) -> Bool {
-  if @border == 0 { return true }
+  if @sashing == 0 and @border == 0 { return true }
   if not (0 < patch_count <= pattern.pieces.size) { return false }
+  if @sashing > 0
+      and not (@has_bands(pattern, patch_count) and @has_no_slivers(pattern, patch_count)) {
+    return false
+  }
+
   every hull: Rect {
     if hull.is_around(pattern.pieces[..patch_count]) {
       @are_centered(hull.left - pattern.quilt.left, pattern.quilt.right - hull.right)
         and @are_centered(hull.top - pattern.quilt.top, pattern.quilt.bottom - hull.bottom)
-        and @has_border(pattern, patch_count, hull)
+        and (@border == 0 or @has_border(pattern, patch_count, hull))
     }
   }
 }
 
 // `near` is the left or the top margin, and `far` is the one opposite.
 spec fn Framing.are_centered(self, near: Int, far: Int) -> Bool {
-  near >= @border and (far == near or far == near + 1)
+  near >= @sashing + @border and (far == near or far == near + 1)
 }
 
 // The last four pieces are filler that covers all that's outside the middle, and the last four
@@ -68,16 +77,55 @@ spec fn Framing.has_border(self, pattern: Pattern, patch_count: Size, hull: Rect
     and right.right == top.right == bottom.right == pattern.quilt.right
     and top.top == pattern.quilt.top
     and bottom.bottom == pattern.quilt.bottom
-    and left.right == hull.left
-    and right.left == hull.right
-    and top.bottom == left.top == right.top == hull.top
-    and bottom.top == left.bottom == right.bottom == hull.bottom
+    and left.right == hull.left - @sashing
+    and right.left == hull.right + @sashing
+    and top.bottom == left.top == right.top == hull.top - @sashing
+    and bottom.top == left.bottom == right.bottom == hull.bottom + @sashing
     and min(min(left.width(), right.width()), min(top.height(), bottom.height())) >= @border
     and every k in 0..4 { pattern.steps[step + k].takes(piece + k) }
 }
 
+// At each seam, every patch on one side is the sashing's width clear of every patch on the other.
+spec fn Framing.has_bands(self, pattern: Pattern, patch_count: Size) -> Bool {
+  patch_count <= pattern.pieces.size and every step in pattern.steps {
+    every a in 0..patch_count {
+      every b in 0..patch_count {
+        if is_in(pattern, a, step.first) and is_in(pattern, b, step.second) {
+          match step.direction {
+            :beside => pattern.pieces[a].right + @sashing <= pattern.pieces[b].left
+            :below => pattern.pieces[a].bottom + @sashing <= pattern.pieces[b].top
+          }
+        }
+      }
+    }
+  }
+}
+
+// The part is this piece, or was sewn from a part that has it.
+spec fn is_in(pattern: Pattern, piece: Int, part: Size) -> Bool {
+  step = pattern.steps.get(part - pattern.pieces.size) else return part == piece
+  step.first < part
+    and step.second < part
+    and (is_in(pattern, piece, step.first) or is_in(pattern, piece, step.second))
+}
+
+// Leaving out the border, there's not too much filler, and no step sews on a sliver.
+spec fn Framing.has_no_slivers(self, pattern: Pattern, patch_count: Size) -> Bool {
+  end = if @border > 0 { pattern.pieces.size - 4 } else { pattern.pieces.size }
+  end - patch_count <= 2 * patch_count + 2 and every step in pattern.steps {
+    every n in patch_count..end {
+      is_on_patch = step.first < patch_count or step.second < patch_count
+      if step.takes(n) {
+        (pattern.pieces[n].width() >= @sashing or (is_on_patch and step.direction is :below))
+          and (pattern.pieces[n].height() >= @sashing
+            or (is_on_patch and step.direction is :beside))
+      }
+    }
+  }
+}
+
 fn Framing.check_margins(self, near: Int, far: Int) {
-  if near < @border { fail Flaw.narrow_margin }
+  if near < @sashing + @border { fail Flaw.narrow_margin }
   if far < near or far > near + 1 { fail Flaw.off_center }
 }
 
@@ -85,7 +133,7 @@ fn Framing.check_border(self, pattern: Pattern, patch_count: Size, hull: Rect) {
   (piece, step) = (pattern.pieces.size - 4, pattern.steps.size - 4)
   if piece < patch_count or step < 0 { fail Flaw.bad_border }
 
-  (quilt, middle) = (pattern.quilt, hull)
+  (quilt, middle) = (pattern.quilt, hull.grown(@sashing))
   if pattern.pieces[piece] != (Rect { ..middle, left: quilt.left, right: middle.left })
       or pattern.pieces[piece + 1] != (Rect { ..middle, left: middle.right, right: quilt.right })
       or pattern.pieces[piece + 2] != (Rect { ..quilt, bottom: middle.top })
@@ -95,5 +143,44 @@ fn Framing.check_border(self, pattern: Pattern, patch_count: Size, hull: Rect) {
       or pattern.steps[step + 2].first != piece + 2
       or pattern.steps[step + 3].second != piece + 3 {
     fail Flaw.bad_border
+  }
+}
+
+// Follows the steps, with the hull of each part's patches, if it has any.
+fn Framing.check_bands(self, pattern: Pattern, patch_count: Size) {
+  var hulls = List<Rect?>()
+  for n, piece in pattern.pieces {
+    hulls.push(if n < patch_count { piece } else { none })
+  }
+
+  for step in pattern.steps {
+    (first, second) = (hulls[step.first], hulls[step.second])
+    if first is some(a) and second is some(b) {
+      gap = if step.direction is :beside { b.left - a.right } else { b.top - a.bottom }
+      if gap < @sashing { fail Flaw.too_close }
+      hulls.push(a.union(b))
+    } else {
+      hulls.push(first else second)
+    }
+  }
+}
+
+fn Framing.check_filler(self, pattern: Pattern, patch_count: Size) {
+  end = pattern.pieces.size - @strip_count()
+  if end - patch_count > 2 * patch_count + 2 { fail Flaw.too_many_pieces }
+  for step in pattern.steps {
+    for (own, other) in [(step.first, step.second), (step.second, step.first)] {
+      if not (patch_count <= own < end) { continue }
+      (along, across) = sides(pattern.pieces[own], step.direction)
+      if across < @sashing or (along < @sashing and other >= patch_count) { fail Flaw.sliver }
+    }
+  }
+}
+
+// Returns a piece's lengths along a seam and across it.
+fn sides(piece: Rect, direction: Direction) -> (Int, Int) {
+  match direction {
+    :beside => (piece.height(), piece.width())
+    :below => (piece.width(), piece.height())
   }
 }

@@ -24,6 +24,11 @@ pub fn Rect.moved(self, across: Int, down: Int) -> Rect {
   Rect.at(@left + across, @top + down, @width(), @height())
 }
 
+// Returns it with `length` more squares all round.
+pub fn Rect.grown(self, length: Int) -> Rect {
+  Rect.at(@left - length, @top - length, @width() + 2 * length, @height() + 2 * length)
+}
+
 // Returns the smallest rectangle that holds them both.
 pub fn Rect.union(self, other: Rect) -> Rect {
   Rect {

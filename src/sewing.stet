@@ -1,8 +1,10 @@
 // Works out the filler and the sewing order for patches that have been placed. It cuts the quilt
 // along edge-to-edge seams until only pieces are left, and sewing is the same in reverse.
+part sashing
+
 import ./framing { Framing }
 import ./pattern { Pattern, Step }
-import ./rect { Direction, Rect }
+import ./rect { Direction, Offset, Rect }
 
 // The patches are in a pinwheel, or some other arrangement that no straight seam crosses.
 pub type NoSeam {}
@@ -15,18 +17,34 @@ pub fn plan(quilt: Rect, spots: [Rect]) -> Pattern {
 }
 
 // Centers the patches in the smallest quilt that has room for their frame, and is at least as wide
-// and as tall as `least`.
+// and as tall as `least`. Each spot includes the sashing along the right and bottom of its patch.
 pub fn plan_framed(least: Rect, spots: [Rect], framing: Framing) -> Pattern {
-  hull = rect.around(spots)
-  width = max(least.width(), hull.width() + 2 * framing.border)
-  height = max(least.height(), hull.height() + 2 * framing.border)
-  quilt = Rect.at(0, 0, width, height)
-  (across, down) = ((width - hull.width()) / 2 - hull.left, (height - hull.height()) / 2 - hull.top)
-  var planner = Planner { pieces: spots.map(spot => spot.moved(across, down)) }
-  patches = List.filled_by(spots.size, i => Size(i))
-  middle = planner.assemble(Strip { region: hull.moved(across, down), patches })
-  _ = planner.surround(middle, quilt)
+  layout = Strip { region: rect.around(spots), patches: List.filled_by(spots.size, i => i) }
+  if framing.sashing == 0 { return plan_bordered(least, layout, spots, framing) }
+
+  (group, sashing) = (Group.of(layout, spots), framing.sashing)
+  (quilt, hull) = center(least, group.width - sashing, group.height - sashing, framing)
+  middle = if framing.border > 0 { hull.grown(sashing) } else { quilt }
+  var planner = Planner { pieces: copy spots }
+  cells = planner.sash(group, Rect { ..middle, left: hull.left, top: hull.top }, sashing)
+  _ = planner.surround(planner.surround(cells, middle), quilt)
   planner.pattern(quilt)
+}
+
+// With no sashing, the middle is sewn as a quilt with no frame is.
+fn plan_bordered(least: Rect, layout: Strip, spots: [Rect], framing: Framing) -> Pattern {
+  (quilt, hull) = center(least, layout.region.width(), layout.region.height(), framing)
+  (across, down) = (hull.left - layout.region.left, hull.top - layout.region.top)
+  var planner = Planner { pieces: spots.map(spot => spot.moved(across, down)) }
+  _ = planner.surround(planner.assemble(Strip { ..layout, region: hull }), quilt)
+  planner.pattern(quilt)
+}
+
+// Returns the quilt, and where a hull of this size lies in it.
+fn center(least: Rect, width: Int, height: Int, framing: Framing) -> (Rect, Rect) {
+  margins = 2 * (framing.sashing + framing.border)
+  quilt = least.union(Rect.at(0, 0, width + margins, height + margins))
+  (quilt, Rect.at((quilt.width() - width) / 2, (quilt.height() - height) / 2, width, height))
 }
 
 fn Planner.pattern(take self, quilt: Rect) -> Pattern {
@@ -62,6 +80,10 @@ fn Planner.assemble(edit self, strip: Strip) -> Part {
 
   (direction, strips) = divide(strip, @pieces) else fail NoSeam {}
   parts = strips.map(each_strip => @assemble(each_strip))
+  @join_all(parts, direction)
+}
+
+fn Planner.join_all(edit self, parts: [Part], direction: Direction) -> Part {
   var sewn = parts[0]
   for part in parts[1..] { sewn = @join(sewn, part, direction) }
   sewn

@@ -80,8 +80,39 @@ test "whatever straight cuts made can be framed" (seed: u32) {
   }
 
   rng.shuffle(edit spots)
-  wanted = Framing { border: 1 + rng.below(3) }
-  pattern = plan_framed(Rect.at(0, 0, 1 + rng.below(30), 1 + rng.below(30)), spots, wanted)
-  pattern.check(basket_of(spots))
+  sashing = rng.below(4)
+  wanted = Framing { sashing, border: rng.below(3) + Int(sashing == 0) }
+
+  // Each spot has to hold the sashing. Some are then cut short, to leave gaps of every width.
+  scale = sashing + 1
+  enlarged = spots.map(spot => {
+    (width, height) = (scale * spot.width(), scale * spot.height())
+    (across, down) =
+      (rng.below(2) * rng.below(width - sashing), rng.below(2) * rng.below(height - sashing))
+    Rect.at(
+      scale * spot.left + rng.below(across + 1),
+      scale * spot.top + rng.below(down + 1),
+      width - across,
+      height - down,
+    )
+  })
+
+  pattern = plan_framed(Rect.at(0, 0, 1 + rng.below(60), 1 + rng.below(60)), enlarged, wanted)
+  pattern.check(
+    basket_of(enlarged.map(spot => Rect.at(0, 0, spot.width() - sashing, spot.height() - sashing)))
+  )
   wanted.check(pattern, spots.size)
+}
+
+test "patches that are as tall share the sashing below them" {
+  spots = [Rect.at(0, 0, 3, 3), Rect.at(3, 0, 4, 3)]
+  expect plan_framed(Rect.at(0, 0, 1, 1), spots, Framing { sashing: 1 }).pieces == [
+    Rect.at(1, 1, 2, 2),
+    Rect.at(4, 1, 3, 2),
+    Rect.at(3, 1, 1, 2),
+    Rect.at(7, 1, 1, 2),
+    Rect.at(1, 3, 7, 1),
+    Rect.at(0, 1, 1, 3),
+    Rect.at(0, 0, 8, 1),
+  ]
 }
