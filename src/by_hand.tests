@@ -2,41 +2,45 @@
 // program.
 import ./basket { Basket, Patch }
 import ./bounds { Bounds }
+import ./framing { Framing }
 
 type Laid { number: Size, width: Int, height: Int, left: Int = 0 }
 
 // Returns the width and the height of each allowed quilt that plain rows or columns make.
-pub fn quilts(basket: Basket, across: Bounds, down: Bounds) -> List<(Int, Int)> {
+pub fn quilts(basket: Basket, across: Bounds, down: Bounds, sashing: Int = 0) -> List<(Int, Int)> {
   swapped = basket.patches.map(patch => Patch { ..patch, width: patch.height, height: patch.width })
-  columns = row_quilts(Basket { ..basket, patches: swapped }, down, across)
-  row_quilts(basket, across, down) + columns.map(((height, width)) => (width, height))
+  columns = row_quilts(Basket { ..basket, patches: swapped }, down, across, sashing)
+  row_quilts(basket, across, down, sashing) + columns.map(((height, width)) => (width, height))
 }
 
-// The same, for whole quilts whose rows or columns are laid inside a margin.
+// The same, for whole quilts whose rows or columns are laid to any width inside the margins.
 pub fn framed_quilts(
   basket: Basket,
   across: Bounds,
   down: Bounds,
-  margin: Int,
+  framing: Framing,
 ) -> List<(Int, Int)> {
-  if min(across.high, down.high) <= 2 * margin { return [] }
-  quilts(basket, Bounds { high: across.high - 2 * margin }, Bounds { high: down.high - 2 * margin })
-    .map(
-      ((width, height)) => (max(width + 2 * margin, across.low), max(height + 2 * margin, down.low))
-    )
+  margins = 2 * (framing.sashing + framing.border)
+  if min(across.high, down.high) <= margins { return [] }
+  quilts(
+    basket,
+    Bounds { high: across.high - margins },
+    Bounds { high: down.high - margins },
+    framing.sashing,
+  ).map(((width, height)) => (max(width + margins, across.low), max(height + margins, down.low)))
 }
 
-fn row_quilts(basket: Basket, across: Bounds, down: Bounds) -> List<(Int, Int)> {
+fn row_quilts(basket: Basket, across: Bounds, down: Bounds, sashing: Int) -> List<(Int, Int)> {
   var sizes = List<(Int, Int)>()
   for width in across.low..=across.high {
-    height = height_of_rows(basket, width) else continue
+    height = height_of_rows(basket, width, sashing) else continue
     if height <= down.high { sizes.push((width, max(height, down.low))) }
   }
 
   sizes
 }
 
-fn height_of_rows(basket: Basket, width: Int) -> Int? {
+fn height_of_rows(basket: Basket, width: Int, sashing: Int) -> Int? {
   var patches = List<Laid>()
   for number, patch in basket.patches {
     (long, short) = (max(patch.width, patch.height), min(patch.width, patch.height))
@@ -56,7 +60,7 @@ fn height_of_rows(basket: Basket, width: Int) -> Int? {
   var rows = List<List<Laid>>()
   for patch in patches.sorted_by(each => (-each.height, -each.width, each.number)) {
     if rows.last() is some(row) and row.last() is some(before) {
-      left = before.left + before.width + Int(are_kept_apart(basket, before, patch))
+      left = before.left + before.width + max(sashing, Int(are_kept_apart(basket, before, patch)))
       if left + patch.width <= width {
         rows[rows.size - 1].push(Laid { ..patch, left })
         continue
@@ -67,7 +71,10 @@ fn height_of_rows(basket: Basket, width: Int) -> Int? {
   }
 
   var height = rows.sum(row => row[0].height)
-  for i in 1..rows.size { height += Int(needs_strip(basket, rows[i - 1], rows[i])) }
+  for i in 1..rows.size {
+    height += max(sashing, Int(needs_strip(basket, rows[i - 1], rows[i])))
+  }
+
   height
 }
 

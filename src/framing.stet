@@ -1,6 +1,6 @@
 // The frame that the quilter asked for, and the rules that it adds to a pattern's. As with those,
 // `check` decides whether a pattern is shown, and is proved to accept none that breaks a rule.
-import ./basket { Side }
+import ./basket { Basket, Patch, Side }
 import ./bounds { Bounds }
 import ./pattern { Pattern }
 import ./rect { Direction, Offset, Rect }
@@ -11,7 +11,20 @@ pub data Framing { sashing: Offset = 0, border: Offset = 0 }
 pub fn Framing.is_wanted(self) -> Bool { @sashing > 0 or @border > 0 }
 
 // How much wider and taller the whole quilt is than the layout that's searched for.
-pub fn Framing.rim(self) -> Int { 2 * @border }
+pub fn Framing.rim(self) -> Int { @sashing + 2 * @border }
+
+// Returns the patches to search with, each enlarged by the sashing along its right and bottom
+// sides, or none if one is then too large for any quilt. Sashing keeps every two patches apart.
+pub fn Framing.enlarge(self, basket: Basket) -> Basket? {
+  if @sashing == 0 { return basket }
+  var patches = List<Patch>()
+  for patch in basket.patches {
+    (width, height) = (try Side.of(patch.width + @sashing), try Side.of(patch.height + @sashing))
+    patches.push(Patch { ..patch, width, height })
+  }
+
+  Basket { patches }
+}
 
 // Returns the lengths that the layout may have along one side, or none if the frame leaves no room.
 pub fn Framing.inside(self, whole: Bounds) -> Bounds? {

@@ -1,4 +1,4 @@
-// quilt [FILE] [--width N] [--height N] [--border N] [--effort N]
+// quilt [FILE] [--width N] [--height N] [--sashing N] [--border N] [--effort N]
 //
 // Reads a list of patches, and prints a layout for them and the order in which to sew it.
 import cli
@@ -20,6 +20,7 @@ data Options {
   file: cli.FileOrDash?,  // the list of patches, which is otherwise read from standard input
   width: Bounds?,  // the quilt's width in squares, such as 40, 30-40, or 30- for at least 30
   height: Bounds?,  // the quilt's height in squares, such as 40, 30-40, or 30- for at least 30
+  sashing: Offset = 0,  // the least width of plain strips between and round the patches, in squares
   border: Offset = 0,  // the least width of a border round the outside, in squares
   effort: Effort = 2,  // how hard to search, where 10 takes about a second on four cores
 }
@@ -28,6 +29,7 @@ Options is cli.Cli {
   file as "FILE",
   width as "--width SQUARES",
   height as "--height SQUARES",
+  sashing as "--sashing SQUARES",
   border as "--border SQUARES"
 }
 
@@ -43,7 +45,12 @@ fn report(failure: Failure, message: Str) -> u8 {
 
 fn describe(goal: Goal) -> Text {
   size = "a quilt that's {goal.width} wide and {goal.height} tall"
-  if goal.framing.border == 0 { size } else { "{size}, with a border of {goal.framing.border}" }
+  match (goal.framing.sashing, goal.framing.border) {
+    (0, 0) => size
+    (sashing, 0) => "{size}, with sashing of {sashing}"
+    (0, border) => "{size}, with a border of {border}"
+    (sashing, border) => "{size}, with sashing of {sashing} and a border of {border}"
+  }
 }
 
 fn main() -> u8 {
@@ -57,7 +64,7 @@ fn main() -> u8 {
     width: options.width else Bounds {},
     height: options.height else Bounds {},
     effort: options.effort,
-    framing: Framing { border: options.border },
+    framing: Framing { sashing: options.sashing, border: options.border },
   }
 
   packing = packer.pack(wanted, goal) catch e {

@@ -144,7 +144,7 @@ test "a border is four strips, which are listed and sewn last" with scenarios {
   with_tool(() => {
     expect run_command("--border 2", input: "patch plaid 4x3 red upright\n")
       == CommandResult { stdout: bordered_pattern }
-    expect run_command("shirts --border 0") == CommandResult { stdout: shirts_pattern }
+    expect run_command("shirts --sashing 0 --border 0") == CommandResult { stdout: shirts_pattern }
   })
 }
 
@@ -164,6 +164,42 @@ test "a message that there's no layout names the frame" with scenarios {
     }
 
     expect run_command("shirts --border 4096").stderr.contains("can't be sewn")
+    expect run_command("shirts --sashing 4095").stderr.ends_with("tall, with sashing of 4095\n")
+    expect run_command("shirts --sashing 2000 --border 1").stderr
+      .ends_with("tall, with sashing of 2000 and a border of 1\n")
+  })
+}
+
+test "sashing needs room between the patches and all round them" with scenarios {
+  list = "patch plaid 5x3 red upright\npatch gingham 4x1 red upright\napart red red\n"
+  with_tool(() => {
+    printed = run_command("--sashing 2 --width 9 --height 10", input: list).stdout
+    expect reader.read_back(printed, basket.parse(list)).filler == 71
+    expect run_command("--sashing 2 --width 9 --height 9", input: list) == CommandResult {
+      exit_code: 1,
+      stderr: "quilt: these patches can't be sewn into a quilt that's 9 wide and 9 tall, with sashing of 2\n",
+    }
+  })
+}
+
+test "the limit of 4,096 squares is on the whole quilt" with scenarios {
+  with_tool(() => {
+    options = "--sashing 1000 --border 1047"
+    expect run_command(options, input: "patch a 2x2 red").stdout
+      .starts_with("The quilt is 4096 wide and 4096 tall")
+    expect run_command(options, input: "patch a 2x3 red").stderr.contains("can't be sewn")
+  })
+}
+
+test "a framed quilt's drawing, table and sewing order all show one quilt" (seed: u32)
+    with scenarios {
+  var rng = random.new(seed)
+  wanted = model.random_basket(edit rng, 12, [3, 9, 300][rng.below(3)])
+  (sashing, border) = (rng.below(5), rng.below(3))
+  with_tool(() => {
+    options = "--effort 0 --sashing {sashing} --border {border} --width {1 + rng.below(60)}-"
+    printed = run_command(options, input: list_of(wanted)).stdout
+    _ = reader.read_back(printed, wanted, if border > 0 { 4 } else { 0 })
   })
 }
 
@@ -242,7 +278,7 @@ test "a bad option exits with 2" with scenarios {
 }
 
 test "a frame's width has to be a whole number from 0 to 4096" with scenarios {
-  (option, width) = ("--border", each("4097", "-1", "1.5", "2-3", "wide", ""))
+  (option, width) = (each("--sashing", "--border"), each("4097", "-1", "1.5", "2-3", "wide", ""))
   with_tool(() => {
     ran = run_command("shirts {option} {width}")
     expect ran.exit_code == 2 and ran.stdout == "" and ran.stderr.contains(option)

@@ -74,8 +74,9 @@ fn divides(spots: [Spot], is_before: fn(Spot) -> Bool, is_after: fn(Spot) -> Boo
 }
 
 // Returns the smallest rectangles that hold all of the patches, by joining every two sets of them
-// in both directions. It manages more patches than `fits_somehow`, but keeps none apart.
-pub fn smallest_quilts(patches: [Patch]) -> List<(Int, Int)> {
+// in both directions. It manages more patches than `fits_somehow`, but keeps none apart. Each
+// seam has a band of `sashing` squares.
+pub fn smallest_quilts(patches: [Patch], sashing: Int = 0) -> List<(Int, Int)> {
   var by_set = List.filled(1 << patches.size, List<(Int, Int)>())
   for set in 1..by_set.size {
     var found = if set.is_power_of_two() { sizes(patches[set.trailing_zeros()]) } else { [] }
@@ -83,7 +84,7 @@ pub fn smallest_quilts(patches: [Patch]) -> List<(Int, Int)> {
       if half & set != half { continue }
       for (w1, h1) in by_set[half] {
         for (w2, h2) in by_set[set - half] {
-          found.extend([(w1 + w2, max(h1, h2)), (max(w1, w2), h1 + h2)])
+          found.extend([(w1 + sashing + w2, max(h1, h2)), (max(w1, w2), h1 + sashing + h2)])
         }
       }
     }

@@ -69,8 +69,9 @@ fn pack_framed(basket: Basket, goal: Goal, max_work: Int) -> Packing {
   framing = goal.framing
   width = framing.inside(goal.width) else fail NoLayout.impossible
   height = framing.inside(goal.height) else fail NoLayout.impossible
+  enlarged = framing.enlarge(basket) else fail NoLayout.impossible
   inner = Goal { width, height, effort: goal.effort }
-  layout = find_either_way(basket, inner, max_work, Aim { rim: framing.rim() })
+  layout = find_either_way(enlarged, inner, max_work, Aim { rim: framing.rim() })
 
   least = Rect.at(0, 0, goal.width.low, goal.height.low)
   Packing { pattern: sewing.plan_framed(least, layout.spots, framing), is_best: layout.is_best }

@@ -276,16 +276,20 @@ test "it packs the sample list as the plain packer does" {
   expect_plain_run(wanted, Goal { effort: 0, width: least, height: least }, 5_000_000)
 }
 
-fn random_framing(edit rng: random.Rng) -> Framing { Framing { border: 1 + rng.below(4) } }
+fn random_framing(edit rng: random.Rng) -> Framing {
+  sashing = [0, 1, 3, 70][rng.below(4)]
+  Framing { sashing, border: rng.below(4) + Int(sashing == 0) }
+}
 
 test "a framed quilt that's called the best is as small as any that joining sets finds" (
   seed: u32,
 ) {
-  var rng = random.new(seed)
-  (wanted, framing) = (model.random_basket(edit rng, 6, 8), random_framing(edit rng))
-  (across, down) = (model.random_bounds(edit rng, 8), model.random_bounds(edit rng, 8))
-  margin = framing.border
-  expected = model.smallest_quilts(wanted.patches)
+  var rng = random.new(seed), wanted = model.random_basket(edit rng, 6, 8)
+  framing = random_framing(edit rng)
+  (side, margin) = (8 + framing.sashing, framing.sashing + framing.border)
+  (across, down) = (model.random_bounds(edit rng, side), model.random_bounds(edit rng, side))
+  if framing.sashing > 0 { model.add_random_rules(edit rng, edit wanted) }
+  expected = model.smallest_quilts(wanted.patches, framing.sashing)
     .map(
       ((width, height)) => (max(width + 2 * margin, across.low), max(height + 2 * margin, down.low))
     )
@@ -303,14 +307,30 @@ test "a framed quilt that's called the best is as small as any that joining sets
   }
 }
 
-test "a framed quilt never does worse than plain rows or columns inside its margins" (seed: u32) {
+// The bounds often leave just enough room for plain rows or columns, or are a bed's size.
+fn random_framed_request(seed: u32) -> (Basket, Goal) {
   var rng = random.new(seed)
-  ((wanted, plain_goal), framing) = (random_request(seed), random_framing(edit rng))
-  margin = framing.border
-  width = Bounds { ..plain_goal.width, high: plain_goal.width.high + 2 * margin }
-  height = Bounds { ..plain_goal.height, high: plain_goal.height.high + 2 * margin }
-  least = by_hand.framed_quilts(wanted, width, height, margin).map(size => size.0 * size.1).min()
-  if least is some(area) {
-    expect pack(wanted, Goal { effort: 0, width, height, framing }).pattern.quilt.area() <= area
+  (side, framing) = ([3, 9, 60][rng.below(3)], random_framing(edit rng))
+  var wanted = model.random_basket(edit rng, [4, 30][rng.below(2)], side)
+  model.add_random_rules(edit rng, edit wanted)
+  var width = model.random_bounds(edit rng, side + framing.sashing)
+  var height = model.random_bounds(edit rng, side + framing.sashing)
+  if rng.below(3) > 0
+      and rng.choice(by_hand.framed_quilts(wanted, width, height, framing)) is some(size) {
+    (width, height) = (Bounds { ..width, high: size.0 }, Bounds { ..height, high: size.1 })
+    if rng.below(2) == 0 { width = exactly(size.0 + rng.below(2 * side)) }
+    if rng.below(2) == 0 { height = exactly(size.1 + rng.below(2 * side)) }
+  }
+
+  (wanted, Goal { effort: 0, width, height, framing })
+}
+
+fn exactly(length: Int) -> Bounds { Bounds { low: length, high: length } }
+
+test "a framed quilt never does worse than plain rows or columns inside its margins" (seed: u32) {
+  (wanted, goal) = random_framed_request(seed)
+  quilts = by_hand.framed_quilts(wanted, goal.width, goal.height, goal.framing)
+  if quilts.map(size => size.0 * size.1).min() is some(area) {
+    expect pack(wanted, goal).pattern.quilt.area() <= area
   }
 }
