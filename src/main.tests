@@ -148,6 +148,52 @@ test "a border is four strips, which are listed and sewn last" with scenarios {
   })
 }
 
+const centered_pattern = """
+  The quilt is 7 wide and 9 tall, and needs 55 squares of filler.
+  No layout of a size that you allowed needs less.
+
+  ┌───────────────────────────┐
+  │░░░░░░░░░░░░░░░░░░░░░░░░░░░│
+  │░░░░░░░░░░░░f3░░░░░░░░░░░░░│
+  │░░░░░░░░░░░░░░░░░░░░░░░░░░░│
+  ├───────┬───────┬───────────┤
+  │░░░░░░░│       │░░░░░░░░░░░│
+  │░░░░░░░│       │░░░░░░░░░░░│
+  │░░░░░░░│   A   │░░░░░░░░░░░│
+  │░░f1░░░│ denim │░░░░f2░░░░░│
+  │░░░░░░░│ blue  │░░░░░░░░░░░│
+  │░░░░░░░│       │░░░░░░░░░░░│
+  │░░░░░░░│       │░░░░░░░░░░░│
+  ├───────┴───────┴───────────┤
+  │░░░░░░░░░░░░░░░░░░░░░░░░░░░│
+  │░░░░░░░░░░░░░░░░░░░░░░░░░░░│
+  │░░░░░░░░░░░░f4░░░░░░░░░░░░░│
+  │░░░░░░░░░░░░░░░░░░░░░░░░░░░│
+  │░░░░░░░░░░░░░░░░░░░░░░░░░░░│
+  └───────────────────────────┘
+
+  Piece  Name    Color  Size  Column  Row
+  A      denim   blue   2x4        3    3  turned
+  f1     border  plain  2x4        1    3
+  f2     border  plain  3x4        5    3
+  f3     border  plain  7x2        1    1
+  f4     border  plain  7x3        1    7
+
+  Sewing order
+  1. Sew A (denim) to the right of f1 with a seam of 4, to make block 1 (4x4).
+  2. Sew f2 to the right of block 1 with a seam of 4, to make block 2 (7x4).
+  3. Sew block 2 below f3 with a seam of 7, to make block 3 (7x6).
+  4. Sew f4 below block 3 with a seam of 7, to make the quilt (7x9).
+
+  """
+
+test "a patch is turned and centered to leave the widest narrowest margin" with scenarios {
+  with_tool(() => {
+    expect run_command("--border 1 --width 7 --height 9", input: "patch denim 4x2 blue\n")
+      == CommandResult { stdout: centered_pattern }
+  })
+}
+
 test "the least filler in the whole quilt wins, and not the smallest middle" with scenarios {
   list = ["bib", "cuff", "collar", "pocket", "yoke"].map(name => "patch {name} 2x2 red\n").join("")
   with_tool(() => {

@@ -1,6 +1,6 @@
 // Packs a basket, by many short searches in the sizes that would beat the best layout so far. If
 // plain rows or columns do better than all of those, it takes them instead.
-import ./aim { Aim }
+import ./aim { Aim, unframed }
 import ./basket { Basket }
 import ./bounds { Bounds }
 import ./crew { Progress }
@@ -8,7 +8,7 @@ import ./framing { Framing }
 import ./order { Order }
 import ./pattern { Pattern }
 import ./plain_rows
-import ./rect { Rect }
+import ./rect { Offset, Rect }
 import ./search { Search }
 import ./sewing
 import ./sizes { Counts, Sizes }
@@ -60,7 +60,7 @@ pub fn pack(basket: Basket, goal: Goal) -> Packing {
 }
 
 fn pack_plain(basket: Basket, goal: Goal, max_work: Int) -> Packing {
-  layout = find_either_way(basket, goal, max_work, Aim {})
+  layout = find_either_way(basket, goal, max_work, unframed)
   Packing { pattern: sewing.plan(layout.quilt, layout.spots), is_best: layout.is_best }
 }
 
@@ -71,10 +71,36 @@ fn pack_framed(basket: Basket, goal: Goal, max_work: Int) -> Packing {
   height = framing.inside(goal.height) else fail NoLayout.impossible
   enlarged = framing.enlarge(basket) else fail NoLayout.impossible
   inner = Goal { width, height, effort: goal.effort }
-  layout = find_either_way(enlarged, inner, max_work, Aim { rim: framing.rim() })
+  layout = find_inner(enlarged, inner, max_work, framing.rim())
 
   least = Rect.at(0, 0, goal.width.low, goal.height.low)
   Packing { pattern: sewing.plan_framed(least, layout.spots, framing), is_best: layout.is_best }
+}
+
+// Only the smallest quilt that's allowed can have room to spare both ways, since any other would be
+// trimmed. So that's the only one whose narrowest margin can be widened.
+fn find_inner(basket: Basket, goal: Goal, max_work: Int, rim: Offset) -> Layout {
+  room = Rect.at(0, 0, goal.width.low, goal.height.low)
+  (across, down) = (Bounds { high: goal.width.low }, Bounds { high: goal.height.low })
+  layout = if plain_rows.lay(basket, across, down, 0, :widest_margin(room)) is some(spots) {
+    Layout { quilt: room, spots, is_best: true }
+  } else {
+    find_either_way(basket, goal, max_work, :least_filler(rim))
+  }
+
+  if layout.quilt != room { return layout }
+  within = Goal { ..goal, width: across, height: down }
+  if room.width() > room.height() {
+    widen_margins(basket.transposed(), within.transposed(), max_work, layout.transposed())
+      .transposed()
+  } else {
+    widen_margins(basket, within, max_work, layout)
+  }
+}
+
+fn widen_margins(basket: Basket, goal: Goal, max_work: Int, layout: Layout) -> Layout {
+  (_, progress) = search_sizes(basket, goal, max_work, :widest_margin(layout.quilt), layout.spots)
+  Layout { ..layout, spots: progress.spots }
 }
 
 // The search is much worse at wide quilts than at tall ones, since it finishes each row first. So
@@ -95,7 +121,7 @@ fn Layout.transposed(self) -> Layout {
   Layout { ..self, quilt: @quilt.transposed(), spots: @spots.map(spot => spot.transposed()) }
 }
 
-fn find_layout(basket: Basket, goal: Goal, max_work: Int, aim: Aim = Aim {}) -> Layout {
+fn find_layout(basket: Basket, goal: Goal, max_work: Int, aim: Aim = unframed) -> Layout {
   (search, searched) = search_sizes(basket, goal, max_work, aim)
   var progress = searched
   try_plain_rows(basket, goal, search, edit progress)
@@ -131,7 +157,8 @@ fn search_sizes(
   basket: Basket,
   goal: Goal,
   max_work: Int,
-  aim: Aim = Aim {},
+  aim: Aim = unframed,
+  to_beat: [Rect] = [],
 ) -> (Search, Progress) {
   claim is_trustworthy(result.1.sizes, result.0)
 
@@ -146,7 +173,8 @@ fn search_sizes(
     aim: aim,
   )
 
-  var progress = Progress { sizes, order: Order.new(shapes) }
+  var progress = Progress { sizes, order: Order.new(shapes), spots: to_beat }
+  if not to_beat.is_empty() { progress.sizes.improve(to_beat) }
   loop {
     (search, progress) = crew.run(search, progress)
     if search.is_complete() or not progress.sizes.is_finished() { return (search, progress) }

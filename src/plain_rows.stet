@@ -2,7 +2,7 @@
 //
 // There can be thousands of widths to try, so the patches aren't laid one by one for each. They're
 // put in one endless line, which is cut into rows.
-import ./aim { Aim }
+import ./aim { Aim, unframed }
 import ./basket { Basket, Patch, Side, max_side }
 import ./bounds { Bounds }
 import ./foes { Foes }
@@ -15,12 +15,12 @@ pub fn lay(
   across: Bounds,
   down: Bounds,
   max_cost: Int,
-  aim: Aim = Aim {},
+  aim: Aim = unframed,
 ) -> List<Rect>? {
   foes = Foes.new(basket)
   (poses, swapped) = (poses_of(basket.patches), poses_of(basket.transposed().patches))
   in_rows = best_fit(poses, foes, across, down, max_cost, aim)
-  in_columns = best_fit(swapped, foes, down, across, in_rows?.cost else max_cost, aim)
+  in_columns = best_fit(swapped, foes, down, across, in_rows?.cost else max_cost, aim.transposed())
   if in_columns is some(fit) and is_better(fit, than: in_rows) {
     return spots_in(fit.rows, swapped, foes).map(spot => spot.transposed())
   }
@@ -70,7 +70,7 @@ fn best_fit(
   aim: Aim,
 ) -> Fit? {
   // Narrower rows are sometimes shorter too, and would then leave a frame a wider margin.
-  narrowest = if aim.is_framed() { 1 } else { across.low }
+  narrowest = if aim == unframed { across.low } else { 1 }
   turning_widths = Set.of(poses.map(pose => pose.quilt_widths.low))
   var line = Line.new(poses, foes, narrowest), best: Fit? = none
   for width in narrowest..=across.high {

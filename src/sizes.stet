@@ -1,7 +1,7 @@
 // Chooses the quilt's size for each search. It's one that would beat the best layout so far, until
 // every such size is ruled out or the effort is spent.
 import random
-import ./aim { Aim }
+import ./aim { Aim, unframed }
 import ./basket { Basket, Side }
 import ./bounds { Bounds }
 import ./rect { Rect }
@@ -11,8 +11,8 @@ import ./stock { Stock }
 const min_attempts = 24
 
 // A short list's searches are so brief that all of those can give up. So until it has a layout, it
-// gets a hundredth of a unit of effort.
-const min_work_for_layout = 10_000_000
+// gets a hundredth of a unit of effort. Any list gets as much for its margins.
+const min_work = 10_000_000
 
 // A width that might still give a better layout, at a height from `lowest` to `tallest`.
 type OpenWidth { width: u16, lowest: u16, tallest: u16, attempts: Int = 0 }
@@ -60,13 +60,24 @@ spec fn Sizes.is_wanted(self, width: Int, height: Int) -> Bool {
     and beats(width, height, @best, @aim)
 }
 
-// A better quilt is smaller, with its frame, or else it's the same size and squarer.
+// A better quilt is smaller, with its frame, or else it's the same size and squarer. Once the size
+// is settled, a better layout has a wider narrowest margin.
 spec fn beats(width: Int, height: Int, best: Rect?, aim: Aim) -> Bool {
   quilt = best else return true
-  area = (width + aim.rim) * (height + aim.rim)
-  best_area = (quilt.width() + aim.rim) * (quilt.height() + aim.rim)
-  area < best_area
-    or (area == best_area and (width - height).abs() < (quilt.width() - quilt.height()).abs())
+  match aim {
+    :least_filler(rim) => {
+      (area, best_area) =
+        ((width + rim) * (height + rim), (quilt.width() + rim) * (quilt.height() + rim))
+      area < best_area
+        or (area == best_area and (width - height).abs() < (quilt.width() - quilt.height()).abs())
+    }
+    :widest_margin(room) =>
+      margin(room, width, height) > margin(room, quilt.width(), quilt.height())
+  }
+}
+
+spec fn margin(room: Rect, width: Int, height: Int) -> Int {
+  min((room.width() - width).floor_div(2), (room.height() - height).floor_div(2))
 }
 
 spec fn is_open(widths: [OpenWidth], width: Int, height: Int) -> Bool {
@@ -89,7 +100,7 @@ pub fn Sizes.new(
   height: Bounds,
   counts: Counts,
   max_work: Int,
-  aim: Aim = Aim {},
+  aim: Aim = unframed,
 ) -> Sizes {
   claim result.basket == stock.basket and result.width == width and result.height == height
   claim result.aim == aim and result.best is none and result.failures == []
@@ -153,14 +164,20 @@ fn close_widths(edit widths: List<OpenWidth>, best: Rect?, aim: Aim) {
 }
 
 pub fn Sizes.has_next(self) -> Bool {
-  is_owed_more = @attempts < min_attempts or (@best is none and @work_done < min_work_for_layout)
+  is_owed_more = match @aim {
+    :least_filler(_) => @attempts < min_attempts or (@best is none and @work_done < min_work)
+    :widest_margin(_) => @work_done < min_work
+  }
+
   not @is_finished() and (@work_done < @max_work or is_owed_more)
 }
 
 // Returns the next search to make, once the last one has been charged for.
 pub fn Sizes.next(edit self) -> Attempt? {
   if not @has_next() { return none }
-  (position, height) = if @best is none and @attempts < min_attempts {
+  (position, height) = if @aim is :widest_margin(_) {
+    @largest_size()  // It holds every layout that would beat the best.
+  } else if @best is none and @attempts < min_attempts {
     @roomy_size()
   } else {
     @random_size()
@@ -185,6 +202,10 @@ fn Sizes.roomy_size(self) -> (Size, Side) {
     if height <= open.tallest { return (position, height) }
   }
 
+  @largest_size()
+}
+
+fn Sizes.largest_size(self) -> (Size, Side) {
   largest =
     @widths.find_max_by(open => Int(open.width) * open.tallest) else panic("no width is open")
   (largest, @widths[largest].tallest)
@@ -246,5 +267,5 @@ fn tallest_to_beat(quilt: Rect, width: Side, aim: Aim) -> Int {
   cost = aim.cost(quilt.width(), quilt.height())
   height = aim.tallest(width, cost)
   is_squarer = (width - height).abs() < (quilt.width() - quilt.height()).abs()
-  if is_squarer { height } else { aim.tallest(width, cost - 1) }
+  if is_squarer and aim is :least_filler(_) { height } else { aim.tallest(width, cost - 1) }
 }
