@@ -54,8 +54,10 @@ fn shape_advice(basket: Basket, goal: Goal, quilt: Rect) -> Text {
   shorter = min(quilt.width(), quilt.height())
   is_strip = max(quilt.width(), quilt.height()) > 2 * shorter
 
-  // This is the shorter side of a quilt that's half as long again as it's wide.
-  side = (basket.area() * 2 / 3).isqrt()
+  // This is the shorter side of a quilt that's half as long again as it's wide, inside its frame.
+  sashing = goal.framing.sashing
+  area = basket.patches.sum(patch => (patch.width + sashing) * (patch.height + sashing))
+  side = (area * 2 / 3).isqrt() + goal.framing.rim()
   if goal.has_bounds() or not is_strip or side <= shorter { return "" }
   "For a squarer quilt, try --width {side}- --height {side}-\n"
 }

@@ -265,6 +265,20 @@ test "a long strip comes with advice, which gives a squarer quilt" with scenario
   })
 }
 
+test "the advice for a squarer quilt allows for sashing and a border" with scenarios {
+  list = List.filled_by(7, i => "patch p{i} 30x20 red upright\n").join("")
+  with_tool(() => {
+    expect run_command("--sashing 2 --border 1", input: list).stdout.lines()[..3] == [
+      "The quilt is 36 wide and 158 tall, and needs 1,488 squares of filler.",
+      "No layout needs less.",
+      "For a squarer quilt, try --width 61- --height 61-",
+    ]
+
+    expect run_command("--sashing 2 --border 1 --width 61- --height 61-", input: list).stdout
+      .starts_with("The quilt is 68 wide and 92 tall")
+  })
+}
+
 fn list_of(wanted: Basket) -> Text {
   wanted.patches
     .map(patch => {
