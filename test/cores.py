@@ -37,7 +37,13 @@ def generate(number):
     # With only one width, some searches are longer than a scout may go.
     side = max(high, math.isqrt(sum(w * h for w, h, _, _ in patches)))
     bounds = [[], ["--width", f"{side}"], ["--width", f"{side * 3 // 4}-", "--height", f"{side * 3 // 4}-"]]
-    return "\n".join(lines), ["--effort", "1", *bounds[number % len(bounds)]]
+    options = bounds[number % len(bounds)]
+
+    # The last of every four rounds is framed, with room to spare for its margins.
+    if number // len(KINDS) % 4 == 3:
+        bed = f"{side * 3 // 2 + 8}-"
+        options = ["--sashing", f"{number % 2}", "--border", "2", "--width", bed, "--height", bed]
+    return "\n".join(lines), ["--effort", "1", *options]
 
 
 def pack(text, options, cores):
@@ -52,7 +58,7 @@ def pack(text, options, cores):
 
 # The runs compete for the cores, so that threads are held up at times that no test could plan.
 with ThreadPoolExecutor(4) as pool:
-    for number in range(int(sys.argv[1]) if len(sys.argv) > 1 else 3 * len(KINDS)):
+    for number in range(int(sys.argv[1]) if len(sys.argv) > 1 else 4 * len(KINDS)):
         text, options = generate(number)
         alone, *together = pool.map(lambda cores: pack(text, options, cores), [1, 2, 3, 4])
         for cores, output in enumerate(together, 2):

@@ -12,7 +12,56 @@ STEP = re.compile(
 )
 
 
-def sew(patches, apart, options, max_filler_percent=100):
+def option(options, name):
+    return int(options[options.index(name) + 1]) if name in options else 0
+
+
+def edges(rects):
+    """Returns the left, top, right and bottom of the smallest rectangle that holds them all."""
+    return (
+        min(x for x, _, _, _ in rects), min(y for _, y, _, _ in rects),
+        max(x + w for x, _, w, _ in rects), max(y + h for _, y, _, h in rects),
+    )
+
+
+def check_frame(pieces, patch_count, steps, width, height, sashing, border):
+    """`pieces` is the table, by label. Each step is its two parts, its place and what it makes.
+    Returns the narrowest margin."""
+    labels = list(pieces)
+    patches = {label: pieces[label] for label in labels[:patch_count]}
+    left, top, right, bottom = edges(patches.values())
+    assert min(left, top) >= sashing + border
+    assert width - right - left in (0, 1) and height - bottom - top in (0, 1)
+    margin = min(left, top)
+
+    if border:
+        left, top, right, bottom = left - sashing, top - sashing, right + sashing, bottom + sashing
+        labels, strips = labels[:-4], labels[-4:]
+        assert [pieces[strip] for strip in strips] == [
+            (0, top, left, bottom - top), (right, top, width - right, bottom - top),
+            (0, 0, width, top), (0, bottom, width, height - bottom),
+        ]
+        assert all(strip in step[:2] for strip, step in zip(strips, steps[-4:]))
+
+    if sashing:
+        filler, hulls = set(labels[patch_count:]), dict(patches)
+        assert len(filler) <= 2 * patch_count + 2
+        for first, second, place, made in steps:
+            way = int(place == "below")
+            for own, other in [(first, second), (second, first)]:
+                if own in filler:
+                    assert pieces[own][2 + way] >= sashing, own
+                    assert pieces[own][3 - way] >= sashing or other in patches, own
+            held = [hulls[part] for part in (first, second) if part in hulls]
+            if len(held) == 2:
+                assert held[0][way] + held[0][2 + way] + sashing <= held[1][way], made
+            if held:
+                x, y, far_x, far_y = edges(held)
+                hulls[made] = (x, y, far_x - x, far_y - y)
+    return margin
+
+
+def sew(patches, apart, options, max_filler_percent=100, min_margin=0):
     """Each patch is a name, a width, a height, a color and whether it's upright. Returns the quilt's
     width and height."""
     lines = [f"patch {n} {w}x{h} {c} {'upright' * up}" for n, w, h, c, up in patches]
@@ -28,6 +77,7 @@ def sew(patches, apart, options, max_filler_percent=100):
     assert filler == width * height - sum(w * h for _, w, h, _, _ in patches)
     assert 100 * filler <= max_filler_percent * width * height, summary
 
+    sashing, border = option(options, "--sashing"), option(options, "--border")
     loose, owner = {}, {}
     rows = [row.split() for row in table.splitlines()[1:]]
     for number, (label, name, color, size, column, row, *notes) in enumerate(rows):
@@ -40,11 +90,12 @@ def sew(patches, apart, options, max_filler_percent=100):
             listed = (name, *((h, w) if is_turned else (w, h)), color, notes == ["upright"])
             assert listed == patches[number]
         else:
-            assert name == "filler"
+            assert name == ("border" if border and number >= len(rows) - 4 else "filler")
         if apart:
             owner.update({(x + i, y + j): (name, color) for i in range(w) for j in range(h)})
     assert len(rows) >= len(patches)
 
+    pieces, steps = dict(loose), []
     for line in order.splitlines()[1:]:
         number, second, place, first, seam, made, w, h = STEP.fullmatch(line).groups()
         assert made in (f"block {number}", "the quilt")
@@ -56,7 +107,11 @@ def sew(patches, apart, options, max_filler_percent=100):
             assert h1 == h2 == int(seam) and (x2, y2) == (x1 + w1, y1), line
             loose[made] = (x1, y1, w1 + w2, h1)
         assert loose[made][2:] == (int(w), int(h)), line
+        steps.append((first, second, place, made))
     assert loose == {"the quilt": (0, 0, width, height)}
+    if sashing or border:
+        margin = check_frame(pieces, len(patches), steps, width, height, sashing, border)
+        assert margin >= min_margin, f"{options}: the narrowest margin is {margin}"
 
     forbidden = set(apart) | {(b, a) for a, b in apart}
     for (x, y), here in owner.items():
@@ -123,3 +178,31 @@ assert width * height <= 1178 * 933
 stack = [("bib", 60, 55, "red", True), ("denim", 68, 55, "blue", False), ("jersey", 58, 67, "red", True)]
 width, height = sew(stack, [("red", "red")], "--width 1-68 --height 1-177".split())
 assert width <= 68 and height <= 177
+
+# These have sashing or a border.
+width, height = sew(listed(",".join(["2x2 red"] * 5)), [], ["--border", "3"])
+assert width * height == 20 + 100
+
+small = listed("""
+    12x13 red, 11x8 green upright, 15x11 gray, 11x8 gold, 10x14 green, 9x10 pink upright,
+    8x8 gold, 10x10 white upright, 11x11 green, 11x14 white upright, 14x10 green upright,
+    13x12 red, 13x9 white upright, 12x15 navy upright, 15x10 red upright, 8x13 gray upright,
+    14x13 gray, 8x15 red, 11x9 gold, 15x13 navy
+""")
+every_color = [(color, color) for color in sorted({color for _, _, _, color, _ in small})]
+sew(small, every_color, "--border 1 --width 54 --height 66".split(), min_margin=3)
+options = "--sashing 4 --border 4 --width 300 --height 380 --effort 0".split()
+sew(throw, like_colors, options, min_margin=22)
+thin = listed("5x3 red upright, 4x1 red upright")
+sew(thin, [("red", "red")], "--sashing 2 --width 9 --height 10".split())
+
+sew(shirts(20000, 1, 8), [], "--sashing 3 --border 5 --effort 0".split())
+sew(shirts(3000, 2, 12), [], "--sashing 2 --width 4096 --height 4096".split(), min_margin=1790)
+
+# The sashing is often wider than the patches, and the quilt often has room to spare.
+rng = random.Random(0)
+for count in range(1, 121):
+    options = ["--effort", "0", "--sashing", f"{count % 7}", "--border", f"{rng.randint(0, 2)}"]
+    for side in ["--width", "--height"]:
+        options += rng.choice([[], [side, f"{rng.randint(1, 200)}-"]])
+    sew(shirts(count, 1, rng.choice([3, 9, 20])), [("p0", "red")] * (count % 2), options)
