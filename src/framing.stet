@@ -2,7 +2,7 @@
 // `check` decides whether a pattern is shown, and is proved to accept none that breaks a rule.
 import ./basket { Basket, Patch, Side }
 import ./bounds { Bounds }
-import ./pattern { Pattern }
+import ./pattern { Pattern, Step }
 import ./rect { Direction, Offset, Rect }
 
 // The widths are in squares.
@@ -40,7 +40,14 @@ pub fn Framing.strip_count(self) -> Size {
   if @border > 0 { 4 } else { 0 }
 }
 
-pub type Flaw = narrow_margin | off_center | bad_border | too_close | sliver | too_many_pieces
+pub type Flaw =
+  | narrow_margin
+  | off_center
+  | bad_border
+  | too_close
+  | loose_part
+  | sliver
+  | too_many_pieces
 
 // The first `patch_count` pieces are the patches.
 pub fn Framing.check(self, pattern: Pattern, patch_count: Size) {
@@ -61,7 +68,9 @@ pub spec fn Framing.is_kept_by(self, pattern: Pattern, patch_count: Size) -> Boo
   if @sashing == 0 and @border == 0 { return true }
   if not (0 < patch_count <= pattern.pieces.size) { return false }
   if @sashing > 0
-      and not (@has_bands(pattern, patch_count) and @has_no_slivers(pattern, patch_count)) {
+      and not (@has_bands(pattern, patch_count)
+        and @spaces_out(pattern, patch_count)
+        and @has_no_slivers(pattern, patch_count)) {
     return false
   }
 
@@ -100,22 +109,40 @@ spec fn Framing.has_border(self, pattern: Pattern, patch_count: Size, hull: Rect
 
 // At each seam, every patch on one side is the sashing's width clear of every patch on the other.
 spec fn Framing.has_bands(self, pattern: Pattern, patch_count: Size) -> Bool {
-  patch_count <= pattern.pieces.size and every step in pattern.steps {
-    every a in 0..patch_count {
-      every b in 0..patch_count {
-        if is_in(pattern, a, step.first) and is_in(pattern, b, step.second) {
-          match step.direction {
-            :beside => pattern.pieces[a].right + @sashing <= pattern.pieces[b].left
-            :below => pattern.pieces[a].bottom + @sashing <= pattern.pieces[b].top
-          }
+  every step in pattern.steps { @has_band(pattern, patch_count, step) }
+}
+
+spec fn Framing.has_band(self, pattern: Pattern, patch_count: Size, step: Step) -> Bool {
+  patch_count <= pattern.pieces.size and every a in 0..patch_count {
+    every b in 0..patch_count {
+      if is_in(pattern, a, step.first) and is_in(pattern, b, step.second) {
+        match step.direction {
+          :beside => pattern.pieces[a].right + @sashing <= pattern.pieces[b].left
+          :below => pattern.pieces[a].bottom + @sashing <= pattern.pieces[b].top
         }
       }
     }
   }
 }
 
+// No two patches are closer than the sashing, even at a corner.
+spec fn Framing.spaces_out(self, pattern: Pattern, patch_count: Size) -> Bool {
+  patch_count <= pattern.pieces.size and every a in 0..patch_count {
+    every b in 0..patch_count { a == b or @parts(pattern.pieces[a], pattern.pieces[b]) }
+  }
+}
+
+spec fn Framing.parts(self, a: Rect, b: Rect) -> Bool {
+  a.right + @sashing <= b.left
+    or b.right + @sashing <= a.left
+    or a.bottom + @sashing <= b.top
+    or b.bottom + @sashing <= a.top
+}
+
 // The part is this piece, or was sewn from a part that has it.
 spec fn is_in(pattern: Pattern, piece: Int, part: Size) -> Bool {
+  decreases part
+
   step = pattern.steps.get(part - pattern.pieces.size) else return part == piece
   step.first < part
     and step.second < part
@@ -161,12 +188,37 @@ fn Framing.check_border(self, pattern: Pattern, patch_count: Size, hull: Rect) {
 
 // Follows the steps, with the hull of each part's patches, if it has any.
 fn Framing.check_bands(self, pattern: Pattern, patch_count: Size) {
+  require patch_count <= pattern.pieces.size
+  claim if succeeds { @has_bands(pattern, patch_count) }
+  claim if succeeds { @spaces_out(pattern, patch_count) }
+
   var hulls = List<Rect?>()
   for n, piece in pattern.pieces {
+    invariant hulls.size == n
+    invariant every m in 0..min(n, patch_count) { hulls[m] == pattern.pieces[m] }
+
     hulls.push(if n < patch_count { piece } else { none })
   }
 
-  for step in pattern.steps {
+  for k, step in pattern.steps {
+    invariant hulls.size == pattern.pieces.size + k
+    invariant every j in 0..k { @has_band(pattern, patch_count, pattern.steps[j]) }
+    invariant every part in 0..hulls.size {
+      every a in 0..patch_count {
+        if is_in(pattern, a, part) { hulls[part] is some(hull) and hull.holds(pattern.pieces[a]) }
+      }
+    }
+
+    invariant every part in 0..hulls.size {
+      every a in 0..patch_count {
+        every b in 0..patch_count {
+          if a != b and is_in(pattern, a, part) and is_in(pattern, b, part) {
+            @parts(pattern.pieces[a], pattern.pieces[b])
+          }
+        }
+      }
+    }
+
     (first, second) = (hulls[step.first], hulls[step.second])
     if first is some(a) and second is some(b) {
       gap = if step.direction is :beside { b.left - a.right } else { b.top - a.bottom }
@@ -176,9 +228,40 @@ fn Framing.check_bands(self, pattern: Pattern, patch_count: Size) {
       hulls.push(first else second)
     }
   }
+
+  check_all_joined(pattern)
+}
+
+// A patch that was left loose would never have come to a seam.
+fn check_all_joined(pattern: Pattern) {
+  claim if succeeds {
+    every piece in 0..pattern.pieces.size {
+      is_in(pattern, piece, pattern.pieces.size + pattern.steps.size - 1)
+    }
+  }
+
+  last = pattern.pieces.size + pattern.steps.size - 1
+  var is_joined = List.filled(last + 1, false)
+  is_joined[last] = true
+  for k, step in reverse pattern.steps {
+    invariant is_joined.size == last + 1
+    invariant every part in 0..=last {
+      every piece in 0..pattern.pieces.size {
+        if is_joined[part] and is_in(pattern, piece, part) { is_in(pattern, piece, last) }
+      }
+    }
+
+    made = pattern.pieces.size + k
+    if not is_joined[made] or max(step.first, step.second) >= made { fail Flaw.loose_part }
+    (is_joined[step.first], is_joined[step.second]) = (true, true)
+  }
+
+  if is_joined.has(false) { fail Flaw.loose_part }
 }
 
 fn Framing.check_filler(self, pattern: Pattern, patch_count: Size) {
+  claim if succeeds { @has_no_slivers(pattern, patch_count) }
+
   end = pattern.pieces.size - @strip_count()
   if end - patch_count > 2 * patch_count + 2 { fail Flaw.too_many_pieces }
   for step in pattern.steps {

@@ -42,6 +42,12 @@ test "patches that are too close are caught" {
   expect Framing { sashing: 4 }.check(pattern, 2) fails :too_close
 }
 
+test "patches that no step joins are caught" {
+  var pattern = sewing.plan(Rect.at(0, 0, 19, 12), pair)
+  pattern.steps.clear()
+  expect sashing.check(pattern, 2) fails :loose_part
+}
+
 test "filler may only be thin to match the one patch that it's sewn to" {
   sashing.check(sewing.plan_framed(Rect.at(0, 0, 1, 1), [Rect.at(0, 0, 3, 3)], sashing), 1)
 
