@@ -194,7 +194,6 @@ fn Framing.check_bands(self, pattern: Pattern, patch_count: Size) {
 
   var hulls = List<Rect?>()
   for n, piece in pattern.pieces {
-    invariant hulls.size == n
     invariant every m in 0..min(n, patch_count) { hulls[m] == pattern.pieces[m] }
 
     hulls.push(if n < patch_count { piece } else { none })
@@ -202,7 +201,6 @@ fn Framing.check_bands(self, pattern: Pattern, patch_count: Size) {
 
   for k, step in pattern.steps {
     invariant hulls.size == pattern.pieces.size + k
-    invariant every j in 0..k { @has_band(pattern, patch_count, pattern.steps[j]) }
     invariant every part in 0..hulls.size {
       every a in 0..patch_count {
         if is_in(pattern, a, part) { hulls[part] is some(hull) and hull.holds(pattern.pieces[a]) }
@@ -244,7 +242,6 @@ fn check_all_joined(pattern: Pattern) {
   var is_joined = List.filled(last + 1, false)
   is_joined[last] = true
   for k, step in reverse pattern.steps {
-    invariant is_joined.size == last + 1
     invariant every part in 0..=last {
       every piece in 0..pattern.pieces.size {
         if is_joined[part] and is_in(pattern, piece, part) { is_in(pattern, piece, last) }

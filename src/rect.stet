@@ -45,11 +45,7 @@ pub fn around(rects: [Rect]) -> Rect {
   claim result.is_around(rects)
 
   var hull = rects[0]
-  for n in 1..rects.size {
-    invariant hull.is_around(rects[..n])
-
-    hull = hull.union(rects[n])
-  }
+  for n in 1..rects.size { hull = hull.union(rects[n]) }
 
   hull
 }
