@@ -84,3 +84,12 @@ test "rows can fill the largest quilt, but a strip can't make it any larger" {
     == [Rect.at(0, 0, 4096, 2048), Rect.at(0, 2048, 4096, 2048)]
   expect lay(basket.parse(list + "apart a b"), Bounds {}, Bounds {}, any_area) is none
 }
+
+// At a width of 5, b lies across and needs a row of its own. At 4, it stands beside a.
+test "only inside a frame are rows laid to less than the least width" {
+  wanted = basket.parse("patch a 1x5 red upright\npatch b 5x3 red\npatch c 3x2 red")
+  (across, down) = (Bounds { low: 5, high: 5 }, Bounds { high: 7 })
+  expect lay(wanted, across, down, any_area) is none
+  expect lay(wanted, across, down, any_area, :least_filler(2))
+    == [Rect.at(3, 0, 1, 5), Rect.at(0, 0, 3, 5), Rect.at(0, 5, 3, 2)]
+}
