@@ -72,14 +72,21 @@ line with no warning. A patch that's `rde` may touch a red one despite `apart re
 ## Options
 - `--width` and `--height` take `40`, `30-40`, or `30-` for at least 30. Without them, the quilt is
   whatever size needs the least filler, which may be a long strip. A side is at most 4,096 squares.
+- `--sashing S` puts at least S squares of plain filler between the patches and round them, with no
+  piece thinner than S unless it's sewn straight onto a patch that's as thin. `--border B` adds four
+  strips round the outside, each at least B wide. Both take 0 to 4096, and are 0 by default.
+  - With either, the patches are centered, and spare room goes into the narrowest margin.
+  - Both count as filler, and `--width`, `--height` and the limit of 4,096 are about the whole quilt.
 - `--effort N` sets how long it searches, and is 2 by default. Each unit takes about a tenth of a
   second on four cores, or a third of a second on one, and the layout is the same either way. The
   search stops sooner if it has ruled out every better layout, as it usually does for up to ten
   patches with no `apart` lines. Sides of over 191 squares can take a few times as long.
+- With sashing or a border, once the patches fit the smallest size that you allowed, it spends up to
+  as much effort again on wider margins. With no frame, it would stop there.
 - At every effort, even 0, you get a layout if plain rows or columns fit a size that you allowed.
 - A very long list takes longer: 10,000 patches took about a second, or up to 5 with `apart` lines.
   300,000 took a second too, but 40 with six colors each kept apart from itself, since every pair is
-  checked.
+  checked. With sashing, such lists took up to four times as long.
 
 It uses up to four cores, or as few as the environment's `STET_CORES` says. On lists of up to 150
 small patches it takes 8 to 13 MB. Each name or color in an `apart` line adds about a byte for each
@@ -92,7 +99,7 @@ couldn't be written.
 | File in src/ | What it does |
 |-|-|
 | basket.stet, bounds.stet | Reads the list, and the sizes that are allowed |
-| packer.stet, sizes.stet, order.stet | Plans many short searches, each in a size that would beat the best so far |
+| packer.stet, sizes.stet, aim.stet, order.stet | Plans many short searches, each in a size that would beat the best so far |
 | search.stet, walk.stet, moves.stet | The depth-first search in one size, and the order of its moves |
 | block.stet | Prunes a patch that would cross an edge-to-edge seam |
 | rows.stet | A bitmask per row for the gaps that are left. Rows that are alike share one |
@@ -102,6 +109,7 @@ couldn't be written.
 | crew.stet, trail.stet, paged.stet | Scouts make searches ahead on other cores, and their trails are checked against the table |
 | plain_rows.stet, foes.stet | Tries plain rows and columns at every allowed size, in case they beat the search |
 | sewing.stet, pattern.stet | Works out the filler and the sewing order, and checks them |
+| framing.stet, sashing.stet | Enlarges the patches by the sashing for the search, fills in the sashing, and checks the frame |
 | instructions.stet, drawing.stet | Writes the result |
 
 ## What's proved, and what's tested
@@ -114,11 +122,24 @@ pass only if:
 - Each step joins two finished rectangles along whole sides of equal length, none is used twice, and
   the last step makes the quilt.
 - Patches that are kept apart share no edge.
-- The quilt is within `--width` and `--height`.
+- The whole quilt is within `--width` and `--height`.
+
+With sashing or a border, it's also **proved** to pass only if:
+- The patches are centered, and no margin is less than the sashing and the border together.
+- No two patches are closer than the sashing, and each seam has that much between the patches on its
+  two sides.
+- With sashing, no step sews on filler that's thinner than the sashing, except along its seam with a
+  single patch. There are at most two pieces of filler for each patch, and two more. Border strips
+  don't count.
+- A border is four whole strips, each at least as wide as you asked, round the patches and their
+  sashing. They're the last four pieces and steps, in the order left, right, top, bottom.
 
 That a layout is found, and that it passes the check, is **only tested**. So is that it's never worse
 than plain rows or columns, and that the search's layout is kept when it's as good. The tests compare
 it with src/by_hand.tests, which lays them a patch at a time at every allowed size.
+
+How wide the margins are beyond that is **only tested**: against those rows at every width, and for up
+to six patches against the first two models below.
 
 ### The list
 It's **proved** that no patch and no `apart` line is lost once its line has been read, and that each
@@ -134,6 +155,7 @@ patches, share a 64-bit fingerprint. Some of their parts are proved:
 |-|-|
 | The choice of sizes only finishes once every allowed size that would beat the best is ruled out. Either the patches' area or one patch is too large for it, or a search failed in a quilt as wide and at least as tall. Failures from before the search was widened don't count. | It believes what it's told of each search. Passing it the bounds and the results, and swapping rows and columns for a low quilt, are only tested. That each layout beats the last is checked at run time. |
 | With `apart` lines, the choice of sizes only ends up finished if the search has been widened, or no failed search is counted. That holds when plain rows win, too. | Turning that into the verdict that's printed is only tested. |
+| With a frame, that choice goes by the area of the whole quilt, and the sizes that it's given are just those that the frame makes into allowed ones. | That enlarging each patch by the sashing loses no layout, and how much the frame adds, are only tested, by joining sets. |
 | The sums have every length under 64 that the unplaced patches can make end to end. | Counting which patches are unplaced, and the table that remembers the sums, are only tested. |
 | A gap's shortfall is never more than any of those lengths would leave, and is 0 from 64 squares on. The row masks and the vector code give the same number. | Adding the shortfalls up over the rest of the quilt is only tested. |
 | Ranking offers every available shape that fits a room, unless the shortfalls of the two gaps that it leaves there need more filler than is spare. | Which shapes are available, where the rooms are, and taking each offered move are only tested. |
@@ -157,7 +179,7 @@ It's **proved** that the text is only written for a layout that keeps the rules 
 drawing's seams are given their places in order, with as much room as each piece asks for. What the
 text says is **only tested**. On generated lists, src/reader.tests reads it back, follows the sewing
 order, and finds each piece in the drawing where the table puts it. test/sew.py sews quilts of up to
-20,000 patches from the printed text, without looking at the drawing.
+20,000 patches from the printed text, without looking at the drawing, and checks any frame.
 
 ### Any number of cores
 That the output is the same on any number of cores is **only tested**.
