@@ -1,10 +1,9 @@
 # Notes
 
 ## Open questions
-- Is "about twice as long as today's" measured against a run that uses its `--effort`? With a bed's
-  size and no frame, a run ends at the first layout that fits, often in a hundredth of a second. The
-  widest margin takes a search, so a framed run goes on to spend its `--effort` on that, which is
-  about a fifth of a second by default. `--effort 0` keeps it brief.
+- Should a swap be allowed to turn an upright patch, or to put together two that are kept apart? The
+  ticket doesn't say, so rules 2 and 5 win, and such a swap is refused as a mistake in the list. Only
+  the quilt after the last swap is judged, so one line may break a rule that a later one mends.
 
 ## What must always hold
 1. Every one of my patches is in the quilt exactly once, at its own size.
@@ -36,6 +35,13 @@ the distance from an edge of the quilt to the patch nearest that edge.
 14. My narrowest margin is never less than plain rows or columns would leave, laid to any width or
     height and centered in my quilt.
 
+With `swap` lines, these hold as well.
+
+15. The layout is found just as it would be without them, and then they're carried out from top to
+    bottom.
+16. A swap changes only where its two patches lie. Every other piece, the quilt's size, its filler,
+    the verdict and the seams stay as they were, and each patch keeps its letter and its row.
+
 For a given width, these are plain rows:
 - A patch that may turn lies with its longer side across, unless that's wider than the quilt. If any
   patch is still too wide, this width has no plain rows.
@@ -62,6 +68,10 @@ neighbors and between rows, in place of the single squares above.
 - Any kind of space parts two words, even a no-break space.
 - A word in an `apart` line that's both a name and a color means all of those patches. One that's
   neither is a mistake, so that a misspelling can't drop a rule. The line may come before its patches.
+- A word in a `swap` line is only ever a name, even if it's a color too.
+- If the swaps leave an upright patch turned, or two patches together that are kept apart, no other
+  layout is tried. The line that's reported is the last to move that patch, or either of the two. Of
+  several such lines, it's the first. If there's no layout at all, that's reported instead.
 - Color affects the layout only through `apart` lines.
 - A color can't have the word `upright` in it, so that a missing color or space can't let a patch turn.
 - Lines end with LF or CR LF. Any other line break in the middle of one is refused, even in a comment.
