@@ -12,7 +12,11 @@ pub data Patch { name: Text, width: Side, height: Side, color: Text, is_upright:
 // patches, and a patch may be in both.
 pub data Apart { these: List<Size>, those: List<Size> }
 
-pub data Basket { patches: List<Patch>, apart: List<Apart> = [] }
+// The patches at these two positions trade places once the layout has been found. `line` is the
+// number of the line that asked for it.
+pub data Swap { first: Size, second: Size, line: Int }
+
+pub data Basket { patches: List<Patch>, apart: List<Apart> = [], swaps: List<Swap> = [] }
 
 // Returns how many squares the patches cover.
 pub fn Basket.area(self) -> Int { @patches.sum(patch => patch.width * patch.height) }

@@ -1,5 +1,5 @@
 // Packs a basket, by many short searches in the sizes that would beat the best layout so far. If
-// plain rows or columns do better than all of those, it takes them instead.
+// plain rows or columns do better than all of those, it takes them instead. Swaps come last.
 import ./aim { Aim, unframed }
 import ./basket { Basket }
 import ./bounds { Bounds }
@@ -12,6 +12,7 @@ import ./rect { Offset, Rect }
 import ./search { Search }
 import ./sewing
 import ./sizes { Counts, Sizes }
+import ./swapping
 
 // Effort is counted in work and not in time, so that the answer is the same on every machine.
 pub type Effort = Int where it >= 0
@@ -38,7 +39,7 @@ pub fn pack(basket: Basket, goal: Goal) -> Packing {
   claim if succeeds { goal.framing.is_kept_by(result.pattern, basket.patches.size) }
 
   max_work = goal.effort.checked_mul(work_per_effort) else Int.max_value()
-  packing = {
+  var packing = {
     if goal.framing.is_wanted() {
       pack_framed(basket, goal, max_work)
     } else {
@@ -48,6 +49,7 @@ pub fn pack(basket: Basket, goal: Goal) -> Packing {
     panic("the layout can't be sewn")
   }
 
+  swapping.carry_out(basket.swaps, edit packing.pattern)
   packing.pattern.check(basket, goal.width, goal.height) catch flaw {
     panic("the layout breaks a rule: {flaw.name}")
   }
