@@ -49,6 +49,8 @@ pub type Mistake =
   | repeated_name(Text)
   | bad_apart
   | unknown_word(Text)
+  | swap_turns(Text)
+  | swap_joins(Text, Text)
 
 pub type ListError = no_patches | on_line(Int, Mistake)
 
@@ -71,6 +73,8 @@ fn Mistake.message(self) -> Text {
     :repeated_name(name) => "there's already a patch called {name}"
     :bad_apart => "expected apart and then two words, each a name or a color"
     :unknown_word(word) => "no patch has the name or color {word}"
+    :swap_turns(name) => "this swap would leave {name} turned, but it has to stay upright"
+    :swap_joins(a, b) => "this swap would put {a} next to {b}, but they have to be kept apart"
   }
 }
 

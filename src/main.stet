@@ -53,6 +53,13 @@ fn describe(goal: Goal) -> Text {
   }
 }
 
+fn explain(reason: packer.NoLayout, goal: Goal) -> Text {
+  match reason {
+    :impossible => "these patches can't be sewn into {describe(goal)}"
+    :gave_up => "no layout was found for {describe(goal)}, but a higher --effort may find one"
+  }
+}
+
 fn main() -> u8 {
   options = cli.read<Options>("quilt") catch e { return cli.report(e) }
   list = io.reader_or_stdin(options.file?.path()).read_all() catch e {
@@ -68,11 +75,10 @@ fn main() -> u8 {
   }
 
   packing = packer.pack(wanted, goal) catch e {
-    size = describe(goal)
-    return report(:no_layout, match e {
-      :impossible => "these patches can't be sewn into {size}"
-      :gave_up => "no layout was found for {size}, but a higher --effort may find one"
-    })
+    return match e {
+      packer.NoLayout(reason) => report(:no_layout, explain(reason, goal))
+      basket.ListError(mistake) => report(:bad_input, mistake.message())
+    }
   }
 
   output = instructions.write(wanted, goal, packing)

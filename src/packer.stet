@@ -51,7 +51,8 @@ pub fn pack(basket: Basket, goal: Goal) -> Packing {
 
   swapping.carry_out(basket.swaps, edit packing.pattern)
   packing.pattern.check(basket, goal.width, goal.height) catch flaw {
-    panic("the layout breaks a rule: {flaw.name}")
+    fail swapping.find_fault(basket, packing.pattern)
+      else panic("the layout breaks a rule: {flaw.name}")
   }
 
   goal.framing.check(packing.pattern, basket.patches.size) catch flaw {

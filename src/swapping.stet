@@ -1,5 +1,5 @@
 // Makes patches trade places in a pattern that has been found.
-import ./basket { Swap }
+import ./basket { Basket, ListError, Mistake, Swap }
 import ./pattern { Pattern }
 
 // Carries out the swaps from first to last.
@@ -15,4 +15,36 @@ pub fn carry_out(swaps: [Swap], edit pattern: Pattern) {
     if step.first < successors.size { step.first = successors[step.first] }
     if step.second < successors.size { step.second = successors[step.second] }
   }
+}
+
+// For a pattern that failed its check, returns the swap that left an upright patch turned, or two
+// patches together that are kept apart. That's the last to move the patch, or either of the two. Of
+// several such swaps it returns the first, and it returns none if the swaps aren't at fault.
+pub fn find_fault(basket: Basket, pattern: Pattern) -> ListError? {
+  (patches, pieces) = (basket.patches, pattern.pieces)
+  var last_lines = List.filled(patches.size, 0)  // 0 is for a patch that no line moved.
+  for swap in basket.swaps {
+    (last_lines[swap.first], last_lines[swap.second]) = (swap.line, swap.line)
+  }
+
+  var fault: Mistake? = none, line = Int.max_value()
+  for n, patch in patches {
+    if last_lines[n] < line and patch.is_upright and pieces[n].width() != patch.width {
+      (fault, line) = (Mistake.swap_turns(patch.name), last_lines[n])
+    }
+  }
+
+  for rule in basket.apart {
+    for a in rule.these {
+      for b in rule.those {
+        last_line = max(last_lines[a], last_lines[b])
+        if last_line < line and a != b and pieces[a].touches(pieces[b]) {
+          (fault, line) = (Mistake.swap_joins(patches[a].name, patches[b].name), last_line)
+        }
+      }
+    }
+  }
+
+  if line == 0 { return none }
+  ListError.on_line(line, try fault)
 }

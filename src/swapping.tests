@@ -1,8 +1,11 @@
 import random
-import ./basket { Basket, Patch }
+import ./basket { Apart, Patch }
 import ./bounds { Bounds }
 import ./framing { Framing }
+import ./model
 import ./packer { Goal }
+import ./rect { Rect }
+import ./sewing
 
 // The patches have just two sizes, which are listed either way round.
 fn like_patches(edit rng: random.Rng) -> Basket {
@@ -56,4 +59,70 @@ test "swaps give the layout that's found without them, corrected by hand" (seed:
   plain = packer.pack(wanted, goal)
   swapped = packer.pack(Basket { ..wanted, swaps }, goal)
   expect swapped.pattern == corrected(plain.pattern, swaps) and swapped.is_best == plain.is_best
+}
+
+// Says whether a step from a square of one lands on a square of the other.
+fn are_neighbors(a: Rect, b: Rect) -> Bool {
+  for x in a.left..a.right {
+    for y in a.top..a.bottom {
+      for (column, row) in [(x - 1, y), (x + 1, y), (x, y - 1), (x, y + 1)] {
+        if b.left <= column < b.right and b.top <= row < b.bottom { return true }
+      }
+    }
+  }
+
+  false
+}
+
+// Returns each rule that the pattern breaks, with the last line to name one of its patches.
+fn faults(wanted: Basket, pattern: Pattern) -> List<(Int, Mistake)> {
+  var found = List<(Int, Mistake)>()
+  for a, patch in wanted.patches {
+    if patch.is_upright and pattern.pieces[a].height() != patch.height {
+      found.push((last_line_with(wanted.swaps, [a]), :swap_turns(patch.name)))
+    }
+
+    for b, other in wanted.patches {
+      is_kept_apart = a != b and wanted.apart.any(rule => rule.these.has(a) and rule.those.has(b))
+      if is_kept_apart and are_neighbors(pattern.pieces[a], pattern.pieces[b]) {
+        found.push((last_line_with(wanted.swaps, [a, b]), :swap_joins(patch.name, other.name)))
+      }
+    }
+  }
+
+  found
+}
+
+fn last_line_with(swaps: [Swap], patches: [Int]) -> Int {
+  last = swaps.last_where(swap => patches.has(swap.first) or patches.has(swap.second))
+  last?.line else panic("only a swap breaks a rule")
+}
+
+test "swaps are refused just when they leave a rule broken, at the first line that does" (
+  seed: u32,
+) {
+  var rng = random.new(seed), wanted = like_patches(edit rng)
+  for edit patch in wanted.patches { patch.is_upright = rng.below(3) == 0 }
+  model.add_random_rules(edit rng, edit wanted)
+  goal = random_goal(edit rng)
+  plain = packer.pack(wanted, goal)
+
+  wanted.swaps = random_swaps(edit rng, wanted.patches)
+  expected = corrected(plain.pattern, wanted.swaps)
+  broken = faults(wanted, expected)
+  swapped = packer.pack(wanted, goal) catch ListError(error) {
+    :on_line(line, mistake) = error else panic("it has a line")
+    expect broken.has((line, mistake)) and broken.all(fault => line <= fault.0)
+    return
+  }
+
+  expect broken.is_empty() and swapped.pattern == expected
+}
+
+test "no swap is blamed for a rule that was broken without it" {
+  patches = List.filled_by(4, n => Patch { name: "p{n}", width: 1, height: 1, color: "red" })
+  row = sewing.plan(Rect.at(0, 0, 4, 1), List.filled_by(4, n => Rect.at(n, 0, 1, 1)))
+  apart = Apart { these: [0, 2], those: [1] }
+  swap = Swap { first: 2, second: 3, line: 6 }
+  expect find_fault(Basket { patches, apart: [apart], swaps: [swap] }, row) is none
 }
