@@ -49,6 +49,10 @@ pub type Mistake =
   | repeated_name(Text)
   | bad_apart
   | unknown_word(Text)
+  | bad_swap
+  | unknown_name(Text)
+  | same_patch(Text)
+  | different_sizes(Text, Text)
   | swap_turns(Text)
   | swap_joins(Text, Text)
 
@@ -66,19 +70,23 @@ fn Mistake.message(self) -> Text {
     :not_utf8 => "this isn't UTF-8 text"
     :odd_line_break => "this has an unusual line break, so save the list with LF or CR LF endings"
     :control_character => "this has a control character"
-    :unknown_line => "a line has to begin with patch or apart"
+    :unknown_line => "a line has to begin with patch, apart or swap"
     :bad_patch => "expected patch NAME WIDTHxHEIGHT COLOR, and then upright or nothing"
     :bad_size(word) => "{word} isn't a size such as 4x6, with sides from 1 to {max_side}"
     :upright_in_color(word) => "expected a color and then upright as two words, but found {word}"
     :repeated_name(name) => "there's already a patch called {name}"
     :bad_apart => "expected apart and then two words, each a name or a color"
     :unknown_word(word) => "no patch has the name or color {word}"
+    :bad_swap => "expected swap and then the names of two patches"
+    :unknown_name(word) => "no patch has the name {word}"
+    :same_patch(name) => "{name} can't be swapped with itself"
+    :different_sizes(a, b) => "{a} and {b} can't be swapped, since they aren't the same size"
     :swap_turns(name) => "this swap would leave {name} turned, but it has to stay upright"
     :swap_joins(a, b) => "this swap would put {a} next to {b}, but they have to be kept apart"
   }
 }
 
-// Reads lines such as `patch plaid 4x6 red upright` and `apart plaid blue`.
+// Reads lines such as `patch plaid 4x6 red upright`, `apart plaid blue` and `swap plaid denim`.
 pub fn parse(list: [u8]) -> Basket {
   claim if succeeds { result.is_described_by(without_mark(list).parts('\n')) }
 
@@ -145,9 +153,9 @@ const byte_order_mark = "\u{feff}"
 
 fn without_mark(list: [u8]) -> [u8] { list.strip_prefix(byte_order_mark) else list }
 
-// The two words of an apart line.
+// The two words of an apart line or a swap line.
 type Pair { first: Text, second: Text }
-type Line = blank | patch(Patch) | apart(Pair)
+type Line = blank | patch(Patch) | apart(Pair) | swap(Pair)
 
 // An editor may show a new line after any of these, but a comment would run on past them.
 const odd_line_breaks: List<Char> = "\r\u{b}\u{c}\u{85}\u{2028}\u{2029}".char_list()
@@ -169,6 +177,8 @@ fn read_line(line: [u8]) -> Line {
     ["patch", ..] => fail Mistake.bad_patch
     ["apart", first, second] => :apart(Pair { first, second })
     ["apart", ..] => fail Mistake.bad_apart
+    ["swap", first, second] => :swap(Pair { first, second })
+    ["swap", ..] => fail Mistake.bad_swap
     else => fail Mistake.unknown_line
   }
 }
@@ -181,14 +191,15 @@ fn read_patch(name: Str, size: Str, color: Str, is_upright: Bool) -> Patch {
   Patch { name, width, height, color, is_upright }
 }
 
-// An apart line may come before its patches, so its words are looked up once all have been read.
-type ApartLine { number: Int, words: Pair }
+// An apart or swap line may come before its patches, so its words are looked up at the end.
+type PairLine { number: Int, words: Pair }
 
 type Draft {
   patches: List<Patch> = [],
-  names: Set<Text> = Set(),
+  patch_by_name: Map<Text, Size> = Map(),
   patches_by_word: Map<Text, List<Size>> = Map(),
-  apart_lines: List<ApartLine> = [],
+  apart_lines: List<PairLine> = [],
+  swap_lines: List<PairLine> = [],
 }
   claim every key: Text {
     are_all_with(key, @patches_by_word.get(key) else [], @patches)
@@ -198,7 +209,8 @@ fn Draft.add(edit self, number: Int, take line: Line) {
   match take line {
     :blank => {}
     :patch(patch) => @add_patch(patch)
-    :apart(words) => @apart_lines.push(ApartLine { number, words })
+    :apart(words) => @apart_lines.push(PairLine { number, words })
+    :swap(words) => @swap_lines.push(PairLine { number, words })
   }
 }
 
@@ -208,10 +220,11 @@ fn Draft.add_patch(edit self, take patch: Patch) {
 
   name_key = key_of(patch.name)
   color_key = key_of(patch.color)
-  if not @names.add(name_key) { fail Mistake.repeated_name(patch.name) }
+  if @patch_by_name.has(name_key) { fail Mistake.repeated_name(patch.name) }
 
   position = @patches.size
   @patches.push(patch)
+  @patch_by_name[name_key] = position
   @patches_by_word.get_or_insert(name_key, []).push(position)
   if color_key != name_key { @patches_by_word.get_or_insert(color_key, []).push(position) }
 
@@ -239,13 +252,32 @@ fn Draft.finish(take self) -> Basket {
       and are_all_with(key_of(line.words.second), apart[n].those, @patches)
   }
 
-  Basket { patches: @patches, apart }
+  swaps = @swap_lines.map(line => {
+    @read_swap(line) catch mistake { fail ListError.on_line(line.number, mistake) }
+  })
+
+  Basket { patches: @patches, apart, swaps }
 }
 
 fn Draft.look_up(self, word: Str, line_number: Int) -> List<Size> {
   claim if succeeds { are_all_with(key_of(word), result, @patches) }
 
   @patches_by_word.get(key_of(word)) else fail ListError.on_line(line_number, :unknown_word(word))
+}
+
+fn Draft.read_swap(self, line: PairLine) -> Swap {
+  (first, second) = (@find_name(line.words.first), @find_name(line.words.second))
+  (a, b) = (@patches[first], @patches[second])
+  if first == second { fail Mistake.same_patch(a.name) }
+  if (a.width, a.height) != (b.width, b.height) and (a.width, a.height) != (b.height, b.width) {
+    fail Mistake.different_sizes(a.name, b.name)
+  }
+
+  Swap { first, second, line: line.number }
+}
+
+fn Draft.find_name(self, word: Str) -> Size {
+  @patch_by_name.get(key_of(word)) else fail Mistake.unknown_name(word)
 }
 
 fn parse_size(word: Str) -> (Side, Side)? {

@@ -26,6 +26,28 @@ test "a color that was pasted with a character that can't be seen is still kept 
     == [Apart { these: [0, 1], those: [0, 1] }]
 }
 
+test "a word in a swap line means the patch with that name, in any case, and never a color" {
+  list = "swap RED b\u{200b}\npatch a 4x6 red\npatch b 6x4 red\npatch red 4x6 a\n\nswap a b # last"
+  expect parse(list).swaps
+    == [Swap { first: 2, second: 1, line: 1 }, Swap { first: 0, second: 1, line: 6 }]
+}
+
+test "a swap that can't be made is reported with its line" {
+  list = "patch a 4x6 red\npatch b 3x8 blue\npatch c 4x4 red\n"
+  expect complaint(list + "swap a blue") == "line 4: no patch has the name blue"
+  expect complaint("swap d a\n" + list) == "line 1: no patch has the name d"
+  expect complaint(list + "swap a A") == "line 4: a can't be swapped with itself"
+  other = each("b", "c")
+  expect complaint(list + "swap a {other}")
+    == "line 4: a and {other} can't be swapped, since they aren't the same size"
+}
+
+test "a swap line has exactly two names" {
+  line = each("swap", "swap a", "swap a #b", "swap a b a")
+  expect complaint("patch a 1x1 red\npatch b 1x1 red\n{line}")
+    == "line 3: expected swap and then the names of two patches"
+}
+
 // The spellings in a row are one word. The last two have their accents as separate characters.
 const spellings: List<List<Text>> = [
   ["upright", "Upright"],  // This can be a name, but not a color.
@@ -133,7 +155,7 @@ test "a size is two whole numbers in range" {
 
 test "a mistake is reported with its line" {
   expect complaint("# nothing\n") == "the list has no patches"
-  expect complaint("\nplaid 4x6 red") == "line 2: a line has to begin with patch or apart"
+  expect complaint("\nplaid 4x6 red") == "line 2: a line has to begin with patch, apart or swap"
   expect complaint("patch a 1x1 red\npatch A 2x2 red") == "line 2: there's already a patch called A"
   expect complaint("apart a b\npatch a 1x1 red") == "line 1: no patch has the name or color b"
   expect parse("patch a 1x1 light blue") fails :on_line(1, :bad_patch)

@@ -16,6 +16,7 @@ import ./rect { Offset }
 //   patch NAME WIDTHxHEIGHT COLOR
 //   patch NAME WIDTHxHEIGHT COLOR upright
 //   apart NAME-OR-COLOR NAME-OR-COLOR
+//   swap NAME NAME
 data Options {
   file: cli.FileOrDash?,  // the list of patches, which is otherwise read from standard input
   width: Bounds?,  // the quilt's width in squares, such as 40, 30-40, or 30- for at least 30
