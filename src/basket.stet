@@ -89,6 +89,9 @@ fn Mistake.message(self) -> Text {
 // Reads lines such as `patch plaid 4x6 red upright`, `apart plaid blue` and `swap plaid denim`.
 pub fn parse(list: [u8]) -> Basket {
   claim if succeeds { result.is_described_by(without_mark(list).parts('\n')) }
+  claim if succeeds {
+    result.has_swaps_for(swaps_on(without_mark(list).parts('\n')))
+  }
 
   var draft = Draft {}, number = 0
   spec lines = without_mark(list).parts('\n')
@@ -96,6 +99,7 @@ pub fn parse(list: [u8]) -> Basket {
     invariant 0 <= number <= lines.size and _rest.remaining() == lines[number..]
     invariant draft.patches == patches_on(lines[..number])
     invariant draft.apart_lines.map(apart => apart.words) == pairs_on(lines[..number])
+    invariant draft.swap_lines.map(swap => swap.words) == swaps_on(lines[..number])
 
     number += 1
     draft.add(number, read_line(line)) catch mistake { fail ListError.on_line(number, mistake) }
@@ -119,6 +123,26 @@ spec fn pairs_on(lines: [[u8]]) -> [Pair] {
   line = lines.last() else return []
   before = pairs_on(lines[..lines.size - 1])
   if read_line(line) returns :apart(pair) { before + [pair] } else { before }
+}
+
+spec fn swaps_on(lines: [[u8]]) -> [Pair] {
+  line = lines.last() else return []
+  before = swaps_on(lines[..lines.size - 1])
+  if read_line(line) returns :swap(pair) { before + [pair] } else { before }
+}
+
+spec fn Basket.has_swaps_for(self, pairs: [Pair]) -> Bool {
+  @swaps.size == pairs.size and every n, pair in pairs { @swaps[n].is_of(pair, @patches) }
+}
+
+// It's of the patches with these names, which are two different ones of the same size.
+spec fn Swap.is_of(self, names: Pair, patches: [Patch]) -> Bool {
+  if @first >= patches.size or @second >= patches.size or @first == @second { return false }
+  (a, b) = (patches[@first], patches[@second])
+  key_of(a.name) == key_of(names.first)
+    and key_of(b.name) == key_of(names.second)
+    and min(a.width, a.height) == min(b.width, b.height)
+    and max(a.width, a.height) == max(b.width, b.height)
 }
 
 spec fn Basket.has_rules_for(self, pairs: [Pair]) -> Bool {
@@ -205,6 +229,10 @@ type Draft {
     are_all_with(key, @patches_by_word.get(key) else [], @patches)
   }
 
+  claim every key, position in @patch_by_name {
+    position < @patches.size and key_of(@patches[position].name) == key
+  }
+
 fn Draft.add(edit self, number: Int, take line: Line) {
   match take line {
     :blank => {}
@@ -216,7 +244,7 @@ fn Draft.add(edit self, number: Int, take line: Line) {
 
 fn Draft.add_patch(edit self, take patch: Patch) {
   claim if succeeds { @patches == old @patches + [patch] }
-  claim @apart_lines == old @apart_lines
+  claim @apart_lines == old @apart_lines and @swap_lines == old @swap_lines
 
   name_key = key_of(patch.name)
   color_key = key_of(patch.color)
@@ -240,6 +268,7 @@ fn Draft.add_patch(edit self, take patch: Patch) {
 fn Draft.finish(take self) -> Basket {
   claim if succeeds { result.patches == @patches }
   claim if succeeds { result.has_rules_for(@apart_lines.map(apart => apart.words)) }
+  claim if succeeds { result.has_swaps_for(@swap_lines.map(swap => swap.words)) }
 
   if @patches.is_empty() { fail ListError.no_patches }
   apart = @apart_lines.map(line => Apart {
@@ -266,6 +295,8 @@ fn Draft.look_up(self, word: Str, line_number: Int) -> List<Size> {
 }
 
 fn Draft.read_swap(self, line: PairLine) -> Swap {
+  claim if succeeds { result.is_of(line.words, @patches) }
+
   (first, second) = (@find_name(line.words.first), @find_name(line.words.second))
   (a, b) = (@patches[first], @patches[second])
   if first == second { fail Mistake.same_patch(a.name) }

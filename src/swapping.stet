@@ -4,16 +4,61 @@ import ./pattern { Pattern }
 
 // Carries out the swaps from first to last.
 pub fn carry_out(swaps: [Swap], edit pattern: Pattern) {
+  claim pattern.quilt == old pattern.quilt and pattern.pieces.size == old pattern.pieces.size
+  claim every n, piece in pattern.pieces { (old pattern).pieces.get(origin(n, swaps)) == piece }
+  claim has_same_seams(pattern, old pattern)
+
+  // A piece that no swap names stays where it was.
+  claim every n, piece in pattern.pieces {
+    piece == (old pattern).pieces[n] or any swap in swaps { swap.first == n or swap.second == n }
+  }
+
   if swaps.is_empty() { return }
-  for swap in swaps { pattern.pieces.swap(swap.first, swap.second) }
+  for k, swap in swaps {
+    invariant every n, piece in pattern.pieces {
+      (old pattern).pieces.get(origin(n, swaps[..k])) == piece
+    }
+
+    pattern.pieces.swap(swap.first, swap.second)
+  }
 
   // A step has to sew whichever piece now lies where its own did. Undoing the swaps finds that one.
   var successors = List.filled_by(pattern.pieces.size, n => Size(n))
-  for swap in reverse swaps { successors.swap(swap.first, swap.second) }
+  for k, swap in reverse swaps {
+    invariant every n, successor in successors {
+      successor < successors.size and origin(successor, swaps) == origin(n, swaps[..k])
+    }
+
+    successors.swap(swap.first, swap.second)
+  }
 
   for edit step in pattern.steps {
     if step.first < successors.size { step.first = successors[step.first] }
     if step.second < successors.size { step.second = successors[step.second] }
+  }
+}
+
+// Returns the piece that first lay where piece `n` lies after the swaps.
+spec fn origin(n: Int, swaps: [Swap]) -> Int {
+  last = swaps.last() else return n
+  partner = if n == last.first { last.second } else if n == last.second { last.first } else { n }
+  origin(partner, swaps[..swaps.size - 1])
+}
+
+// Step for step, they join the same two rectangles in the same way.
+spec fn has_same_seams(pattern: Pattern, before: Pattern) -> Bool {
+  pattern.steps.size == before.steps.size and every k, step in pattern.steps {
+    (step.direction, step.whole) == (before.steps[k].direction, before.steps[k].whole)
+      and is_same_part(pattern, step.first, before, before.steps[k].first)
+      and is_same_part(pattern, step.second, before, before.steps[k].second)
+  }
+}
+
+spec fn is_same_part(pattern: Pattern, part: Size, before: Pattern, old_part: Size) -> Bool {
+  if before.pieces.get(old_part) is some(piece) {
+    pattern.pieces.get(part) == piece
+  } else {
+    part == old_part
   }
 }
 
