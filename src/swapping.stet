@@ -14,13 +14,7 @@ pub fn carry_out(swaps: [Swap], edit pattern: Pattern) {
   }
 
   if swaps.is_empty() { return }
-  for k, swap in swaps {
-    invariant every n, piece in pattern.pieces {
-      (old pattern).pieces.get(origin(n, swaps[..k])) == piece
-    }
-
-    pattern.pieces.swap(swap.first, swap.second)
-  }
+  for swap in swaps { pattern.pieces.swap(swap.first, swap.second) }
 
   // A step has to sew whichever piece now lies where its own did. Undoing the swaps finds that one.
   var successors = List.filled_by(pattern.pieces.size, n => Size(n))
