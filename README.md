@@ -62,8 +62,14 @@ It comes from a file or from standard input. attic.txt is a sample.
 | `patch plaid 6x4 red upright` | This one is never turned. |
 | `apart plaid denim` | These two never share an edge, though they may meet at a corner. |
 | `apart red red` | A color stands for every patch of that color. |
+| `swap wedding denim` | These two trade places, once the layout has been found as usual. |
 
 Names and colors are single words, and a word that begins with `#` starts a comment.
+
+A `swap` line takes the names of two patches of the same size, where a 4x6 and a 6x4 count as the
+same. Everything else stays where it was, and each patch keeps its letter. The line may come before
+its patches, and several are carried out from top to bottom. It's a mistake in the list if, after the
+last of them, an upright patch would be turned or two that are kept apart would share an edge.
 
 Check how you've spelled each color. A misspelled color is a different color, and so escapes an `apart`
 line with no warning. A patch that's `rde` may touch a red one despite `apart red red`. The Turkish
@@ -110,6 +116,7 @@ couldn't be written.
 | plain_rows.stet, foes.stet | Tries plain rows and columns at every allowed size, in case they beat the search |
 | sewing.stet, pattern.stet | Works out the filler and the sewing order, and checks them |
 | framing.stet, sashing.stet | Enlarges the patches by the sashing for the search, fills in the sashing, and checks the frame |
+| swapping.stet | Carries out the swaps before the check, and finds the line at fault if that fails |
 | instructions.stet, drawing.stet | Writes the result |
 
 ## What's proved, and what's tested
@@ -146,6 +153,17 @@ It's **proved** that no patch and no `apart` line is lost once its line has been
 word of an `apart` line stands for just the patches with that name or color. Reading the words and
 numbers on a line or in an option is **only tested**. So are which spellings count as one word, and
 that a line is refused if a comment could hide the next one in it, or a color could hide `upright`.
+
+### Swaps
+It's **proved** that no `swap` line is lost or put out of order once it has been read, and that each
+stands for the two patches with those names, which are different and of the same size. Carrying them
+out is **proved** to trade those patches' places from top to bottom, and to leave every other piece,
+the quilt's size and each seam as they were. The layout's check comes after the swaps, so all that it
+proves holds of the swapped quilt.
+
+That `swap` lines don't change the layout that's found or the verdict, and that they're all passed on
+to be carried out, is **only tested**. So is that a swap is only refused for a good reason, and which
+line is reported. test/swap.py compares the printed text with and without up to 200,000 swaps.
 
 ### "No layout needs less" and "can't be sewn"
 As a whole, these are **only tested**. They also assume that no two remainders, and no two sets of
