@@ -148,11 +148,15 @@ it with src/by_hand.tests, which lays them a patch at a time at every allowed si
 How wide the margins are beyond that is **only tested**: against those rows at every width, and for up
 to six patches against the first two models below.
 
-### The list
+### The list and the options
 It's **proved** that no patch and no `apart` line is lost once its line has been read, and that each
-word of an `apart` line stands for just the patches with that name or color. Reading the words and
-numbers on a line or in an option is **only tested**. So are which spellings count as one word, and
-that a line is refused if a comment could hide the next one in it, or a color could hide `upright`.
+word of an `apart` line stands for just the patches with that name or color.
+
+These are **only tested**:
+- Reading the words and numbers on a line, and which spellings count as one word.
+- Reading the options, and passing them on to the search and the check.
+- Refusing a name that's used twice, a color with `upright` in it, and an unusual line break, after
+  which a comment could hide the next line.
 
 ### Swaps
 It's **proved** that no `swap` line is lost or put out of order once it has been read, and that each
@@ -167,16 +171,24 @@ line is reported. test/swap.py compares the printed text with and without up to 
 
 ### "No layout needs less" and "can't be sewn"
 As a whole, these are **only tested**. They also assume that no two remainders, and no two sets of
-patches, share a 64-bit fingerprint. Some of their parts are proved:
+patches, share a 64-bit fingerprint. A remainder is the room and the patches that are left partway
+through a search.
+
+With `apart` lines, the first searches try filler only in likely places, so their failures settle
+nothing. For a failure to count, the search must first be *widened* to try filler everywhere, and the
+earlier failures forgotten.
+
+Some parts are proved, each by itself. Giving each part the right input, and turning its answer into
+the printed verdict, are only tested.
 
 | Proved | Where the proof stops |
 |-|-|
-| The choice of sizes only finishes once every allowed size that would beat the best is ruled out. Either the patches' area or one patch is too large for it, or a search failed in a quilt as wide and at least as tall. Failures from before the search was widened don't count. | It believes what it's told of each search. Passing it the bounds and the results, and swapping rows and columns for a low quilt, are only tested. That each layout beats the last is checked at run time. |
-| With `apart` lines, the choice of sizes only ends up finished if the search has been widened, or no failed search is counted. That holds when plain rows win, too. | Turning that into the verdict that's printed is only tested. |
-| With a frame, that choice goes by the area of the whole quilt, and the sizes that it's given are just those that the frame makes into allowed ones. | That enlarging each patch by the sashing loses no layout, and how much the frame adds, are only tested, by joining sets. |
-| The sums have every length under 64 that the unplaced patches can make end to end. | Counting which patches are unplaced, and the table that remembers the sums, are only tested. |
-| A gap's shortfall is never more than any of those lengths would leave, and is 0 from 64 squares on. The row masks and the vector code give the same number. | Adding the shortfalls up over the rest of the quilt is only tested. |
-| Ranking offers every available shape that fits a room, unless the shortfalls of the two gaps that it leaves there need more filler than is spare. | Which shapes are available, where the rooms are, and taking each offered move are only tested. |
+| The choice of sizes only finishes once every allowed size that would beat the best is ruled out. Either the patches' area or one patch is too large for it, or a search failed in a quilt as wide and at least as tall. | It believes what it's told of each search. Swapping rows and columns for a low quilt is only tested. That each layout beats the last is checked on every run. |
+| If a search is marked as needing to be widened, its failures can't finish the choice of sizes until it has been. That holds when plain rows win, too. | That every list with `apart` lines is marked, and that the earlier failures are forgotten after widening, are only tested. |
+| With a frame, sizes are compared with the frame added. The sizes allowed inside it are just those that make a whole quilt of a size that you allowed. | How much the frame adds, and that enlarging each patch by the sashing loses no layout, are only tested. |
+| The search works out every length under 64 that the unplaced patches can make end to end. | Counting which patches are unplaced, and the table that remembers the lengths, are only tested. |
+| Given those lengths, it never overestimates the filler that one gap needs. A gap of 64 squares or more is taken to need none. | Adding that up over the rest of the quilt is only tested. |
+| It offers every available patch that fits a space, unless the two gaps that it would leave there need more filler than is spare. | Which patches are available and which ways round, where the spaces are, and trying each offer are only tested. |
 | The table of dead ends is empty at first and after widening, and adding a fingerprint makes it have no other new one. | That only real dead ends are added is only tested. |
 
 That the moves reach every layout, and that the `apart` bitboards refuse no more than they should,
@@ -193,11 +205,11 @@ With long sides and `apart` lines, a search is only run to its end if the quilt 
 of filler. With up to 200, the test is that a short search doesn't rule the size out.
 
 ### The printed text
-It's **proved** that the text is only written for a layout that keeps the rules above, and that the
-drawing's seams are given their places in order, with as much room as each piece asks for. What the
-text says is **only tested**. On generated lists, src/reader.tests reads it back, follows the sewing
-order, and finds each piece in the drawing where the table puts it. test/sew.py sews quilts of up to
-20,000 patches from the printed text, without looking at the drawing, and checks any frame.
+It's **proved** that the text is only written for a layout that keeps the rules listed under "The
+layout", and that stretching the drawing to fit its labels keeps the seams in order. What the text
+says and shows is **only tested**. On generated lists, src/reader.tests reads it back, follows the
+sewing order, and finds each piece in the drawing where the table puts it. test/sew.py sews quilts of
+up to 20,000 patches from the printed text, without looking at the drawing, and checks any frame.
 
 ### Any number of cores
 That the output is the same on any number of cores is **only tested**.
