@@ -1,5 +1,65 @@
 # Reviews
 
+## 2027-01-09, a second look after `swap` was added
+**One bug was found.**
+
+### Bug: with like colors kept apart, minutes of search miss a quilt that `--sashing 1` finds at once
+These are 24 shirts in two colors, of 4 to 15 inches a side on a quarter-inch grid.
+
+```sh
+n=0
+for size in 34x34 48x30 44x44 48x44 50x36 56x42 30x20 50x44 32x28 56x46 54x60 18x32 \
+    22x26 48x24 58x22 24x60 38x38 52x56 38x54 30x56 30x40 44x46 18x60 24x16; do
+  n=$((n + 1))
+  if [ $((n % 2)) = 1 ]; then echo "patch p$n $size red"; else echo "patch p$n $size blue"; fi
+done > shirts.txt
+printf 'apart red red\napart blue blue\n' >> shirts.txt
+```
+
+| Options | What the program did | Time on four cores |
+|-|-|-|
+| `--width 170 --height 244` | "no layout was found", exit 1 | 0.3 s |
+| the same, with `--effort 2000` | "no layout was found", exit 1 | 6 minutes |
+| the same size, with `--sashing 1` | a quilt with 3,380 squares of filler | 0.4 s |
+| `--width 170` | 170 by 266, with 7,120 | 0.2 s |
+| the same, with `--effort 1000` | 170 by 254, with 5,080 | 2.5 minutes |
+| the same width, with `--sashing 1` | 170 by 244, with 3,380 | 0.2 s |
+
+**The right answer** is a quilt of 170 by 244, or one with less filler, within seconds. Sashing only
+asks for more, so the sashed quilt keeps every rule of the plain request, as a separate script
+confirmed. The messages are true and no rule in NOTES.md is broken. It counts because it's minutes of
+work where seconds would do, on an ordinary list, and the advice to raise `--effort` doesn't get there.
+
+It's common once sides pass about 15 squares. Unlike item 4 of the review below, there's room to spare.
+- 208 lists had 8 to 60 patches, sides of up to 30 or 60, and one to three colors, each kept apart from
+  itself. In a size that `--sashing 1` filled, 111 got no layout, and 89 still had none at `--effort 20`.
+  All of 92 such lists with sides of up to 15 got one.
+- Of 200 lists like the one above, at a fixed width, 147 needed more filler without sashing than with it.
+
+### For the owner to decide
+1. **Hebrew names can show in each other's patches.** Take `patch אבא 4x4 אדום` and
+   `patch סבתא 4x4 כחול`, with `--width 8`. The characters are printed in the right order. But under
+   Unicode's rules for right-to-left text, B's name and color are shown in A's box and A's in B's, and
+   the table's `4x4` is split in two. This was seen through FriBidi, and not on a terminal.
+2. **An option that's given twice keeps its last value, with no warning.** `--width 6 --width 9`, as a
+   slip for `--height 9`, gives a quilt that's 9 wide.
+
+### What else was tried, with nothing found
+The checks share no code with the program or its tests.
+- 2,000 lists of up to 100 patches at efforts 0, 1 and 2, with the drawing, the table, the sewing order
+  and rules 10 to 13 read back from the text. More effort never gave more filler or a narrower margin,
+  there or on 200 sashed lists of up to 2,500 patches.
+- 2,500 lists of 4 to 11 patches, each written four ways: as it was, shuffled, with colors spelled out
+  as pairs of names, and with rows and columns exchanged. 1,670 got a firm verdict, and no other way of
+  writing the list beat it. Some had sides of around 64 and 191.
+- 1,689 lists with swaps, of which 339 were rightly refused, on the right line.
+- 300 lists with no `swap` line gave the same text as the program before swaps, in the same time.
+- 120 lists gave the same text under valgrind, which has no AVX-512, as on a processor that has it.
+- The advice for a squarer quilt was followed 462 times, and always gave a squarer one.
+- 300 bed quilts of 12x12 blocks, some of them pieced, were all found at their exact size.
+- Staircases that fill 4,096 by 4,096, with and without a frame, took about 2 s. Also the largest
+  frames, UTF-16, closed input and output, odd file names, and odd values of `STET_CORES`.
+
 ## 2027-01-09, after `swap` was added
 **No bug was found.**
 
