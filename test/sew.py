@@ -179,6 +179,27 @@ stack = [("bib", 60, 55, "red", True), ("denim", 68, 55, "blue", False), ("jerse
 width, height = sew(stack, [("red", "red")], "--width 1-68 --height 1-177".split())
 assert width <= 68 and height <= 177
 
+# `--sashing 1` fills each of these sizes, and its outer strips can be left off.
+two_colors = listed("""
+    34x34 red, 48x30 blue, 44x44 red, 48x44 blue, 50x36 red, 56x42 blue, 30x20 red, 50x44 blue,
+    32x28 red, 56x46 blue, 54x60 red, 18x32 blue, 22x26 red, 48x24 blue, 58x22 red, 24x60 blue,
+    38x38 red, 52x56 blue, 38x54 red, 30x56 blue, 30x40 red, 44x46 blue, 18x60 red, 24x16 blue
+""")
+red_and_blue = [("red", "red"), ("blue", "blue")]
+assert sew(two_colors, red_and_blue, "--width 170 --height 244".split()) == (170, 244)
+width, height = sew(two_colors, red_and_blue, ["--width", "170"])
+assert width == 170 and height <= 242
+
+three_colors = listed("""
+    57x50 blue, 42x35 green, 41x31 red upright, 50x40 green, 49x32 green upright, 36x33 green,
+    37x45 green upright, 28x43 blue upright, 54x33 green, 56x45 red, 60x27 green upright,
+    54x47 green, 49x39 red, 39x57 blue upright, 28x41 red, 59x58 green, 40x43 blue upright,
+    45x30 green, 41x45 red upright, 46x25 blue, 54x27 green upright, 40x28 green, 55x25 green,
+    32x49 blue, 49x35 red
+""")
+options = "--border 4 --width 208 --height 253".split()
+assert sew(three_colors, [("blue", "blue"), ("green", "green"), ("red", "red")], options) == (208, 253)
+
 # These have sashing or a border.
 width, height = sew(listed(",".join(["2x2 red"] * 5)), [], ["--border", "3"])
 assert width * height == 20 + 100
