@@ -400,3 +400,34 @@ test "the narrowest margin is never less than plain rows or columns would leave"
     expect narrowest_margin(packing, wanted) >= margin
   }
 }
+
+// The shirts come in up to three colors, and like colors are kept apart.
+fn like_colors_apart(edit rng: random.Rng, max_count: Int, side: Int) -> Basket {
+  var wanted = model.random_basket(edit rng, max_count, side)
+  (everyone, colors) = (List.filled_by(wanted.patches.size, i => Size(i)), 1 + rng.below(3))
+  for color in 0..colors {
+    alike = everyone.filter(i => i % colors == color)
+    wanted.apart.push(Apart { these: alike, those: alike })
+  }
+
+  wanted
+}
+
+test "with patches to keep apart, no sashing is never worse than sashing of 1" (seed: u32) {
+  var rng = random.new(seed)
+  side = [3, 15, 60, 60][rng.below(4)]
+  wanted = like_colors_apart(edit rng, 24, side)
+  var sashed = Goal { effort: 0, framing: Framing { sashing: 1, border: rng.below(3) } }
+  if rng.below(2) == 0 { sashed.width = model.random_bounds(edit rng, side) }
+  if rng.below(2) == 0 { sashed.height = model.random_bounds(edit rng, side) }
+
+  // The bounds often leave just enough room for the sashed quilt.
+  roomy = size_of(pack(wanted, sashed) catch _ { return })
+  if rng.below(3) == 0 { sashed.width = exactly(roomy.0) }
+  if rng.below(3) == 0 { sashed.height = exactly(roomy.1) }
+
+  (width, height) = size_of(pack(wanted, sashed) catch _ { return })
+  goal = Goal { ..sashed, framing: Framing { ..sashed.framing, sashing: 0 } }
+  expect pack(wanted, goal).pattern.quilt.area()
+    <= max(width - 2, goal.width.low) * max(height - 2, goal.height.low)
+}
