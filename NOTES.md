@@ -42,6 +42,13 @@ With `swap` lines, these hold as well.
 16. A swap changes only where its two patches lie. Every other piece, the quilt's size, its filler,
     the verdict and the seams stay as they were, and each patch keeps its letter and its row.
 
+With `apart` lines and no sashing, these hold as well, before any swaps.
+
+17. I get a layout whenever the same request gets one with `--sashing 1`, and it needs no more filler
+    than that one would without its outer strips, padded to a size that I allowed.
+18. That layout only replaces the one that's found for my own request if it needs less filler, however
+    square it is and however wide its margins are.
+
 For a given width, these are plain rows:
 - A patch that may turn lies with its longer side across, unless that's wider than the quilt. If any
   patch is still too wide, this width has no plain rows.

@@ -89,6 +89,8 @@ line with no warning. A patch that's `rde` may touch a red one despite `apart re
   patches with no `apart` lines. Sides of over 191 squares can take a few times as long.
 - With sashing or a border, once the patches fit the smallest size that you allowed, it spends up to
   as much effort again on wider margins. With no frame, it would stop there.
+- With `apart` lines and no sashing, it also tries `--sashing 1`, leaves off the outer strips where
+  your sizes allow, and takes that layout if it needs less filler. This can take about twice as long.
 - At every effort, even 0, you get a layout if plain rows or columns fit a size that you allowed.
 - A very long list takes longer: 10,000 patches took about a second, or up to 5 with `apart` lines.
   300,000 took a second too, but 40 with six colors each kept apart from itself, since every pair is
@@ -144,6 +146,8 @@ With sashing or a border, it's also **proved** to pass only if:
 That a layout is found, and that it passes the check, is **only tested**. So is that it's never worse
 than plain rows or columns, and that the search's layout is kept when it's as good. The tests compare
 it with src/by_hand.tests, which lays them a patch at a time at every allowed size.
+
+That a list with `apart` lines never does worse than with `--sashing 1` is **only tested** too.
 
 How wide the margins are beyond that is **only tested**: against those rows at every width, and for up
 to six patches against the first two models below.

@@ -1,5 +1,6 @@
 // Packs a basket, by many short searches in the sizes that would beat the best layout so far. If
-// plain rows or columns do better than all of those, it takes them instead. Swaps come last.
+// plain rows or columns do better than all of those, it takes them instead, and likewise the layout
+// for a stricter request. Swaps come last.
 import ./aim { Aim, unframed }
 import ./basket { Basket }
 import ./bounds { Bounds }
@@ -28,6 +29,9 @@ pub data Goal {
 
 pub fn Goal.has_bounds(self) -> Bool { @width != Bounds {} or @height != Bounds {} }
 
+// The smallest quilt that's allowed.
+fn Goal.least(self) -> Rect { Rect.at(0, 0, @width.low, @height.low) }
+
 // `is_best` is true if every layout with less filler has been ruled out.
 pub data Packing { pattern: Pattern, is_best: Bool }
 
@@ -39,13 +43,7 @@ pub fn pack(basket: Basket, goal: Goal) -> Packing {
   claim if succeeds { goal.framing.is_kept_by(result.pattern, basket.patches.size) }
 
   max_work = goal.effort.checked_mul(work_per_effort) else Int.max_value()
-  var packing = {
-    if goal.framing.is_wanted() {
-      pack_framed(basket, goal, max_work)
-    } else {
-      pack_plain(basket, goal, max_work)
-    }
-  } catch sewing.NoSeam(_) {
+  var packing = find_packing(basket, goal, max_work) catch sewing.NoSeam(_) {
     panic("the layout can't be sewn")
   }
 
@@ -62,28 +60,77 @@ pub fn pack(basket: Basket, goal: Goal) -> Packing {
   packing
 }
 
+// The search can miss a layout that it finds at once for a stricter request. That one suits this
+// request too, but if there's none, it shows nothing about this one.
+fn find_packing(basket: Basket, goal: Goal, max_work: Int) -> Packing {
+  direct: Packing? = pack_directly(basket, goal, max_work) catch NoLayout.gave_up { none }
+  if direct is some(packing) and packing.is_best { return packing }
+
+  max_area = direct.map(packing => packing.pattern.quilt.area() - 1) else Int.max_value()
+  if lay_sashed(basket, goal, max_work) is some(spots) {
+    packing = adopt(spots, goal)
+    if packing.pattern.quilt.area() <= max_area { return packing }
+  }
+
+  direct else fail NoLayout.gave_up
+}
+
+fn pack_directly(basket: Basket, goal: Goal, max_work: Int) -> Packing {
+  if goal.framing.is_wanted() {
+    pack_framed(basket, goal, max_work, margin_work: max_work)
+  } else {
+    pack_plain(basket, goal, max_work)
+  }
+}
+
+// Returns where the patches lie with sashing of 1, which keeps every two of them apart. The request
+// has to be the same in all else, since other bounds would send the search another way.
+fn lay_sashed(basket: Basket, goal: Goal, max_work: Int) -> List<Rect>? {
+  if basket.apart.is_empty() or goal.framing.sashing > 0 { return none }
+  sashed = Goal { ..goal, framing: Framing { ..goal.framing, sashing: 1 } }
+  margin_work = if goal.framing.is_wanted() { max_work } else { 0 }
+  packing = pack_framed(basket, sashed, max_work, margin_work) catch NoLayout(_) { return none }
+  packing.pattern.pieces[..basket.patches.size]
+}
+
+// Makes the smallest allowed quilt round patches that were laid for another request. The goal has
+// no sashing.
+fn adopt(spots: [Rect], goal: Goal) -> Packing {
+  pattern = if goal.framing.is_wanted() {
+    sewing.plan_framed(goal.least(), spots, goal.framing)
+  } else {
+    hull = rect.around(spots)
+    quilt = goal.least().union(Rect.at(0, 0, hull.width(), hull.height()))
+    sewing.plan(quilt, spots.map(spot => spot.moved(-hull.left, -hull.top)))
+  }
+
+  Packing { pattern, is_best: pattern.quilt == goal.least() }
+}
+
 fn pack_plain(basket: Basket, goal: Goal, max_work: Int) -> Packing {
   layout = find_either_way(basket, goal, max_work, unframed)
   Packing { pattern: sewing.plan(layout.quilt, layout.spots), is_best: layout.is_best }
 }
 
-// Searches for the layout that goes inside the frame.
-fn pack_framed(basket: Basket, goal: Goal, max_work: Int) -> Packing {
+// Searches for the layout that goes inside the frame. It may spend `margin_work` on wider margins,
+// which never change the quilt's size.
+fn pack_framed(basket: Basket, goal: Goal, max_work: Int, margin_work: Int) -> Packing {
   framing = goal.framing
   width = framing.inside(goal.width) else fail NoLayout.impossible
   height = framing.inside(goal.height) else fail NoLayout.impossible
   enlarged = framing.enlarge(basket) else fail NoLayout.impossible
   inner = Goal { width, height, effort: goal.effort }
-  layout = find_inner(enlarged, inner, max_work, framing.rim())
-
-  least = Rect.at(0, 0, goal.width.low, goal.height.low)
-  Packing { pattern: sewing.plan_framed(least, layout.spots, framing), is_best: layout.is_best }
+  layout = find_inner(enlarged, inner, max_work, margin_work, framing.rim())
+  Packing {
+    pattern: sewing.plan_framed(goal.least(), layout.spots, framing),
+    is_best: layout.is_best,
+  }
 }
 
 // Only the smallest quilt that's allowed can have room to spare both ways, since any other would be
 // trimmed. So that's the only one whose narrowest margin can be widened.
-fn find_inner(basket: Basket, goal: Goal, max_work: Int, rim: Offset) -> Layout {
-  room = Rect.at(0, 0, goal.width.low, goal.height.low)
+fn find_inner(basket: Basket, goal: Goal, max_work: Int, margin_work: Int, rim: Offset) -> Layout {
+  room = goal.least()
   (across, down) = (Bounds { high: goal.width.low }, Bounds { high: goal.height.low })
   layout = if plain_rows.lay(basket, across, down, 0, :widest_margin(room)) is some(spots) {
     Layout { quilt: room, spots, is_best: true }
@@ -94,10 +141,10 @@ fn find_inner(basket: Basket, goal: Goal, max_work: Int, rim: Offset) -> Layout 
   if layout.quilt != room { return layout }
   within = Goal { ..goal, width: across, height: down }
   if room.width() > room.height() {
-    widen_margins(basket.transposed(), within.transposed(), max_work, layout.transposed())
+    widen_margins(basket.transposed(), within.transposed(), margin_work, layout.transposed())
       .transposed()
   } else {
-    widen_margins(basket, within, max_work, layout)
+    widen_margins(basket, within, margin_work, layout)
   }
 }
 

@@ -431,3 +431,14 @@ test "with patches to keep apart, no sashing is never worse than sashing of 1" (
   expect pack(wanted, goal).pattern.quilt.area()
     <= max(width - 2, goal.width.low) * max(height - 2, goal.height.low)
 }
+
+test "a sashed layout is called the best only in the smallest size that's allowed" {
+  lines = List.filled_by(24, i => "patch p{i} {20 + i * 7 % 31}x{20 + i * 11 % 37} red\n")
+  wanted = basket.parse(lines.join("") + "apart red red")
+  (width, height) = size_of(pack(wanted, Goal { effort: 0, framing: Framing { sashing: 1 } }))
+  loose = pack(wanted, Goal { effort: 0 })
+  expect size_of(loose) == (width - 2, height - 2) and not loose.is_best
+
+  spots = loose.pattern.pieces[..24]
+  expect adopt(spots, Goal { effort: 0, width: exactly(width), height: exactly(height) }).is_best
+}
