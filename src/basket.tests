@@ -134,6 +134,31 @@ test "a line that ends in upright never gives a patch that can turn" (seed: u32)
   expect wanted.patches.all(patch => patch.is_upright)
 }
 
+// A # with anything round it, which the quilter may or may not have meant as a comment.
+fn any_note(edit rng: random.Rng) -> Text {
+  any_of(edit rng, ["", " ", "\u{a0}", "\u{200b}", " \u{200b}"])
+    + any_of(edit rng, ["#", "# ", "#12", "#old", "##", "# from Dad #2"])
+}
+
+test "wherever a # falls, upright after the size never gives a patch that can turn" (seed: u32) {
+  var rng = random.new(seed), line = "patch jersey 2x5"
+  for word in ["blue", any_spelling(edit rng, 0), any_of(edit rng, ["", "please", "!"])] {
+    if rng.below(2) == 0 { line += any_note(edit rng) }
+    line += any_of(edit rng, [" ", " ", " ", "", "-"]) + word
+  }
+
+  wanted = parse(line) catch _ { return }
+  expect wanted.patches.all(patch => patch.is_upright)
+}
+
+test "wherever a # falls, a patch never escapes the rule for its color" (seed: u32) {
+  var rng = random.new(seed)
+  (color, note) = (any_spelling(edit rng, 1), any_note(edit rng))
+  words = if rng.below(4) == 0 { note + color } else { color + note }
+  wanted = parse("patch a 2x2 {words}\npatch b 2x2 red\napart red red") catch _ { return }
+  expect wanted.apart == [Apart { these: [0, 1], those: [0, 1] }]
+}
+
 test "a comment doesn't swallow the patches after a carriage return" {
   list = "patch a 2x2 red # Dad's\rpatch b 2x2 red\rpatch c 2x2 red\r"
   expect parse(list) fails :on_line(1, :odd_line_break)
