@@ -64,7 +64,11 @@ It comes from a file or from standard input. attic.txt is a sample.
 | `apart red red` | A color stands for every patch of that color. |
 | `swap wedding denim` | These two trade places, once the layout has been found as usual. |
 
-Names and colors are single words, and a word that begins with `#` starts a comment.
+Names and colors are single words, and a word that begins with `#` starts a comment. So that a `#`
+can't drop a rule, these two are mistakes in the list:
+- A color with `#` in it, such as `red#old`. A name may have one.
+- A patch that isn't marked upright, but has `upright` anywhere in its line's comment, in any case, as
+  in `patch jersey 4x6 blue #12 upright`.
 
 A `swap` line takes the names of two patches of the same size, where a 4x6 and a 6x4 count as the
 same. Everything else stays where it was, and each patch keeps its letter. The line may come before
@@ -159,8 +163,8 @@ word of an `apart` line stands for just the patches with that name or color.
 These are **only tested**:
 - Reading the words and numbers on a line, and which spellings count as one word.
 - Reading the options, and passing them on to the search and the check.
-- Refusing a name that's used twice, a color with `upright` in it, and an unusual line break, after
-  which a comment could hide the next line.
+- Refusing a name that's used twice, a color with `upright` or `#` in it, a comment that hides
+  `upright`, and an unusual line break, after which a comment could hide the next line.
 
 ### Swaps
 It's **proved** that no `swap` line is lost or put out of order once it has been read, and that each

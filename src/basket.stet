@@ -46,6 +46,8 @@ pub type Mistake =
   | bad_patch
   | bad_size(Text)
   | upright_in_color(Text)
+  | upright_in_comment
+  | hash_in_color(Text)
   | repeated_name(Text)
   | bad_apart
   | unknown_word(Text)
@@ -74,6 +76,9 @@ fn Mistake.message(self) -> Text {
     :bad_patch => "expected patch NAME WIDTHxHEIGHT COLOR, and then upright or nothing"
     :bad_size(word) => "{word} isn't a size such as 4x6, with sides from 1 to {max_side}"
     :upright_in_color(word) => "expected a color and then upright as two words, but found {word}"
+    :upright_in_comment => "upright is in the comment, so put it before the # or take it out"
+    :hash_in_color(word) =>
+      "the color {word} has a # in it, and a comment needs a space before its #"
     :repeated_name(name) => "there's already a patch called {name}"
     :bad_apart => "expected apart and then two words, each a name or a color"
     :unknown_word(word) => "no patch has the name or color {word}"
@@ -189,14 +194,21 @@ fn read_line(line: [u8]) -> Line {
   if text.chars.any(c => odd_line_breaks.has(c)) { fail Mistake.odd_line_break }
 
   all_words = unicode.words(text)
-  words = all_words[..all_words.find_where(word => word.starts_with("#")) else all_words.size]
+  end = all_words.find_where(word => word.starts_with("#")) else all_words.size
+  (words, comment) = (all_words[..end], all_words[end..])
   if words.any(word => word.chars.any(c => c.is_unsafe_to_print())) {
     fail Mistake.control_character
   }
 
   match words {
     [] => :blank
-    ["patch", name, size, color] => :patch(read_patch(name, size, color, false))
+    ["patch", name, size, color] => {
+      patch = read_patch(name, size, color, false)
+
+      // The # may have been meant as part of the line, as in `blue #12 upright`.
+      if comment.any(word => mentions_upright(word)) { fail Mistake.upright_in_comment }
+      :patch(patch)
+    }
     ["patch", name, size, color, "upright"] => :patch(read_patch(name, size, color, true))
     ["patch", ..] => fail Mistake.bad_patch
     ["apart", first, second] => :apart(Pair { first, second })
@@ -211,9 +223,14 @@ fn read_patch(name: Str, size: Str, color: Str, is_upright: Bool) -> Patch {
   (width, height) = parse_size(size) else fail Mistake.bad_size(size)
 
   // The color was left out, or run together with upright, and the patch would be free to turn.
-  if key_of(color).contains("upright") { fail Mistake.upright_in_color(color) }
+  if mentions_upright(color) { fail Mistake.upright_in_color(color) }
+
+  // A comment was run together with the color, and the patch would escape that color's rules.
+  if color.contains("#") { fail Mistake.hash_in_color(color) }
   Patch { name, width, height, color, is_upright }
 }
+
+fn mentions_upright(word: Str) -> Bool { key_of(word).contains("upright") }
 
 // An apart or swap line may come before its patches, so its words are looked up at the end.
 type PairLine { number: Int, words: Pair }

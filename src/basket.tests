@@ -48,14 +48,14 @@ test "a swap line has exactly two names" {
     == "line 3: expected swap and then the names of two patches"
 }
 
-// The spellings in a row are one word. The last two have their accents as separate characters.
+// The spellings in a row are one word. Two of them have accents as separate characters.
 const spellings: List<List<Text>> = [
   ["upright", "Upright"],  // This can be a name, but not a color.
   ["red", "RED", "Red"],
   ["apart", "APART"],
-  ["no#1", "NO#1"],
   ["rose", "Rose"],
   ["rosé", "ROSÉ", "rose\u{301}", "ROSE\u{301}"],
+  ["no#1", "NO#1"],  // Nor can this be a color.
 ]
 
 fn any_of(edit rng: random.Rng, choices: [Text]) -> Text { choices[rng.below(choices.size)] }
@@ -75,9 +75,10 @@ fn any_spelling(edit rng: random.Rng, word: Int) -> Text {
 
 fn any_line(edit rng: random.Rng, words: [Text]) -> Text {
   space = any_of(edit rng, [" ", "\t", "  ", "\u{a0}", " \u{2003}", "\u{202f}", "\u{3000}"])
+  note = if words is ["patch", _, _, _] { " # up right\n" } else { " # upright\n" }
   any_of(edit rng, ["", space, "\n", "# apart red red\n"])
     + words.join(space)
-    + any_of(edit rng, ["\n", "\r\n", "{space}\n", " # upright\n", "{space}#patch a 1x1 red\n"])
+    + any_of(edit rng, ["\n", "\r\n", "{space}\n", note, "{space}#patch a 1x1 red\n"])
 }
 
 // Names and colors are drawn from the same few words, so that one is often both.
@@ -85,7 +86,7 @@ test "a list reads as it was meant, however it's spelled and spaced" (seed: u32)
   var rng = random.new(seed), meant = Basket { patches: [] }, lines = List<Text>()
   count = 1 + rng.below(spellings.size)
   names = rng.sample(List.filled_by(spellings.size, word => word), count)
-  colors = List.filled_by(count, _ => 1 + rng.below(spellings.size - 1))
+  colors = List.filled_by(count, _ => 1 + rng.below(spellings.size - 2))
   for i in 0..count {
     patch = Patch {
       name: any_spelling(edit rng, names[i]),
@@ -118,6 +119,18 @@ test "a list reads as it was meant, however it's spelled and spaced" (seed: u32)
 test "the word upright isn't taken for a color, or for part of one" {
   ending = each("upright", "Upright", "blue,upright", "blue(upright)")
   expect parse("patch jersey 2x5 {ending}") fails :on_line(1, :upright_in_color(_))
+}
+
+test "a patch that may turn can't have upright anywhere in its comment" {
+  comment =
+    each("#upright", "#12 UPRIGHT", "# not Upright!", "# a # b (uprightly)", "#\u{1b}upright")
+  expect parse("\npatch jersey 2x5 blue {comment}") fails :on_line(2, :upright_in_comment)
+  expect parse("patch jersey 2x5 blue upright {comment}") succeeds
+}
+
+test "a color can't have a # in it, even on an upright patch" {
+  ending = each("red#old", "red#", "red#1 upright")
+  expect parse("patch plaid 2x2 {ending}") fails :on_line(1, :hash_in_color(_))
 }
 
 // Any of the words before it may be left out, and any two may be run together.
