@@ -105,6 +105,18 @@ test "two rows that are kept apart need room for a strip between them" with scen
   })
 }
 
+test "patches that only fit corner to corner get a layout on a fine grid" with scenarios {
+  (count, side, length) = each((5, 12, 36), (2, 48, 96))
+  list = List.filled_by(count, i => "patch p{i} {side}x{side} red\n").join("") + "apart red red\n"
+  with_tool(() => {
+    ran = run_command("--width {length} --height {length} --effort 0", input: list)
+    expect ran.exit_code == 0
+    quilt = reader.read_back(ran.stdout, basket.parse(list))
+    expect (quilt.width, quilt.height) == (length, length)
+    expect quilt.verdict == "No layout of a size that you allowed needs less."
+  })
+}
+
 const bordered_pattern = """
   The quilt is 8 wide and 7 tall, and needs 44 squares of filler.
   No layout needs less.

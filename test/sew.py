@@ -200,6 +200,12 @@ three_colors = listed("""
 options = "--border 4 --width 208 --height 253".split()
 assert sew(three_colors, [("blue", "blue"), ("green", "green"), ("red", "red")], options) == (208, 253)
 
+# These only fit corner to corner.
+for count, side, length in [(5, 12, 36), (2, 48, 96)]:
+    alike = listed(",".join([f"{side}x{side} red"] * count))
+    options = f"--width {length} --height {length}".split()
+    assert sew(alike, [("red", "red")], options) == (length, length)
+
 # These have sashing or a border.
 width, height = sew(listed(",".join(["2x2 red"] * 5)), [], ["--border", "3"])
 assert width * height == 20 + 100
