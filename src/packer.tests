@@ -442,3 +442,34 @@ test "a sashed layout is called the best only in the smallest size that's allowe
   spots = loose.pattern.pieces[..24]
   expect adopt(spots, Goal { effort: 0, width: exactly(width), height: exactly(height) }).is_best
 }
+
+// The bounds have up to a coarse square to spare, which is rounded off.
+fn on_finer_grid(edit rng: random.Rng, bounds: Bounds, scale: Int) -> Bounds {
+  spare = rng.below(2) * rng.below(scale)
+  Bounds { low: bounds.low * scale + spare, high: bounds.high * scale + spare }
+}
+
+test "a list that gets a layout on its coarsest grid gets one on any finer grid" (seed: u32) {
+  var rng = random.new(seed)
+  (count, side) = [(6, 1), (6, 2), (8, 4), (20, 30)][rng.below(4)]
+  var wanted = like_colors_apart(edit rng, count, side)
+  if rng.below(4) == 0 { wanted.apart = [] }
+  wanted.patches[0].width = 1  // So there's no coarser grid.
+
+  // The bounds are about as tight as the coarse grid allows.
+  near = Bounds { low: 1 + rng.below(wanted.area().isqrt() + 2) }
+  (width, height) = size_of(pack(wanted, Goal { effort: 0, width: near, height: near }))
+  var goal = Goal { effort: 0, width: exactly(width), height: exactly(height) }
+  if rng.below(3) == 0 { goal.width.low = 1 + rng.below(width) }
+  if rng.below(3) == 0 { goal.height.low = 1 + rng.below(height) }
+  _ = pack(wanted, goal) catch _ { return }
+
+  scale = 1 + rng.below(min(48, max_side / (max(width, height) + 1)))
+  for edit patch in wanted.patches {
+    (patch.width, patch.height) = (patch.width * scale, patch.height * scale)
+  }
+
+  goal.width = on_finer_grid(edit rng, goal.width, scale)
+  goal.height = on_finer_grid(edit rng, goal.height, scale)
+  expect pack(wanted, goal) succeeds
+}
