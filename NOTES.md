@@ -49,6 +49,11 @@ With `apart` lines and no sashing, these hold as well, before any swaps.
 18. That layout only replaces the one that's found for my own request if it needs less filler, however
     square it is and however wide its margins are.
 
+With no sashing or border, this holds as well.
+
+19. If all my patches' sides share a factor, I get a layout whenever the same request gets one on the
+    coarsest such grid, with my bounds rounded down.
+
 For a given width, these are plain rows:
 - A patch that may turn lies with its longer side across, unless that's wider than the quilt. If any
   patch is still too wide, this width has no plain rows.
@@ -67,6 +72,9 @@ neighbors and between rows, in place of the single squares above.
 ## Other rules
 - The least filler wins, even in a long strip, and the squarer quilt wins a tie. But plain rows or
   columns only replace the search's layout if they need less filler, however square they are.
+- The coarsest grid is only tried if there's no other layout, so it's never used just to save filler.
+- A layout that was found with sashing of 1 or on a coarser grid is only said to need the least filler
+  if its quilt is the smallest that's allowed.
 - Sashing and border count as filler. Among framed layouts of the chosen size, the widest narrowest
   margin that's found wins, even if it's that of plain rows. "No layout needs less" says nothing of it.
 - In a framed quilt, rows may be laid to less than the least width allowed, and then centered.

@@ -95,6 +95,10 @@ line with no warning. A patch that's `rde` may touch a red one despite `apart re
   as much effort again on wider margins. With no frame, it would stop there.
 - With `apart` lines and no sashing, it also tries `--sashing 1`, leaves off the outer strips where
   your sizes allow, and takes that layout if it needs less filler. This can take about twice as long.
+- If no layout is found, there's no sashing or border, and all the patches' sides share a factor, it
+  tries again on the coarsest such grid, with your sizes rounded down. That can double the time. It's
+  how five 12x12 patches that are kept apart fit 36 by 36, corner to corner. Other corner-to-corner
+  layouts can still be missed, such as those with a border, or whose sides share no factor.
 - At every effort, even 0, you get a layout if plain rows or columns fit a size that you allowed.
 - A very long list takes longer: 10,000 patches took about a second, or up to 5 with `apart` lines.
   300,000 took a second too, but 40 with six colors each kept apart from itself, since every pair is
@@ -151,7 +155,8 @@ That a layout is found, and that it passes the check, is **only tested**. So is 
 than plain rows or columns, and that the search's layout is kept when it's as good. The tests compare
 it with src/by_hand.tests, which lays them a patch at a time at every allowed size.
 
-That a list with `apart` lines never does worse than with `--sashing 1` is **only tested** too.
+That a list with `apart` lines never does worse than with `--sashing 1` is **only tested** too, and
+so is that a finer grid loses no layout that the coarsest one gets.
 
 How wide the margins are beyond that is **only tested**: against those rows at every width, and for up
 to six patches against the first two models below.

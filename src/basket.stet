@@ -27,6 +27,24 @@ pub fn Basket.transposed(self) -> Basket {
   Basket { ..self, patches }
 }
 
+// Returns the largest number that divides every side of every patch.
+pub fn Basket.common_factor(self) -> Side {
+  var factor = @patches[0].width
+  for patch in @patches { factor = factor.gcd(patch.width).gcd(patch.height) }
+  factor
+}
+
+// Returns it as measured in squares that are `scale` times as long, which has to divide every side.
+pub fn Basket.coarser(self, scale: Side) -> Basket {
+  patches = @patches.map(patch => Patch {
+    ..patch,
+    width: patch.width / scale,
+    height: patch.height / scale,
+  })
+
+  Basket { ..self, patches }
+}
+
 // The patches cover more squares than a quilt of this size has, or one of them is too large for it.
 pub spec fn Basket.outgrows(self, width: Int, height: Int) -> Bool {
   @patches.sum(patch => patch.width * patch.height) > width * height

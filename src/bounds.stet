@@ -6,6 +6,11 @@ pub data Bounds { low: Side = 1, high: Side = max_side } where low <= high
 
 pub fn Bounds.has(self, length: Int) -> Bool { @low <= length <= @high }
 
+// Rounds them down to squares that are `scale` times as long. It's none if not even one fits.
+pub fn Bounds.coarser(self, scale: Side) -> Bounds? {
+  Bounds { low: max(@low / scale, 1), high: try Side.of(@high / scale) }
+}
+
 pub Bounds is Shown {
   fn text(self) -> Text {
     if @low == @high { "{@low}" } else { "{@low}-{@high}" }

@@ -60,9 +60,16 @@ pub fn pack(basket: Basket, goal: Goal) -> Packing {
   packing
 }
 
-// The search can miss a layout that it finds at once for a stricter request. That one suits this
-// request too, but if there's none, it shows nothing about this one.
+// The search can miss a layout that it finds at once for a stricter request, with sashing or on a
+// coarser grid. That one suits this request too, but if there's none, it shows nothing about this.
 fn find_packing(basket: Basket, goal: Goal, max_work: Int) -> Packing {
+  pack_on_grid(basket, goal, max_work) catch NoLayout.gave_up {
+    adopt(lay_coarsely(basket, goal, max_work) else fail NoLayout.gave_up, goal)
+  }
+}
+
+// Packs the patches on the grid that they're measured in.
+fn pack_on_grid(basket: Basket, goal: Goal, max_work: Int) -> Packing {
   direct: Packing? = pack_directly(basket, goal, max_work) catch NoLayout.gave_up { none }
   if direct is some(packing) and packing.is_best { return packing }
 
@@ -91,6 +98,21 @@ fn lay_sashed(basket: Basket, goal: Goal, max_work: Int) -> List<Rect>? {
   margin_work = if goal.framing.is_wanted() { max_work } else { 0 }
   packing = pack_framed(basket, sashed, max_work, margin_work) catch NoLayout(_) { return none }
   packing.pattern.pieces[..basket.patches.size]
+}
+
+// Returns where the patches lie if they're packed on the coarsest grid that they can be measured
+// in, which has far fewer places to try filler.
+fn lay_coarsely(basket: Basket, goal: Goal, max_work: Int) -> List<Rect>? {
+  scale = basket.common_factor()
+  if scale == 1 or goal.framing.is_wanted() { return none }
+  coarse = Goal {
+    ..goal,
+    width: try goal.width.coarser(scale),
+    height: try goal.height.coarser(scale),
+  }
+
+  packing = pack_on_grid(basket.coarser(scale), coarse, max_work) catch NoLayout(_) { return none }
+  packing.pattern.pieces[..basket.patches.size].map(spot => spot.scaled(scale))
 }
 
 // Makes the smallest allowed quilt round patches that were laid for another request. The goal has

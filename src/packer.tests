@@ -473,3 +473,13 @@ test "a list that gets a layout on its coarsest grid gets one on any finer grid"
   goal.height = on_finer_grid(edit rng, goal.height, scale)
   expect pack(wanted, goal) succeeds
 }
+
+// Five fit corner to corner, and two more fit under a strip that no coarser grid has room for.
+test "a stricter request that has no layout doesn't rule one out" {
+  wanted = basket.parse(List.filled_by(7, i => "patch p{i} 12x12 red\n").join("") + "apart red red")
+  goal = Goal { effort: 0, width: exactly(36), height: exactly(49) }
+  coarse = Goal { effort: 0, width: exactly(3), height: exactly(4) }
+  expect pack(wanted.coarser(12), coarse) fails :impossible
+  expect pack(wanted, Goal { ..goal, framing: Framing { sashing: 1 } }) fails :impossible
+  expect pack(wanted, goal) fails :gave_up
+}

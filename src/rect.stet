@@ -24,6 +24,11 @@ pub fn Rect.moved(self, across: Int, down: Int) -> Rect {
   Rect.at(@left + across, @top + down, @width(), @height())
 }
 
+// Returns it as measured on a grid that's `scale` times as fine.
+pub fn Rect.scaled(self, scale: Int) -> Rect {
+  Rect { left: @left * scale, top: @top * scale, right: @right * scale, bottom: @bottom * scale }
+}
+
 // Returns it with `length` more squares all round.
 pub fn Rect.grown(self, length: Int) -> Rect {
   Rect.at(@left - length, @top - length, @width() + 2 * length, @height() + 2 * length)
