@@ -621,6 +621,39 @@ test "a name may hold a #, and other comments may say upright" with scenarios {
   })
 }
 
+const hebrew_pattern = """
+  The quilt is 8 wide and 4 tall, and needs no filler.
+
+  ┌───────────────┬───────────────┐
+  │               │               │
+  │               │               │
+  │       A       │       B       │
+  │      \u{200e}אבא\u{200e}      │     \u{200e}סבתא\u{200e}      │
+  │     \u{200e}אדום\u{200e}      │     \u{200e}כחול\u{200e}      │
+  │               │               │
+  │               │               │
+  └───────────────┴───────────────┘
+
+  Piece  Name  Color  Size  Column  Row
+  A      \u{200e}אבא\u{200e}   \u{200e}אדום\u{200e}   4x4        1    1
+  B      \u{200e}סבתא\u{200e}  \u{200e}כחול\u{200e}   4x4        5    1
+
+  Sewing order
+  1. Sew B (\u{200e}סבתא\u{200e}) to the right of A (\u{200e}אבא\u{200e}) with a seam of 4, to make the quilt (8x4).
+
+  """
+
+test "Hebrew names and colors are printed between left-to-right marks" with scenarios {
+  list = """
+    patch אבא 4x4 אדום
+    patch סבתא 4x4 כחול
+    """
+
+  with_tool(() => {
+    expect run_command("--width 8", input: list) == CommandResult { stdout: hebrew_pattern }
+  })
+}
+
 test "a bad option exits with 2" with scenarios {
   option = each("--width 0", "--width 9-3", "--height 4097", "--height 3-x", "--effort -1")
   with_tool(() => { expect run_command("shirts {option}").exit_code == 2 })
