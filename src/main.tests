@@ -654,6 +654,59 @@ test "Hebrew names and colors are printed between left-to-right marks" with scen
   })
 }
 
+// Hebrew and Arabic letters, with a Persian one and a presentation form of each script. The Greek
+// ones stand in for them.
+const right_to_left: List<Char> = "\u{5d0}\u{5ea}\u{fb2a}\u{628}\u{67e}\u{fefb}".char_list()
+const stand_ins: List<Char> = "αβγδεζ".char_list()
+
+// These end with a geresh, a vowel point and an Arabic digit, none of which is a letter.
+const other_chars: List<Char> = "az4-(яé浴\u{5f3}\u{5b8}\u{663}".char_list()
+
+fn any_word(edit rng: random.Rng) -> Text {
+  var word = ""
+  for _ in 0..1 + rng.below(5) {
+    chars = if rng.below(2) == 0 { right_to_left } else { other_chars }
+    word.push_char(chars[rng.below(chars.size)])
+  }
+
+  word
+}
+
+fn runs_right_to_left(text: Str) -> Bool { text.chars.any(c => right_to_left.has(c)) }
+
+fn with_stand_ins(text: Str) -> Text {
+  var replaced = ""
+  for c in text.chars {
+    replaced.push_char(right_to_left.find(c).map(at => stand_ins[at]) else c)
+  }
+
+  replaced
+}
+
+test "marks go round just the right-to-left words, wherever they're printed, and take no room" (
+  seed: u32,
+) with scenarios {
+  var rng = random.new(seed), wanted = model.random_basket(edit rng, 8, 5), words = Set<Text>()
+  for edit patch in wanted.patches {
+    (patch.name, patch.color) = (any_word(edit rng), any_word(edit rng))
+    while words.has(patch.name) { patch.name += "a" }
+    words.extend([patch.name, patch.color])
+  }
+
+  with_tool(() => {
+    ran = run_command("--effort 0", input: list_of(wanted))
+    parts = ran.stdout.split_text("\u{200e}").list()
+    expect ran.exit_code == 0 and parts.size % 2 == 1
+    for n, part in parts {
+      is_marked = n % 2 == 1
+      expect runs_right_to_left(part) == is_marked and (words.has(part) or not is_marked)
+    }
+
+    expect with_stand_ins(parts.join(""))
+      == run_command("--effort 0", input: with_stand_ins(list_of(wanted))).stdout
+  })
+}
+
 test "a bad option exits with 2" with scenarios {
   option = each("--width 0", "--width 9-3", "--height 4097", "--height 3-x", "--effort -1")
   with_tool(() => { expect run_command("shirts {option}").exit_code == 2 })
