@@ -79,6 +79,12 @@ Check how you've spelled each color. A misspelled color is a different color, an
 line with no warning. A patch that's `rde` may touch a red one despite `apart red red`. The Turkish
 `KIRMIZI` isn't `kırmızı` either, since I is paired with i.
 
+In the drawing, the table and the sewing order, a name or a color with a letter of the Hebrew or Arabic
+script has a left-to-right mark (U+200E) just before and after it, so that a viewer shows it in its own
+place. The marks take no room. That covers Yiddish, Persian, Urdu and other languages in those two
+scripts. Other right-to-left scripts, such as Syriac, Thaana and N'Ko, get no marks, and nor does a
+word that has Arabic digits but no such letter.
+
 ## Options
 - `--width` and `--height` take `40`, `30-40`, or `30-` for at least 30. Without them, the quilt is
   whatever size needs the least filler, which may be a long strip. A side is at most 4,096 squares.
@@ -127,7 +133,7 @@ couldn't be written.
 | sewing.stet, pattern.stet | Works out the filler and the sewing order, and checks them |
 | framing.stet, sashing.stet | Enlarges the patches by the sashing for the search, fills in the sashing, and checks the frame |
 | swapping.stet | Carries out the swaps before the check, and finds the line at fault if that fails |
-| instructions.stet, drawing.stet | Writes the result |
+| instructions.stet, drawing.stet, right_to_left.stet | Writes the result |
 
 ## What's proved, and what's tested
 ### The layout
@@ -223,6 +229,7 @@ layout", and that stretching the drawing to fit its labels keeps the seams in or
 says and shows is **only tested**. On generated lists, src/reader.tests reads it back, follows the
 sewing order, and finds each piece in the drawing where the table puts it. test/sew.py sews quilts of
 up to 20,000 patches from the printed text, without looking at the drawing, and checks any frame.
+Where the left-to-right marks go is only tested too, on generated names.
 
 ### Any number of cores
 That the output is the same on any number of cores is **only tested**.

@@ -3,6 +3,7 @@
 import unicode
 import ./basket { Basket }
 import ./pattern { Pattern }
+import ./right_to_left { mark, needs_marks }
 
 // A square is drawn up to 4 characters wide, or fewer if that keeps the quilt to about a screen. A
 // character is about twice as tall as it's wide.
@@ -18,7 +19,8 @@ const right: u8 = 8
 const seam_symbols: List<Char> = " ╵╷│╴┘┐┤╶└┌├─┴┬┼".char_list()
 const filler_symbol: Char = '░'
 
-type Cell = seams(u8) | symbol(Char)
+// A mark takes no room, so it shares a cell with the first or the last character of its word.
+type Cell = seams(u8) | symbol(Char) | marked(Char, is_first: Bool, is_last: Bool)
 type Canvas { lines: List<List<Cell>> }
 
 // The cells that a piece's outline runs through.
@@ -148,15 +150,20 @@ fn Canvas.shade(edit self, outline: Outline) {
 // wide would push the seams out of line, so it's left to the table of pieces.
 fn Canvas.caption(edit self, outline: Outline, words: [Text]) {
   (width, height) = (outline.right - outline.left - 1, outline.bottom - outline.top - 1)
-  fitting = words
-    .map(word => word.char_list())
-    .filter(word => word.size <= width and word.all(c => unicode.char_width(c) == 1))
+  fitting = words.filter(
+    word => word.char_count() <= width and word.chars.all(c => unicode.char_width(c) == 1)
+  )
 
   shown = fitting.first_items(height)
   for i, word in shown {
     edit line = @lines[outline.top + 1 + (height - shown.size) / 2 + i]
-    for j, c in word {
-      line[outline.left + 1 + (width - word.size) / 2 + j] = :symbol(c)
+    (chars, has_marks) = (word.char_list(), needs_marks(word))
+    for j, c in chars {
+      line[outline.left + 1 + (width - chars.size) / 2 + j] = if has_marks {
+        :marked(c, is_first: j == 0, is_last: j == chars.size - 1)
+      } else {
+        :symbol(c)
+      }
     }
   }
 }
@@ -165,10 +172,15 @@ fn Canvas.text(self) -> Text {
   var text = ""
   for line in @lines {
     for cell in line {
-      text.push_char(match cell {
-        :seams(ways) => seam_symbols[ways]
-        :symbol(c) => c
-      })
+      match cell {
+        :seams(ways) => text.push_char(seam_symbols[ways])
+        :symbol(c) => text.push_char(c)
+        :marked(c, is_first, is_last) => {
+          if is_first { text.push_char(mark) }
+          text.push_char(c)
+          if is_last { text.push_char(mark) }
+        }
+      }
     }
 
     text.push('\n')

@@ -6,6 +6,7 @@ import ./framing { Framing }
 import ./packer { Goal, Packing }
 import ./pattern { Pattern }
 import ./rect { Rect }
+import ./right_to_left { mark_words, marked }
 
 pub fn write(basket: Basket, goal: Goal, packing: Packing) -> Text {
   // So nothing is written of a pattern that hasn't been checked against this basket and goal.
@@ -84,7 +85,8 @@ fn piece_table(basket: Basket, pattern: Pattern, labels: [Text], framing: Framin
     rows.push(row)
   }
 
-  unicode.format_table(rows, [:left, :left, :left, :left, :right, :right])
+  // The marks go in last, since format_table would leave them out.
+  mark_words(unicode.format_table(rows, [:left, :left, :left, :left, :right, :right]))
 }
 
 fn sewing_order(basket: Basket, pattern: Pattern, labels: [Text]) -> Text {
@@ -110,7 +112,7 @@ fn sewing_order(basket: Basket, pattern: Pattern, labels: [Text]) -> Text {
 
 // What a step makes is a block with the step's number.
 fn part_name(part: Size, basket: Basket, labels: [Text]) -> Text {
-  if basket.patches.get(part) is some(patch) { return "{labels[part]} ({patch.name})" }
+  if basket.patches.get(part) is some(patch) { return "{labels[part]} ({marked(patch.name)})" }
   if part < labels.size { labels[part] } else { "block {part - labels.size + 1}" }
 }
 
