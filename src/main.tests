@@ -712,6 +712,19 @@ test "a bad option exits with 2" with scenarios {
   with_tool(() => { expect run_command("shirts {option}").exit_code == 2 })
 }
 
+test "an option that's given twice exits with 2, and is named" with scenarios {
+  option = each("--width", "--height", "--sashing", "--border", "--effort")
+  (first, second) = (each(" 6", "=6"), each(" 9", "=9", " 6"))
+  with_tool(() => {
+    ran = run_command(
+      "{option}{first} {option}{second}",
+      input: "patch plaid 3x3 red\npatch denim 3x3 blue\n",
+    )
+    expect ran.exit_code == 2 and ran.stdout == ""
+    expect ran.stderr.contains("{option} was given twice")
+  })
+}
+
 test "a frame's width has to be a whole number from 0 to 4096" with scenarios {
   (option, width) = (each("--sashing", "--border"), each("4097", "-1", "1.5", "2-3", "wide", ""))
   with_tool(() => {
