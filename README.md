@@ -109,6 +109,7 @@ word that has Arabic digits but no such letter.
 - A very long list takes longer: 10,000 patches took about a second, or up to 5 with `apart` lines.
   300,000 took a second too, but 40 with six colors each kept apart from itself, since every pair is
   checked. With sashing, such lists took up to four times as long.
+- Giving one of these options twice is a mistake, even with the same value.
 
 It uses up to four cores, or as few as the environment's `STET_CORES` says. On lists of up to 150
 small patches it takes 8 to 13 MB. Each name or color in an `apart` line adds about a byte for each

@@ -62,7 +62,7 @@ fn explain(reason: packer.NoLayout, goal: Goal) -> Text {
 }
 
 fn main() -> u8 {
-  options = cli.read<Options>("quilt") catch e { return cli.report(e) }
+  options = cli.read<Options>("quilt", reject_repeats: true) catch e { return cli.report(e) }
   list = io.reader_or_stdin(options.file?.path()).read_all() catch e {
     return report(:bad_input, "{e}")
   }
