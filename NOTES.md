@@ -1,10 +1,5 @@
 # Notes
 
-## Open questions
-- Should a swap be allowed to turn an upright patch, or to put together two that are kept apart? The
-  ticket doesn't say, so rules 2 and 5 win, and such a swap is refused as a mistake in the list. Only
-  the quilt after the last swap is judged, so one line may break a rule that a later one mends.
-
 ## What must always hold
 1. Every one of my patches is in the quilt exactly once, at its own size.
 2. A patch that I marked upright is never turned.
