@@ -122,7 +122,7 @@ couldn't be written.
 | File in src/ | What it does |
 |-|-|
 | basket.stet, bounds.stet | Reads the list, and the sizes that are allowed |
-| packer.stet, sizes.stet, aim.stet, order.stet | Plans many short searches, each in a size that would beat the best so far |
+| packer.stet, sizes.stet, aim.stet, order.stet | Plans many short searches, each in a size that would beat the best so far, and falls back on sashing or a coarser grid |
 | search.stet, walk.stet, moves.stet | The depth-first search in one size, and the order of its moves |
 | block.stet | Prunes a patch that would cross an edge-to-edge seam |
 | rows.stet | A bitmask per row for the gaps that are left. Rows that are alike share one |
@@ -162,8 +162,10 @@ That a layout is found, and that it passes the check, is **only tested**. So is 
 than plain rows or columns, and that the search's layout is kept when it's as good. The tests compare
 it with src/by_hand.tests, which lays them a patch at a time at every allowed size.
 
-That a list with `apart` lines never does worse than with `--sashing 1` is **only tested** too, and
-so is that a finer grid loses no layout that the coarsest one gets.
+It's **proved** that the layout for `--sashing 1` only replaces the one for your own request if its
+quilt is smaller, and that the coarsest grid is only tried when there's no other layout. That a list
+with `apart` lines never does worse than with `--sashing 1` is **only tested**, and so is that a finer
+grid loses no layout that the coarsest one gets.
 
 How wide the margins are beyond that is **only tested**: against those rows at every width, and for up
 to six patches against the first two models below.
@@ -206,6 +208,7 @@ the printed verdict, are only tested.
 | The choice of sizes only finishes once every allowed size that would beat the best is ruled out. Either the patches' area or one patch is too large for it, or a search failed in a quilt as wide and at least as tall. | It believes what it's told of each search. Swapping rows and columns for a low quilt is only tested. That each layout beats the last is checked on every run. |
 | If a search is marked as needing to be widened, its failures can't finish the choice of sizes until it has been. That holds when plain rows win, too. | That every list with `apart` lines is marked, and that the earlier failures are forgotten after widening, are only tested. |
 | With a frame, sizes are compared with the frame added. The sizes allowed inside it are just those that make a whole quilt of a size that you allowed. | How much the frame adds, and that enlarging each patch by the sashing loses no layout, are only tested. |
+| Trying `--sashing 1` or the coarsest grid never leads to "can't be sewn". Their layouts are only called the best in the smallest quilt that you allowed. | It believes the verdict for your own request. |
 | The search works out every length under 64 that the unplaced patches can make end to end. | Counting which patches are unplaced, and the table that remembers the lengths, are only tested. |
 | Given those lengths, it never overestimates the filler that one gap needs. A gap of 64 squares or more is taken to need none. | Adding that up over the rest of the quilt is only tested. |
 | It offers every available patch that fits a space, unless the two gaps that it would leave there need more filler than is spare. | Which patches are available and which ways round, where the spaces are, and trying each offer are only tested. |

@@ -30,7 +30,11 @@ pub data Goal {
 pub fn Goal.has_bounds(self) -> Bool { @width != Bounds {} or @height != Bounds {} }
 
 // The smallest quilt that's allowed.
-fn Goal.least(self) -> Rect { Rect.at(0, 0, @width.low, @height.low) }
+fn Goal.least(self) -> Rect {
+  claim result == Rect { left: 0, top: 0, right: @width.low, bottom: @height.low }
+
+  Rect.at(0, 0, @width.low, @height.low)
+}
 
 // `is_best` is true if every layout with less filler has been ruled out.
 pub data Packing { pattern: Pattern, is_best: Bool }
@@ -63,6 +67,20 @@ pub fn pack(basket: Basket, goal: Goal) -> Packing {
 // The search can miss a layout that it finds at once for a stricter request, with sashing or on a
 // coarser grid. That one suits this request too, but if there's none, it shows nothing about this.
 fn find_packing(basket: Basket, goal: Goal, max_work: Int) -> Packing {
+  // The coarse grid never replaces a layout, and gives no firm verdict.
+  claim before lay_coarsely(_, _, _) { pack_on_grid failed NoLayout.gave_up }
+  claim if fails NoLayout.impossible {
+    lay_coarsely never called and pack_on_grid failed NoLayout.impossible
+  }
+
+  claim if succeeds and lay_coarsely never called {
+    any pack_on_grid(_, _, _) returned own { result == own }
+  }
+
+  claim if succeeds and lay_coarsely called and result.is_best {
+    result.pattern.quilt == goal.least()
+  }
+
   pack_on_grid(basket, goal, max_work) catch NoLayout.gave_up {
     adopt(lay_coarsely(basket, goal, max_work) else fail NoLayout.gave_up, goal)
   }
@@ -70,6 +88,21 @@ fn find_packing(basket: Basket, goal: Goal, max_work: Int) -> Packing {
 
 // Packs the patches on the grid that they're measured in.
 fn pack_on_grid(basket: Basket, goal: Goal, max_work: Int) -> Packing {
+  // The request's own layout is never lost, and only gives way to a smaller quilt.
+  claim if fails NoLayout.gave_up { pack_directly failed NoLayout.gave_up }
+  claim if succeeds {
+    every pack_directly(_, _, _) returned own {
+      result == own or result.pattern.quilt.area() < own.pattern.quilt.area()
+    }
+  }
+
+  // Sashing gives no firm verdict.
+  claim if fails NoLayout.impossible { pack_directly failed NoLayout.impossible }
+  claim if succeeds and result.is_best {
+    result.pattern.quilt == goal.least()
+      or any pack_directly(_, _, _) returned own { result == own }
+  }
+
   direct: Packing? = pack_directly(basket, goal, max_work) catch NoLayout.gave_up { none }
   if direct is some(packing) and packing.is_best { return packing }
 
