@@ -53,6 +53,8 @@ Sewing order
 …
 ```
 
+In the table, columns and rows are counted from 1 at the top left, and a size is given as the piece lies.
+
 ## The list
 It comes from a file or from standard input. attic.txt is a sample.
 
@@ -64,8 +66,12 @@ It comes from a file or from standard input. attic.txt is a sample.
 | `apart red red` | A color stands for every patch of that color. |
 | `swap wedding denim` | These two trade places, once the layout has been found as usual. |
 
-Names and colors are single words, and a word that begins with `#` starts a comment. So that a `#`
-can't drop a rule, these two are mistakes in the list:
+The lines may come in any order, and no two patches may share a name. Color affects the layout only
+through `apart` lines.
+
+Names and colors are single words, and a word that begins with `#` starts a comment. So that a slip
+can't drop a rule, these are mistakes in the list:
+- A color with the word `upright` in it, as when the color or a space was left out.
 - A color with `#` in it, such as `red#old`. A name may have one.
 - A patch that isn't marked upright, but has `upright` anywhere in its line's comment, in any case, as
   in `patch jersey 4x6 blue #12 upright`.
@@ -88,6 +94,7 @@ word that has Arabic digits but no such letter.
 ## Options
 - `--width` and `--height` take `40`, `30-40`, or `30-` for at least 30. Without them, the quilt is
   whatever size needs the least filler, which may be a long strip. A side is at most 4,096 squares.
+  A quilt that would be smaller than you asked for is padded with filler.
 - `--sashing S` puts at least S squares of plain filler between the patches and round them, with no
   piece thinner than S unless it's sewn straight onto a patch that's as thin. `--border B` adds four
   strips round the outside, each at least B wide. Both take 0 to 4096, and are 0 by default.
