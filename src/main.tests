@@ -1,6 +1,6 @@
 // These tests run the real main on a simulated machine.
 import random
-import server/scenarios { CommandResult, run_command, start_command }
+import server/scenarios { CommandResult, run_command, start_command, write_file }
 import ./basket { Basket }
 import ./model
 import ./reader
@@ -44,6 +44,34 @@ test "the list comes from a file or from standard input" with scenarios {
     expect from_file == CommandResult { stdout: shirts_pattern }
     expect run_command("", input: shirts) == from_file
     expect run_command("-", input: shirts) == from_file
+  })
+}
+
+const padded_pattern = """
+  The quilt is 6 wide and 3 tall, and needs 6 squares of filler.
+  No layout of a size that you allowed needs less.
+
+  ┌───────────────┬───────┐
+  │               │░░░░░░░│
+  │       A       │░░░░░░░│
+  │     plaid     │░░f1░░░│
+  │      red      │░░░░░░░│
+  │               │░░░░░░░│
+  └───────────────┴───────┘
+
+  Piece  Name    Color  Size  Column  Row
+  A      plaid   red    4x3        1    1  upright
+  f1     filler  plain  2x3        5    1
+
+  Sewing order
+  1. Sew f1 to the right of A (plaid) with a seam of 3, to make the quilt (6x3).
+
+  """
+
+test "a file may have a byte order mark and CR LF endings" with scenarios {
+  with_tool(() => {
+    write_file("shirts.txt", "\u{feff}# the attic\r\n\r\npatch plaid 4x3 red upright\r\n")
+    expect run_command("shirts.txt --width 6-9") == CommandResult { stdout: padded_pattern }
   })
 }
 
@@ -114,6 +142,16 @@ test "patches that only fit corner to corner get a layout on a fine grid" with s
     quilt = reader.read_back(ran.stdout, basket.parse(list))
     expect (quilt.width, quilt.height) == (length, length)
     expect quilt.verdict == "No layout of a size that you allowed needs less."
+  })
+}
+
+test "a list that has no layout on its coarsest grid isn't said to have none" with scenarios {
+  list = List.filled_by(7, i => "patch p{i} 12x12 red\n").join("") + "apart red red\n"
+  with_tool(() => {
+    expect run_command("--width 37 --height 49 --effort 0", input: list) == CommandResult {
+      exit_code: 1,
+      stderr: "quilt: no layout was found for a quilt that's 37 wide and 49 tall, but a higher --effort may find one\n",
+    }
   })
 }
 
@@ -274,6 +312,32 @@ test "a long strip comes with advice, which gives a squarer quilt" with scenario
       "No layout of a size that you allowed needs less.",
       "",
     ]
+  })
+}
+
+const advised_pattern = """
+  The quilt is 9 wide and 2 tall, and needs no filler.
+  For a squarer quilt, try --width 3- --height 3-
+
+  ┌───────────────────────────┬───────┐
+  │             A             │   B   │
+  │          scouts           │  bib  │
+  │           green           │ white │
+  └───────────────────────────┴───────┘
+
+  Piece  Name    Color  Size  Column  Row
+  A      scouts  green  7x2        1    1  upright
+  B      bib     white  2x2        8    1
+
+  Sewing order
+  1. Sew B (bib) to the right of A (scouts) with a seam of 2, to make the quilt (9x2).
+
+  """
+
+test "a strip that's long across comes with advice too" with scenarios {
+  with_tool(() => {
+    expect run_command("", input: "patch scouts 7x2 green upright\npatch bib 2x2 white\n")
+      == CommandResult { stdout: advised_pattern }
   })
 }
 
@@ -577,6 +641,25 @@ test "swaps can't leave patches together that are kept apart" with scenarios {
   })
 }
 
+test "a swap is refused for the patch that it names second, too" with scenarios {
+  upright = "patch jersey 4x2 blue upright\npatch apron 2x4 green\n"
+  apart = "patch plaid 3x3 red\npatch denim 3x3 blue\npatch gingham 3x3 RED\napart red red\n"
+  with_tool(() => {
+    expect run_command("--width 6 --height 4", input: upright + "swap apron jersey\n")
+      == refusal("line 3: this swap would leave jersey turned, but it has to stay upright")
+    expect run_command("--width 9", input: apart + "swap denim gingham\n") == refusal(
+      "line 5: this swap would put plaid next to gingham, but they have to be kept apart"
+    )
+  })
+}
+
+test "a misspelled word in an apart line exits with 2" with scenarios {
+  with_tool(() => {
+    expect run_command("", input: "apart rde red\npatch plaid 3x3 red\n")
+      == refusal("line 1: no patch has the name or color rde")
+  })
+}
+
 test "a # can't hide upright, or take a patch out of its color" with scenarios {
   with_tool(() => {
     expect run_command(
@@ -651,6 +734,30 @@ test "Hebrew names and colors are printed between left-to-right marks" with scen
 
   with_tool(() => {
     expect run_command("--width 8", input: list) == CommandResult { stdout: hebrew_pattern }
+  })
+}
+
+const arabic_pattern = """
+  The quilt is 3 wide and 3 tall, and needs no filler.
+
+  ┌───────────┐
+  │           │
+  │     A     │
+  │     \u{200e}ب\u{200e}     │
+  │   blue    │
+  │           │
+  └───────────┘
+
+  Piece  Name  Color  Size  Column  Row
+  A      \u{200e}ب\u{200e}     blue   3x3        1    1
+
+  There's nothing to sew.
+
+  """
+
+test "a name of one Arabic letter gets both marks" with scenarios {
+  with_tool(() => {
+    expect run_command("-", input: "patch ب 3x3 blue\n") == CommandResult { stdout: arabic_pattern }
   })
 }
 
