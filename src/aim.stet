@@ -1,5 +1,5 @@
 // What makes one size of layout better than another.
-import ./basket { Side }
+import ./grid { Side }
 import ./rect { Offset, Rect }
 
 pub type Aim =

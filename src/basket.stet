@@ -1,10 +1,6 @@
 // The patches that are to go in the quilt, and the list that they're read from.
 import unicode
-
-pub const max_side = 4096
-
-// The length of a side of a patch or a quilt, in grid squares.
-pub type Side = Int where 1 <= it <= max_side
+import ./grid { Side, max_side, parse_side }
 
 pub data Patch { name: Text, width: Side, height: Side, color: Text, is_upright: Bool = false }
 
@@ -350,5 +346,3 @@ fn parse_size(word: Str) -> (Side, Side)? {
   (width, height) = word.cut('x')
   (try parse_side(width), try parse_side(try height))
 }
-
-pub fn parse_side(digits: Str) -> Side? { Side.of(try digits.parse_digits(10)) }

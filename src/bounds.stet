@@ -1,5 +1,5 @@
 // What --width and --height ask for.
-import ./basket { Side, max_side, parse_side }
+import ./grid { Side, max_side, parse_side }
 
 // The lengths that one side of the quilt may have.
 pub data Bounds { low: Side = 1, high: Side = max_side } where low <= high

@@ -1,7 +1,8 @@
 // The frame that the quilter asked for, and the rules that it adds to a pattern's. As with those,
 // `check` decides whether a pattern is shown, and is proved to accept none that breaks a rule.
-import ./basket { Basket, Patch, Side }
+import ./basket { Basket, Patch }
 import ./bounds { Bounds }
+import ./grid { Side }
 import ./pattern { Pattern, Step }
 import ./rect { Direction, Offset, Rect }
 

@@ -1,6 +1,7 @@
 import random
-import ./basket { Apart, Patch, max_side }
+import ./basket { Apart, Patch }
 import ./by_hand
+import ./grid { max_side }
 import ./model
 import ./plain
 import ./rect { Rect }

@@ -3,9 +3,10 @@
 // There can be thousands of widths to try, so the patches aren't laid one by one for each. They're
 // put in one endless line, which is cut into rows.
 import ./aim { Aim, unframed }
-import ./basket { Basket, Patch, Side, max_side }
+import ./basket { Basket, Patch }
 import ./bounds { Bounds }
 import ./foes { Foes }
+import ./grid { Side, max_side }
 import ./rect { Rect }
 
 // Returns each patch's spot in the best allowed quilt that plain rows or columns make, or in the

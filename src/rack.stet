@@ -2,8 +2,8 @@
 // A pick is a shape and a direction to lay it in, numbered 2 * position + direction. In a shelf's
 // masks and rows, bit or lane i stands for its ith pick.
 import masks { bitmask_x64 }
-import ./basket { max_side }
 import ./block { Spot }
+import ./grid { max_side }
 import ./rows { Lengths }
 
 pub type Length = u16 where it <= max_side

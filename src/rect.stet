@@ -1,5 +1,5 @@
 // Rectangles on the quilt's grid. Its top left square is (0, 0), and y grows downward.
-import ./basket { max_side }
+import ./grid { max_side }
 
 pub type Offset = Int where 0 <= it <= max_side
 

@@ -2,8 +2,9 @@
 // every such size is ruled out or the effort is spent.
 import random
 import ./aim { Aim, unframed }
-import ./basket { Basket, Side }
+import ./basket { Basket }
 import ./bounds { Bounds }
+import ./grid { Side }
 import ./rect { Rect }
 import ./stock { Stock }
 

@@ -1,7 +1,8 @@
 // The patches that haven't been placed yet. Those that could trade places in any layout are counted
 // as one kind, so the search never tries them in each other's places.
-import ./basket { Basket, Patch, Side, max_side }
+import ./basket { Basket, Patch }
 import ./dead_ends { mix }
+import ./grid { Side, max_side }
 import ./neighbors { Neighbors, Rules, camps_by_patch }
 import ./rack { Rack, Shape }
 import ./rect { Rect }

@@ -1,7 +1,7 @@
 // Works out which lengths a changing set of patches can add up to.
 part proofs/sums
 
-import ./basket { Side }
+import ./grid { Side }
 import ./rows { Lengths }
 
 // Some patches of one size.
