@@ -69,8 +69,6 @@ pub type Mistake =
   | unknown_name(Text)
   | same_patch(Text)
   | different_sizes(Text, Text)
-  | swap_turns(Text)
-  | swap_joins(Text, Text)
 
 pub type ListError = no_patches | on_line(Int, Mistake)
 
@@ -100,8 +98,6 @@ fn Mistake.message(self) -> Text {
     :unknown_name(word) => "no patch has the name {word}"
     :same_patch(name) => "{name} can't be swapped with itself"
     :different_sizes(a, b) => "{a} and {b} can't be swapped, since they aren't the same size"
-    :swap_turns(name) => "this swap would leave {name} turned, but it has to stay upright"
-    :swap_joins(a, b) => "this swap would put {a} next to {b}, but they have to be kept apart"
   }
 }
 

@@ -10,6 +10,7 @@ import ./framing { Framing }
 import ./instructions
 import ./packer { Effort, Goal }
 import ./rect { Offset }
+import ./swapping
 
 // Packs patches into a quilt that can be sewn with straight seams.
 // Each line of the list is one of these:
@@ -78,7 +79,7 @@ fn main() -> u8 {
   packing = packer.pack(wanted, goal) catch e {
     return match e {
       packer.NoLayout(reason) => report(:no_layout, explain(reason, goal))
-      basket.ListError(mistake) => report(:bad_input, mistake.message())
+      swapping.BadSwap(swap) => report(:bad_input, swap.message())
     }
   }
 

@@ -1,5 +1,5 @@
 // Makes patches trade places in a pattern that has been found.
-import ./basket { Basket, ListError, Mistake, Swap }
+import ./basket { Basket, Swap }
 import ./pattern { Pattern }
 
 // Carries out the swaps from first to last.
@@ -56,20 +56,35 @@ spec fn is_same_part(pattern: Pattern, part: Size, before: Pattern, old_part: Si
   }
 }
 
+// The rule that a swap left broken, with the names of the patches.
+type Harm = turned(Text) | together(Text, Text)
+
+// `line` is the number of the swap's line in the list.
+pub type BadSwap { line: Int, harm: Harm }
+
+pub fn BadSwap.message(self) -> Text {
+  outcome = match @harm {
+    :turned(name) => "leave {name} turned, but it has to stay upright"
+    :together(a, b) => "put {a} next to {b}, but they have to be kept apart"
+  }
+
+  "line {@line}: this swap would {outcome}"
+}
+
 // For a pattern that failed its check, returns the swap that left an upright patch turned, or two
 // patches together that are kept apart. That's the last to move the patch, or either of the two. Of
 // several such swaps it returns the first, and it returns none if the swaps aren't at fault.
-pub fn find_fault(basket: Basket, pattern: Pattern) -> ListError? {
+pub fn find_fault(basket: Basket, pattern: Pattern) -> BadSwap? {
   (patches, pieces) = (basket.patches, pattern.pieces)
   var last_lines = List.filled(patches.size, 0)  // 0 is for a patch that no line moved.
   for swap in basket.swaps {
     (last_lines[swap.first], last_lines[swap.second]) = (swap.line, swap.line)
   }
 
-  var fault: Mistake? = none, line = Int.max_value()
+  var harm: Harm? = none, line = Int.max_value()
   for n, patch in patches {
     if last_lines[n] < line and patch.is_upright and pieces[n].width() != patch.width {
-      (fault, line) = (Mistake.swap_turns(patch.name), last_lines[n])
+      (harm, line) = (Harm.turned(patch.name), last_lines[n])
     }
   }
 
@@ -78,12 +93,12 @@ pub fn find_fault(basket: Basket, pattern: Pattern) -> ListError? {
       for b in rule.those {
         last_line = max(last_lines[a], last_lines[b])
         if last_line < line and a != b and pieces[a].touches(pieces[b]) {
-          (fault, line) = (Mistake.swap_joins(patches[a].name, patches[b].name), last_line)
+          (harm, line) = (Harm.together(patches[a].name, patches[b].name), last_line)
         }
       }
     }
   }
 
   if line == 0 { return none }
-  ListError.on_line(line, try fault)
+  BadSwap { line, harm: try harm }
 }

@@ -75,17 +75,18 @@ fn are_neighbors(a: Rect, b: Rect) -> Bool {
 }
 
 // Returns each rule that the pattern breaks, with the last line to name one of its patches.
-fn faults(wanted: Basket, pattern: Pattern) -> List<(Int, Mistake)> {
-  var found = List<(Int, Mistake)>()
+fn faults(wanted: Basket, pattern: Pattern) -> List<BadSwap> {
+  var found = List<BadSwap>()
   for a, patch in wanted.patches {
     if patch.is_upright and pattern.pieces[a].height() != patch.height {
-      found.push((last_line_with(wanted.swaps, [a]), :swap_turns(patch.name)))
+      found.push(BadSwap { line: last_line_with(wanted.swaps, [a]), harm: :turned(patch.name) })
     }
 
     for b, other in wanted.patches {
       is_kept_apart = a != b and wanted.apart.any(rule => rule.these.has(a) and rule.those.has(b))
       if is_kept_apart and are_neighbors(pattern.pieces[a], pattern.pieces[b]) {
-        found.push((last_line_with(wanted.swaps, [a, b]), :swap_joins(patch.name, other.name)))
+        line = last_line_with(wanted.swaps, [a, b])
+        found.push(BadSwap { line, harm: :together(patch.name, other.name) })
       }
     }
   }
@@ -110,9 +111,8 @@ test "swaps are refused just when they leave a rule broken, at the first line th
   wanted.swaps = random_swaps(edit rng, wanted.patches)
   expected = corrected(plain.pattern, wanted.swaps)
   broken = faults(wanted, expected)
-  swapped = packer.pack(wanted, goal) catch ListError(error) {
-    :on_line(line, mistake) = error else panic("it has a line")
-    expect broken.has((line, mistake)) and broken.all(fault => line <= fault.0)
+  swapped = packer.pack(wanted, goal) catch BadSwap(blamed) {
+    expect broken.has(blamed) and broken.all(fault => blamed.line <= fault.line)
     return
   }
 
