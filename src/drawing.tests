@@ -1,12 +1,12 @@
 import random
-import ./basket
 import ./model
 import ./packer { Goal }
+import ./parser
 import ./rect { Rect }
 import ./sewing
 
 test "a name that's too long, or has wide characters, is left out" {
-  wanted = basket.parse("patch 浴衣 2x2 rosé\npatch christening 1x2 red")
+  wanted = parser.parse("patch 浴衣 2x2 rosé\npatch christening 1x2 red")
   pattern = sewing.plan(Rect.at(0, 0, 4, 2), [Rect.at(0, 0, 2, 2), Rect.at(2, 0, 1, 2)])
   expect draw(wanted, pattern, ["A", "B", "f1"]).lines() == [
     "┌───────┬───┬───┐",

@@ -4,11 +4,11 @@
 import cli
 import io
 import system
-import ./basket
 import ./bounds { Bounds }
 import ./framing { Framing }
 import ./instructions
 import ./packer { Effort, Goal }
+import ./parser
 import ./rect { Offset }
 import ./swapping
 
@@ -68,7 +68,7 @@ fn main() -> u8 {
     return report(:bad_input, "{e}")
   }
 
-  wanted = basket.parse(list) catch e { return report(:bad_input, e.message()) }
+  wanted = parser.parse(list) catch e { return report(:bad_input, e.message()) }
   goal = Goal {
     width: options.width else Bounds {},
     height: options.height else Bounds {},

@@ -3,6 +3,7 @@ import random
 import server/scenarios { CommandResult, run_command, start_command, write_file }
 import ./basket { Basket }
 import ./model
+import ./parser
 import ./reader
 
 const shirts = "patch plaid 4x3 red upright\npatch denim 3x2 blue\npatch linen 5x1 white\n"
@@ -139,7 +140,7 @@ test "patches that only fit corner to corner get a layout on a fine grid" with s
   with_tool(() => {
     ran = run_command("--width {length} --height {length} --effort 0", input: list)
     expect ran.exit_code == 0
-    quilt = reader.read_back(ran.stdout, basket.parse(list))
+    quilt = reader.read_back(ran.stdout, parser.parse(list))
     expect (quilt.width, quilt.height) == (length, length)
     expect quilt.verdict == "No layout of a size that you allowed needs less."
   })
@@ -247,7 +248,7 @@ test "a patch is turned and centered to leave the widest narrowest margin" with 
 test "the least filler in the whole quilt wins, and not the smallest middle" with scenarios {
   list = ["bib", "cuff", "collar", "pocket", "yoke"].map(name => "patch {name} 2x2 red\n").join("")
   with_tool(() => {
-    quilt = reader.read_back(run_command("--border 3", input: list).stdout, basket.parse(list), 4)
+    quilt = reader.read_back(run_command("--border 3", input: list).stdout, parser.parse(list), 4)
     expect (quilt.filler, quilt.verdict) == (100, "No layout needs less.")
   })
 }
@@ -270,7 +271,7 @@ test "sashing needs room between the patches and all round them" with scenarios 
   list = "patch plaid 5x3 red upright\npatch gingham 4x1 red upright\napart red red\n"
   with_tool(() => {
     printed = run_command("--sashing 2 --width 9 --height 10", input: list).stdout
-    expect reader.read_back(printed, basket.parse(list)).filler == 71
+    expect reader.read_back(printed, parser.parse(list)).filler == 71
     expect run_command("--sashing 2 --width 9 --height 9", input: list) == CommandResult {
       exit_code: 1,
       stderr: "quilt: these patches can't be sewn into a quilt that's 9 wide and 9 tall, with sashing of 2\n",
@@ -621,7 +622,7 @@ test "an upright patch can be swapped, but not into a place that would turn it" 
   list = "patch plaid 4x2 red upright\npatch denim 2x4 blue\nswap denim plaid\n"
   with_tool(() => {
     printed = run_command("--width 4", input: list).stdout
-    expect reader.read_back(printed, basket.parse(list)).filler == 0
+    expect reader.read_back(printed, parser.parse(list)).filler == 0
     expect run_command("--width 6 --height 4", input: list)
       == refusal("line 3: this swap would leave plaid turned, but it has to stay upright")
   })

@@ -1,11 +1,11 @@
-import ./basket
 import ./neighbors { Neighbors }
+import ./parser
 import ./rect { Rect }
 import ./stock { Stock }
 
 // Lists the spots of the moves against a 4x3 block in the corner of a 7x8 quilt.
 fn moves_for(list: Str, spare: u32) -> List<Rect> {
-  wanted = basket.parse(list)
+  wanted = parser.parse(list)
   var neighbors = Neighbors.new(wanted), rooms = Rooms.new()
   var stock = Stock.new(wanted, edit neighbors)
   rooms.reserve(3)

@@ -1,13 +1,13 @@
 import random
-import ./basket
 import ./model
+import ./parser
 
 fn spot_at(left: Int, top: Int, width: Int, height: Int) -> Spot {
   Spot { left: u16(left), top: u16(top), width: u16(width), height: u16(height) }
 }
 
 test "a patch is refused just where it would touch an earlier foe" {
-  wanted = basket.parse("patch a 4x2 red\npatch b 70x3 blue\npatch c 1x1 gold\napart red blue")
+  wanted = parser.parse("patch a 4x2 red\npatch b 70x3 blue\npatch c 1x1 gold\napart red blue")
   var neighbors = Neighbors.new(wanted)
   rules = camps_by_patch(wanted).map(camps => neighbors.enroll(camps))
   neighbors.resize(140, 9)

@@ -3,6 +3,7 @@ import ./basket { Apart, Patch }
 import ./by_hand
 import ./grid { max_side }
 import ./model
+import ./parser
 import ./plain
 import ./rect { Rect }
 import ./sliding
@@ -11,7 +12,7 @@ const attic: [u8] = embed "../attic.txt"
 const thorough = Goal { effort: Int.max_value() }
 
 fn squares(count: Int, side: Int) -> Basket {
-  basket.parse(List.filled_by(count, i => "patch p{i} {side}x{side} red\n").join(""))
+  parser.parse(List.filled_by(count, i => "patch p{i} {side}x{side} red\n").join(""))
 }
 
 fn size_of(packing: Packing) -> (Int, Int) {
@@ -34,7 +35,7 @@ test "patches that can't fit are told from those that it gave up on" {
   expect pack(squares(5, 2), tight) fails :impossible
   expect pack(squares(2, max_side), thorough) fails :impossible
 
-  many = basket.parse(List.filled_by(21, i => "patch p{i} {i + 60}x{i + 60} red\n").join(""))
+  many = parser.parse(List.filled_by(21, i => "patch p{i} {i + 60}x{i + 60} red\n").join(""))
   expect pack(many, Goal {
     effort: 0,
     width: Bounds { high: 324 },
@@ -119,13 +120,13 @@ test "with no effort to spare, it still finds a layout when one side is fixed" {
   list = List.filled_by(40, i => "patch p{i} {20 + i * 7 % 31}x{20 + i * 11 % 37} red\n").join("")
   fixed = Bounds { low: 100, high: 100 }
   goal = each(Goal { effort: 0, width: fixed }, Goal { effort: 0, height: fixed })
-  wanted = basket.parse(list)
+  wanted = parser.parse(list)
   expect pack(wanted, goal).pattern.quilt.area() < wanted.area() * 5 / 4
 }
 
 test "a low quilt with sashing all through it isn't mostly filler" {
   lines = List.filled_by(40, i => "patch p{i} {4 + i * 5 % 13}x{4 + i * 7 % 11} red\n")
-  wanted = basket.parse(lines.join("") + "apart red red")
+  wanted = parser.parse(lines.join("") + "apart red red")
   quilt = pack(wanted, Goal { effort: 1, height: Bounds { low: 20, high: 20 } }).pattern.quilt
   expect quilt.area() < wanted.area() * 4 / 3
 }
@@ -143,7 +144,7 @@ test "a quilt that has to be low needs no more filler than its mirror image" (se
 }
 
 test "with no effort to spare, a short list gets a layout though its first searches all give up" {
-  wanted = basket.parse(
+  wanted = parser.parse(
     each(
       "patch a 18x16 red\npatch b 17x3 red upright\npatch c 1x14 red upright\n"
         + "patch d 20x2 red upright\npatch e 16x2 red upright\npatch f 18x13 red",
@@ -159,7 +160,7 @@ test "with no effort to spare, a short list gets a layout though its first searc
 test "a unit of effort finds a layout for a few patches that were measured on a fine grid" {
   lines = List.filled_by(16, i => "patch p{i} {100 + i * 37 % 150}x{100 + i * 53 % 170} red\n")
   side = Bounds { low: 795, high: 795 }
-  expect pack(basket.parse(lines.join("")), Goal { effort: 1, width: side, height: side }) succeeds
+  expect pack(parser.parse(lines.join("")), Goal { effort: 1, width: side, height: side }) succeeds
 }
 
 // The lists are too long for a search to finish, so each run spends all of its work.
@@ -182,13 +183,13 @@ test "an effort buys about as many searches however fine the grid is" (seed: u32
 }
 
 test "a layout that needs filler in an unlikely place is still found" {
-  wanted = basket.parse("patch a 2x2 red\npatch b 2x2 red\napart a b")
+  wanted = parser.parse("patch a 2x2 red\npatch b 2x2 red\napart a b")
   goal = Goal { effort: 1, width: Bounds { high: 4 }, height: Bounds { high: 4 } }
   expect size_of(pack(wanted, goal)) == (4, 4)  // They meet only at a corner.
 }
 
 test "three patches that simply stack get a layout" {
-  wanted = basket.parse(
+  wanted = parser.parse(
     "patch bib 60x55 red upright\npatch denim 68x55 blue\npatch jersey 58x67 red upright\n"
       + "apart red red"
   )
@@ -233,7 +234,7 @@ test "the search's layout is kept unless plain rows or columns need less filler"
 
 // The patches fit in 4x4 if they meet at a corner, but only a widened search finds that.
 test "rows aren't called the best because a search failed before it was widened" {
-  wanted = basket.parse("patch a 2x2 red\npatch b 2x2 red\napart a b")
+  wanted = parser.parse("patch a 2x2 red\npatch b 2x2 red\napart a b")
   goal = Goal { effort: 0, width: Bounds { low: 4, high: 4 }, height: Bounds { low: 4, high: 5 } }
   var search = Search.new(wanted)
   counts = Counts { patches: 2, shapes: 2, rules: 1 }
@@ -272,7 +273,7 @@ test "it makes the same attempts as the plain packer" (seed: u32) {
 }
 
 test "it packs the sample list as the plain packer does" {
-  wanted = basket.parse(attic)
+  wanted = parser.parse(attic)
   least = Bounds { low: each(1, 9) }
   expect_plain_run(wanted, Goal { effort: 0, width: least, height: least }, 5_000_000)
 }
@@ -435,7 +436,7 @@ test "with patches to keep apart, no sashing is never worse than sashing of 1" (
 
 test "a sashed layout is called the best only in the smallest size that's allowed" {
   lines = List.filled_by(24, i => "patch p{i} {20 + i * 7 % 31}x{20 + i * 11 % 37} red\n")
-  wanted = basket.parse(lines.join("") + "apart red red")
+  wanted = parser.parse(lines.join("") + "apart red red")
   (width, height) = size_of(pack(wanted, Goal { effort: 0, framing: Framing { sashing: 1 } }))
   loose = pack(wanted, Goal { effort: 0 })
   expect size_of(loose) == (width - 2, height - 2) and not loose.is_best
@@ -477,7 +478,7 @@ test "a list that gets a layout on its coarsest grid gets one on any finer grid"
 
 // Five fit corner to corner, and two more fit under a strip that no coarser grid has room for.
 test "a stricter request that has no layout doesn't rule one out" {
-  wanted = basket.parse(List.filled_by(7, i => "patch p{i} 12x12 red\n").join("") + "apart red red")
+  wanted = parser.parse(List.filled_by(7, i => "patch p{i} 12x12 red\n").join("") + "apart red red")
   goal = Goal { effort: 0, width: exactly(36), height: exactly(49) }
   coarse = Goal { effort: 0, width: exactly(3), height: exactly(4) }
   expect pack(wanted.coarser(12), coarse) fails :impossible

@@ -1,4 +1,4 @@
-import ./basket
+import ./parser
 
 const list = "patch a 2x1 red\npatch b 1x1 blue\npatch c 1x2 red\n"
 
@@ -17,12 +17,12 @@ fn sample() -> Pattern {
 }
 
 test "a sound pattern passes, and patches kept apart may meet at a corner" {
-  sample().check(basket.parse(list + "apart b c\napart b b"))
+  sample().check(parser.parse(list + "apart b c\napart b b"))
 }
 
 test "a quilt that's a square outside its bounds is caught" {
   (wanted, three, two) =
-    (basket.parse(list), Bounds { low: 3, high: 3 }, Bounds { low: 2, high: 2 })
+    (parser.parse(list), Bounds { low: 3, high: 3 }, Bounds { low: 2, high: 2 })
   sample().check(wanted, three, two)
   expect sample().check(wanted, each(Bounds { low: 4 }, Bounds { high: 2 }), two) fails :wrong_size
   expect sample()
@@ -36,11 +36,11 @@ test "a patch that's missing, cut down or wrongly turned is caught" {
     list.replace("1x2 red", "1x2 red upright"),
   )
 
-  expect sample().check(basket.parse(changed)) fails :wrong_patch
+  expect sample().check(parser.parse(changed)) fails :wrong_patch
 }
 
 test "neighbors that should be apart are caught" {
-  expect sample().check(basket.parse(list + each("apart b a", "apart red red"))) fails :neighbors
+  expect sample().check(parser.parse(list + each("apart b a", "apart red red"))) fails :neighbors
 }
 
 test "a seam of unequal sides, or with a part that's used or unfinished, is caught" {
@@ -51,11 +51,11 @@ test "a seam of unequal sides, or with a part that's used or unfinished, is caug
     else => pattern.steps.swap(1, 2)
   }
 
-  expect pattern.check(basket.parse(list)) fails :bad_seam
+  expect pattern.check(parser.parse(list)) fails :bad_seam
 }
 
 test "a hole or a piece that's left over is caught" {
   var pattern = sample()
   if each(true, false) { pattern.quilt.right += 1 } else { _ = pattern.steps.pop() }
-  expect pattern.check(basket.parse(list)) fails :unfinished
+  expect pattern.check(parser.parse(list)) fails :unfinished
 }

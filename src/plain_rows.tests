@@ -2,12 +2,13 @@ import random
 import ./basket { Apart }
 import ./by_hand
 import ./model
+import ./parser
 import ./sewing
 
 const any_area = max_side * max_side
 
 fn rows_of(list: Str, width: Side) -> List<Rect> {
-  wanted = basket.parse(list)
+  wanted = parser.parse(list)
   spots_in(Rect.at(0, 0, width, max_side), poses_of(wanted.patches), Foes.new(wanted))
 }
 
@@ -80,14 +81,14 @@ test "the quilt keeps every rule, and is the best of those that are laid by hand
 
 test "rows can fill the largest quilt, but a strip can't make it any larger" {
   list = "patch a 4096x2048 red\npatch b 2048x4096 red\n"
-  expect lay(basket.parse(list), Bounds {}, Bounds {}, any_area)
+  expect lay(parser.parse(list), Bounds {}, Bounds {}, any_area)
     == [Rect.at(0, 0, 4096, 2048), Rect.at(0, 2048, 4096, 2048)]
-  expect lay(basket.parse(list + "apart a b"), Bounds {}, Bounds {}, any_area) is none
+  expect lay(parser.parse(list + "apart a b"), Bounds {}, Bounds {}, any_area) is none
 }
 
 // At a width of 5, b lies across and needs a row of its own. At 4, it stands beside a.
 test "only inside a frame are rows laid to less than the least width" {
-  wanted = basket.parse("patch a 1x5 red upright\npatch b 5x3 red\npatch c 3x2 red")
+  wanted = parser.parse("patch a 1x5 red upright\npatch b 5x3 red\npatch c 3x2 red")
   (across, down) = (Bounds { low: 5, high: 5 }, Bounds { high: 7 })
   expect lay(wanted, across, down, any_area) is none
   expect lay(wanted, across, down, any_area, :least_filler(2))

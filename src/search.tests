@@ -1,11 +1,11 @@
 import random
-import ./basket
 import ./model
 import ./order { Order }
+import ./parser
 import ./plain
 import ./sewing
-import ./sliding
 import ./sizes { Counts }
+import ./sliding
 import ./trail { Scout }
 
 // A search, with what a packer would keep for it.
@@ -38,26 +38,26 @@ fn Rig.fits(edit self, wanted: Basket, width: Int, height: Int) -> Bool {
 }
 
 test "patches that only fit as a pinwheel don't fit" {
-  wanted = basket.parse("patch a 3x2 red\npatch b 3x2 red\npatch c 3x2 red\npatch d 3x2 red")
+  wanted = parser.parse("patch a 3x2 red\npatch b 3x2 red\npatch c 3x2 red\npatch d 3x2 red")
   var rig = Rig.new(wanted)
   expect not rig.fits(wanted, 5, 5) and rig.fits(wanted, 6, 4)
 }
 
 test "patches that are kept apart need filler between them, or meet at a corner" {
-  wanted = basket.parse("patch a 2x2 red\npatch b 2x2 red\napart red red")
+  wanted = parser.parse("patch a 2x2 red\npatch b 2x2 red\napart red red")
   var rig = Rig.new(wanted)
   expect not rig.fits(wanted, 4, 3) and rig.fits(wanted, 5, 2) and rig.fits(wanted, 4, 4)
 }
 
 test "a search that runs out of moves says so, and can be run again" {
-  wanted = basket.parse(List.filled_by(12, i => "patch p{i} {i + 1}x{i + 1} red\n").join(""))
+  wanted = parser.parse(List.filled_by(12, i => "patch p{i} {i + 1}x{i + 1} red\n").join(""))
   var rig = Rig.new(wanted)
   expect rig.fill(25, 27, 1).outcome is :gave_up
   expect rig.fits(wanted, 12, 78)
 }
 
 test "a size that was ruled out is ruled out again from memory" {
-  wanted = basket.parse(List.filled_by(8, i => "patch p{i} {i + 1}x{i + 1} red\n").join(""))
+  wanted = parser.parse(List.filled_by(8, i => "patch p{i} {i + 1}x{i + 1} red\n").join(""))
   var rig = Rig.new(wanted)
   first = rig.fill(14, 15, 1 << 40)
   second = rig.fill(14, 15, 1 << 40)
@@ -161,7 +161,7 @@ test "it makes the same moves as the plain search" (seed: u32) {
 test "it makes the plain moves with more shapes than are ranked at once" {
   var rng = random.new(1)
   list = List.filled_by(200, i => "patch p{i} {1 + i % 20}x{21 + i / 20} c{i % 3}\n").join("")
-  expect_plain_moves(basket.parse(list + each("", "apart c0 c0")), 30, edit rng)
+  expect_plain_moves(parser.parse(list + each("", "apart c0 c0")), 30, edit rng)
 }
 
 // The scout forgets what it knew, is told of dead ends that aren't, and has the wrong patience.

@@ -1,9 +1,9 @@
 import random
-import ./basket
 import ./model
+import ./parser
 
 fn stock_of(list: Str) -> Stock {
-  wanted = basket.parse(list)
+  wanted = parser.parse(list)
   var neighbors = Neighbors.new(wanted)
   Stock.new(wanted, edit neighbors)
 }

@@ -1,5 +1,6 @@
 import random
 import tasks
+import ./grid { max_side }
 
 fn complaint(list: [u8]) -> Text {
   _ = parse(list) catch e { return e.message() }
