@@ -1,5 +1,4 @@
-// Where the patches that have to be kept apart lie so far. Each apart rule has two camps, numbered
-// 2 * rule and 2 * rule + 1. Camps with the same patches are one group.
+// Where the patches that have to be kept apart lie so far. feuds.stet defines camps and groups.
 //
 // The quilt is covered from its top left corner, so a new patch can only meet others along its top
 // and its left side. Each group has bitboards of the squares under its patches and beside them.
@@ -7,20 +6,7 @@ import ./basket { Basket }
 import ./block { Spot }
 import ./board { Board, RowNumber, max_run }
 import ./dead_ends { mix }
-
-// Returns the camps that each patch is in.
-pub fn camps_by_patch(basket: Basket) -> List<List<Size>> {
-  var camps = List.filled(basket.patches.size, List<Size>())
-  for number, rule in basket.apart {
-    for patch in rule.these { camps[patch].push(2 * number) }
-    for patch in rule.those { camps[patch].push(2 * number + 1) }
-  }
-
-  camps
-}
-
-// A patch is in the group `own`, and mustn't share an edge with one in the group `foe`.
-type Feud { own: u32, foe: u32 }
+import ./feuds { Feud, Feuds }
 
 // The rules that a kind of patch is under.
 pub type Rules {
@@ -33,7 +19,7 @@ pub type Rules {
 }
 
 pub type Neighbors {
-  group_by_camp: List<u32>,
+  feud_by_camp: List<Feud>,
   group_count: u32,
   feuds: List<Feud> = [],
   under: Board = Board.new(),
@@ -42,13 +28,8 @@ pub type Neighbors {
 }
 
 pub fn Neighbors.new(basket: Basket) -> Neighbors {
-  var groups = Map<List<Size>, u32>(), group_by_camp = List<u32>()
-  for rule in basket.apart {
-    group_by_camp.push(groups.get_or_insert(rule.these, u32(groups.size)))
-    group_by_camp.push(groups.get_or_insert(rule.those, u32(groups.size)))
-  }
-
-  Neighbors { group_by_camp, group_count: u32(groups.size) }
+  Feuds { groups, by_camp } = Feuds.new(basket)
+  Neighbors { feud_by_camp: by_camp, group_count: u32(groups.size) }
 }
 
 // Returns the rules for a patch that's in these camps.
@@ -56,7 +37,7 @@ pub fn Neighbors.enroll(edit self, camps: [Size]) -> Rules {
   var fingerprint: u64 = 0, feuds = Set<Feud>()
   for camp in camps {
     fingerprint = mix(fingerprint, u64(camp))
-    _ = feuds.add(Feud { own: @group_by_camp[camp], foe: @group_by_camp[camp ^ 1] })
+    _ = feuds.add(@feud_by_camp[camp])
   }
 
   start = u32(@feuds.size)

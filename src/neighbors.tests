@@ -1,4 +1,5 @@
 import random
+import ./feuds { camps_by_patch }
 import ./model
 import ./parser
 

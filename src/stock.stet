@@ -2,8 +2,9 @@
 // as one kind, so the search never tries them in each other's places.
 import ./basket { Basket, Patch }
 import ./dead_ends { mix }
+import ./feuds { camps_by_patch }
 import ./grid { Side, max_side }
-import ./neighbors { Neighbors, Rules, camps_by_patch }
+import ./neighbors { Neighbors, Rules }
 import ./rack { Rack, Shape }
 import ./rect { Rect }
 import ./rows { Lengths }
