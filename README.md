@@ -212,7 +212,7 @@ the printed verdict, are only tested.
 
 | Proved | Where the proof stops |
 |-|-|
-| The choice of sizes only finishes once every allowed size that would beat the best is ruled out. Either the patches' area or one patch is too large for it, or a search failed in a quilt as wide and at least as tall. | It believes what it's told of each search. Swapping rows and columns for a low quilt is only tested. That each layout beats the last is checked on every run. |
+| The choice of sizes only finishes once every allowed size that would beat the best is ruled out. Either the patches' area or one patch is too large for it, or a search failed in a quilt as wide and at least as tall. | It believes what it's told of each search. Transposing a low quilt is only tested. That each layout beats the last is checked on every run. |
 | If a search is marked as needing to be widened, its failures can't finish the choice of sizes until it has been. That holds when plain rows win, too. | That every list with `apart` lines is marked, and that the earlier failures are forgotten after widening, are only tested. |
 | With a frame, sizes are compared with the frame added. The sizes allowed inside it are just those that make a whole quilt of a size that you allowed. | How much the frame adds, and that enlarging each patch by the sashing loses no layout, are only tested. |
 | Trying `--sashing 1` or the coarsest grid never leads to "can't be sewn". Their layouts are only called the best in the smallest quilt that you allowed. | It believes the verdict for your own request. |

@@ -30,7 +30,7 @@ pub fn Aim.tallest(self, width: Side, max_cost: Int) -> Int {
   }
 }
 
-// Returns it for a layout with its rows and columns swapped.
+// Returns it for the transposed layout.
 pub fn Aim.transposed(self) -> Aim {
   if self is :widest_margin(room) { :widest_margin(room.transposed()) } else { self }
 }

@@ -16,7 +16,7 @@ pub data Basket { patches: List<Patch>, apart: List<Apart> = [], swaps: List<Swa
 // Returns how many squares the patches cover.
 pub fn Basket.area(self) -> Int { @patches.sum(patch => patch.width * patch.height) }
 
-// Returns it with each patch's width and height swapped.
+// Returns it with each patch's width as its height, and its height as its width.
 pub fn Basket.transposed(self) -> Basket {
   patches = @patches.map(patch => Patch { ..patch, width: patch.height, height: patch.width })
   Basket { ..self, patches }

@@ -8,8 +8,9 @@ type Laid { number: Size, width: Int, height: Int, left: Int = 0 }
 
 // Returns the width and the height of each allowed quilt that plain rows or columns make.
 pub fn quilts(basket: Basket, across: Bounds, down: Bounds, sashing: Int = 0) -> List<(Int, Int)> {
-  swapped = basket.patches.map(patch => Patch { ..patch, width: patch.height, height: patch.width })
-  columns = row_quilts(Basket { ..basket, patches: swapped }, down, across, sashing)
+  transposed =
+    basket.patches.map(patch => Patch { ..patch, width: patch.height, height: patch.width })
+  columns = row_quilts(Basket { ..basket, patches: transposed }, down, across, sashing)
   row_quilts(basket, across, down, sashing) + columns.map(((height, width)) => (width, height))
 }
 

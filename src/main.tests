@@ -95,7 +95,7 @@ test "the quilt's size can be set, and one that's too small exits with 1" with s
   })
 }
 
-const sashed_pattern = """
+const strip_pattern = """
   The quilt is 3 wide and 5 tall, and needs 3 squares of filler.
   No layout of a size that you allowed needs less.
 
@@ -126,7 +126,7 @@ test "two rows that are kept apart need room for a strip between them" with scen
   list = "patch plaid 3x2 red upright\npatch gingham 3x2 red upright\napart red red\n"
   with_tool(() => {
     expect run_command("--width 3 --height 5", input: list)
-      == CommandResult { stdout: sashed_pattern }
+      == CommandResult { stdout: strip_pattern }
     expect run_command("--width 3 --height 4", input: list) == CommandResult {
       exit_code: 1,
       stderr: "quilt: these patches can't be sewn into a quilt that's 3 wide and 4 tall\n",

@@ -11,10 +11,11 @@ pub type Filler = where_needed | everywhere
 // first eight are filler, and the rest are the rack's picks.
 pub type Move = u32
 
-// The filler, in the order that it's tried. Sashing and spacers only serve to keep patches apart.
-const needed_sashing = 0  // A strip along a side of the block where a patch wasn't allowed.
-const padding = 2         // It makes the block as long as its neighbor.
-const other_sashing = 4
+// The filler, in the order that it's tried. Strips, which are one square thick, and spacers only
+// serve to keep patches apart.
+const needed_strip = 0  // It runs along a side of the block where a patch wasn't allowed.
+const padding = 2       // It makes the block as long as its neighbor.
+const other_strip = 4
 const spacer = 6  // One square, which later moves can grow.
 const first_pick = 8
 
@@ -28,11 +29,11 @@ pub inline fn filler_spot(move: Move, room: Spot) -> Spot {
   match move & ~1 {
     moves.padding => room
     moves.spacer => Spot { ..room, width: 1, height: 1 }
-    else => sashing(room, way_of(move))
+    else => strip(room, way_of(move))
   }
 }
 
-inline fn sashing(room: Spot, way: Way) -> Spot {
+inline fn strip(room: Spot, way: Way) -> Spot {
   if way == 0 { Spot { ..room, width: 1 } } else { Spot { ..room, height: 1 } }
 }
 
@@ -136,7 +137,7 @@ inline fn filler_moves(way: Way, space: Space, filler: Filler) -> u64 {
 
 inline fn unlikely_moves(room: Spot, way: Way, spare: u32) -> u64 {
   if room.area() == 0 { return 0 }
-  (u64(sashing(room, way).area() <= spare) <<% (other_sashing + way))
+  (u64(strip(room, way).area() <= spare) <<% (other_strip + way))
     | (u64(spare >= 1) <<% (spacer + way))
 }
 
@@ -168,10 +169,10 @@ fn Choices.go_on(edit self, level: u32, spare: u32, rack: Rack, rooms: Rooms) {
   @rank_more(level, Space { beside, below, across: queue.across, down: queue.down, spare }, rack)
 }
 
-// Notes that a patch wasn't allowed in a room, which makes sashing there more promising.
+// Notes that a patch wasn't allowed in a room, which makes a strip there more promising.
 pub inline fn Choices.refuse(edit self, level: u32, way: Way, room: Spot, spare: u32) {
   length = if way == 0 { room.height } else { room.width }
   edit bits = @queues[level].bits
-  bits |= u64(length <= spare) <<% (first_filler_bit + needed_sashing + way)
-  bits &= ~(u64(1) <<% (first_filler_bit + other_sashing + way))
+  bits |= u64(length <= spare) <<% (first_filler_bit + needed_strip + way)
+  bits &= ~(u64(1) <<% (first_filler_bit + other_strip + way))
 }

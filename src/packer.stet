@@ -119,7 +119,7 @@ fn pack_directly(basket: Basket, goal: Goal, max_work: Int) -> Packing {
   if goal.framing.is_wanted() {
     pack_framed(basket, goal, max_work, margin_work: max_work)
   } else {
-    pack_plain(basket, goal, max_work)
+    pack_unframed(basket, goal, max_work)
   }
 }
 
@@ -162,7 +162,7 @@ fn adopt(spots: [Rect], goal: Goal) -> Packing {
   Packing { pattern, is_best: pattern.quilt == goal.least() }
 }
 
-fn pack_plain(basket: Basket, goal: Goal, max_work: Int) -> Packing {
+fn pack_unframed(basket: Basket, goal: Goal, max_work: Int) -> Packing {
   layout = find_either_way(basket, goal, max_work, unframed)
   Packing { pattern: sewing.plan(layout.quilt, layout.spots), is_best: layout.is_best }
 }
@@ -209,7 +209,7 @@ fn widen_margins(basket: Basket, goal: Goal, max_work: Int, layout: Layout) -> L
 }
 
 // The search is much worse at wide quilts than at tall ones, since it finishes each row first. So
-// if the quilt has to be wider than it's tall, it's found with its rows and columns swapped.
+// if the quilt has to be wider than it's tall, it's found transposed.
 fn find_either_way(basket: Basket, goal: Goal, max_work: Int, aim: Aim) -> Layout {
   if goal.height.high * goal.height.high < basket.area() {
     find_layout(basket.transposed(), goal.transposed(), max_work, aim).transposed()

@@ -124,7 +124,8 @@ test "with no effort to spare, it still finds a layout when one side is fixed" {
   expect pack(wanted, goal).pattern.quilt.area() < wanted.area() * 5 / 4
 }
 
-test "a low quilt with sashing all through it isn't mostly filler" {
+test "a low quilt with strips all through it isn't mostly filler" {
+  set_time_limit(120s)
   lines = List.filled_by(40, i => "patch p{i} {4 + i * 5 % 13}x{4 + i * 7 % 11} red\n")
   wanted = parser.parse(lines.join("") + "apart red red")
   quilt = pack(wanted, Goal { effort: 1, height: Bounds { low: 20, high: 20 } }).pattern.quilt

@@ -213,15 +213,15 @@ fn Search.moves(self, block: Block, spare: Int, across: u64, down: u64) -> List<
   for direction in Direction.all {
     room = block.room(direction)
     if room.is_empty() { continue }
-    sashing = match direction {
+    strip = match direction {
       :beside => Rect { ..room, right: room.left + 1 }
       :below => Rect { ..room, bottom: room.top + 1 }
     }
 
     for (rank, is_wanted, spot) in [
-      (-1, refused.has(direction), sashing),
+      (-1, refused.has(direction), strip),
       (-2, direction != block.direction and not block.is_first(), room),
-      (-3, @is_wide and not refused.has(direction), sashing),
+      (-3, @is_wide and not refused.has(direction), strip),
       (-4, @is_wide, Rect.at(room.left, room.top, 1, 1)),
     ] {
       if is_wanted and spot.area() <= spare { ranked.push((rank, Move { direction, spot })) }

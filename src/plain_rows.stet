@@ -19,11 +19,12 @@ pub fn lay(
   aim: Aim = unframed,
 ) -> List<Rect>? {
   foes = Foes.new(basket)
-  (poses, swapped) = (poses_of(basket.patches), poses_of(basket.transposed().patches))
+  (poses, transposed) = (poses_of(basket.patches), poses_of(basket.transposed().patches))
   in_rows = best_fit(poses, foes, across, down, max_cost, aim)
-  in_columns = best_fit(swapped, foes, down, across, in_rows?.cost else max_cost, aim.transposed())
+  in_columns =
+    best_fit(transposed, foes, down, across, in_rows?.cost else max_cost, aim.transposed())
   if in_columns is some(fit) and is_better(fit, than: in_rows) {
-    return spots_in(fit.rows, swapped, foes).map(spot => spot.transposed())
+    return spots_in(fit.rows, transposed, foes).map(spot => spot.transposed())
   }
 
   spots_in(try in_rows?.rows, poses, foes)

@@ -15,7 +15,7 @@ pub fn Rect.height(self) -> Int { @bottom - @top }
 pub fn Rect.area(self) -> Int { @width() * @height() }
 pub fn Rect.is_empty(self) -> Bool { @right <= @left or @bottom <= @top }
 
-// Returns it with its rows and columns swapped.
+// Returns it with its rows as columns, and its columns as rows.
 pub fn Rect.transposed(self) -> Rect {
   Rect { left: @top, top: @left, right: @bottom, bottom: @right }
 }

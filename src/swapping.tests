@@ -56,9 +56,10 @@ test "swaps give the layout that's found without them, corrected by hand" (seed:
   var rng = random.new(seed)
   wanted = like_patches(edit rng)
   (swaps, goal) = (random_swaps(edit rng, wanted.patches), random_goal(edit rng))
-  plain = packer.pack(wanted, goal)
+  unswapped = packer.pack(wanted, goal)
   swapped = packer.pack(Basket { ..wanted, swaps }, goal)
-  expect swapped.pattern == corrected(plain.pattern, swaps) and swapped.is_best == plain.is_best
+  expect swapped.pattern == corrected(unswapped.pattern, swaps)
+    and swapped.is_best == unswapped.is_best
 }
 
 // Says whether a step from a square of one lands on a square of the other.
@@ -106,10 +107,10 @@ test "swaps are refused just when they leave a rule broken, at the first line th
   for edit patch in wanted.patches { patch.is_upright = rng.below(3) == 0 }
   model.add_random_rules(edit rng, edit wanted)
   goal = random_goal(edit rng)
-  plain = packer.pack(wanted, goal)
+  unswapped = packer.pack(wanted, goal)
 
   wanted.swaps = random_swaps(edit rng, wanted.patches)
-  expected = corrected(plain.pattern, wanted.swaps)
+  expected = corrected(unswapped.pattern, wanted.swaps)
   broken = faults(wanted, expected)
   swapped = packer.pack(wanted, goal) catch BadSwap(blamed) {
     expect broken.has(blamed) and broken.all(fault => blamed.line <= fault.line)
