@@ -3,7 +3,7 @@
 import unicode
 import ./basket { Basket }
 import ./pattern { Pattern }
-import ./right_to_left { mark, needs_marks }
+import ./right_to_left { marked }
 
 // A square is drawn up to 4 characters wide, or fewer if that keeps the quilt to about a screen. A
 // character is about twice as tall as it's wide.
@@ -19,9 +19,14 @@ const right: u8 = 8
 const seam_symbols: List<Char> = " ╵╷│╴┘┐┤╶└┌├─┴┬┼".char_list()
 const filler_symbol: Char = '░'
 
-// A mark takes no room, so it shares a cell with the first or the last character of its word.
-type Cell = seams(u8) | symbol(Char) | marked(Char, is_first: Bool, is_last: Bool)
-type Canvas { lines: List<List<Cell>> }
+// A drawing can have tens of millions of cells, so they're small, and don't hold its words.
+type Cell = seams(u8) | shaded
+
+// It's printed in place of the cells from `from` up to `to`.
+type Word { from: Size, to: Size, text: Text }
+
+type Line { cells: List<Cell>, words: List<Word> = [] }
+type Canvas { lines: List<Line> }
 
 // The cells that a piece's outline runs through.
 type Outline { left: Size, top: Size, right: Size, bottom: Size }
@@ -37,9 +42,8 @@ pub fn draw(basket: Basket, pattern: Pattern, labels: [Text]) -> Text {
 
   columns = positions(width, scale, across)
   lines = positions(height, scale / 2.0, downward)
-  var canvas = Canvas {
-    lines: List.filled(lines[height] + 1, List.filled(columns[width] + 1, Cell.seams(0))),
-  }
+  blank = Line { cells: List.filled(columns[width] + 1, Cell.seams(0)) }
+  var canvas = Canvas { lines: List.filled(lines[height] + 1, blank) }
 
   for n, piece in pattern.pieces {
     outline = Outline {
@@ -136,13 +140,13 @@ fn Canvas.trace_seams(edit self, outline: Outline) {
 }
 
 fn Canvas.add_seam(edit self, x: Size, y: Size, way: u8) {
-  :seams(ways) = @lines[y][x] else panic("a seam runs through a piece")
-  @lines[y][x] = :seams(ways | way)
+  :seams(ways) = @lines[y].cells[x] else panic("a seam runs through a piece")
+  @lines[y].cells[x] = :seams(ways | way)
 }
 
 fn Canvas.shade(edit self, outline: Outline) {
   for y in outline.top + 1..outline.bottom {
-    @lines[y][outline.left + 1..outline.right].fill(:symbol(filler_symbol))
+    @lines[y].cells[outline.left + 1..outline.right].fill(:shaded)
   }
 }
 
@@ -156,35 +160,36 @@ fn Canvas.caption(edit self, outline: Outline, words: [Text]) {
 
   shown = fitting.first_items(height)
   for i, word in shown {
+    length = word.char_count()
+    from = outline.left + 1 + (width - length) / 2
     edit line = @lines[outline.top + 1 + (height - shown.size) / 2 + i]
-    (chars, has_marks) = (word.char_list(), needs_marks(word))
-    for j, c in chars {
-      line[outline.left + 1 + (width - chars.size) / 2 + j] = if has_marks {
-        :marked(c, is_first: j == 0, is_last: j == chars.size - 1)
-      } else {
-        :symbol(c)
-      }
-    }
+    line.words.push(Word { from, to: from + length, text: marked(word) })
   }
 }
 
-fn Canvas.text(self) -> Text {
+fn Canvas.text(take self) -> Text {
   var text = ""
-  for line in @lines {
-    for cell in line {
-      match cell {
-        :seams(ways) => text.push_char(seam_symbols[ways])
-        :symbol(c) => text.push_char(c)
-        :marked(c, is_first, is_last) => {
-          if is_first { text.push_char(mark) }
-          text.push_char(c)
-          if is_last { text.push_char(mark) }
-        }
-      }
+  for edit line in @lines {
+    var reached = 0
+    line.words.sort_by_int(word => word.from)
+    for word in line.words {
+      add_cells(edit text, line.cells[reached..word.from])
+      text.add(word.text)
+      reached = word.to
     }
 
+    add_cells(edit text, line.cells[reached..])
     text.push('\n')
   }
 
   text
+}
+
+fn add_cells(edit text: Text, cells: [Cell]) {
+  for cell in cells {
+    match cell {
+      :seams(ways) => text.push_char(seam_symbols[ways])
+      :shaded => text.push_char(filler_symbol)
+    }
+  }
 }

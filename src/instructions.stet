@@ -1,12 +1,12 @@
 // Writes a pattern out for the person who will sew it.
-import unicode
 import ./basket { Basket }
+import ./columns
 import ./drawing
 import ./framing { Framing }
 import ./packer { Goal, Packing }
 import ./pattern { Pattern }
 import ./rect { Rect }
-import ./right_to_left { mark_words, marked }
+import ./right_to_left { marked }
 
 pub fn write(basket: Basket, goal: Goal, packing: Packing) -> Text {
   // So nothing is written of a pattern that hasn't been checked against this basket and goal.
@@ -76,8 +76,8 @@ fn piece_table(basket: Basket, pattern: Pattern, labels: [Text], framing: Framin
       "{piece.top + 1}",
     ]
     if basket.patches.get(n) is some(patch) {
-      row[1] = patch.name
-      row[2] = patch.color
+      row[1] = marked(patch.name)
+      row[2] = marked(patch.color)
       if patch.is_upright { row.push("upright") }
       if piece.width() != patch.width { row.push("turned") }
     }
@@ -85,8 +85,7 @@ fn piece_table(basket: Basket, pattern: Pattern, labels: [Text], framing: Framin
     rows.push(row)
   }
 
-  // The marks go in last, since format_table would leave them out.
-  mark_words(unicode.format_table(rows, [:left, :left, :left, :left, :right, :right]))
+  columns.line_up(rows, [:left, :left, :left, :left, :right, :right, :left])
 }
 
 fn sewing_order(basket: Basket, pattern: Pattern, labels: [Text]) -> Text {
