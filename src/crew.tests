@@ -1,7 +1,7 @@
 import random
 import ./basket { Basket }
 import ./bounds { Bounds }
-import ./model
+import ./samples
 import ./sizes { Counts }
 
 fn start(wanted: Basket, longest: Int, is_wide: Bool) -> (Search, Progress) {
@@ -17,8 +17,8 @@ fn start(wanted: Basket, longest: Int, is_wide: Bool) -> (Search, Progress) {
 // A test has only one thread, so this plays the part of several.
 test "jobs that overlap and finish in any order give what one thread gives" (seed: u32) {
   var rng = random.new(seed)
-  var wanted = model.random_basket(edit rng, 14, 8)
-  model.add_random_rules(edit rng, edit wanted)
+  var wanted = samples.random_basket(edit rng, 14, 8)
+  samples.add_random_rules(edit rng, edit wanted)
   (search, progress) = start(wanted, 10 + rng.below(30), rng.below(3) == 0)
   pace = Pace { batch: 1 + rng.below(500), lead: 1 + rng.below(5000), backlog: rng.below(500) }
   var crew = Crew.new(search, progress, pace), running = List<Job>()

@@ -1,8 +1,8 @@
 import random
-import ./model
 import ./packer { Goal }
 import ./parser
 import ./rect { Rect }
+import ./samples
 import ./sewing
 
 test "a name that's too long, or has wide characters, is left out" {
@@ -20,7 +20,7 @@ test "a name that's too long, or has wide characters, is left out" {
 test "every piece's label is drawn once, at any scale" (seed: u32) {
   var rng = random.new(seed)
   max_side = [2, 9, 300][rng.below(3)]
-  wanted = model.random_basket(edit rng, 9, max_side)
+  wanted = samples.random_basket(edit rng, 9, max_side)
   pattern = packer.pack(wanted, Goal { effort: 0 }).pattern
   labels = List.filled_by(pattern.pieces.size, n => "<{n}>")
   drawn = draw(wanted, pattern, labels)

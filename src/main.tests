@@ -5,6 +5,7 @@ import ./basket { Basket }
 import ./model
 import ./parser
 import ./reader
+import ./samples
 
 const shirts = "patch plaid 4x3 red upright\npatch denim 3x2 blue\npatch linen 5x1 white\n"
 
@@ -291,7 +292,7 @@ test "the limit of 4,096 squares is on the whole quilt" with scenarios {
 test "a framed quilt's drawing, table and sewing order all show one quilt" (seed: u32)
     with scenarios {
   var rng = random.new(seed)
-  wanted = model.random_basket(edit rng, 12, [3, 9, 300][rng.below(3)])
+  wanted = samples.random_basket(edit rng, 12, [3, 9, 300][rng.below(3)])
   (sashing, border) = (rng.below(5), rng.below(3))
   with_tool(() => {
     options = "--effort 0 --sashing {sashing} --border {border} --width {1 + rng.below(60)}-"
@@ -368,7 +369,7 @@ fn list_of(wanted: Basket) -> Text {
 test "the drawing, the table and the sewing order all show one quilt" (seed: u32) with scenarios {
   var rng = random.new(seed)
   (count, side) = [(4, 3), (12, 9), (35, 4), (12, 300)][rng.below(4)]
-  var wanted = model.random_basket(edit rng, count, side)
+  var wanted = samples.random_basket(edit rng, count, side)
   for edit patch in wanted.patches { patch.color = ["red", "blue", "aquamarine"][rng.below(3)] }
   rule = if rng.below(2) == 0 { "apart p0 {wanted.patches[0].color}" } else { "" }
   (narrowest, shortest) = (1 + rng.below(2 * side), 1 + rng.below(2 * side))
@@ -384,7 +385,7 @@ test "the drawing, the table and the sewing order all show one quilt" (seed: u32
 // With no effort, it's often stopped before it has found the best.
 test "it only prints that no layout needs less when none does" (seed: u32) with scenarios {
   var rng = random.new(seed)
-  wanted = model.random_basket(edit rng, 6, 20)
+  wanted = samples.random_basket(edit rng, 6, 20)
   with_tool(() => {
     quilt = reader.read_back(run_command("--effort 0", input: list_of(wanted)).stdout, wanted)
     if not quilt.verdict.starts_with("That's the least that was found") {
@@ -794,7 +795,7 @@ fn with_stand_ins(text: Str) -> Text {
 test "marks go round just the right-to-left words, wherever they're printed, and take no room" (
   seed: u32,
 ) with scenarios {
-  var rng = random.new(seed), wanted = model.random_basket(edit rng, 8, 5), words = Set<Text>()
+  var rng = random.new(seed), wanted = samples.random_basket(edit rng, 8, 5), words = Set<Text>()
   for edit patch in wanted.patches {
     (patch.name, patch.color) = (any_word(edit rng), any_word(edit rng))
     while words.has(patch.name) { patch.name += "a" }

@@ -1,7 +1,7 @@
 import random
 import ./feuds { camps_by_patch }
-import ./model
 import ./parser
+import ./samples
 
 fn spot_at(left: Int, top: Int, width: Int, height: Int) -> Spot {
   Spot { left: u16(left), top: u16(top), width: u16(width), height: u16(height) }
@@ -28,7 +28,7 @@ test "a patch is refused just where it would touch an earlier foe" {
 
 // The first patch starts anywhere in a byte, and the second slides along its bottom or its side.
 test "a patch of any length is refused just where it would share an edge with a foe" (seed: u32) {
-  var rng = random.new(seed), wanted = model.random_long_basket(edit rng)
+  var rng = random.new(seed), wanted = samples.random_long_basket(edit rng)
   var neighbors = Neighbors.new(wanted)
   rules = camps_by_patch(wanted).map(camps => neighbors.enroll(camps))
   neighbors.resize(u16(600 + rng.below(8)), u16(600 + rng.below(8)))

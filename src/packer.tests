@@ -6,6 +6,7 @@ import ./model
 import ./parser
 import ./plain
 import ./rect { Rect }
+import ./samples
 import ./sliding
 
 const attic: [u8] = embed "../attic.txt"
@@ -45,7 +46,7 @@ test "patches that can't fit are told from those that it gave up on" {
 
 test "a layout that's called the best is as small as any that joining sets finds" (seed: u32) {
   var rng = random.new(seed)
-  wanted = model.random_basket(edit rng, 6, 8)
+  wanted = samples.random_basket(edit rng, 6, 8)
   least = Bounds { low: 1 + rng.below(3) * rng.below(8) }
   expected = model.smallest_quilts(wanted.patches)
     .map(((width, height)) => (max(width, least.low), height))
@@ -59,7 +60,7 @@ test "a layout that's called the best is as small as any that joining sets finds
 
 test "under a low height, the best layout is the one that joining sets finds" (seed: u32) {
   var rng = random.new(seed)
-  wanted = model.random_basket(edit rng, 6, 8)
+  wanted = samples.random_basket(edit rng, 6, 8)
   tallest = 4 + rng.below(8)
   limit = Bounds { low: 1 + rng.below(tallest), high: tallest }
   least = model.smallest_quilts(wanted.patches)
@@ -78,8 +79,8 @@ test "under a low height, the best layout is the one that joining sets finds" (s
 
 test "with patches to keep apart, trying every square finds no smaller quilt" (seed: u32) {
   var rng = random.new(seed)
-  var wanted = model.random_basket(edit rng, 4, 3)
-  model.add_random_rules(edit rng, edit wanted)
+  var wanted = samples.random_basket(edit rng, 4, 3)
+  samples.add_random_rules(edit rng, edit wanted)
   var areas = List<Int>()
   for width in 1..=5 {
     for height in 1..=5 {
@@ -106,9 +107,9 @@ fn best_by_sliding(wanted: Basket) -> (Int, Int) {
 
 // Only a list that needs little filler can be searched to the end.
 test "with long sides to keep apart, the best layout is the one that sliding finds" (seed: u32) {
-  var rng = random.new(seed), wanted = model.random_long_basket(edit rng)
+  var rng = random.new(seed), wanted = samples.random_long_basket(edit rng)
   while wanted.patches.size < 3 or best_by_sliding(wanted).0 > wanted.area() + 12 {
-    wanted = model.random_long_basket(edit rng)
+    wanted = samples.random_long_basket(edit rng)
   }
 
   packing = pack(wanted, thorough)
@@ -133,8 +134,8 @@ test "a low quilt with strips all through it isn't mostly filler" {
 }
 
 test "a quilt that has to be low needs no more filler than its mirror image" (seed: u32) {
-  var rng = random.new(seed), wanted = model.random_basket(edit rng, 40, 8)
-  model.add_random_rules(edit rng, edit wanted)
+  var rng = random.new(seed), wanted = samples.random_basket(edit rng, 40, 8)
+  samples.add_random_rules(edit rng, edit wanted)
   limit = Bounds { high: 8 + rng.below(8) }
   if limit.high * limit.high >= wanted.area() { return }
 
@@ -207,9 +208,9 @@ test "three patches that simply stack get a layout" {
 fn random_request(seed: u32) -> (Basket, Goal) {
   var rng = random.new(seed)
   side = [3, 9, 60][rng.below(3)]
-  var wanted = model.random_basket(edit rng, [4, 30][rng.below(2)], side)
-  model.add_random_rules(edit rng, edit wanted)
-  var width = model.random_bounds(edit rng, side), height = model.random_bounds(edit rng, side)
+  var wanted = samples.random_basket(edit rng, [4, 30][rng.below(2)], side)
+  samples.add_random_rules(edit rng, edit wanted)
+  var width = samples.random_bounds(edit rng, side), height = samples.random_bounds(edit rng, side)
   if rng.below(2) == 0 and rng.choice(by_hand.quilts(wanted, width, height)) is some(size) {
     (width, height) = (Bounds { ..width, high: size.0 }, Bounds { ..height, high: size.1 })
   }
@@ -267,9 +268,9 @@ fn expect_plain_run(wanted: Basket, goal: Goal, max_work: Int) {
 test "it makes the same attempts as the plain packer" (seed: u32) {
   var rng = random.new(seed)
   side = [3, 9, 70][rng.below(3)]
-  var wanted = model.random_basket(edit rng, 12, side)
-  model.add_random_rules(edit rng, edit wanted)
-  (width, height) = (model.random_bounds(edit rng, side), model.random_bounds(edit rng, side))
+  var wanted = samples.random_basket(edit rng, 12, side)
+  samples.add_random_rules(edit rng, edit wanted)
+  (width, height) = (samples.random_bounds(edit rng, side), samples.random_bounds(edit rng, side))
   expect_plain_run(wanted, Goal { effort: 0, width, height }, 2_000_000)
 }
 
@@ -287,11 +288,11 @@ fn random_framing(edit rng: random.Rng) -> Framing {
 test "a framed quilt that's called the best is as small as any that joining sets finds" (
   seed: u32,
 ) {
-  var rng = random.new(seed), wanted = model.random_basket(edit rng, 6, 8)
+  var rng = random.new(seed), wanted = samples.random_basket(edit rng, 6, 8)
   framing = random_framing(edit rng)
   (side, margin) = (8 + framing.sashing, framing.sashing + framing.border)
-  (across, down) = (model.random_bounds(edit rng, side), model.random_bounds(edit rng, side))
-  if framing.sashing > 0 { model.add_random_rules(edit rng, edit wanted) }
+  (across, down) = (samples.random_bounds(edit rng, side), samples.random_bounds(edit rng, side))
+  if framing.sashing > 0 { samples.add_random_rules(edit rng, edit wanted) }
   expected = model.smallest_quilts(wanted.patches, framing.sashing)
     .map(
       ((width, height)) => (max(width + 2 * margin, across.low), max(height + 2 * margin, down.low))
@@ -314,10 +315,10 @@ test "a framed quilt that's called the best is as small as any that joining sets
 fn random_framed_request(seed: u32) -> (Basket, Goal) {
   var rng = random.new(seed)
   (side, framing) = ([3, 9, 60][rng.below(3)], random_framing(edit rng))
-  var wanted = model.random_basket(edit rng, [4, 30][rng.below(2)], side)
-  model.add_random_rules(edit rng, edit wanted)
-  var width = model.random_bounds(edit rng, side + framing.sashing)
-  var height = model.random_bounds(edit rng, side + framing.sashing)
+  var wanted = samples.random_basket(edit rng, [4, 30][rng.below(2)], side)
+  samples.add_random_rules(edit rng, edit wanted)
+  var width = samples.random_bounds(edit rng, side + framing.sashing)
+  var height = samples.random_bounds(edit rng, side + framing.sashing)
   if rng.below(3) > 0
       and rng.choice(by_hand.framed_quilts(wanted, width, height, framing)) is some(size) {
     (width, height) = (Bounds { ..width, high: size.0 }, Bounds { ..height, high: size.1 })
@@ -360,7 +361,7 @@ fn widest_margin(sizes: [(Int, Int)], quilt: Rect) -> Int? {
 
 test "the narrowest margin is as wide as any that joining sets finds" (seed: u32) {
   var rng = random.new(seed)
-  (wanted, framing) = (model.random_basket(edit rng, 6, 12), random_framing(edit rng))
+  (wanted, framing) = (samples.random_basket(edit rng, 6, 12), random_framing(edit rng))
   sizes = model.smallest_quilts(wanted.patches, framing.sashing)
   size = rng.choice(sizes) else panic("a few patches always fit")
   margins = 2 * (framing.sashing + framing.border)
@@ -372,8 +373,8 @@ test "the narrowest margin is as wide as any that joining sets finds" (seed: u32
 }
 
 test "with patches to keep apart, trying every square finds no wider margin" (seed: u32) {
-  var rng = random.new(seed), wanted = model.random_basket(edit rng, 4, 3)
-  model.add_random_rules(edit rng, edit wanted)
+  var rng = random.new(seed), wanted = samples.random_basket(edit rng, 4, 3)
+  samples.add_random_rules(edit rng, edit wanted)
   (width, height) = (8 + rng.below(2), 8 + rng.below(2))
   margin = [4, 3, 2].first_where(
     each => model.fits_somehow(wanted, width - 2 * each, height - 2 * each)
@@ -406,7 +407,7 @@ test "the narrowest margin is never less than plain rows or columns would leave"
 
 // The shirts come in up to three colors, and like colors are kept apart.
 fn like_colors_apart(edit rng: random.Rng, max_count: Int, side: Int) -> Basket {
-  var wanted = model.random_basket(edit rng, max_count, side)
+  var wanted = samples.random_basket(edit rng, max_count, side)
   (everyone, colors) = (List.filled_by(wanted.patches.size, i => Size(i)), 1 + rng.below(3))
   for color in 0..colors {
     alike = everyone.filter(i => i % colors == color)
@@ -421,8 +422,8 @@ test "with patches to keep apart, no sashing is never worse than sashing of 1" (
   side = [3, 15, 60, 60][rng.below(4)]
   wanted = like_colors_apart(edit rng, 24, side)
   var sashed = Goal { effort: 0, framing: Framing { sashing: 1, border: rng.below(3) } }
-  if rng.below(2) == 0 { sashed.width = model.random_bounds(edit rng, side) }
-  if rng.below(2) == 0 { sashed.height = model.random_bounds(edit rng, side) }
+  if rng.below(2) == 0 { sashed.width = samples.random_bounds(edit rng, side) }
+  if rng.below(2) == 0 { sashed.height = samples.random_bounds(edit rng, side) }
 
   // The bounds often leave just enough room for the sashed quilt.
   roomy = size_of(pack(wanted, sashed) catch _ { return })

@@ -1,8 +1,8 @@
 import random
 import ./basket { Apart }
 import ./by_hand
-import ./model
 import ./parser
+import ./samples
 import ./sewing
 
 const any_area = max_side * max_side
@@ -59,8 +59,8 @@ fn expect_as_by_hand(wanted: Basket, across: Bounds, down: Bounds) {
 test "the quilt keeps every rule, and is the best of those that are laid by hand" (seed: u32) {
   var rng = random.new(seed)
   side = [2, 4, 9, 30][rng.below(4)]
-  var wanted = model.random_basket(edit rng, [4, 30][rng.below(2)], side)
-  if rng.below(2) == 0 { model.add_random_rules(edit rng, edit wanted) }
+  var wanted = samples.random_basket(edit rng, [4, 30][rng.below(2)], side)
+  if rng.below(2) == 0 { samples.add_random_rules(edit rng, edit wanted) }
 
   // With only a few pairs to keep apart, a strip depends on just where each of them lies.
   count = wanted.patches.size
@@ -70,8 +70,8 @@ test "the quilt keeps every rule, and is the best of those that are laid by hand
 
   expect_as_by_hand(
     wanted,
-    model.random_bounds(edit rng, side),
-    model.random_bounds(edit rng, side),
+    samples.random_bounds(edit rng, side),
+    samples.random_bounds(edit rng, side),
   )
   for _ in 0..4 {
     width = 1 + rng.below(4 * side)

@@ -3,6 +3,7 @@ import ./model
 import ./order { Order }
 import ./parser
 import ./plain
+import ./samples
 import ./sewing
 import ./sizes { Counts }
 import ./sliding
@@ -69,8 +70,8 @@ test "a size that was ruled out is ruled out again from memory" {
 // edges.
 test "remembering dead ends loses no layout of many small patches that are kept apart" (seed: u32) {
   var rng = random.new(seed)
-  var wanted = model.random_basket(edit rng, 6, 2)
-  model.add_random_rules(edit rng, edit wanted)
+  var wanted = samples.random_basket(edit rng, 6, 2)
+  samples.add_random_rules(edit rng, edit wanted)
   var rig = Rig.new(wanted)
   for width in 1..=7 {
     for height in 1..=14 / width {
@@ -81,8 +82,8 @@ test "remembering dead ends loses no layout of many small patches that are kept 
 
 test "it finds a layout just when trying every square does" (seed: u32) {
   var rng = random.new(seed)
-  var wanted = model.random_basket(edit rng, 4, 3)
-  model.add_random_rules(edit rng, edit wanted)
+  var wanted = samples.random_basket(edit rng, 4, 3)
+  samples.add_random_rules(edit rng, edit wanted)
   var rig = Rig.new(wanted)
   for width in 1..=5 {
     for height in 1..=5 {
@@ -94,7 +95,7 @@ test "it finds a layout just when trying every square does" (seed: u32) {
 test "it fits the smallest quilts that joining sets finds, and no smaller" (seed: u32) {
   var rng = random.new(seed)
   max_side = [4, 9, 50][rng.below(3)]
-  wanted = model.random_basket(edit rng, 6, max_side)
+  wanted = samples.random_basket(edit rng, 6, max_side)
   var rig = Rig.new(wanted)
   for (width, height) in model.smallest_quilts(wanted.patches) {
     expect rig.fits(wanted, width, height)
@@ -107,7 +108,7 @@ test "it finds a layout for any quilt that was cut up, with long sides kept apar
   set_time_limit(120s)
   var rng = random.new(seed)
   for _ in 0..20 {
-    (wanted, width, height) = model.planted_basket(edit rng, 2 + rng.below(7))
+    (wanted, width, height) = samples.planted_basket(edit rng, 2 + rng.below(7))
     var rig = Rig.new(wanted)
     expect rig.fits(wanted, width, height)
   }
@@ -116,7 +117,7 @@ test "it finds a layout for any quilt that was cut up, with long sides kept apar
 // With much filler to place, the wide search can't be run to its end. It still mustn't say no.
 test "with long sides kept apart, it rules out no size that sliding finds" (seed: u32) {
   var rng = random.new(seed)
-  wanted = model.random_long_basket(edit rng)
+  wanted = samples.random_long_basket(edit rng)
   var rig = Rig.new(wanted)
   rig.search.widen()
   for (width, height) in sliding.smallest_quilts(wanted) {
@@ -153,8 +154,8 @@ fn expect_plain_moves(wanted: Basket, side: Int, edit rng: random.Rng) {
 test "it makes the same moves as the plain search" (seed: u32) {
   var rng = random.new(seed)
   (count, side) = [(5, 3), (12, 8), (80, 12), (12, 70), (25, 150), (12, 400)][rng.below(6)]
-  var wanted = model.random_basket(edit rng, count, side)
-  model.add_random_rules(edit rng, edit wanted)
+  var wanted = samples.random_basket(edit rng, count, side)
+  samples.add_random_rules(edit rng, edit wanted)
   expect_plain_moves(wanted, side, edit rng)
 }
 
@@ -168,8 +169,8 @@ test "it makes the plain moves with more shapes than are ranked at once" {
 test "following a trail does just what searching does, however wrong the scout was" (seed: u32) {
   var rng = random.new(seed)
   (count, side) = [(5, 3), (9, 6), (30, 8)][rng.below(3)]
-  var wanted = model.random_basket(edit rng, count, side)
-  model.add_random_rules(edit rng, edit wanted)
+  var wanted = samples.random_basket(edit rng, count, side)
+  samples.add_random_rules(edit rng, edit wanted)
   var rig = Rig.new(wanted)
   if rng.below(4) == 0 { rig.search.widen() }
   var follower = copy rig.search, scout = Scout.new(rig.search.walk, rig.search.filler)

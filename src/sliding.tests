@@ -5,6 +5,7 @@
 import random
 import ./basket { Basket }
 import ./model
+import ./samples
 
 // A place or a size, across and then down.
 type Pair = [Int; 2]
@@ -118,8 +119,8 @@ fn foes_that_touch(basket: Basket, sizes: [Pair], places: [Pair]) -> (Int, Int)?
 
 test "sliding finds just the sizes that trying every square does" (seed: u32) {
   var rng = random.new(seed)
-  var wanted = model.random_basket(edit rng, 4, 3)
-  model.add_random_rules(edit rng, edit wanted)
+  var wanted = samples.random_basket(edit rng, 4, 3)
+  samples.add_random_rules(edit rng, edit wanted)
   smallest = smallest_quilts(wanted)
   for width in 1..=5 {
     for height in 1..=5 {

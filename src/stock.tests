@@ -1,6 +1,6 @@
 import random
-import ./model
 import ./parser
+import ./samples
 
 fn stock_of(list: Str) -> Stock {
   wanted = parser.parse(list)
@@ -33,7 +33,7 @@ test "a gap's shortfall is what the unplaced patches can't make up" {
 // It goes back and forth over more sets of patches than the table of lengths has slots.
 test "remembered lengths are the ones that would be worked out" (seed: u32) {
   var rng = random.new(seed)
-  wanted = model.random_basket(edit rng, 16, 40)
+  wanted = samples.random_basket(edit rng, 16, 40)
   var neighbors = Neighbors.new(wanted)
   var stock = Stock.new(wanted, edit neighbors), laid = List<u32>(), taken: u64 = 0
   for _ in 0..2 << known_bits {

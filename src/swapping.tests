@@ -2,9 +2,9 @@ import random
 import ./basket { Apart, Patch }
 import ./bounds { Bounds }
 import ./framing { Framing }
-import ./model
 import ./packer { Goal }
 import ./rect { Rect }
+import ./samples
 import ./sewing
 
 // The patches have just two sizes, which are listed either way round.
@@ -105,7 +105,7 @@ test "swaps are refused just when they leave a rule broken, at the first line th
 ) {
   var rng = random.new(seed), wanted = like_patches(edit rng)
   for edit patch in wanted.patches { patch.is_upright = rng.below(3) == 0 }
-  model.add_random_rules(edit rng, edit wanted)
+  samples.add_random_rules(edit rng, edit wanted)
   goal = random_goal(edit rng)
   unswapped = packer.pack(wanted, goal)
 
