@@ -14,14 +14,15 @@ pub fn quilts(basket: Basket, across: Bounds, down: Bounds, sashing: Int = 0) ->
   row_quilts(basket, across, down, sashing) + columns.map(((height, width)) => (width, height))
 }
 
-// The same, for whole quilts whose rows or columns are laid to any width inside the margins.
-pub fn framed_quilts(
+// The same, with any frame. Inside its margins, the rows or columns are laid to any width.
+pub fn whole_quilts(
   basket: Basket,
   across: Bounds,
   down: Bounds,
   framing: Framing,
 ) -> List<(Int, Int)> {
   margins = 2 * (framing.sashing + framing.border)
+  if margins == 0 { return quilts(basket, across, down) }
   if min(across.high, down.high) <= margins { return [] }
   quilts(
     basket,

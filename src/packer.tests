@@ -1,5 +1,6 @@
 import random
 import ./basket { Apart, Patch }
+import ./bounds { exactly }
 import ./by_hand
 import ./grid { max_side }
 import ./model
@@ -26,7 +27,7 @@ test "the least filler wins, and then the squarest quilt" {
 }
 
 test "the quilt stays within its bounds, and is padded to reach them" {
-  three_wide = Goal { ..thorough, width: Bounds { low: 6, high: 6 } }
+  three_wide = Goal { ..thorough, width: exactly(6) }
   expect size_of(pack(squares(7, 2), three_wide)) == (6, 6)
   expect size_of(pack(squares(1, 2), Goal { ..three_wide, height: Bounds { low: 9 } })) == (6, 9)
 }
@@ -119,7 +120,7 @@ test "with long sides to keep apart, the best layout is the one that sliding fin
 
 test "with no effort to spare, it still finds a layout when one side is fixed" {
   list = List.filled_by(40, i => "patch p{i} {20 + i * 7 % 31}x{20 + i * 11 % 37} red\n").join("")
-  fixed = Bounds { low: 100, high: 100 }
+  fixed = exactly(100)
   goal = each(Goal { effort: 0, width: fixed }, Goal { effort: 0, height: fixed })
   wanted = parser.parse(list)
   expect pack(wanted, goal).pattern.quilt.area() < wanted.area() * 5 / 4
@@ -129,7 +130,7 @@ test "a low quilt with strips all through it isn't mostly filler" {
   set_time_limit(120s)
   lines = List.filled_by(40, i => "patch p{i} {4 + i * 5 % 13}x{4 + i * 7 % 11} red\n")
   wanted = parser.parse(lines.join("") + "apart red red")
-  quilt = pack(wanted, Goal { effort: 1, height: Bounds { low: 20, high: 20 } }).pattern.quilt
+  quilt = pack(wanted, Goal { effort: 1, height: exactly(20) }).pattern.quilt
   expect quilt.area() < wanted.area() * 4 / 3
 }
 
@@ -161,7 +162,7 @@ test "with no effort to spare, a short list gets a layout though its first searc
 
 test "a unit of effort finds a layout for a few patches that were measured on a fine grid" {
   lines = List.filled_by(16, i => "patch p{i} {100 + i * 37 % 150}x{100 + i * 53 % 170} red\n")
-  side = Bounds { low: 795, high: 795 }
+  side = exactly(795)
   expect pack(parser.parse(lines.join("")), Goal { effort: 1, width: side, height: side }) succeeds
 }
 
@@ -200,32 +201,18 @@ test "three patches that simply stack get a layout" {
   packing = pack(wanted, goal)
   expect size_of(packing) == (68, 177) and not packing.is_best
 
-  (width, height) = (Bounds { low: 68, high: 68 }, Bounds { low: 177, high: 177 })
+  (width, height) = (exactly(68), exactly(177))
   expect pack(wanted, Goal { effort: 0, width, height }).is_best  // No other size is allowed.
 }
 
-// The bounds often leave just enough room for plain rows or columns.
-fn random_request(seed: u32) -> (Basket, Goal) {
-  var rng = random.new(seed)
-  side = [3, 9, 60][rng.below(3)]
-  var wanted = samples.random_basket(edit rng, [4, 30][rng.below(2)], side)
-  samples.add_random_rules(edit rng, edit wanted)
-  var width = samples.random_bounds(edit rng, side), height = samples.random_bounds(edit rng, side)
-  if rng.below(2) == 0 and rng.choice(by_hand.quilts(wanted, width, height)) is some(size) {
-    (width, height) = (Bounds { ..width, high: size.0 }, Bounds { ..height, high: size.1 })
-  }
-
-  (wanted, Goal { effort: 0, width, height })
-}
-
 test "it never does worse than plain rows or columns of an allowed size" (seed: u32) {
-  (wanted, goal) = random_request(seed)
+  (wanted, goal) = samples.random_request(seed, is_framed: false)
   least = by_hand.quilts(wanted, goal.width, goal.height).map(size => size.0 * size.1).min()
   if least is some(area) { expect pack(wanted, goal).pattern.quilt.area() <= area }
 }
 
 test "the search's layout is kept unless plain rows or columns need less filler" (seed: u32) {
-  (wanted, goal) = random_request(seed)
+  (wanted, goal) = samples.random_request(seed, is_framed: false)
   (_, searched) = search_sizes(wanted, goal, 0)
   quilt = searched.sizes.best else return
   if by_hand.quilts(wanted, goal.width, goal.height).all(size => size.0 * size.1 >= quilt.area()) {
@@ -237,7 +224,7 @@ test "the search's layout is kept unless plain rows or columns need less filler"
 // The patches fit in 4x4 if they meet at a corner, but only a widened search finds that.
 test "rows aren't called the best because a search failed before it was widened" {
   wanted = parser.parse("patch a 2x2 red\npatch b 2x2 red\napart a b")
-  goal = Goal { effort: 0, width: Bounds { low: 4, high: 4 }, height: Bounds { low: 4, high: 5 } }
+  goal = Goal { effort: 0, width: exactly(4), height: Bounds { low: 4, high: 5 } }
   var search = Search.new(wanted)
   counts = Counts { patches: 2, shapes: 2, rules: 1 }
   var progress = Progress {
@@ -280,16 +267,11 @@ test "it packs the sample list as the plain packer does" {
   expect_plain_run(wanted, Goal { effort: 0, width: least, height: least }, 5_000_000)
 }
 
-fn random_framing(edit rng: random.Rng) -> Framing {
-  sashing = [0, 1, 3, 70][rng.below(4)]
-  Framing { sashing, border: rng.below(4) + Int(sashing == 0) }
-}
-
 test "a framed quilt that's called the best is as small as any that joining sets finds" (
   seed: u32,
 ) {
   var rng = random.new(seed), wanted = samples.random_basket(edit rng, 6, 8)
-  framing = random_framing(edit rng)
+  framing = samples.random_framing(edit rng)
   (side, margin) = (8 + framing.sashing, framing.sashing + framing.border)
   (across, down) = (samples.random_bounds(edit rng, side), samples.random_bounds(edit rng, side))
   if framing.sashing > 0 { samples.add_random_rules(edit rng, edit wanted) }
@@ -311,29 +293,9 @@ test "a framed quilt that's called the best is as small as any that joining sets
   }
 }
 
-// The bounds often leave just enough room for plain rows or columns, or are a bed's size.
-fn random_framed_request(seed: u32) -> (Basket, Goal) {
-  var rng = random.new(seed)
-  (side, framing) = ([3, 9, 60][rng.below(3)], random_framing(edit rng))
-  var wanted = samples.random_basket(edit rng, [4, 30][rng.below(2)], side)
-  samples.add_random_rules(edit rng, edit wanted)
-  var width = samples.random_bounds(edit rng, side + framing.sashing)
-  var height = samples.random_bounds(edit rng, side + framing.sashing)
-  if rng.below(3) > 0
-      and rng.choice(by_hand.framed_quilts(wanted, width, height, framing)) is some(size) {
-    (width, height) = (Bounds { ..width, high: size.0 }, Bounds { ..height, high: size.1 })
-    if rng.below(2) == 0 { width = exactly(size.0 + rng.below(2 * side)) }
-    if rng.below(2) == 0 { height = exactly(size.1 + rng.below(2 * side)) }
-  }
-
-  (wanted, Goal { effort: 0, width, height, framing })
-}
-
-fn exactly(length: Int) -> Bounds { Bounds { low: length, high: length } }
-
 test "a framed quilt never does worse than plain rows or columns inside its margins" (seed: u32) {
-  (wanted, goal) = random_framed_request(seed)
-  quilts = by_hand.framed_quilts(wanted, goal.width, goal.height, goal.framing)
+  (wanted, goal) = samples.random_request(seed, is_framed: true)
+  quilts = by_hand.whole_quilts(wanted, goal.width, goal.height, goal.framing)
   if quilts.map(size => size.0 * size.1).min() is some(area) {
     expect pack(wanted, goal).pattern.quilt.area() <= area
   }
@@ -361,7 +323,7 @@ fn widest_margin(sizes: [(Int, Int)], quilt: Rect) -> Int? {
 
 test "the narrowest margin is as wide as any that joining sets finds" (seed: u32) {
   var rng = random.new(seed)
-  (wanted, framing) = (samples.random_basket(edit rng, 6, 12), random_framing(edit rng))
+  (wanted, framing) = (samples.random_basket(edit rng, 6, 12), samples.random_framing(edit rng))
   sizes = model.smallest_quilts(wanted.patches, framing.sashing)
   size = rng.choice(sizes) else panic("a few patches always fit")
   margins = 2 * (framing.sashing + framing.border)
@@ -391,7 +353,7 @@ test "with patches to keep apart, trying every square finds no wider margin" (se
 }
 
 test "the narrowest margin is never less than plain rows or columns would leave" (seed: u32) {
-  (wanted, goal) = random_framed_request(seed)
+  (wanted, goal) = samples.random_request(seed, is_framed: true)
   packing = pack(wanted, goal) catch _ { return }
   quilt = packing.pattern.quilt
   sizes = by_hand.quilts(
@@ -405,22 +367,10 @@ test "the narrowest margin is never less than plain rows or columns would leave"
   }
 }
 
-// The shirts come in up to three colors, and like colors are kept apart.
-fn like_colors_apart(edit rng: random.Rng, max_count: Int, side: Int) -> Basket {
-  var wanted = samples.random_basket(edit rng, max_count, side)
-  (everyone, colors) = (List.filled_by(wanted.patches.size, i => Size(i)), 1 + rng.below(3))
-  for color in 0..colors {
-    alike = everyone.filter(i => i % colors == color)
-    wanted.apart.push(Apart { these: alike, those: alike })
-  }
-
-  wanted
-}
-
 test "with patches to keep apart, no sashing is never worse than sashing of 1" (seed: u32) {
   var rng = random.new(seed)
   side = [3, 15, 60, 60][rng.below(4)]
-  wanted = like_colors_apart(edit rng, 24, side)
+  wanted = samples.like_colors_apart(edit rng, 24, side)
   var sashed = Goal { effort: 0, framing: Framing { sashing: 1, border: rng.below(3) } }
   if rng.below(2) == 0 { sashed.width = samples.random_bounds(edit rng, side) }
   if rng.below(2) == 0 { sashed.height = samples.random_bounds(edit rng, side) }
@@ -456,7 +406,7 @@ fn on_finer_grid(edit rng: random.Rng, bounds: Bounds, scale: Int) -> Bounds {
 test "a list that gets a layout on its coarsest grid gets one on any finer grid" (seed: u32) {
   var rng = random.new(seed)
   (count, side) = [(6, 1), (6, 2), (8, 4), (20, 30)][rng.below(4)]
-  var wanted = like_colors_apart(edit rng, count, side)
+  var wanted = samples.like_colors_apart(edit rng, count, side)
   if rng.below(4) == 0 { wanted.apart = [] }
   wanted.patches[0].width = 1  // So there's no coarser grid.
 

@@ -1,3 +1,4 @@
+import ./bounds { exactly }
 import ./parser
 
 const list = "patch a 2x1 red\npatch b 1x1 blue\npatch c 1x2 red\n"
@@ -21,8 +22,7 @@ test "a sound pattern passes, and patches kept apart may meet at a corner" {
 }
 
 test "a quilt that's a square outside its bounds is caught" {
-  (wanted, three, two) =
-    (parser.parse(list), Bounds { low: 3, high: 3 }, Bounds { low: 2, high: 2 })
+  (wanted, three, two) = (parser.parse(list), exactly(3), exactly(2))
   sample().check(wanted, three, two)
   expect sample().check(wanted, each(Bounds { low: 4 }, Bounds { high: 2 }), two) fails :wrong_size
   expect sample()

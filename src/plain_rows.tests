@@ -1,5 +1,6 @@
 import random
 import ./basket { Apart }
+import ./bounds { exactly }
 import ./by_hand
 import ./parser
 import ./samples
@@ -75,7 +76,7 @@ test "the quilt keeps every rule, and is the best of those that are laid by hand
   )
   for _ in 0..4 {
     width = 1 + rng.below(4 * side)
-    expect_as_by_hand(wanted, Bounds { low: width, high: width }, Bounds { high: 8 * side })
+    expect_as_by_hand(wanted, exactly(width), Bounds { high: 8 * side })
   }
 }
 
@@ -89,7 +90,7 @@ test "rows can fill the largest quilt, but a strip can't make it any larger" {
 // At a width of 5, b lies across and needs a row of its own. At 4, it stands beside a.
 test "only inside a frame are rows laid to less than the least width" {
   wanted = parser.parse("patch a 1x5 red upright\npatch b 5x3 red\npatch c 3x2 red")
-  (across, down) = (Bounds { low: 5, high: 5 }, Bounds { high: 7 })
+  (across, down) = (exactly(5), Bounds { high: 7 })
   expect lay(wanted, across, down, any_area) is none
   expect lay(wanted, across, down, any_area, :least_filler(2))
     == [Rect.at(3, 0, 1, 5), Rect.at(0, 0, 3, 5), Rect.at(0, 5, 3, 2)]

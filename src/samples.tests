@@ -1,8 +1,11 @@
-// Random lists and bounds for the tests.
+// Random lists and requests for the tests.
 import random
 import ./basket { Apart, Basket, Patch }
-import ./bounds { Bounds }
+import ./bounds { Bounds, exactly }
+import ./by_hand
+import ./framing { Framing }
 import ./model { Spot, are_neighbors }
+import ./packer { Goal }
 
 pub fn random_basket(edit rng: random.Rng, max_count: Int, max_side: Int) -> Basket {
   var patches = List<Patch>()
@@ -118,4 +121,41 @@ fn cut_in_two(edit rng: random.Rng, spot: Spot) -> List<Spot> {
   } else {
     [spot]
   }
+}
+
+// The shirts come in up to three colors, and like colors are kept apart.
+pub fn like_colors_apart(edit rng: random.Rng, max_count: Int, side: Int) -> Basket {
+  var wanted = random_basket(edit rng, max_count, side)
+  (everyone, colors) = (List.filled_by(wanted.patches.size, i => Size(i)), 1 + rng.below(3))
+  for color in 0..colors {
+    alike = everyone.filter(i => i % colors == color)
+    wanted.apart.push(Apart { these: alike, those: alike })
+  }
+
+  wanted
+}
+
+pub fn random_framing(edit rng: random.Rng) -> Framing {
+  sashing = [0, 1, 3, 70][rng.below(4)]
+  Framing { sashing, border: rng.below(4) + Int(sashing == 0) }
+}
+
+// The bounds often leave just enough room for plain rows or columns. With a frame, they're often a
+// bed's size instead, which has room to spare for the margins.
+pub fn random_request(seed: u32, is_framed: Bool) -> (Basket, Goal) {
+  var rng = random.new(seed)
+  side = [3, 9, 60][rng.below(3)]
+  framing = if is_framed { random_framing(edit rng) } else { Framing {} }
+  var wanted = random_basket(edit rng, [4, 30][rng.below(2)], side)
+  add_random_rules(edit rng, edit wanted)
+  var width = random_bounds(edit rng, side + framing.sashing)
+  var height = random_bounds(edit rng, side + framing.sashing)
+  if rng.below(3) > 0
+      and rng.choice(by_hand.whole_quilts(wanted, width, height, framing)) is some(size) {
+    (width, height) = (Bounds { ..width, high: size.0 }, Bounds { ..height, high: size.1 })
+    if is_framed and rng.below(2) == 0 { width = exactly(size.0 + rng.below(2 * side)) }
+    if is_framed and rng.below(2) == 0 { height = exactly(size.1 + rng.below(2 * side)) }
+  }
+
+  (wanted, Goal { effort: 0, width, height, framing })
 }

@@ -1,0 +1,1 @@
+pub fn exactly(length: Int) -> Bounds { Bounds { low: length, high: length } }
