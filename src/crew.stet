@@ -4,13 +4,15 @@
 // ahead into them. One job at a time has the real table, and settles the searches in their order by
 // following the scouts' trails. When one doesn't give up, the plans after it are dropped.
 import parallel
+import ./basket { Basket }
 import ./dead_ends { Hint }
 import ./moves { Filler }
 import ./order { Order }
 import ./paged { Paged }
 import ./rect { Rect }
 import ./search { Report, Search }
-import ./sizes { Attempt, Sizes }
+import ./sizes { Attempt, Counts, Sizes }
+import ./target { Target }
 import ./trail { Scout, Trail }
 import ./walk { Walk }
 
@@ -19,6 +21,15 @@ pub data Progress {
   sizes: Sizes,
   order: Order,
   spots: List<Rect> = [],  // Those of the best layout.
+}
+
+// Where things stand before the first search.
+pub fn Progress.new(basket: Basket, search: Search, target: Target) -> Progress {
+  stock = search.walk.stock
+  counts = Counts.new(basket, stock.rack.shapes)
+  var sizes = Sizes.new(stock, target.width, target.height, counts, target.max_work, target.aim)
+  if not target.to_beat.is_empty() { sizes.improve(target.to_beat) }
+  Progress { sizes, order: Order.new(stock.rack.shapes), spots: target.to_beat }
 }
 
 // How the work is shared, in moves. None of this changes the result.

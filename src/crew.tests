@@ -1,25 +1,16 @@
 import random
-import ./basket { Basket }
 import ./bounds { Bounds }
 import ./samples
-import ./sizes { Counts }
-
-fn start(wanted: Basket, longest: Int, is_wide: Bool) -> (Search, Progress) {
-  var search = Search.new(wanted)
-  if is_wide { search.widen() }
-  shapes = search.walk.stock.rack.shapes
-  counts = Counts { patches: wanted.patches.size, shapes: shapes.size, rules: wanted.apart.size }
-  side = Bounds { high: longest }
-  sizes = Sizes.new(search.walk.stock, side, side, counts, 3_000_000)
-  (search, Progress { sizes, order: Order.new(shapes) })
-}
 
 // A test has only one thread, so this plays the part of several.
 test "jobs that overlap and finish in any order give what one thread gives" (seed: u32) {
   var rng = random.new(seed)
   var wanted = samples.random_basket(edit rng, 14, 8)
   samples.add_random_rules(edit rng, edit wanted)
-  (search, progress) = start(wanted, 10 + rng.below(30), rng.below(3) == 0)
+  side = Bounds { high: 10 + rng.below(30) }
+  var search = Search.new(wanted)
+  if rng.below(3) == 0 { search.widen() }
+  progress = Progress.new(wanted, search, Target { width: side, height: side, max_work: 3_000_000 })
   pace = Pace { batch: 1 + rng.below(500), lead: 1 + rng.below(5000), backlog: rng.below(500) }
   var crew = Crew.new(search, progress, pace), running = List<Job>()
   loop {

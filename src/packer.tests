@@ -157,7 +157,7 @@ test "with no effort to spare, a short list gets a layout though its first searc
   )
 
   expect pack(wanted, Goal { effort: 0 }) succeeds
-  expect_plain_run(wanted, Goal { effort: 0 }, 0)
+  expect_plain_run(wanted, Target { max_work: 0 })
 }
 
 test "a unit of effort finds a layout for a few patches that were measured on a fine grid" {
@@ -179,7 +179,7 @@ test "an effort buys about as many searches however fine the grid is" (seed: u32
     })
 
     apart = List.filled(seed % 3, Apart { these: [0, 1, 2], those: [2, 3] })
-    search_sizes(Basket { patches, apart }, Goal { effort: 0 }, 10_000_000).1.sizes.attempts
+    search_sizes(Basket { patches, apart }, Target { max_work: 10_000_000 }).1.sizes.attempts
   }) else panic("there are two")
 
   expect coarse / 2 <= fine <= coarse * 2
@@ -213,10 +213,11 @@ test "it never does worse than plain rows or columns of an allowed size" (seed: 
 
 test "the search's layout is kept unless plain rows or columns need less filler" (seed: u32) {
   (wanted, goal) = samples.random_request(seed, is_framed: false)
-  (_, searched) = search_sizes(wanted, goal, 0)
+  target = Target { width: goal.width, height: goal.height, max_work: 0 }
+  (_, searched) = search_sizes(wanted, target)
   quilt = searched.sizes.best else return
   if by_hand.quilts(wanted, goal.width, goal.height).all(size => size.0 * size.1 >= quilt.area()) {
-    expect find_layout(wanted, goal, 0)
+    expect search_then_try_rows(wanted, target)
       == Layout { quilt, spots: searched.spots, is_best: searched.sizes.is_finished() }
   }
 }
@@ -224,27 +225,22 @@ test "the search's layout is kept unless plain rows or columns need less filler"
 // The patches fit in 4x4 if they meet at a corner, but only a widened search finds that.
 test "rows aren't called the best because a search failed before it was widened" {
   wanted = parser.parse("patch a 2x2 red\npatch b 2x2 red\napart a b")
-  goal = Goal { effort: 0, width: exactly(4), height: Bounds { low: 4, high: 5 } }
+  target = Target { width: exactly(4), height: Bounds { low: 4, high: 5 }, max_work: 0 }
   var search = Search.new(wanted)
-  counts = Counts { patches: 2, shapes: 2, rules: 1 }
-  var progress = Progress {
-    sizes: Sizes.new(search.walk.stock, goal.width, goal.height, counts, 0),
-    order: Order.new(search.walk.stock.rack.shapes),
-  }
-
+  var progress = Progress.new(wanted, search, target)
   attempt = progress.sizes.next() else panic("a size is open")
   expect attempt.height == 4 and search.fill(attempt, progress.order.shapes).outcome is :impossible
   progress.sizes.rule_out(attempt)
 
-  try_plain_rows(wanted, goal, search, edit progress)
+  try_plain_rows(wanted, target, search, edit progress)
   expect progress.sizes.best == Rect.at(0, 0, 4, 5) and not progress.sizes.is_finished()
 }
 
-fn expect_plain_run(wanted: Basket, goal: Goal, max_work: Int) {
-  (_, progress) = search_sizes(wanted, goal, max_work)
-  least = Rect.at(0, 0, goal.width.low, goal.height.low)
-  most = Rect.at(0, 0, goal.width.high, goal.height.high)
-  expect plain.pack(wanted, least, most, max_work) == plain.Run {
+fn expect_plain_run(wanted: Basket, target: Target) {
+  (_, progress) = search_sizes(wanted, target)
+  least = Rect.at(0, 0, target.width.low, target.height.low)
+  most = Rect.at(0, 0, target.width.high, target.height.high)
+  expect plain.pack(wanted, least, most, target.max_work) == plain.Run {
     spots: progress.sizes.best.map(_ => progress.spots),
     is_finished: progress.sizes.is_finished(),
     attempts: progress.sizes.attempts,
@@ -258,13 +254,13 @@ test "it makes the same attempts as the plain packer" (seed: u32) {
   var wanted = samples.random_basket(edit rng, 12, side)
   samples.add_random_rules(edit rng, edit wanted)
   (width, height) = (samples.random_bounds(edit rng, side), samples.random_bounds(edit rng, side))
-  expect_plain_run(wanted, Goal { effort: 0, width, height }, 2_000_000)
+  expect_plain_run(wanted, Target { width, height, max_work: 2_000_000 })
 }
 
 test "it packs the sample list as the plain packer does" {
   wanted = parser.parse(attic)
   least = Bounds { low: each(1, 9) }
-  expect_plain_run(wanted, Goal { effort: 0, width: least, height: least }, 5_000_000)
+  expect_plain_run(wanted, Target { width: least, height: least, max_work: 5_000_000 })
 }
 
 test "a framed quilt that's called the best is as small as any that joining sets finds" (

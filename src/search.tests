@@ -15,8 +15,7 @@ type Rig { search: Search, order: Order, counts: Counts }
 fn Rig.new(wanted: Basket) -> Rig {
   search = Search.new(wanted)
   shapes = search.walk.stock.rack.shapes
-  counts = Counts { patches: wanted.patches.size, shapes: shapes.size, rules: wanted.apart.size }
-  Rig { order: Order.new(shapes), search, counts }
+  Rig { order: Order.new(shapes), counts: Counts.new(wanted, shapes), search }
 }
 
 fn Rig.fill(edit self, width: Int, height: Int, patience: Int) -> Report {

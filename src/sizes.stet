@@ -5,6 +5,7 @@ import ./aim { Aim, unframed }
 import ./basket { Basket }
 import ./bounds { Bounds }
 import ./grid { Side }
+import ./rack { Shape }
 import ./rect { Rect }
 import ./stock { Stock }
 
@@ -23,6 +24,10 @@ pub data Attempt { position: Size, width: Side, height: Side, max_moves: Int }
 
 // How large the list is.
 pub data Counts { patches: Size, shapes: Size, rules: Size }
+
+pub fn Counts.new(basket: Basket, shapes: [Shape]) -> Counts {
+  Counts { patches: basket.patches.size, shapes: shapes.size, rules: basket.apart.size }
+}
 
 // For each unit of patience, a search gets enough moves to lay all of the patches a few times over.
 pub fn Counts.max_moves(self, patience: Int) -> Int { patience * (50 + 2 * @patches) }

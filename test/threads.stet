@@ -4,9 +4,8 @@ import random
 import /src/basket { Apart, Basket, Patch }
 import /src/bounds { Bounds }
 import /src/crew { Progress }
-import /src/order { Order }
 import /src/search { Search }
-import /src/sizes { Counts, Sizes }
+import /src/target { Target }
 
 const list_count = 36
 const max_work = 80_000_000
@@ -54,13 +53,7 @@ fn do_threads_agree(seed: Int) -> Bool {
 
   side = max(longest, wanted.area().isqrt())
   width = [Bounds {}, Bounds { low: side, high: side }][rng.below(2)]
-  shapes = search.walk.stock.rack.shapes
-  counts = Counts { patches: count, shapes: shapes.size, rules: wanted.apart.size }
-  var alone = Progress {
-    sizes: Sizes.new(search.walk.stock, width, Bounds {}, counts, max_work),
-    order: Order.new(shapes),
-  }
-
+  var alone = Progress.new(wanted, search, Target { width, max_work })
   (shared_search, together) = crew.run(search, alone)
   search_in_turn(edit search, edit alone)
   together.spots == alone.spots
