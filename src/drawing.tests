@@ -1,5 +1,6 @@
 import random
-import ./packer { Goal }
+import ./goal { Goal }
+import ./packer
 import ./parser
 import ./rect { Rect }
 import ./samples

@@ -3,7 +3,7 @@ import ./basket { Basket }
 import ./columns
 import ./drawing
 import ./framing { Framing }
-import ./packer { Goal, Packing }
+import ./goal { Goal, Packing }
 import ./pattern { Pattern }
 import ./rect { Rect }
 import ./right_to_left { marked }

@@ -6,8 +6,9 @@ import io
 import system
 import ./bounds { Bounds }
 import ./framing { Framing }
+import ./goal { Effort, Goal, NoLayout }
 import ./instructions
-import ./packer { Effort, Goal }
+import ./packer
 import ./parser
 import ./rect { Offset }
 import ./swapping
@@ -55,7 +56,7 @@ fn describe(goal: Goal) -> Text {
   }
 }
 
-fn explain(reason: packer.NoLayout, goal: Goal) -> Text {
+fn explain(reason: NoLayout, goal: Goal) -> Text {
   match reason {
     :impossible => "these patches can't be sewn into {describe(goal)}"
     :gave_up => "no layout was found for {describe(goal)}, but a higher --effort may find one"
@@ -78,7 +79,7 @@ fn main() -> u8 {
 
   packing = packer.pack(wanted, goal) catch e {
     return match e {
-      packer.NoLayout(reason) => report(:no_layout, explain(reason, goal))
+      NoLayout(reason) => report(:no_layout, explain(reason, goal))
       swapping.BadSwap(swap) => report(:bad_input, swap.message())
     }
   }

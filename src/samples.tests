@@ -4,8 +4,8 @@ import ./basket { Apart, Basket, Patch }
 import ./bounds { Bounds, exactly }
 import ./by_hand
 import ./framing { Framing }
+import ./goal { Goal }
 import ./model { Spot, are_neighbors }
-import ./packer { Goal }
 
 pub fn random_basket(edit rng: random.Rng, max_count: Int, max_side: Int) -> Basket {
   var patches = List<Patch>()

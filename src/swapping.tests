@@ -2,7 +2,8 @@ import random
 import ./basket { Apart, Patch }
 import ./bounds { Bounds }
 import ./framing { Framing }
-import ./packer { Goal }
+import ./goal { Goal }
+import ./packer
 import ./rect { Rect }
 import ./samples
 import ./sewing
