@@ -1,16 +1,13 @@
 // Packs a basket, by many short searches in the sizes that would beat the best layout so far. If
 // plain rows or columns do better than all of those, it takes them instead, and likewise the layout
 // for a stricter request. Swaps come last.
+import ./as_asked { pack_as_asked, pack_framed }
 import ./basket { Basket }
-import ./bounds { Bounds }
 import ./framing { Framing }
 import ./goal { Goal, NoLayout, Packing }
-import ./layout { Layout, find_layout }
-import ./plain_rows
 import ./rect { Rect }
 import ./sewing
 import ./swapping
-import ./target { Target }
 
 pub fn pack(basket: Basket, goal: Goal) -> Packing {
   claim if succeeds { result.pattern.keeps_every_rule(basket) }
@@ -59,20 +56,20 @@ fn find_packing(basket: Basket, goal: Goal) -> Packing {
 // Packs the patches on the grid that they're measured in.
 fn pack_on_grid(basket: Basket, goal: Goal) -> Packing {
   // The request's own layout is never lost, and only gives way to a smaller quilt.
-  claim if fails NoLayout.gave_up { pack_directly failed NoLayout.gave_up }
+  claim if fails NoLayout.gave_up { pack_as_asked failed NoLayout.gave_up }
   claim if succeeds {
-    every pack_directly(_, _) returned own {
+    every pack_as_asked(_, _) returned own {
       result == own or result.pattern.quilt.area() < own.pattern.quilt.area()
     }
   }
 
   // Sashing gives no firm verdict.
-  claim if fails NoLayout.impossible { pack_directly failed NoLayout.impossible }
+  claim if fails NoLayout.impossible { pack_as_asked failed NoLayout.impossible }
   claim if succeeds and result.is_best {
-    result.pattern.quilt == goal.least() or any pack_directly(_, _) returned own { result == own }
+    result.pattern.quilt == goal.least() or any pack_as_asked(_, _) returned own { result == own }
   }
 
-  direct: Packing? = pack_directly(basket, goal) catch NoLayout.gave_up { none }
+  direct: Packing? = pack_as_asked(basket, goal) catch NoLayout.gave_up { none }
   if direct is some(packing) and packing.is_best { return packing }
 
   max_area = direct.map(packing => packing.pattern.quilt.area() - 1) else Int.max_value()
@@ -82,10 +79,6 @@ fn pack_on_grid(basket: Basket, goal: Goal) -> Packing {
   }
 
   direct else fail NoLayout.gave_up
-}
-
-fn pack_directly(basket: Basket, goal: Goal) -> Packing {
-  if goal.framing.is_wanted() { pack_framed(basket, goal) } else { pack_unframed(basket, goal) }
 }
 
 // Returns where the patches lie with sashing of 1, which keeps every two of them apart. The request
@@ -127,59 +120,4 @@ fn adopt(spots: [Rect], goal: Goal) -> Packing {
   }
 
   Packing { pattern, is_best: pattern.quilt == goal.least() }
-}
-
-fn pack_unframed(basket: Basket, goal: Goal) -> Packing {
-  layout = find_layout(basket, Target {
-    width: goal.width,
-    height: goal.height,
-    max_work: goal.max_work(),
-  })
-
-  Packing { pattern: sewing.plan(layout.quilt, layout.spots), is_best: layout.is_best }
-}
-
-// Finds a layout to go inside the frame, and centers it. Unless it `keeps_margins`, it spends none
-// of the goal's effort on making them wider.
-fn pack_framed(basket: Basket, goal: Goal, keeps_margins: Bool = true) -> Packing {
-  framing = goal.framing
-  width = framing.inside(goal.width) else fail NoLayout.impossible
-  height = framing.inside(goal.height) else fail NoLayout.impossible
-  enlarged = framing.enlarge(basket) else fail NoLayout.impossible
-  target = Target { width, height, max_work: goal.max_work(), aim: :least_filler(framing.rim()) }
-
-  // Only the smallest size that's allowed can have room to spare both ways, since any other would
-  // be trimmed. So that's the only one whose narrowest margin can be widened.
-  room = Rect.at(0, 0, width.low, height.low)
-  var layout = lay_rows_in(room, enlarged) else find_layout(enlarged, target)
-  if layout.quilt == room {
-    layout.spots = widen_margins(enlarged, layout, if keeps_margins { target.max_work } else { 0 })
-  }
-
-  Packing {
-    pattern: sewing.plan_framed(goal.least(), layout.spots, framing),
-    is_best: layout.is_best,
-  }
-}
-
-// Returns the plain rows or columns that leave the widest margin in the smallest room that's
-// allowed, if any fit. No search could then save filler.
-fn lay_rows_in(room: Rect, basket: Basket) -> Layout? {
-  (across, down) = (Bounds { high: room.width() }, Bounds { high: room.height() })
-  spots = try plain_rows.lay(basket, across, down, 0, :widest_margin(room))
-  Layout { quilt: room, spots, is_best: true }
-}
-
-// Returns the spots that leave the widest margin that it finds in the layout's quilt.
-fn widen_margins(basket: Basket, layout: Layout, max_work: Int) -> List<Rect> {
-  room = layout.quilt
-  target = Target {
-    width: Bounds { high: room.width() },
-    height: Bounds { high: room.height() },
-    max_work,
-    aim: :widest_margin(room),
-    to_beat: layout.spots,
-  }
-
-  find_layout(basket, target).spots
 }
