@@ -2,128 +2,40 @@
 """Runs the built program on large lists, and sews each quilt from nothing but the printed text."""
 import os
 import random
-import re
 import subprocess
 
+import printout
+from printout import Patch
+
 COLORS = ["red", "blue", "green", "white", "gold", "gray"]
-STEP = re.compile(
-    r" *(\d+)\. Sew (block \d+|\w+)(?: \(\S+\))? (below|to the right of) (block \d+|\w+)"
-    r"(?: \(\S+\))? with a seam of (\d+), to make (block \d+|the quilt) \((\d+)x(\d+)\)\."
-)
 
 
 def option(options, name):
     return int(options[options.index(name) + 1]) if name in options else 0
 
 
-def edges(rects):
-    """Returns the left, top, right and bottom of the smallest rectangle that holds them all."""
-    return (
-        min(x for x, _, _, _ in rects), min(y for _, y, _, _ in rects),
-        max(x + w for x, _, w, _ in rects), max(y + h for _, y, _, h in rects),
+def run(patches, apart, options):
+    lines = [f"patch {n} {w}x{h} {c} {'upright' * up}" for n, w, h, c, up in patches]
+    lines += [f"apart {a} {b}" for a, b in apart]
+    return subprocess.check_output(
+        [os.environ["PROGRAM"], *options], input="\n".join(lines), encoding="utf-8"
     )
 
 
-def check_frame(pieces, patch_count, steps, width, height, sashing, border):
-    """`pieces` is the table, by label. Each step is its two parts, its place and what it makes.
-    Returns the narrowest margin."""
-    labels = list(pieces)
-    patches = {label: pieces[label] for label in labels[:patch_count]}
-    left, top, right, bottom = edges(patches.values())
-    assert min(left, top) >= sashing + border
-    assert width - right - left in (0, 1) and height - bottom - top in (0, 1)
-    margin = min(left, top)
-
-    if border:
-        left, top, right, bottom = left - sashing, top - sashing, right + sashing, bottom + sashing
-        labels, strips = labels[:-4], labels[-4:]
-        assert [pieces[strip] for strip in strips] == [
-            (0, top, left, bottom - top), (right, top, width - right, bottom - top),
-            (0, 0, width, top), (0, bottom, width, height - bottom),
-        ]
-        assert all(strip in step[:2] for strip, step in zip(strips, steps[-4:]))
-
-    if sashing:
-        filler, hulls = set(labels[patch_count:]), dict(patches)
-        assert len(filler) <= 2 * patch_count + 2
-        for first, second, place, made in steps:
-            way = int(place == "below")
-            for own, other in [(first, second), (second, first)]:
-                if own in filler:
-                    assert pieces[own][2 + way] >= sashing, own
-                    assert pieces[own][3 - way] >= sashing or other in patches, own
-            held = [hulls[part] for part in (first, second) if part in hulls]
-            if len(held) == 2:
-                assert held[0][way] + held[0][2 + way] + sashing <= held[1][way], made
-            if held:
-                x, y, far_x, far_y = edges(held)
-                hulls[made] = (x, y, far_x - x, far_y - y)
-    return margin
-
-
 def sew(patches, apart, options, max_filler_percent=100, min_margin=0):
-    """Each patch is a name, a width, a height, a color and whether it's upright. Returns the quilt's
-    width and height."""
-    lines = [f"patch {n} {w}x{h} {c} {'upright' * up}" for n, w, h, c, up in patches]
-    lines += [f"apart {a} {b}" for a, b in apart]
-    summary, _drawing, table, order = subprocess.run(
-        [os.environ["PROGRAM"], *options],
-        input="\n".join(lines), stdout=subprocess.PIPE, encoding="utf-8", check=True,
-    ).stdout.split("\n\n")
-
-    size = re.match(r"The quilt is (\d+) wide and (\d+) tall, and needs (\S+)", summary)
-    width, height = int(size[1]), int(size[2])
-    filler = 0 if size[3] == "no" else int(size[3].replace(",", ""))
-    assert filler == width * height - sum(w * h for _, w, h, _, _ in patches)
-    assert 100 * filler <= max_filler_percent * width * height, summary
-
-    sashing, border = option(options, "--sashing"), option(options, "--border")
-    loose, owner = {}, {}
-    rows = [row.split() for row in table.splitlines()[1:]]
-    for number, (label, name, color, size, column, row, *notes) in enumerate(rows):
-        w, h = map(int, size.split("x"))
-        x, y = int(column) - 1, int(row) - 1
-        assert label not in loose
-        loose[label] = (x, y, w, h)
-        if number < len(patches):
-            is_turned = notes == ["turned"]
-            listed = (name, *((h, w) if is_turned else (w, h)), color, notes == ["upright"])
-            assert listed == patches[number]
-        else:
-            assert name == ("border" if border and number >= len(rows) - 4 else "filler")
-        if apart:
-            owner.update({(x + i, y + j): (name, color) for i in range(w) for j in range(h)})
-    assert len(rows) >= len(patches)
-
-    pieces, steps = dict(loose), []
-    for line in order.splitlines()[1:]:
-        number, second, place, first, seam, made, w, h = STEP.fullmatch(line).groups()
-        assert made in (f"block {number}", "the quilt")
-        (x1, y1, w1, h1), (x2, y2, w2, h2) = loose.pop(first), loose.pop(second)
-        if place == "below":
-            assert w1 == w2 == int(seam) and (x2, y2) == (x1, y1 + h1), line
-            loose[made] = (x1, y1, w1, h1 + h2)
-        else:
-            assert h1 == h2 == int(seam) and (x2, y2) == (x1 + w1, y1), line
-            loose[made] = (x1, y1, w1 + w2, h1)
-        assert loose[made][2:] == (int(w), int(h)), line
-        steps.append((first, second, place, made))
-    assert loose == {"the quilt": (0, 0, width, height)}
-    if sashing or border:
-        margin = check_frame(pieces, len(patches), steps, width, height, sashing, border)
-        assert margin >= min_margin, f"{options}: the narrowest margin is {margin}"
-
-    forbidden = set(apart) | {(b, a) for a, b in apart}
-    for (x, y), here in owner.items():
-        for there in (owner.get((x + 1, y), here), owner.get((x, y + 1), here)):
-            assert here == there or not any((a, b) in forbidden for a in here for b in there)
-    return width, height
+    """Packs the patches, checks the printout, and returns the quilt's width and height."""
+    quilt = printout.read(run(patches, apart, options))
+    printout.check(quilt, patches, apart, option(options, "--sashing"), option(options, "--border"))
+    assert 100 * quilt.filler <= max_filler_percent * quilt.width * quilt.height, quilt[:3]
+    if min_margin:
+        printout.check_margins(quilt, len(patches), min_margin)
+    return quilt.width, quilt.height
 
 
 def shirts(count, low, high):
     rng = random.Random(count)
     return [
-        (f"p{i}", rng.randint(low, high), rng.randint(low, high), COLORS[i % 6], i % 4 == 0)
+        Patch(f"p{i}", rng.randint(low, high), rng.randint(low, high), COLORS[i % 6], i % 4 == 0)
         for i in range(count)
     ]
 
@@ -131,7 +43,7 @@ def shirts(count, low, high):
 def listed(text):
     """Reads patches such as `4x6 red upright`, with commas between them."""
     return [
-        (f"shirt{i}", *map(int, size.split("x")), color, notes == ["upright"])
+        Patch(f"shirt{i}", *map(int, size.split("x")), color, notes == ["upright"])
         for i, (size, color, *notes) in enumerate(patch.split() for patch in text.split(","))
     ]
 
@@ -145,7 +57,7 @@ sew(shirts(3000, 2, 12), same_colors, ["--effort", "0"], 1)
 sew(shirts(20000, 1, 8), [], ["--effort", "0"], 1)
 
 # These only fit in the largest quilt that there can be.
-sew([(f"p{i}", 2048, 1024, "red", False) for i in range(8)], [], [], 0)
+sew([Patch(f"p{i}", 2048, 1024, "red", False) for i in range(8)], [], [], 0)
 
 # Plain rows or columns fit each of these sizes.
 like_colors = [(color, color) for color in ["blue", "gold", "green", "red"]]
@@ -155,7 +67,7 @@ throw = listed("""
     58x60 blue, 59x60 green, 58x58 green, 58x59 blue, 49x52 gold upright, 60x60 gold upright,
     50x59 green, 46x54 red, 50x47 red, 45x52 blue, 47x60 blue, 51x50 red, 45x45 green upright
 """)
-on_its_side = [(n, h, w, c, up) for n, w, h, c, up in throw]
+on_its_side = [Patch(n, h, w, c, up) for n, w, h, c, up in throw]
 assert sew(throw, like_colors, "--width 240 --height 320".split()) == (240, 320)
 assert sew(on_its_side, like_colors, "--width 319 --height 240 --effort 0".split()) == (319, 240)
 assert sew(throw, [], "--width 240 --height 316".split()) == (240, 316)
@@ -175,7 +87,7 @@ assert 900 <= width <= 1200 and 900 <= height <= 940 and width * height <= 1178 
 width, height = sew(large, like_colors, [])
 assert width * height <= 1178 * 933
 
-stack = [("bib", 60, 55, "red", True), ("denim", 68, 55, "blue", False), ("jersey", 58, 67, "red", True)]
+stack = listed("60x55 red upright, 68x55 blue, 58x67 red upright")
 width, height = sew(stack, [("red", "red")], "--width 1-68 --height 1-177".split())
 assert width <= 68 and height <= 177
 
