@@ -153,9 +153,10 @@ fn Pattern.check_neighbors(self, basket: Basket) {
 
   for rule in basket.apart {
     for a in rule.these {
+      piece = @pieces.get(a) else fail Flaw.wrong_patch
       for b in rule.those {
-        if a >= @pieces.size or b >= @pieces.size { fail Flaw.wrong_patch }
-        if a != b and @pieces[a].touches(@pieces[b]) { fail Flaw.neighbors }
+        other = @pieces.get(b) else fail Flaw.wrong_patch
+        if piece.touches(other) and a != b { fail Flaw.neighbors }
       }
     }
   }
