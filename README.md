@@ -1,11 +1,34 @@
 # Memory Quilt Packer
 
-Packs keepsake patches into one rectangular quilt that can be sewn with full straight seams. It
-prints the layout with the least plain filler that it found, and the order in which to sew it. That's
-never more filler than plain rows or columns would need, as NOTES.md defines them.
+This command packs keepsake patches, such as those cut from old shirts, into one rectangular quilt that
+can be sewn with full straight seams. You list each patch's size and color, and say which must stay
+upright and which must be kept apart. It prints the layout with the least plain filler that it found,
+and the order in which to sew it.
 
-    stet build
-    tmp/main attic.txt --width 9- --height 9-
+## Making a quilt
+Write your patches in a file, with their sizes in grid squares. This is the sample, attic.txt:
+
+```text
+# patch NAME WIDTHxHEIGHT COLOR, and then upright if it mustn't be turned
+patch plaid    6x4 red   upright  # Grandpa's work shirt
+patch jersey   5x5 blue  upright  # the number has to read the right way up
+patch gingham  4x3 red
+patch denim    7x3 blue
+patch wedding  4x4 white
+patch apron    5x2 green
+patch pajamas  3x3 gold
+patch scouts   6x2 green
+
+apart red red      # no two red patches side by side
+apart wedding denim
+```
+
+Build the program, and ask for a quilt that's at least 9 squares each way:
+
+```sh
+stet build
+tmp/main attic.txt --width 9- --height 9-
+```
 
 ```text
 The quilt is 10 wide and 14 tall, and needs 11 squares of filler.
@@ -45,18 +68,69 @@ Piece  Name     Color  Size  Column  Row
 A      plaid    red    6x4        5    1  upright
 B      jersey   blue   5x5        1    5  upright
 C      gingham  red    3x4        8   10  turned
-…
+D      denim    blue   7x3        1   10
+E      wedding  white  4x4        1    1
+F      apron    green  5x2        6    5
+G      pajamas  gold   3x3        6    7
+H      scouts   green  6x2        1   13
+f1     filler   plain  2x3        9    7
+f2     filler   plain  1x2        7   13
+f3     filler   plain  3x1        8   14
 
 Sewing order
  1. Sew A (plaid) to the right of E (wedding) with a seam of 4, to make block 1 (10x4).
  2. Sew f1 to the right of G (pajamas) with a seam of 3, to make block 2 (5x3).
-…
+ 3. Sew block 2 below F (apron) with a seam of 5, to make block 3 (5x5).
+ 4. Sew block 3 to the right of B (jersey) with a seam of 5, to make block 4 (10x5).
+ 5. Sew f2 to the right of H (scouts) with a seam of 2, to make block 5 (7x2).
+ 6. Sew block 5 below D (denim) with a seam of 7, to make block 6 (7x5).
+ 7. Sew f3 below C (gingham) with a seam of 3, to make block 7 (3x5).
+ 8. Sew block 7 to the right of block 6 with a seam of 5, to make block 8 (10x5).
+ 9. Sew block 4 below block 1 with a seam of 10, to make block 9 (10x9).
+10. Sew block 8 below block 9 with a seam of 10, to make the quilt (10x14).
 ```
 
 In the table, columns and rows are counted from 1 at the top left, and a size is given as the piece lies.
 
+The command exits with 1 if it has no layout, 2 for a mistake in the list or the options, and 3 if the
+output couldn't be written.
+
+## What you can rely on
+Every layout is **checked on every run** before it's printed, and that check is **proved** to pass only
+if all of these hold:
+- Each patch is there once, at its own size, and an upright one isn't turned.
+- The patches and the filler cover the quilt exactly.
+- Each sewing step joins two finished rectangles along whole sides of equal length.
+- Patches that you keep apart share no edge.
+- The quilt has a size that you allowed, and the sashing and border that you asked for.
+
+These are **only tested**:
+- It finds a layout, and never needs more filler than plain rows or columns, which NOTES.md defines.
+- It's right when it says that no layout needs less, or that the patches can't be sewn.
+- It reads your words, numbers and options correctly, and the printed text shows the checked layout.
+- The output is the same on any number of cores.
+
+[The last section](#whats-proved-and-whats-tested) says just where each proof stops.
+
+## Options
+| Option | What it does |
+|-|-|
+| `--width W`, `--height H` | Each takes `40`, `30-40`, or `30-` for at least 30. A side is at most 4,096 squares. |
+| `--sashing S` | It puts at least S squares of plain filler between the patches and round them. S is 0 to 4096, and 0 by default. |
+| `--border B` | It adds four strips round the outside, each at least B wide. B is 0 to 4096, and 0 by default. |
+| `--effort N` | It sets how long to search, and is 2 by default. |
+
+Without `--width` and `--height`, the quilt is whatever size needs the least filler, which may be a long
+strip. A quilt that would be smaller than you asked for is padded with filler.
+
+Sashing and a border make a *frame*. With either, the patches are centered, and spare room goes into the
+narrowest margin. Both count as filler, and `--width`, `--height` and the limit of 4,096 are about the
+whole quilt. No piece of sashing is thinner than S, unless it's sewn straight onto a patch that's as thin.
+
+Giving one of these options twice is a mistake, even with the same value.
+
 ## The list
-It comes from a file or from standard input. attic.txt is a sample.
+The list comes from a file or from standard input.
 
 | Line | Meaning |
 |-|-|
@@ -66,8 +140,8 @@ It comes from a file or from standard input. attic.txt is a sample.
 | `apart red red` | A color stands for every patch of that color. |
 | `swap wedding denim` | These two trade places, once the layout has been found as usual. |
 
-The lines may come in any order, and no two patches may share a name. Color affects the layout only
-through `apart` lines.
+An `apart` or `swap` line may come before its patches. No two patches may share a name, and color
+affects the layout only through `apart` lines.
 
 Names and colors are single words, and a word that begins with `#` starts a comment. So that a slip
 can't drop a rule, these are mistakes in the list:
@@ -77,9 +151,9 @@ can't drop a rule, these are mistakes in the list:
   in `patch jersey 4x6 blue #12 upright`.
 
 A `swap` line takes the names of two patches of the same size, where a 4x6 and a 6x4 count as the
-same. Everything else stays where it was, and each patch keeps its letter. The line may come before
-its patches, and several are carried out from top to bottom. It's a mistake in the list if, after the
-last of them, an upright patch would be turned or two that are kept apart would share an edge.
+same. Everything else stays where it was, and each patch keeps its letter. Several swaps are carried
+out from top to bottom. It's a mistake in the list if, after the last of them, an upright patch would be
+turned or two that are kept apart would share an edge.
 
 Check how you've spelled each color. A misspelled color is a different color, and so escapes an `apart`
 line with no warning. A patch that's `rde` may touch a red one despite `apart red red`. The Turkish
@@ -91,57 +165,78 @@ place. The marks take no room. That covers Yiddish, Persian, Urdu and other lang
 scripts. Other right-to-left scripts, such as Syriac, Thaana and N'Ko, get no marks, and nor does a
 word that has Arabic digits but no such letter.
 
-## Options
-- `--width` and `--height` take `40`, `30-40`, or `30-` for at least 30. Without them, the quilt is
-  whatever size needs the least filler, which may be a long strip. A side is at most 4,096 squares.
-  A quilt that would be smaller than you asked for is padded with filler.
-- `--sashing S` puts at least S squares of plain filler between the patches and round them, with no
-  piece thinner than S unless it's sewn straight onto a patch that's as thin. `--border B` adds four
-  strips round the outside, each at least B wide. Both take 0 to 4096, and are 0 by default.
-  - With either, the patches are centered, and spare room goes into the narrowest margin.
-  - Both count as filler, and `--width`, `--height` and the limit of 4,096 are about the whole quilt.
-- `--effort N` sets how long it searches, and is 2 by default. Each unit takes about a tenth of a
-  second on four cores, or a third of a second on one, and the layout is the same either way. The
-  search stops sooner if it has ruled out every better layout, as it usually does for up to ten
-  patches with no `apart` lines. Sides of over 191 squares can take a few times as long.
-- With sashing or a border, once the patches fit the smallest size that you allowed, it spends up to
-  as much effort again on wider margins. With no frame, it would stop there.
-- With `apart` lines and no sashing, it also tries `--sashing 1`, leaves off the outer strips where
-  your sizes allow, and takes that layout if it needs less filler. This can take about twice as long.
-- If no layout is found, there's no sashing or border, and all the patches' sides share a factor, it
-  tries again on the coarsest such grid, with your sizes rounded down. That can double the time. It's
-  how five 12x12 patches that are kept apart fit 36 by 36, corner to corner. Other corner-to-corner
-  layouts can still be missed, such as those with a border, or whose sides share no factor.
-- At every effort, even 0, you get a layout if plain rows or columns fit a size that you allowed.
-- A very long list takes longer: 10,000 patches took about a second, or up to 5 with `apart` lines.
-  300,000 took a second too, but 40 with six colors each kept apart from itself, since every pair is
-  checked. With sashing, such lists took up to four times as long.
-- Giving one of these options twice is a mistake, even with the same value.
+## How it searches
+It makes many short searches, until it has spent its effort or has ruled out every better layout. It
+usually rules them out for up to ten patches with no `apart` lines. It also tries these:
+- It lays plain rows and columns. So at every effort, even 0, you get a layout if those fit a size that
+  you allowed.
+- With a frame, once the patches fit the smallest size that you allowed, it spends up to as much effort
+  again on wider margins. With no frame, it would stop there.
+- With `apart` lines and no sashing, it also tries `--sashing 1`, leaves off the outer strips where your
+  sizes allow, and takes that layout if it needs less filler.
+- If no layout is found, there's no frame, and all the patches' sides share a factor, it tries again on
+  the coarsest such grid, with your sizes rounded down. That's how five 12x12 patches that are kept
+  apart fit 36 by 36, corner to corner. Other corner-to-corner layouts can still be missed, such as
+  those with a border, or whose sides share no factor.
 
-It uses up to four cores, or as few as the environment's `STET_CORES` says. On lists of up to 150
-small patches it takes 8 to 13 MB. Each name or color in an `apart` line adds about a byte for each
-square of the quilt, which came to 5 GB for 1,000 names in a quilt of 2,000 by 2,500.
+## Time and memory
+It uses up to four cores, or as few as the environment's `STET_CORES` says, and the layout is the same
+either way. Each unit of effort takes about a tenth of a second on four cores, or a third of a second on
+one. Sides of over 191 squares can take a few times as long.
 
-It exits with 1 if it has no layout, 2 for a mistake in the list or the options, and 3 if the output
-couldn't be written.
+Trying the coarsest grid can double the time. Trying `--sashing 1` often doubles it, and can do worse:
+10,000 patches with sides of 2 to 12, in six colors each kept apart from itself, took 1.9 seconds with
+that second search and 0.5 without.
 
-## How it works
+A very long list takes longer, and how much depends on its patches. These times are examples and not
+limits, and on a slower machine some took twice as long or more.
+
+| List | Time |
+|-|-|
+| 10,000 small patches | up to about a second, or 5 with `apart` lines |
+| 10,000 long, thin patches of up to 1500x2 | 6 seconds |
+| 300,000 small patches | a second |
+| 300,000 small patches in six colors, each kept apart from itself | 40 seconds, since every pair is checked |
+
+With sashing, long lists took up to four times as long.
+
+On lists of up to 150 small patches it takes 8 to 13 MB, and the 10,000 long, thin ones took 280 MB.
+Each name or color in an `apart` line adds about a byte for each square of the quilt, which came to 5 GB
+for 1,000 names in a quilt of 2,000 by 2,500.
+
+## Working on the code
+To check a change, run `stet prove --thorough` and then `stet test --thorough --scripts`. Without
+`--thorough`, the scripts run on a build that isn't optimized, and take over ten minutes. NOTES.md has
+the rules that must always hold.
+
 | File in src/ | What it does |
 |-|-|
-| basket.stet, bounds.stet | Reads the list, and the sizes that are allowed |
-| packer.stet, sizes.stet, aim.stet, order.stet | Plans many short searches, each in a size that would beat the best so far, and falls back on sashing or a coarser grid |
-| search.stet, walk.stet, moves.stet | The depth-first search in one size, and the order of its moves |
+| main.stet, bounds.stet, goal.stet | Reads the options, and reports any failure |
+| parser.stet, mistakes.stet, basket.stet | Reads the list into a basket of patches, or says what's wrong with it |
+| grid.stet, rect.stet | Defines lengths and rectangles |
+| packer.stet | Gets a layout, carries out the swaps and checks the result. Start reading here |
+| fallbacks.stet | Tries sashing of 1, and the coarsest grid |
+| as_asked.stet, margins.stet | Packs one request, in its frame if it has one, and widens the margins |
+| layout.stet, target.stet | Runs the searches and then plain rows, and transposes a wide quilt |
+| sizes.stet, aim.stet, order.stet | Plans many short searches, each in a size that would beat the best so far |
+| search.stet, walk.stet, moves.stet | Makes the depth-first search in one size, and orders its moves |
 | block.stet | Prunes a patch that would cross an edge-to-edge seam |
-| rows.stet | A bitmask per row for the gaps that are left. Rows that are alike share one |
-| board.stet, neighbors.stet | A bitmask per row for the edges of the patches to keep apart |
-| stock.stet, sums.stet, rack.stet | Bitmasks of the lengths that the remaining patches can make, and of those that fit |
-| dead_ends.stet | The 1.5 MB table of failed remainders |
-| crew.stet, trail.stet, paged.stet | Scouts make searches ahead on other cores, and their trails are checked against the table |
+| rows.stet | Keeps a bitmask per row for the gaps that are left. Rows that are alike share one |
+| feuds.stet | Numbers the groups of patches that are kept apart |
+| board.stet, neighbors.stet | Keeps a bitmask per row for the edges of the patches to keep apart |
+| stock.stet, sums.stet, rack.stet | Keeps bitmasks of the lengths that the remaining patches can make, and of those that fit |
+| dead_ends.stet | Holds the 1.5 MB table of failed remainders |
+| crew.stet, trail.stet, paged.stet | Sends scouts to search ahead on other cores, and checks their trails against the table |
 | plain_rows.stet, foes.stet | Tries plain rows and columns at every allowed size, in case they beat the search |
 | sewing.stet, pattern.stet | Works out the filler and the sewing order, and checks them |
 | framing.stet, sashing.stet | Enlarges the patches by the sashing for the search, fills in the sashing, and checks the frame |
 | swapping.stet | Carries out the swaps before the check, and finds the line at fault if that fails |
-| instructions.stet, drawing.stet, right_to_left.stet | Writes the result |
+| instructions.stet, drawing.stet, columns.stet, right_to_left.stet | Writes the result |
+
+A module's tests are beside it, and those in src/command/ run the whole command, one feature to a file.
+src/samples.tests draws the random lists. The slow models are in model.tests, sliding.tests,
+by_hand.tests, plain.tests and reader.tests. They repeat the code's work on purpose, so don't merge them
+with it. The scripts in test/ run the built program.
 
 ## What's proved, and what's tested
 ### The layout
@@ -210,7 +305,7 @@ earlier failures forgotten.
 Some parts are proved, each by itself. Giving each part the right input, and turning its answer into
 the printed verdict, are only tested.
 
-| Proved | Where the proof stops |
+| What's proved | Where the proof stops |
 |-|-|
 | The choice of sizes only finishes once every allowed size that would beat the best is ruled out. Either the patches' area or one patch is too large for it, or a search failed in a quilt as wide and at least as tall. | It believes what it's told of each search. Transposing a low quilt is only tested. That each layout beats the last is checked on every run. |
 | If a search is marked as needing to be widened, its failures can't finish the choice of sizes until it has been. That holds when plain rows win, too. | That every list with `apart` lines is marked, and that the earlier failures are forgotten after widening, are only tested. |
